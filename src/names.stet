@@ -1,0 +1,4 @@
+// The ids that callers choose.
+
+// Names a client, a queue, a shift, an agent, a call or an event.
+pub type Name = Text where 1 <= it.size <= 100

@@ -1,0 +1,24 @@
+// The routes by which an admin describes the call center.
+import error
+import server/http { Request, Response }
+import server/verbs { Verbs }
+import ./access { Admin }
+import ./client { Client }
+import ./names { Name }
+import ./state { database }
+
+pub fn add_routes(edit router: http.Router<Text>) {
+  // allow(mass-assignment): an admin sets every field of a client
+  router.write("PUT /clients/:client", put_client)
+}
+
+fn put_client(admin: Admin, request: Request, client: Name, definition: Client) -> Response {
+  database.write(request, admin.caller, (state, _) => {
+    if state.clients.has_conflict(client, definition) {
+      fail error.conflict("one of these queues belongs to another client", code: "queue_taken")
+    }
+
+    state.clients.put(client, definition)
+    http.json_of(200, definition)
+  })
+}
