@@ -1,0 +1,79 @@
+// Local time, by offsets that are supplied and not looked up in a table of time zones.
+import json { Json }
+import time { Date, TimeOfDay }
+import ./span { Span }
+
+// Minutes east of UTC, over the range that the world's clocks use.
+pub type Offset = Int where -720 <= it <= 840
+
+pub data OffsetChange { at: Moment, offset_minutes: Offset }
+
+pub type OffsetChanges = List<OffsetChange>
+  where it.size <= 500 and every i in 1..it.size { it[i - 1].at < it[i].at },
+    "must be at most 500 changes, in order of time"
+
+// `offset_minutes` applies until the first change.
+pub data LocalClock is Json { offset_minutes: Offset, changes: OffsetChanges = [] }
+
+// A date that has a next day.
+pub type Day = Date where it.year < 9999
+
+fn LocalClock.offset_at(self, moment: Moment) -> Offset {
+  @changes.last_where(change => change.at <= moment)?.offset_minutes else @offset_minutes
+}
+
+spec fn LocalClock.offset_after(self, changes: Int) -> Int {
+  @changes.get(changes - 1)?.offset_minutes else @offset_minutes
+}
+
+// What the clock shows at a moment, in microseconds since it showed the start of 1970.
+spec fn LocalClock.shows(self, moment: Moment) -> Int {
+  moment.micros() + @offset_at(moment) * 60_000_000
+}
+
+// Writes a moment in RFC 3339, with the offset that's in force then.
+pub fn LocalClock.format(self, moment: Moment) -> Text {
+  time.Timestamp.of(moment).format_with_offset(@offset_at(moment))
+}
+
+// The first moment at which the clock shows this time or a later one. So a time that the clock
+// skips is reached as it jumps, and one that it repeats is reached the first time around.
+fn LocalClock.first_reaches(self, shown: Moment) -> Moment {
+  require time.min_millis <= shown.ms() <= time.max_millis
+
+  claim @shows(result) >= shown.micros()
+  claim every earlier: Moment {
+    if earlier < result { @shows(earlier) < shown.micros() }
+  }
+
+  var first = shown - 1m * @offset_minutes
+  for done, change in @changes {
+    invariant first.micros() + @offset_after(done) * 60_000_000 >= shown.micros()
+    invariant done == 0 or @changes[done - 1].at <= first
+    invariant every earlier: Moment {
+      if earlier < first and (done == @changes.size or earlier < @changes[done].at) {
+        @shows(earlier) < shown.micros()
+      }
+    }
+
+    if first < change.at { break }
+    first = max(shown - 1m * change.offset_minutes, change.at)
+  }
+
+  first
+}
+
+// The time from `starts_at` on `day` until the next `ends_at`. That's a whole day if they're equal.
+pub fn LocalClock.span(self, day: Day, starts_at: TimeOfDay, ends_at: TimeOfDay) -> Span {
+  ends_next_day = ends_at.ms_since_midnight() <= starts_at.ms_since_midnight()
+  last_day = if ends_next_day { Date.from_day_number(day.day_number() + 1) } else { day }
+  Span { start: @first_reaches(day.at(starts_at)), end: @first_reaches(last_day.at(ends_at)) }
+}
+
+// Each business day begins just as the one before it ends, whatever the clock does.
+pub proof fn days_meet(clock: LocalClock, day: Day, next_day: Day, starts_at: TimeOfDay) {
+  require next_day.day_number() == day.day_number() + 1
+
+  claim clock.span(day, starts_at, starts_at).end
+    == clock.span(next_day, starts_at, starts_at).start
+}
