@@ -1,0 +1,147 @@
+// Rebuilds a whole call from its events, in whatever order they were sent.
+import ./names { Name }
+
+pub type Action =
+  | queued(queue: Name)
+  | transferred(queue: Name?)  // With no queue, it's on its way to an agent or an outside line.
+  | answered(agent: Name)
+  | called_back(agent: Name)
+  | held
+  | resumed
+  | hung_up(wants_callback: Bool)
+
+pub data CallEvent { id: Name, at: Moment, sequence: Int, action: Action }
+
+// The likeliest order of events that have the same time and sequence number.
+fn Action.rank(self) -> Int {
+  match self {
+    :transferred(none) => 0
+    :queued(_) => 1
+    :transferred(some(_)) => 2
+    :answered(_) | :called_back(_) => 3
+    :held => 4
+    :resumed => 5
+    :hung_up(_) => 6
+  }
+}
+
+pub fn in_order(events: [CallEvent]) -> List<CallEvent> {
+  events.sorted_by(event => (event.at, event.sequence, event.action.rank(), event.id[..]))
+}
+
+pub type ExitKind = answered | abandoned | callback | transferred
+pub data Exit { at: Moment, kind: ExitKind }
+
+// One stay in one queue. It has no exit while the caller is still there.
+pub data Wait { queue: Name, is_transfer: Bool, entered: Moment, exit: Exit? = none }
+  where exit is not some(left) or entered <= left.at
+
+// How the caller's wait for a first answer ended. Nothing after a transfer changes it.
+pub type Outcome =
+  | waiting
+  | answered(at: Moment)
+  | abandoned(at: Moment)
+  | callback(asked: Moment, returned: Moment?)
+
+type Phase = in_queue | in_transit | talking | on_hold | ended
+
+pub type Call {
+  pub readonly waits: List<Wait>,
+  pub readonly outcome: Outcome = :waiting,
+  pub readonly was_transferred: Bool = false,
+  pub readonly talk: Duration = 0s,  // These two leave out a stretch that hasn't ended.
+  pub readonly hold: Duration = 0s,
+  pub readonly set_aside: List<Name>,  // the ids of events that didn't fit the call
+  phase: Phase = :in_queue,
+  phase_began: Moment,
+}
+  // However often it's transferred, a call has one entry that counts as an incoming call.
+  claim @waits.size >= 1
+  claim every i, wait in @waits { wait.is_transfer == (i > 0) }
+
+pub fn Call.arrived(self) -> Moment { @waits[0].entered }
+
+pub fn Call.first_queue(self) -> Str { @waits[0].queue }
+
+// Returns none until the call has entered a queue.
+pub fn rebuild(events: [CallEvent]) -> Call? {
+  claim (result is not none) == events.any(event => event.action is :queued(_))
+
+  ordered = in_order(events)
+  for first, entry in ordered {
+    :queued(queue) = entry.action else continue
+    var call = Call {
+      waits: [Wait { queue, is_transfer: false, entered: entry.at }],
+      set_aside: ordered[..first].map(event => event.id),
+      phase_began: entry.at,
+    }
+
+    for event in ordered[first + 1..] {
+      if fits(call.phase, event.action) { call.apply(event) } else { call.set_aside.push(event.id) }
+    }
+
+    return call
+  }
+
+  none
+}
+
+table fits(phase: Phase, action: Action) -> Bool {
+  :ended   | :called_back(_)   => true
+  :ended   | _                 => false
+  _        | :called_back(_)   => false
+  :talking | :held             => true
+  :on_hold | :resumed          => true
+  _        | :held or :resumed => false
+  _        | _                 => true
+}
+
+fn Call.apply(edit self, event: CallEvent) {
+  at = event.at
+  match event.action {
+    :queued(queue) | :transferred(some(queue)) => {
+      // A phone system may report one move as both a transfer and a queue entry.
+      if @phase is :in_queue and @waits[@waits.size - 1].queue == queue { return }
+      @move(:in_queue, Exit { at, kind: :transferred })
+      @waits.push(Wait { queue, is_transfer: true, entered: at })
+      @was_transferred = true
+    }
+    :transferred(none) => {
+      @move(:in_transit, Exit { at, kind: :transferred })
+      @was_transferred = true
+    }
+    :answered(_) => {
+      @move(:talking, Exit { at, kind: :answered })
+      if @outcome is :waiting { @outcome = :answered(at) }
+    }
+    :called_back(_) => {
+      @begin(:talking, at)
+      if @outcome is :callback(asked, none) { @outcome = :callback(asked, at) }
+    }
+    :held => @begin(:on_hold, at)
+    :resumed => @begin(:talking, at)
+    :hung_up(wants_callback) => {
+      @move(:ended, Exit { at, kind: if wants_callback { :callback } else { :abandoned } })
+      if @outcome is :waiting {
+        @outcome = if wants_callback { :callback(at, none) } else { :abandoned(at) }
+      }
+    }
+  }
+}
+
+// Begins the next phase. If the call is in a queue, it leaves by `exit`.
+fn Call.move(edit self, next: Phase, exit: Exit) {
+  if @phase is :in_queue { @waits[@waits.size - 1].exit = exit }
+  @begin(next, exit.at)
+}
+
+fn Call.begin(edit self, next: Phase, at: Moment) {
+  match @phase {
+    :talking => @talk += at - @phase_began
+    :on_hold => @hold += at - @phase_began
+    :in_queue | :in_transit | :ended => {}
+  }
+
+  @phase = next
+  @phase_began = at
+}

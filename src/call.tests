@@ -1,0 +1,97 @@
+import random
+import ./sample_calls { call_of, events_of, second }
+
+fn stays(call: Call) -> Text {
+  call.waits
+    .map(wait => {
+      exit = wait.exit else return "{wait.queue} {wait.entered.seconds()}-"
+      "{wait.queue} {wait.entered.seconds()}-{exit.at.seconds()} {exit.kind.name}"
+    })
+    .join(", ")
+}
+
+test "a call is followed through a hold and a transfer" {
+  call = call_of([
+    (0, :queued("sales")),
+    (10, :answered("ana")),
+    (40, :held),
+    (45, :resumed),
+    (50, :held),
+    (60, :transferred("help")),
+    (61, :queued("help")),
+    (90, :answered("ben")),
+    (190, :hung_up(false)),
+  ])
+
+  expect stays(call) == "sales 0-10 answered, help 60-90 answered"
+  expect call.outcome == :answered(second(10)) and call.was_transferred
+  expect call.talk == 135s and call.hold == 15s and call.set_aside.is_empty()
+}
+
+test "a caller who gives up after a transfer was still answered" {
+  call = call_of([
+    (0, :queued("sales")),
+    (10, :answered("ana")),
+    (20, :transferred("help")),
+    (80, :hung_up(false)),
+  ])
+
+  expect stays(call) == "sales 0-10 answered, help 20-80 abandoned"
+  expect call.outcome == :answered(second(10))
+}
+
+test "a call that's moved before anyone answers goes on waiting" {
+  call = call_of([(0, :queued("sales")), (30, :transferred("help")), (40, :transferred(none))])
+  expect stays(call) == "sales 0-30 transferred, help 30-40 transferred"
+  expect call.outcome == :waiting
+}
+
+test "the first return of a callback is the one that counts" {
+  call = call_of([
+    (0, :queued("sales")),
+    (30, :hung_up(true)),
+    (600, :called_back("ana")),
+    (660, :hung_up(false)),
+    (900, :called_back("ana")),
+  ])
+
+  expect stays(call) == "sales 0-30 callback"
+  expect call.outcome == :callback(second(30), second(600)) and call.talk == 60s
+}
+
+test "events that don't fit are set aside" {
+  call = call_of([
+    (0, :answered("ana")),
+    (1, :queued("sales")),
+    (2, :held),
+    (3, :called_back("ana")),
+    (4, :hung_up(false)),
+    (5, :queued("sales")),
+  ])
+
+  expect stays(call) == "sales 1-4 abandoned" and call.set_aside == ["e0", "e2", "e3", "e5"]
+  expect rebuild(events_of([(0, :answered("ana")), (9, :hung_up(false))])) is none
+}
+
+test "events at one moment go in their likeliest order, unless they're numbered" {
+  var events = events_of([(0, :hung_up(false)), (0, :answered("ana")), (0, :queued("sales"))])
+  expect rebuild(events)?.outcome == :answered(second(0))
+  (events[0].sequence, events[1].sequence) = (1, 2)
+  expect rebuild(events)?.outcome == :abandoned(second(0))
+}
+
+type Second = Int where 0 <= it <= 5
+
+test "the order of sending makes no difference" (steps: List<(Second, Action)>, seed: u64) {
+  events = events_of(steps.map(((at, action)) => (Int(at), action)))
+  var shuffled = copy events, rng = random.new(seed)
+  rng.shuffle(edit shuffled)
+  expect rebuild(shuffled) == rebuild(events)
+}
+
+test "a call is in one queue at a time" (steps: List<(Second, Action)>) {
+  call = rebuild(events_of(steps.map(((at, action)) => (Int(at), action)))) else return
+  for i in 1..call.waits.size {
+    expect call.waits[i - 1].exit is some(exit) and exit.at <= call.waits[i].entered
+  }
+}
