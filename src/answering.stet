@@ -1,0 +1,149 @@
+// How quickly the calls that arrived during a span of time were answered.
+import json { Json }
+import ./call { Call, Outcome }
+import ./hundredths { Hundredths, ratio, micros_per_second }
+import ./judging { Rules, Verdict }
+import ./span { Span }
+
+// An incoming call, as its client's rules see it.
+pub data Judged {
+  arrived: Moment,
+  outcome: Outcome,
+  verdict: Verdict,
+  is_short_hang_up: Bool,
+  was_transferred: Bool,
+  talk: Duration,
+  hold: Duration,
+}
+
+pub fn Judged.of(call: Call, rules: Rules, now: Moment) -> Judged {
+  Judged {
+    arrived: call.arrived(),
+    outcome: call.outcome,
+    verdict: rules.judge(call, now),
+    is_short_hang_up: rules.is_short_hang_up(call),
+    was_transferred: call.was_transferred,
+    talk: call.talk,
+    hold: call.hold,
+  }
+}
+
+fn Judged.answer_wait(self) -> Duration? {
+  :answered(at) = @outcome else return none
+  at - @arrived
+}
+
+pub data Outcomes { answered: Size, hung_up: Size, asked_for_callback: Size, waiting: Size }
+pub data Verdicts { prompt: Size, late: Size, abandoned: Size, excluded: Size, pending: Size }
+
+// A percentage or an average of no calls is none.
+pub data Answering {
+  incoming: Size,
+  outcomes: Outcomes,
+  verdicts: Verdicts,
+  prompt_percent: Hundredths?,
+  abandoned_percent: Hundredths?,
+  short_hang_ups: Size,
+  callbacks_returned: Size,
+  transferred: Size,
+  average_answer_seconds: Hundredths?,
+  longest_answer_seconds: Hundredths?,
+  talk_seconds: Hundredths,
+  hold_seconds: Hundredths,
+}
+
+pub Answering is Json { writes_null = true }
+
+spec fn incoming(calls: [Judged], span: Span) -> Int {
+  calls.count(call => span.start <= call.arrived < span.end)
+}
+
+spec fn judged_as(calls: [Judged], span: Span, verdict: Verdict) -> Int {
+  calls.count(call => span.start <= call.arrived < span.end and call.verdict == verdict)
+}
+
+// Whether `percent` is `part` out of `whole`, to the nearest hundredth with a half rounded up.
+spec fn is_percent(percent: Hundredths?, part: Int, whole: Int) -> Bool {
+  shown = percent else return whole == 0
+  (2 * shown.units - 1) * whole <= 20_000 * part < (2 * shown.units + 1) * whole
+}
+
+spec fn counted(calls: [Judged], span: Span) -> Int {
+  judged_as(calls, span, :prompt)
+    + judged_as(calls, span, :late)
+    + judged_as(calls, span, :abandoned)
+}
+
+// A day, a shift and an interval are each counted straight from their calls.
+pub fn Answering.during(span: Span, calls: [Judged]) -> Answering {
+  claim result.incoming == incoming(calls, span)
+  claim result.verdicts.prompt == judged_as(calls, span, :prompt)
+  claim result.verdicts.late == judged_as(calls, span, :late)
+  claim result.verdicts.abandoned == judged_as(calls, span, :abandoned)
+  claim result.verdicts.excluded == judged_as(calls, span, :excluded)
+  claim result.verdicts.pending == judged_as(calls, span, :pending)
+  claim is_percent(result.prompt_percent, judged_as(calls, span, :prompt), counted(calls, span))
+  claim is_percent(
+    result.abandoned_percent,
+    judged_as(calls, span, :abandoned),
+    counted(calls, span),
+  )
+
+  arrived = calls.filter(call => span.has(call.arrived))
+  verdicts = Verdicts {
+    prompt: arrived.count(call => call.verdict is :prompt),
+    late: arrived.count(call => call.verdict is :late),
+    abandoned: arrived.count(call => call.verdict is :abandoned),
+    excluded: arrived.count(call => call.verdict is :excluded),
+    pending: arrived.count(call => call.verdict is :pending),
+  }
+
+  base = verdicts.prompt + verdicts.late + verdicts.abandoned
+  answer_micros = arrived.filter_map(call => call.answer_wait().map(wait => wait.micros()))
+  Answering {
+    incoming: arrived.size,
+    outcomes: Outcomes {
+      answered: answer_micros.size,
+      hung_up: arrived.count(call => call.outcome is :abandoned(_)),
+      asked_for_callback: arrived.count(call => call.outcome is :callback(_, _)),
+      waiting: arrived.count(call => call.outcome is :waiting),
+    },
+    verdicts,
+    prompt_percent: percent(verdicts.prompt, base),
+    abandoned_percent: percent(verdicts.abandoned, base),
+    short_hang_ups: arrived.count(call => call.is_short_hang_up),
+    callbacks_returned: arrived.count(call => call.outcome is :callback(_, some(_))),
+    transferred: arrived.count(call => call.was_transferred),
+    average_answer_seconds: if answer_micros.is_empty() {
+      none
+    } else {
+      ratio(answer_micros.sum(micros => i128(micros)), i128(answer_micros.size) * micros_per_second)
+    },
+    longest_answer_seconds: answer_micros.max().map(micros => ratio(micros, micros_per_second)),
+    talk_seconds: ratio(arrived.sum(call => i128(call.talk.micros())), micros_per_second),
+    hold_seconds: ratio(arrived.sum(call => i128(call.hold.micros())), micros_per_second),
+  }
+}
+
+fn percent(part: Int, whole: Int) -> Hundredths? {
+  require 0 <= part <= whole
+
+  claim is_percent(result, part, whole)
+
+  if whole == 0 { none } else { ratio(i128(part) * 100, whole) }
+}
+
+// A day's counts are the sums of its intervals' counts, and so are a shift's, wherever they're cut.
+pub proof fn counts_add_up(
+  whole: Span,
+  first: Span,
+  rest: Span,
+  calls: [Judged],
+  verdict: Verdict,
+) {
+  require whole.start == first.start, first.end == rest.start, rest.end == whole.end
+
+  claim incoming(calls, whole) == incoming(calls, first) + incoming(calls, rest)
+  claim judged_as(calls, whole, verdict)
+    == judged_as(calls, first, verdict) + judged_as(calls, rest, verdict)
+}
