@@ -1,13 +1,60 @@
 // Who is calling, and what they may do.
+import codec
+import error
+import json { Json }
 import server/auth
 import server/config
-import server/http
-import server/verbs
+import server/http { SignedIn }
+import server/verbs { NoDatabase }
+import ./names { Name }
+import ./state { database }
 
+pub const client_role = 0
+pub const phone_role = 1
+pub const supervisor_role = 2
 pub const admin_role = 3
+
+pub data OneClient { client: Name }
+
+// What the holder of a key may do. Admins have no keys, but tokens in ADMIN_TOKENS.
+pub type Grant = client(OneClient) | phone_system | supervisor
+pub Grant is Json { tag = :member("role") }
+
+pub data Key { hash: Text, grant: Grant }
+
+pub fn sign_in(admins: config.Tokens, request: http.SignInRequest) -> auth.SignIn<Text> {
+  if auth.verify_token(request.bearer(), admins) is some(proof) {
+    return auth.by_proof(proof, admin_role)
+  }
+
+  auth.by_hash(request.bearer(), hash => {
+    (id, key) = database.state().keys.find(it => it.hash, codec.hex(hash)) else return :unknown
+    match key.grant {
+      :client(only) => :found(id_of_client(only.client), client_role)
+      :phone_system => :found("phone:{id}", phone_role)
+      :supervisor => :found("supervisor:{id}", supervisor_role)
+    }
+  })
+}
+
+fn id_of_client(client: Str) -> Text { "client:{client}" }
 
 pub type Admin = verbs.HasRole<Text, 3>
 
-pub fn sign_in(admins: config.Tokens, request: http.SignInRequest) -> auth.SignIn<Text> {
-  auth.by_proof(auth.verify_token(request.bearer(), admins), admin_role)
+// Leave to read one client's figures.
+pub check ClientReader { pub readonly client: Name }
+
+pub ClientReader is verbs.Caller<Text> {
+  checks = ["the client itself, or a supervisor"]
+
+  // Another client gets 404, as if this one didn't exist.
+  fn admit(take by: SignedIn<Text>, given: OneClient, edit _tx: NoDatabase) -> ClientReader {
+    claim if succeeds and by.role < supervisor_role {
+      by.role == client_role and by.id == id_of_client(result.client)
+    }
+
+    is_own = by.role == client_role and by.id == id_of_client(given.client)
+    if not is_own and by.role < supervisor_role { fail error.not_found() }
+    ClientReader { client: given.client }
+  }
 }

@@ -9,10 +9,12 @@ import server/config
 import server/http
 import server/saved_state
 import ./access
+import ./key_routes
 import ./setup_routes
 import ./state { database }
 
 fn add_routes(edit router: http.Router<Text>) {
+  key_routes.add_routes(edit router)
   setup_routes.add_routes(edit router)
   router.health("/healthz", () => true)
 }

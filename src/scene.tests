@@ -1,6 +1,7 @@
 // Helpers for the tests that run the real server on a simulated network, disk and clock. The clock
 // starts on 2027-03-01, just after 09:00 UTC.
-import server/scenarios { TestClient, as_user }
+import json
+import server/scenarios { Reply, TestClient, as_user }
 import ./main
 
 const admin_token = "an-admin-token-for-the-tests"
@@ -11,4 +12,21 @@ pub fn with_server(scene: fn()) {
 
 pub fn admin() -> TestClient {
   as_user("admin").with_header("authorization", "Bearer {admin_token}")
+}
+
+// Whoever holds the key in a reply from POST /keys.
+pub fn holder(name: Str, issued: Reply) -> TestClient {
+  as_user(name).with_header("authorization", "Bearer {issued.text_at("key")}")
+}
+
+pub fn phone() -> TestClient {
+  holder("phone", admin().post("/keys", `{"role":"phone_system"}`))
+}
+
+pub fn supervisor() -> TestClient {
+  holder("supervisor", admin().post("/keys", `{"role":"supervisor"}`))
+}
+
+pub fn client_key(client: Str) -> Reply {
+  admin().post("/keys", json.object().put("role", "client").put("client", client).finish())
 }

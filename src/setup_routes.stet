@@ -2,7 +2,7 @@
 import error
 import server/http { Request, Response }
 import server/verbs { Verbs }
-import ./access { Admin }
+import ./access { Admin, ClientReader }
 import ./client { Client }
 import ./names { Name }
 import ./state { database }
@@ -10,6 +10,7 @@ import ./state { database }
 pub fn add_routes(edit router: http.Router<Text>) {
   // allow(mass-assignment): an admin sets every field of a client
   router.write("PUT /clients/:client", put_client)
+  router.read("GET /clients/:client", get_client)
 }
 
 fn put_client(admin: Admin, request: Request, client: Name, definition: Client) -> Response {
@@ -21,4 +22,8 @@ fn put_client(admin: Admin, request: Request, client: Name, definition: Client) 
     state.clients.put(client, definition)
     http.json_of(200, definition)
   })
+}
+
+fn get_client(reader: ClientReader, request: Request) -> Client {
+  error.found(database.read(request, state => state.clients.get(reader.client)))
 }

@@ -1,11 +1,13 @@
 // The stored data, and the rules that every change to it follows.
+import error
 import server/saved_state { Tx }
 import server/store
-import ./access
+import ./access { Key }
 import ./client { Client }
 
 pub type State {
   pub clients: store.Table<Text, Client, store.InMemory, ClientIndexes> = store.Table(),
+  pub keys: store.Table<Text, Key, store.InMemory, KeyIndexes> = store.Table(),
 }
 
 pub State is store.Tables
@@ -20,14 +22,27 @@ ClientIndexes is store.Indexes<Text, Client> {
   }
 }
 
+pub data KeyIndexes { pub hash: store.Index<Text> }
+
+KeyIndexes is store.Indexes<Text, Key> {
+  fn add_keys(edit self, _id: Text, key: Key) { @hash.add_unique(key.hash) }
+}
+
 pub State is saved_state.Stored {
+  // A key may be revoked while a request that used it is still running.
+  fn check_caller(self, user: saved_state.AppUser, _now: Moment) {
+    hash = user.key_hash else return
+    if @keys.find(it => it.hash, hash) is none { fail error.new(401, code: "key_revoked") }
+  }
+
   fn rules(before: State, after: State, edit tx: Tx) {
-    State { clients } = after
+    State { clients, keys } = after
 
     is_admin = tx.role == access.admin_role
     tx.guard_rule(
-      "only an admin changes a client",
-      clients.all_changes(before.clients, (_, _, _) => is_admin),
+      "only an admin changes the setup",
+      clients.all_changes(before.clients, (_, _, _) => is_admin)
+        and keys.all_changes(before.keys, (_, _, _) => is_admin),
     )
   }
 }
