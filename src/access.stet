@@ -41,6 +41,18 @@ fn id_of_client(client: Str) -> Text { "client:{client}" }
 
 pub type Admin = verbs.HasRole<Text, 3>
 
+pub check PhoneSystem { pub readonly caller: SignedIn<Text> }
+
+pub PhoneSystem is verbs.Caller<Text> {
+  checks = ["the phone system"]
+
+  // Those above it are refused too, so that nobody who's judged by the figures can add to them.
+  fn admit(take by: SignedIn<Text>, _given: (), edit _tx: NoDatabase) -> PhoneSystem {
+    if by.role != phone_role { fail error.forbidden() }
+    PhoneSystem { caller: by }
+  }
+}
+
 // Leave to read one client's figures.
 pub check ClientReader { pub readonly client: Name }
 

@@ -30,3 +30,6 @@ pub fn supervisor() -> TestClient {
 pub fn client_key(client: Str) -> Reply {
   admin().post("/keys", json.object().put("role", "client").put("client", client).finish())
 }
+
+// The body of POST /events.
+pub fn batch(events: [Text]) -> Text { "\{\"events\":[{events.join(",")}]}" }

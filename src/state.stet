@@ -3,11 +3,13 @@ import error
 import server/saved_state { Tx }
 import server/store
 import ./access { Key }
+import ./call_log { CallLog }
 import ./client { Client }
 
 pub type State {
   pub clients: store.Table<Text, Client, store.InMemory, ClientIndexes> = store.Table(),
   pub keys: store.Table<Text, Key, store.InMemory, KeyIndexes> = store.Table(),
+  pub calls: store.Table<Text, CallLog, store.OnDisk> = store.Table(),
 }
 
 pub State is store.Tables
@@ -36,7 +38,7 @@ pub State is saved_state.Stored {
   }
 
   fn rules(before: State, after: State, edit tx: Tx) {
-    State { clients, keys } = after
+    State { clients, keys, calls } = after
 
     is_admin = tx.role == access.admin_role
     tx.guard_rule(
@@ -44,5 +46,17 @@ pub State is saved_state.Stored {
       clients.all_changes(before.clients, (_, _, _) => is_admin)
         and keys.all_changes(before.keys, (_, _, _) => is_admin),
     )
+
+    is_phone = tx.role == access.phone_role
+    tx.guard_rule(
+      "only the phone system adds events",
+      calls.all_changes(before.calls, (_, _, _) => is_phone),
+    )
+
+    calls_only_grow = calls.all_changes(before.calls, (_, earlier, later) => {
+      later is some(log) and log.continues(earlier else CallLog {})
+    })
+
+    tx.guard_rule("an event is never changed or removed", calls_only_grow)
   }
 }

@@ -1,0 +1,66 @@
+import server/scenarios { kill, start }
+import ./scene { admin, batch, phone, supervisor, with_server }
+
+with scenarios
+
+const entry = `{"id":"1","at":"2027-02-01T22:00:00+08:00","type":"queued","call":"c","queue":"q"}`
+const hang_up = `{"id":"2","at":"2027-02-01T14:00:09Z","type":"hung_up","call":"c"}`
+
+test "an event that's sent again is a duplicate, even after a crash or with another offset" {
+  with_server(() => {
+    pbx = phone()
+    expect pbx.post("/events", batch([entry, entry])).body == `{"added":1,"duplicates":1}`
+    kill()
+    start([])
+    in_utc = entry.replace("22:00:00+08:00", "14:00:00Z")
+    expect pbx.post("/events", batch([in_utc, hang_up])).body == `{"added":1,"duplicates":1}`
+  })
+}
+
+test "an id need only be unique within its call" {
+  with_server(() => {
+    other_call = entry.replace(`"c"`, `"d"`)
+    expect phone().post("/events", batch([entry, other_call])).int_at("added") == 2
+  })
+}
+
+test "a batch with a bad event saves nothing, and says which it was" {
+  (bad, status, code) = each(
+    (entry.replace(`"q"`, `"other"`), 409, "id_reused"),
+    (
+      hang_up.replace("2027-02-01T14", "2027-03-01T10").replace(":00:09", ":05:00"),
+      400,
+      "bad_time",
+    ),
+    (hang_up.replace("2027", "1969"), 400, "bad_time"),
+    (hang_up.replace("hung_up", "parked"), 400, "bad_request"),
+    (hang_up.replace("hung_up", "answered"), 400, "bad_request"),
+    (hang_up.replace(`"c"`, `"c","wants_calback":true`), 400, "unknown_name"),
+  )
+
+  with_server(() => {
+    pbx = phone()
+    refusal = pbx.post("/events", batch([entry, bad]))
+    expect refusal.status() == status and refusal.text_at("error") == code
+    expect refusal.contains("events[1]")
+    expect pbx.post("/events", batch([entry])).int_at("added") == 1
+  })
+}
+
+test "a full call takes duplicates and nothing new" {
+  with_server(() => {
+    pbx = phone()
+    events = List.filled_by(call_log.max_events, i => entry.replace(`"1"`, "\"e{i}\""))
+    expect pbx.post("/events", batch(events)).int_at("added") == call_log.max_events
+    expect pbx.post("/events", batch([events[0]])).int_at("duplicates") == 1
+    expect pbx.post("/events", batch([hang_up])).text_at("error") == "call_full"
+  })
+}
+
+test "only the phone system posts events" {
+  with_server(() => {
+    for caller in [admin(), supervisor()] {
+      expect caller.post("/events", batch([entry])).status() == 403
+    }
+  })
+}

@@ -1,0 +1,36 @@
+// No route breaks a rule, so these tests make the bad changes by hand.
+import server/saved_state
+import ./access { Key, admin_role, phone_role, supervisor_role }
+import ./call_log { CallLog }
+import ./sample_calls { events_of }
+
+fn rule_broken_by(role: Int, change: fn(edit State)) -> Text? {
+  var before = State {}
+  before.calls.insert("c", CallLog { events: events_of([(0, :queued("q"))]) })
+  var after = copy before, tx = saved_state.fake_tx("someone", Moment.epoch(), role)
+  change(edit after)
+  saved_state.run_rules(before, after, edit tx)
+  (tx.broken_rule?.text()).map(line => copy Str(line))
+}
+
+test "only an admin changes the setup" {
+  key = Key { hash: "", grant: :supervisor }
+  expect rule_broken_by(admin_role, state => state.keys.insert("k", key)) is none
+  expect rule_broken_by(supervisor_role, state => state.keys.insert("k", key))
+    == "only an admin changes the setup"
+}
+
+test "only the phone system adds events" {
+  longer = CallLog { events: events_of([(0, :queued("q")), (5, :answered("ann"))]) }
+  expect rule_broken_by(phone_role, state => state.calls.put("c", longer)) is none
+  expect rule_broken_by(admin_role, state => state.calls.put("c", longer))
+    == "only the phone system adds events"
+}
+
+test "an event is never changed or removed" {
+  rule = "an event is never changed or removed"
+  altered = CallLog { events: events_of([(1, :queued("q"))]) }
+  expect rule_broken_by(phone_role, state => state.calls.put("c", altered)) == rule
+  expect rule_broken_by(phone_role, state => state.calls.put("c", CallLog {})) == rule
+  expect rule_broken_by(phone_role, state => state.calls.remove("c")) == rule
+}
