@@ -39,6 +39,7 @@ pub fn sign_in(admins: config.Tokens, request: http.SignInRequest) -> auth.SignI
 
 fn id_of_client(client: Str) -> Text { "client:{client}" }
 
+pub type Supervisor = verbs.HasRole<Text, 2>
 pub type Admin = verbs.HasRole<Text, 3>
 
 pub check PhoneSystem { pub readonly caller: SignedIn<Text> }

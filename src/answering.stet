@@ -1,7 +1,7 @@
 // How quickly the calls that arrived during a span of time were answered.
 import json { Json }
 import ./call { Call, Outcome }
-import ./hundredths { Hundredths, ratio, micros_per_second }
+import ./hundredths { Hundredths, ratio, micros_per_second, seconds }
 import ./judging { Rules, Verdict }
 import ./span { Span }
 
@@ -119,9 +119,9 @@ pub fn Answering.during(span: Span, calls: [Judged]) -> Answering {
     } else {
       ratio(answer_micros.sum(micros => i128(micros)), i128(answer_micros.size) * micros_per_second)
     },
-    longest_answer_seconds: answer_micros.max().map(micros => ratio(micros, micros_per_second)),
-    talk_seconds: ratio(arrived.sum(call => i128(call.talk.micros())), micros_per_second),
-    hold_seconds: ratio(arrived.sum(call => i128(call.hold.micros())), micros_per_second),
+    longest_answer_seconds: answer_micros.max().map(micros => seconds(micros)),
+    talk_seconds: seconds(arrived.sum(call => i128(call.talk.micros()))),
+    hold_seconds: seconds(arrived.sum(call => i128(call.hold.micros()))),
   }
 }
 

@@ -1,4 +1,5 @@
 // What's stored of a call: just its events. Everything else is rebuilt from them when it's read.
+import server/store
 import ./call { CallEvent }
 
 pub const max_events = 1_000
@@ -23,4 +24,26 @@ pub fn CallLog.add(edit self, event: CallEvent) -> Addition {
 
 pub fn CallLog.continues(self, earlier: CallLog) -> Bool {
   @events.first_items(earlier.events.size) == earlier.events
+}
+
+// Why a supervisor might want to look at a call. An irregular one has events that don't fit it.
+pub type Concern = waiting | irregular
+
+pub data CallIndexes { concern: store.Index<(Text, Moment)> }
+
+pub CallIndexes is store.Indexes<Text, CallLog> {
+  fn add_keys(edit self, _id: Text, log: CallLog) {
+    whole = call.rebuild(log.events) else {
+      if log.events.min_by(it => it.at) is some(first) {
+        @concern.add((Concern.irregular.name, first.at))
+      }
+
+      return
+    }
+
+    if not whole.set_aside.is_empty() { @concern.add((Concern.irregular.name, whole.arrived())) }
+    for wait in whole.waits {
+      if wait.exit is none { @concern.add((Concern.waiting.name, wait.entered)) }
+    }
+  }
 }

@@ -13,4 +13,10 @@ pub fn ratio(part: i128, whole: i128) -> Hundredths {
   Hundredths.units(Int((200 * part + whole) / (2 * whole)))
 }
 
+pub fn seconds(micros: i128) -> Hundredths {
+  require micros >= 0
+
+  ratio(micros, micros_per_second)
+}
+
 expect ratio(2, 3) == 0.67 and ratio(1, 200) == 0.01 and ratio(1, 201) == 0

@@ -10,12 +10,14 @@ import server/http
 import server/saved_state
 import server/saved_state_disk
 import ./access
+import ./call_routes
 import ./event_routes
 import ./key_routes
 import ./setup_routes
 import ./state { database }
 
 fn add_routes(edit router: http.Router<Text>) {
+  call_routes.add_routes(edit router)
   event_routes.add_routes(edit router)
   key_routes.add_routes(edit router)
   setup_routes.add_routes(edit router)

@@ -3,13 +3,13 @@ import error
 import server/saved_state { Tx }
 import server/store
 import ./access { Key }
-import ./call_log { CallLog }
+import ./call_log { CallIndexes, CallLog }
 import ./client { Client }
 
 pub type State {
   pub clients: store.Table<Text, Client, store.InMemory, ClientIndexes> = store.Table(),
   pub keys: store.Table<Text, Key, store.InMemory, KeyIndexes> = store.Table(),
-  pub calls: store.Table<Text, CallLog, store.OnDisk> = store.Table(),
+  pub calls: store.Table<Text, CallLog, store.OnDisk, CallIndexes> = store.Table(),
 }
 
 pub State is store.Tables

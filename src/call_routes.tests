@@ -1,0 +1,62 @@
+import server/scenarios
+import ./sample_events { call_events, post_call }
+import ./scene { batch, phone, supervisor, with_server }
+
+with scenarios
+
+const night = "2027-02-01T22:00:00+08:00"
+
+test "a call is rebuilt from events that arrive backward" {
+  with_server(() => {
+    pbx = phone()
+    steps = [
+      (0, "queued sales"),
+      (10, "answered ann"),
+      (40, "held"),
+      (55, "transferred help"),
+      (70, "hung_up"),
+    ]
+    for event in reverse call_events("c", night, steps) {
+      expect pbx.post("/events", batch([event])).status() == 200
+    }
+
+    shown = supervisor().get("/calls/c")
+    expect shown.text_at("rebuilt.outcome") == "answered"
+    expect shown.json_at("rebuilt.waits.1.exit")
+      == `{"at":"2027-02-01T14:01:10.000Z","kind":"abandoned"}`
+    expect shown.json_at("rebuilt.talk_seconds") == "30.00"
+    expect shown.json_at("rebuilt.hold_seconds") == "15.00"
+    expect supervisor().get("/calls/d").status() == 404
+    expect pbx.get("/calls/c").status() == 403
+  })
+}
+
+test "a call is listed until its missing events arrive" {
+  with_server(() => {
+    pbx = phone()
+    boss = supervisor()
+    events = call_events("c", night, [(0, "queued sales"), (9, "hung_up")])
+    expect pbx.post("/events", batch([events[1]])).status() == 200
+    post_call(pbx, "d", night, [(0, "queued sales")])
+    expect boss.get("/calls?only=irregular").json_at("calls") == `[{"id":"c","rebuilt":null}]`
+    expect boss.get("/calls?only=waiting").text_at("calls.0.id") == "d"
+
+    expect pbx.post("/events", batch([events[0]])).status() == 200
+    post_call(pbx, "d", night, [(0, "queued sales"), (9, "hung_up"), (12, "held")])
+    expect boss.get("/calls?only=waiting").int_at("calls.size") == 0
+    irregular = boss.get("/calls?only=irregular")
+    expect irregular.int_at("calls.size") == 1
+    expect irregular.json_at("calls.0.rebuilt.events_set_aside") == `["2"]`
+  })
+}
+
+test "a long list comes in pages, oldest first" {
+  with_server(() => {
+    events = List.filled_by(101, i => call_events("c{i}", night, [(-i, "queued sales")])[0])
+    expect phone().post("/events", batch(events)).status() == 200
+    first = supervisor().get("/calls?only=waiting")
+    expect first.int_at("calls.size") == 100 and first.text_at("calls.0.id") == "c100"
+    rest = supervisor().get("/calls?only=waiting&cursor={first.text_at("next")}")
+    expect rest.int_at("calls.size") == 1 and rest.text_at("calls.0.id") == "c0"
+  })
+}

@@ -1,0 +1,32 @@
+// Writes events as the phone system posts them.
+import json
+import time
+import server/scenarios { TestClient }
+import ./scene { batch }
+
+// A step is a number of seconds after `start`, and words such as "queued sales", "answered ann" or
+// "hung_up callback".
+pub fn call_events(id: Str, start: Str, steps: [(Int, Str)]) -> List<Text> {
+  List.filled_by(steps.size, i => {
+    (kind, detail) = steps[i].1.cut(' ')
+    event = json.object()
+      .put("id", "{i}")
+      .put("at", after(start, steps[i].0))
+      .put("call", id)
+      .put("type", kind)
+    match (kind, detail) {
+      (_, none) => event.finish()
+      ("queued" | "transferred", some(queue)) => event.put("queue", queue).finish()
+      ("hung_up", some(_)) => event.put("wants_callback", true).finish()
+      (_, some(agent)) => event.put("agent", agent).finish()
+    }
+  })
+}
+
+fn after(start: Str, seconds: Int) -> Moment {
+  (time.parse(start) else panic("{start} is a time")) + 1s * seconds
+}
+
+pub fn post_call(phone: TestClient, id: Str, start: Str, steps: [(Int, Str)]) {
+  expect phone.post("/events", batch(call_events(id, start, steps))).status() == 200
+}
