@@ -1,4 +1,5 @@
 // What's stored of a call: just its events. Everything else is rebuilt from them when it's read.
+import time
 import server/store
 import ./call { CallEvent }
 
@@ -29,7 +30,18 @@ pub fn CallLog.continues(self, earlier: CallLog) -> Bool {
 // Why a supervisor might want to look at a call. An irregular one has events that don't fit it.
 pub type Concern = waiting | irregular
 
-pub data CallIndexes { concern: store.Index<(Text, Moment)> }
+// The waits that overlap a span are the brief ones that began in it or up to this long before it,
+// and some of the few long ones that hadn't ended by its start.
+pub const brief_wait = 1h
+
+// Where a wait that hasn't ended is filed, after all those that have.
+const end_of_time = Moment.from_ms(time.max_millis)
+
+pub data CallIndexes {
+  brief_wait_entered: store.Index<(Text, Moment)>,  // These two are by queue.
+  long_wait_left: store.Index<(Text, Moment)>,
+  concern: store.Index<(Text, Moment)>,
+}
 
 pub CallIndexes is store.Indexes<Text, CallLog> {
   fn add_keys(edit self, _id: Text, log: CallLog) {
@@ -44,6 +56,12 @@ pub CallIndexes is store.Indexes<Text, CallLog> {
     if not whole.set_aside.is_empty() { @concern.add((Concern.irregular.name, whole.arrived())) }
     for wait in whole.waits {
       if wait.exit is none { @concern.add((Concern.waiting.name, wait.entered)) }
+      left = wait.exit?.at else end_of_time
+      if left - wait.entered <= brief_wait {
+        @brief_wait_entered.add((wait.queue, wait.entered))
+      } else {
+        @long_wait_left.add((wait.queue, left))
+      }
     }
   }
 }

@@ -1,9 +1,20 @@
 // A client of the call center, and its definitions.
 import json { Json }
+import time { TimeOfDay }
+import ./judging { Rules }
+import ./local_clock { Day, LocalClock }
 import ./names { Name }
+import ./span { Span }
 
-pub type Queues = List<Name> where it.size <= 200
+pub type Queues = Set<Name> where it.size <= 200
 
 pub data Client is Json {
   queues: Queues,  // A call belongs to the client of the first queue that it enters.
+  clock: LocalClock,
+  day_starts_at: TimeOfDay,
+  rules: Rules,
+}
+
+pub fn Client.business_day(self, day: Day) -> Span {
+  @clock.span(day, @day_starts_at, @day_starts_at)
 }

@@ -1,16 +1,13 @@
 import server/scenarios { count_writes_containing }
+import ./sample_clients { define, definition }
 import ./scene { admin, client_key, holder, phone, supervisor, with_server }
 
 with scenarios
 
-fn define(client: Str) {
-  expect admin().put("/clients/{client}", `{"queues":[]}`).status() == 200
-}
-
 test "a client's key reads that client and no other" {
   with_server(() => {
-    define("acme")
-    define("zen")
+    define("acme", definition([]))
+    define("zen", definition([]))
     acme = holder("acme", client_key("acme"))
     expect acme.get("/clients/acme").status() == 200
     expect acme.get("/clients/zen").status() == 404
@@ -22,18 +19,18 @@ test "a client's key reads that client and no other" {
 
 test "only an admin issues keys and defines clients" {
   with_server(() => {
-    define("acme")
+    define("acme", definition([]))
     for caller in [holder("acme", client_key("acme")), phone(), supervisor()] {
       expect caller.post("/keys", `{"role":"supervisor"}`).status() == 403
       expect caller.get("/keys").status() == 403
-      expect caller.put("/clients/acme", `{"queues":[]}`).status() == 403
+      expect caller.put("/clients/acme", definition([])).status() == 403
     }
   })
 }
 
 test "a key is never stored, and stops working once it's revoked" {
   with_server(() => {
-    define("acme")
+    define("acme", definition([]))
     issued = client_key("acme")
     id = issued.text_at("id")
     expect count_writes_containing(issued.text_at("key")) == 0

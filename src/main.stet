@@ -13,6 +13,7 @@ import ./access
 import ./call_routes
 import ./event_routes
 import ./key_routes
+import ./report_routes
 import ./setup_routes
 import ./state { database }
 
@@ -20,6 +21,7 @@ fn add_routes(edit router: http.Router<Text>) {
   call_routes.add_routes(edit router)
   event_routes.add_routes(edit router)
   key_routes.add_routes(edit router)
+  report_routes.add_routes(edit router)
   setup_routes.add_routes(edit router)
   router.health("/healthz", () => true)
 }

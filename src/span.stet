@@ -7,9 +7,9 @@ pub fn Span.has(self, moment: Moment) -> Bool { @start <= moment < @end }
 
 pub fn Span.length(self) -> Duration { @end - @start }
 
-// The part that has passed by `now`, which is empty if the span hasn't begun.
-pub fn Span.until(self, now: Moment) -> Span {
-  Span { start: @start, end: max(@start, min(now, @end)) }
+// The part that has passed by `now`, or none if the span hasn't begun.
+pub fn Span.until(self, now: Moment) -> Span? {
+  if now < @start { none } else { Span { start: @start, end: min(now, @end) } }
 }
 
 // Cuts the span into intervals of one length, apart from the last, which may be shorter.

@@ -1,0 +1,19 @@
+// Finds what was going on during a span of time, without reading the rest of the stored history.
+import ./call { Call }
+import ./call_log { brief_wait }
+import ./span { Span }
+import ./state { State }
+
+// Each call that waited in the queue during the span, once, as it stood at `now`. There may be a
+// few others too, since whatever counts them tests their times again.
+pub fn calls(state: State, queue: Str, span: Span, now: Moment) -> List<Call> {
+  brief = state.calls.all_by(it => it.brief_wait_entered)
+  long = state.calls.all_by(it => it.long_wait_left)
+  var ids = Set.of(brief.from((queue, span.start - brief_wait)).before((queue, span.end)).keys())
+  ids.extend(long.under(queue).from((queue, span.start)).keys())
+
+  ids.filter_map(id => {
+    log = state.calls.get(id) else panic("an indexed call is stored")
+    call.rebuild(log.events.filter(event => event.at < now))
+  })
+}

@@ -1,0 +1,139 @@
+import server/scenarios { Reply, wait }
+import ./sample_clients { define, definition, new_york }
+import ./sample_events { post_call }
+import ./scene { admin, client_key, holder, phone, with_server }
+
+with scenarios
+
+fn day(client: Str, date: Str) -> Reply { admin().get("/clients/{client}/days/{date}") }
+
+test "a call that waits across the client's midnight arrives on one day and leaves on the next" {
+  with_server(() => {
+    define("acme", definition(["sales"], new_york))
+    post_call(phone(), "c", "2027-02-02T12:59:55+08:00", [
+      (0, "queued sales"),
+      (15, "answered ann"),
+    ])
+
+    first = day("acme", "2027-02-01")
+    expect first.text_at("total.start") == "2027-02-01T00:00:00-05:00"
+    expect first.int_at("intervals.47.answering.verdicts.prompt") == 1
+    expect first.int_at("total.queue.waiting_at_end") == 1
+
+    second = day("acme", "2027-02-02")
+    expect second.int_at("total.answering.incoming") == 0
+    expect second.json_at("total.answering.prompt_percent") == "null"
+    expect second.int_at("total.queue.waiting_at_start") == 1
+    expect second.int_at("total.queue.left_answered") == 1
+  })
+}
+
+test "the day that the clocks go back has 25 hours, and tells its two 1:30s apart" {
+  with_server(() => {
+    define("acme", definition(["sales"], new_york))
+    post_call(phone(), "c", "2026-11-01T01:30:00-05:00", [(0, "queued sales"), (9, "hung_up")])
+    report = day("acme", "2026-11-01")
+    expect report.int_at("intervals.size") == 50
+    expect report.text_at("intervals.3.start") == "2026-11-01T01:30:00-04:00"
+    expect report.text_at("intervals.5.start") == "2026-11-01T01:30:00-05:00"
+    expect report.int_at("intervals.5.answering.incoming") == 1
+  })
+}
+
+test "a transferred call is incoming once, for the client that it first reached" {
+  with_server(() => {
+    define("acme", definition(["sales", "help"]))
+    define("zen", definition(["desk"]))
+    post_call(phone(), "c", "2027-02-01T10:00:00Z", [
+      (0, "queued sales"),
+      (5, "answered ann"),
+      (60, "transferred help"),
+      (70, "transferred sales"),
+      (80, "transferred desk"),
+      (400, "answered bo"),
+    ])
+
+    acme = day("acme", "2027-02-01")
+    expect acme.int_at("total.answering.incoming") == 1
+    expect acme.json_at("total.answering.prompt_percent") == "100.00"
+    expect acme.int_at("total.queue.arrived_by_transfer") == 2
+
+    zen = day("zen", "2027-02-01")
+    expect zen.int_at("total.answering.incoming") == 0
+    expect zen.int_at("total.queue.arrived_by_transfer") == 1
+  })
+}
+
+test "a quiet interval weighs no more than its calls" {
+  with_server(() => {
+    define("acme", definition(["sales"]))
+    pbx = phone()
+    post_call(pbx, "quiet", "2027-02-01T03:00:00Z", [(0, "queued sales"), (5, "answered ann")])
+    for i in 0..3 {
+      post_call(pbx, "busy{i}", "2027-02-01T10:00:00Z", [(0, "queued sales"), (90, "answered ann")])
+    }
+
+    expect day("acme", "2027-02-01").json_at("total.answering.prompt_percent") == "25.00"
+  })
+}
+
+test "a wait is found however long before the day it began" {
+  with_server(() => {
+    define("acme", definition(["sales"]))
+    pbx = phone()
+    midnight = "2027-02-01T00:00:00Z"
+    for entered in [-3599, -3600, -3601, -900_000] {
+      post_call(pbx, "left{entered}", midnight, [(entered, "queued sales"), (0, "hung_up")])
+      post_call(pbx, "gone{entered}", midnight, [(entered, "queued sales"), (-1, "hung_up")])
+      post_call(pbx, "stuck{entered}", midnight, [(entered, "queued sales")])
+    }
+
+    report = day("acme", "2027-02-01")
+    expect report.int_at("total.queue.waiting_at_start") == 8
+    expect report.int_at("total.queue.waiting_at_end") == 4
+  })
+}
+
+test "today's figures stop at the present, even if the phone system's clock is fast" {
+  with_server(() => {
+    define("acme", definition(["sales"]))
+    post_call(phone(), "c", "2027-03-01T08:59:50Z", [(0, "queued sales"), (100, "answered ann")])
+    today = day("acme", "2027-03-01")
+    expect today.json_at("is_over") == "false" and today.int_at("intervals.size") == 19
+    expect today.int_at("total.answering.verdicts.pending") == 1
+
+    wait(2m)
+    expect day("acme", "2027-03-01").int_at("total.answering.outcomes.answered") == 1
+    expect day("acme", "2027-03-02").text_at("error") == "not_begun"
+  })
+}
+
+test "a change of definitions restates a past day" {
+  with_server(() => {
+    post_call(phone(), "c", "2027-02-01T05:00:00Z", [(0, "queued sales"), (25, "answered ann")])
+    define("acme", definition(["sales"]))
+    expect day("acme", "2027-02-01").int_at("total.answering.verdicts.late") == 1
+    define("acme", definition(["sales"], day_starts_at: "06:00").replace(": 20,", ": 30,"))
+    expect day("acme", "2027-01-31").int_at("total.answering.verdicts.prompt") == 1
+  })
+}
+
+test "a client reads its own days alone, by any real date" {
+  with_server(() => {
+    define("acme", definition(["sales"], new_york))
+    define("zen", definition(["desk"]))
+    acme = holder("acme", client_key("acme"))
+    expect acme.get("/clients/zen/days/2027-02-01").status() == 404
+    expect acme.get("/clients/acme/days/2027-02-01?interval_minutes=15").int_at("intervals.size")
+      == 96
+    expect acme.get("/clients/acme/days/2027-02-01?interval_minutes=0").status() == 400
+    for (date, status) in [
+      ("0000-01-01", 200),
+      ("9998-12-31", 404),
+      ("9999-12-31", 404),
+      ("2027-02-30", 404),
+    ] {
+      expect acme.get("/clients/acme/days/{date}").status() == status
+    }
+  })
+}

@@ -1,0 +1,41 @@
+// The work of some queues, from which a day's, a shift's or an interval's figures are all counted.
+import json { Json }
+import ./answering { Answering, Judged }
+import ./call { Call, Wait }
+import ./client { Client }
+import ./flow { Flow }
+import ./history
+import ./judging { Rules }
+import ./local_clock { LocalClock }
+import ./span { Span }
+import ./state { State }
+
+pub type Workload { incoming: List<Judged> = [], waits: List<Wait> = [] }
+
+pub fn Workload.of(state: State, client: Client, span: Span, now: Moment) -> Workload {
+  var work = Workload {}
+  for queue in client.queues {
+    work.add_queue(queue, history.calls(state, queue, span, now), client.rules, now)
+  }
+
+  work
+}
+
+// A call that passes through several queues is an incoming call only in the first.
+fn Workload.add_queue(edit self, queue: Str, calls: [Call], rules: Rules, now: Moment) {
+  for call in calls {
+    if call.first_queue() == queue { @incoming.push(Judged.of(call, rules, now)) }
+    @waits.append(call.waits.filter(wait => wait.queue == queue))
+  }
+}
+
+pub data Figures is Json { start: Text, end: Text, answering: Answering, queue: Flow }
+
+pub fn Workload.figures(self, span: Span, clock: LocalClock) -> Figures {
+  Figures {
+    start: clock.format(span.start),
+    end: clock.format(span.end),
+    answering: Answering.during(span, @incoming),
+    queue: Flow.during(span, @waits),
+  }
+}
