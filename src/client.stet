@@ -3,13 +3,11 @@ import json { Json }
 import time { TimeOfDay }
 import ./judging { Rules }
 import ./local_clock { Day, LocalClock }
-import ./names { Name }
+import ./names { Names }
 import ./span { Span }
 
-pub type Queues = Set<Name> where it.size <= 200
-
 pub data Client is Json {
-  queues: Queues,  // A call belongs to the client of the first queue that it enters.
+  queues: Names,  // A call belongs to the client of the first queue that it enters.
   clock: LocalClock,
   day_starts_at: TimeOfDay,
   rules: Rules,

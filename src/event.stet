@@ -1,8 +1,9 @@
 // The events that the phone system posts, as they're written in JSON.
 import format { Flat }
 import json { Json }
+import ./agent { Status, StatusChange, StatusKey }
 import ./call { Action, CallEvent }
-import ./names { Name }
+import ./names { Name, Names }
 
 // `sequence` orders events that have the same time.
 pub data Event is Json { id: Name, at: Moment, sequence: Int = 0, details: Flat<Details> }
@@ -15,6 +16,7 @@ pub type Details =
   | held(OnCall)
   | resumed(OnCall)
   | hung_up(HangUp)
+  | agent_status(NewStatus)
 
 pub Details is Json { tag = :member("type") }
 
@@ -23,18 +25,28 @@ pub data Transfer { call: Name, queue: Name? = none }
 pub data Answer { call: Name, agent: Name }
 pub data OnCall { call: Name }
 pub data HangUp { call: Name, wants_callback: Bool = false }
+pub data NewStatus { agent: Name, status: Status, queues: Names }
 
-// Returns the id of the call, and what happened to it.
-pub fn Event.on_call(self) -> (Name, CallEvent) {
-  (call_id, action): (Name, Action) = match @details.value {
-    :queued(entry) => (entry.call, :queued(entry.queue))
-    :transferred(transfer) => (transfer.call, :transferred(transfer.queue))
-    :answered(answer) => (answer.call, :answered(answer.agent))
-    :called_back(answer) => (answer.call, :called_back(answer.agent))
-    :held(hold) => (hold.call, :held)
-    :resumed(hold) => (hold.call, :resumed)
-    :hung_up(hang_up) => (hang_up.call, :hung_up(hang_up.wants_callback))
+pub type Fact = call(id: Name, event: CallEvent) | agent(key: StatusKey, change: StatusChange)
+
+pub fn Event.fact(self) -> Fact {
+  match @details.value {
+    :queued(entry) => @on_call(entry.call, :queued(entry.queue))
+    :transferred(transfer) => @on_call(transfer.call, :transferred(transfer.queue))
+    :answered(answer) => @on_call(answer.call, :answered(answer.agent))
+    :called_back(answer) => @on_call(answer.call, :called_back(answer.agent))
+    :held(hold) => @on_call(hold.call, :held)
+    :resumed(hold) => @on_call(hold.call, :resumed)
+    :hung_up(hang_up) => @on_call(hang_up.call, :hung_up(hang_up.wants_callback))
+    :agent_status(new) => {
+      :agent((new.agent, @at, @sequence, @id), StatusChange {
+        status: new.status,
+        queues: new.queues,
+      })
+    }
   }
+}
 
-  (call_id, CallEvent { id: @id, at: @at, sequence: @sequence, action })
+fn Event.on_call(self, id: Name, take action: Action) -> Fact {
+  :call(id, CallEvent { id: @id, at: @at, sequence: @sequence, action })
 }

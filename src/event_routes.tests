@@ -1,5 +1,6 @@
 import server/scenarios { kill, start }
 import ./scene { admin, batch, phone, supervisor, with_server }
+import ./call_log
 
 with scenarios
 
@@ -14,6 +15,19 @@ test "an event that's sent again is a duplicate, even after a crash or with anot
     start([])
     in_utc = entry.replace("22:00:00+08:00", "14:00:00Z")
     expect pbx.post("/events", batch([in_utc, hang_up])).body == `{"added":1,"duplicates":1}`
+  })
+}
+
+test "a change of status is stored once too" {
+  status = `{"id":"1","at":"2027-02-01T14:00:00Z","type":"agent_status","agent":"ann","status":"away","queues":["a","b"]}`
+  with_server(() => {
+    pbx = phone()
+    expect pbx.post("/events", batch([status, entry, status])).body == `{"added":2,"duplicates":1}`
+    expect pbx.post("/events", batch([status.replace(`"a","b"`, `"b","a"`)])).int_at("added") == 0
+    expect pbx.post("/events", batch([status.replace("ann", "bo")])).int_at("added") == 1
+    for altered in [status.replace("away", "offline"), status.replace("T14", "T15")] {
+      expect pbx.post("/events", batch([altered])).text_at("error") == "id_reused"
+    }
   })
 }
 

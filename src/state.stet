@@ -3,6 +3,7 @@ import error
 import server/saved_state { Tx }
 import server/store
 import ./access { Key }
+import ./agent { StatusChange, StatusIndexes, StatusKey }
 import ./call_log { CallIndexes, CallLog }
 import ./client { Client }
 
@@ -10,7 +11,12 @@ pub type State {
   pub clients: store.Table<Text, Client, store.InMemory, ClientIndexes> = store.Table(),
   pub keys: store.Table<Text, Key, store.InMemory, KeyIndexes> = store.Table(),
   pub calls: store.Table<Text, CallLog, store.OnDisk, CallIndexes> = store.Table(),
+  pub statuses: store.Table<StatusKey, StatusChange, store.OnDisk, StatusIndexes> = store.Table(),
+  pub queue_agents: store.Table<(Text, Text), Seen> = store.Table(),  // by queue, and then agent
 }
+
+// The row of a table whose keys say it all.
+pub data Seen {}
 
 pub State is store.Tables
 
@@ -38,7 +44,7 @@ pub State is saved_state.Stored {
   }
 
   fn rules(before: State, after: State, edit tx: Tx) {
-    State { clients, keys, calls } = after
+    State { clients, keys, calls, statuses, queue_agents } = after
 
     is_admin = tx.role == access.admin_role
     tx.guard_rule(
@@ -48,15 +54,22 @@ pub State is saved_state.Stored {
     )
 
     is_phone = tx.role == access.phone_role
-    tx.guard_rule(
-      "only the phone system adds events",
-      calls.all_changes(before.calls, (_, _, _) => is_phone),
-    )
+    only_phone_adds = calls.all_changes(before.calls, (_, _, _) => is_phone)
+      and statuses.all_changes(before.statuses, (_, _, _) => is_phone)
+    tx.guard_rule("only the phone system adds events", only_phone_adds)
 
     calls_only_grow = calls.all_changes(before.calls, (_, earlier, later) => {
       later is some(log) and log.continues(earlier else CallLog {})
     })
 
-    tx.guard_rule("an event is never changed or removed", calls_only_grow)
+    statuses_stay = statuses.all_old_rows(before.statuses, _ => false)
+    tx.guard_rule("an event is never changed or removed", calls_only_grow and statuses_stay)
+
+    agents_are_listed = statuses.all_changes(before.statuses, (key, _, added) => {
+      added is not some(change) or change.queues.all(queue => queue_agents.has((queue, key.0)))
+    })
+
+    lists_stay = queue_agents.all_old_rows(before.queue_agents, _ => false)
+    tx.guard_rule("a queue lists everyone who has served it", agents_are_listed and lists_stay)
   }
 }

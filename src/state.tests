@@ -4,9 +4,12 @@ import ./access { Key, admin_role, phone_role, supervisor_role }
 import ./call_log { CallLog }
 import ./sample_calls { events_of }
 
+const signed_out: StatusKey = ("ann", Moment.epoch(), 0, "1")
+
 fn rule_broken_by(role: Int, change: fn(edit State)) -> Text? {
   var before = State {}
   before.calls.insert("c", CallLog { events: events_of([(0, :queued("q"))]) })
+  before.statuses.insert(signed_out, StatusChange { status: :offline, queues: Set() })
   var after = copy before, tx = saved_state.fake_tx("someone", Moment.epoch(), role)
   change(edit after)
   saved_state.run_rules(before, after, edit tx)
@@ -33,4 +36,13 @@ test "an event is never changed or removed" {
   expect rule_broken_by(phone_role, state => state.calls.put("c", altered)) == rule
   expect rule_broken_by(phone_role, state => state.calls.put("c", CallLog {})) == rule
   expect rule_broken_by(phone_role, state => state.calls.remove("c")) == rule
+  expect rule_broken_by(phone_role, state => state.statuses.remove(signed_out)) == rule
+}
+
+test "a queue lists everyone who has served it" {
+  change = StatusChange { status: :available, queues: Set.of(["q"]) }
+  expect rule_broken_by(
+    phone_role,
+    state => state.statuses.insert(("bo", Moment.epoch(), 0, "1"), change),
+  ) == "a queue lists everyone who has served it"
 }

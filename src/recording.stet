@@ -1,0 +1,68 @@
+// Adds a batch of events to the stored data.
+import error
+import ./agent { StatusChange, StatusKey }
+import ./call_log { Addition, CallLog }
+import ./event { Event }
+import ./state { Seen, State }
+
+// An event that's stamped later than this after it arrives comes from a clock that's wrong.
+const max_clock_error = 1h
+
+// Returns how many of the events were new.
+pub fn record(edit state: State, events: [Event], now: Moment) -> Int {
+  var logs = Map<Text, CallLog>(), added = 0
+  for position, event in events {
+    if not Moment.epoch() <= event.at <= now + max_clock_error {
+      fail at_event(
+        position,
+        error.bad_request("is before 1970 or in the future", code: "bad_time"),
+      )
+    }
+
+    addition = match event.fact() {
+      :call(id, call_event) => {
+        logs.get_or_insert_by(id, () => state.calls.get(id) else CallLog {}).add(call_event)
+      }
+      :agent(key, change) => add_status(edit state, key, change)
+    }
+
+    if is_new(addition, position) { added += 1 }
+  }
+
+  // A call is written once for the batch, since each write rebuilds it for the indexes.
+  for id, log in logs { state.calls.put(id, log) }
+
+  added
+}
+
+fn add_status(edit state: State, key: StatusKey, change: StatusChange) -> Addition {
+  (agent, _, _, id) = key
+  if state.statuses.find(it => it.event, (agent, id)) is some(known) {
+    return if known == (key, change) { :duplicate } else { :id_reused }
+  }
+
+  state.statuses.insert(key, change)
+  for queue in change.queues {
+    if not state.queue_agents.has((queue, agent)) {
+      state.queue_agents.insert((queue, agent), Seen {})
+    }
+  }
+
+  :added
+}
+
+fn is_new(addition: Addition, position: Int) -> Bool {
+  match addition {
+    :added => true
+    :duplicate => false
+    :id_reused => {
+      fail at_event(position, error.conflict("has the id of a different event", code: "id_reused"))
+    }
+    :full =>
+      fail at_event(position, error.conflict("is one too many for its call", code: "call_full"))
+  }
+}
+
+fn at_event(position: Int, take problem: error.Error) -> error.Error {
+  error.with_field(problem, "events[{position}]")
+}
