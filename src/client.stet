@@ -4,6 +4,7 @@ import time { TimeOfDay }
 import ./judging { Rules }
 import ./local_clock { Day, LocalClock }
 import ./names { Names }
+import ./roster { Post, StaffedStatuses }
 import ./span { Span }
 
 pub data Client is Json {
@@ -11,8 +12,13 @@ pub data Client is Json {
   clock: LocalClock,
   day_starts_at: TimeOfDay,
   rules: Rules,
+  staffed_statuses: StaffedStatuses,
 }
 
 pub fn Client.business_day(self, day: Day) -> Span {
   @clock.span(day, @day_starts_at, @day_starts_at)
+}
+
+pub fn Client.posts(self) -> List<Post> {
+  @queues.map(queue => Post { queue, staffed_statuses: @staffed_statuses })
 }

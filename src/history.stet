@@ -1,6 +1,7 @@
 // Finds what was going on during a span of time, without reading the rest of the stored history.
 import ./call { Call }
 import ./call_log { brief_wait }
+import ./roster { Post, Roster }
 import ./span { Span }
 import ./state { State }
 
@@ -16,4 +17,22 @@ pub fn calls(state: State, queue: Str, span: Span, now: Moment) -> List<Call> {
     log = state.calls.get(id) else panic("an indexed call is stored")
     call.rebuild(log.events.filter(event => event.at < now))
   })
+}
+
+// The duties of everyone who has ever served one of the posts.
+pub fn roster(state: State, posts: [Post], span: Span) -> Roster {
+  var agents = Set<Text>()
+  for post in posts {
+    for (_, agent) in state.queue_agents.all().under(post.queue).keys() { agents.add(agent) }
+  }
+
+  var found = Roster()
+  for agent in agents {
+    at_start = state.statuses.all().under(agent).before((agent, span.start)).reversed().limit(1)
+    during = state.statuses.all().from((agent, span.start)).before((agent, span.end))
+    rows = at_start.to_list() + during.to_list()
+    found.add_agent(rows.map(((key, change)) => (key.1, change)), span)
+  }
+
+  found
 }

@@ -4,8 +4,10 @@ import json { Json }
 import server/http { Request }
 import server/verbs { Verbs }
 import ./access { ClientReader }
+import ./history
 import ./judging { Rules }
 import ./local_clock { Day }
+import ./roster { StaffedStatuses }
 import ./state { database }
 import ./workload { Figures, Workload }
 
@@ -22,6 +24,7 @@ data DayReport is Json {
   day: Day,
   is_over: Bool,
   rules: Rules,
+  staffed_statuses: StaffedStatuses,
   total: Figures,
   intervals: List<Figures>,
 }
@@ -32,12 +35,14 @@ fn client_day(reader: ClientReader, request: Request, day: Day, detail: Detail) 
     client = error.found(state.clients.get(reader.client))
     whole_day = client.business_day(day)
     so_far = whole_day.until(now) else fail not_begun()
-    work = Workload.of(state, client, so_far, now)
+    roster = history.roster(state, client.posts(), so_far)
+    work = Workload.of(state, client, roster, so_far, now)
     DayReport {
       client: reader.client,
       day,
       is_over: whole_day.end <= now,
       rules: client.rules,
+      staffed_statuses: client.staffed_statuses,
       total: work.figures(so_far, client.clock),
       intervals: so_far.intervals(1m * detail.interval_minutes)
         .map(it => work.figures(it, client.clock)),

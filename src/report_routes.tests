@@ -1,6 +1,6 @@
 import server/scenarios { Reply, wait }
 import ./sample_clients { define, definition, new_york }
-import ./sample_events { post_call }
+import ./sample_events { post_call, post_statuses }
 import ./scene { admin, client_key, holder, phone, with_server }
 
 with scenarios
@@ -91,6 +91,29 @@ test "a wait is found however long before the day it began" {
     report = day("acme", "2027-02-01")
     expect report.int_at("total.queue.waiting_at_start") == 8
     expect report.int_at("total.queue.waiting_at_end") == 4
+  })
+}
+
+test "each client counts a shared agent by its own statuses, from before its day began" {
+  with_server(() => {
+    define("acme", definition(["sales", "help"]))
+    define("zen", definition(["desk"]).replace(`, "wrap_up"`, ""))
+    post_statuses(phone(), "ann", "2027-02-01T00:00:00Z", [
+      (-7200, "available sales help desk"),
+      (900, "wrap_up sales help desk"),
+      (1800, "available desk"),
+      (2700, "offline"),
+    ])
+
+    acme = day("acme", "2027-02-01")
+    expect acme.json_at("intervals.0.staffing")
+      == `{"staffed_seconds":1800.00,"average_agents":1.00}`
+    expect acme.json_at("total.staffing.staffed_seconds") == "1800.00"
+
+    zen = day("zen", "2027-02-01")
+    expect zen.json_at("intervals.0.staffing.average_agents") == "0.50"
+    expect zen.json_at("intervals.1.staffing.average_agents") == "0.50"
+    expect zen.json_at("intervals.2.staffing.average_agents") == "0.00"
   })
 }
 

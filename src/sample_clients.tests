@@ -14,6 +14,7 @@ pub fn definition(queues: [Str], clock: Str = utc, day_starts_at: Str = "00:00")
       "queues": [{queues.map(queue => json.quote(queue)).join(",")}],
       "clock": {clock},
       "day_starts_at": "{day_starts_at}",
+      "staffed_statuses": ["available", "on_call", "wrap_up"],
       "rules": \{
         "prompt_within_seconds": 20,
         "short_hang_ups": \{"under_seconds": 5, "count_as": "excluded"},

@@ -7,6 +7,10 @@ pub fn Span.has(self, moment: Moment) -> Bool { @start <= moment < @end }
 
 pub fn Span.length(self) -> Duration { @end - @start }
 
+pub fn Span.overlap(self, other: Span) -> Duration {
+  max(min(@end, other.end) - max(@start, other.start), 0s)
+}
+
 // The part that has passed by `now`, or none if the span hasn't begun.
 pub fn Span.until(self, now: Moment) -> Span? {
   if now < @start { none } else { Span { start: @start, end: min(now, @end) } }

@@ -7,13 +7,21 @@ import ./flow { Flow }
 import ./history
 import ./judging { Rules }
 import ./local_clock { LocalClock }
+import ./roster { Roster }
 import ./span { Span }
+import ./staffing { Staffing }
 import ./state { State }
 
-pub type Workload { incoming: List<Judged> = [], waits: List<Wait> = [] }
+pub type Workload { incoming: List<Judged> = [], waits: List<Wait> = [], staffed: List<Span> }
 
-pub fn Workload.of(state: State, client: Client, span: Span, now: Moment) -> Workload {
-  var work = Workload {}
+pub fn Workload.of(
+  state: State,
+  client: Client,
+  roster: Roster,
+  span: Span,
+  now: Moment,
+) -> Workload {
+  var work = Workload { staffed: roster.staffed(client.posts()) }
   for queue in client.queues {
     work.add_queue(queue, history.calls(state, queue, span, now), client.rules, now)
   }
@@ -29,7 +37,13 @@ fn Workload.add_queue(edit self, queue: Str, calls: [Call], rules: Rules, now: M
   }
 }
 
-pub data Figures is Json { start: Text, end: Text, answering: Answering, queue: Flow }
+pub data Figures is Json {
+  start: Text,
+  end: Text,
+  answering: Answering,
+  queue: Flow,
+  staffing: Staffing,
+}
 
 pub fn Workload.figures(self, span: Span, clock: LocalClock) -> Figures {
   Figures {
@@ -37,5 +51,6 @@ pub fn Workload.figures(self, span: Span, clock: LocalClock) -> Figures {
     end: clock.format(span.end),
     answering: Answering.during(span, @incoming),
     queue: Flow.during(span, @waits),
+    staffing: Staffing.during(span, @staffed),
   }
 }
