@@ -1,7 +1,7 @@
 import server/scenarios { Reply, wait }
-import ./sample_clients { define, definition, new_york }
+import ./sample_clients { define, define_night_shift, definition, new_york }
 import ./sample_events { post_call, post_statuses }
-import ./scene { admin, client_key, holder, phone, with_server }
+import ./scene { admin, client_key, holder, phone, supervisor, with_server }
 
 with scenarios
 
@@ -158,5 +158,42 @@ test "a client reads its own days alone, by any real date" {
     ] {
       expect acme.get("/clients/acme/days/{date}").status() == status
     }
+  })
+}
+
+test "a shift spans midnight and two of a client's days, and judges each client's calls its way" {
+  with_server(() => {
+    define_night_shift()
+    define("acme", definition(["sales"], new_york))
+    define("tokyo", definition(["desk"], `{"offset_minutes":540}`).replace(": 20,", ": 60,"))
+    pbx = phone()
+    night = "2027-02-01T22:00:00+08:00"
+    post_call(pbx, "early", night, [(-1, "queued sales"), (29, "answered ann")])
+    post_call(pbx, "a", night, [(0, "queued sales"), (30, "answered ann")])
+    post_call(pbx, "b", night, [(60, "queued desk"), (90, "answered ann")])
+    post_call(pbx, "c", night, [(9_000, "queued desk"), (9_030, "answered ann")])
+    post_call(pbx, "late", night, [(9 * 3_600, "queued desk")])
+    post_statuses(pbx, "ann", night, [(-60, "available sales desk")])
+
+    report = supervisor().get("/shifts/night/days/2027-02-01")
+    expect report.text_at("total.end") == "2027-02-02T07:00:00+08:00"
+    expect report.int_at("intervals.size") == 18
+    expect report.json_at("total.answering.prompt_percent") == "66.67"
+    expect report.int_at("total.queue.waiting_at_start") == 1
+    expect report.json_at("total.staffing.average_agents") == "1.00"
+    expect report.int_at("clients.0.total.answering.verdicts.late") == 1
+    expect report.int_at("clients.1.total.answering.verdicts.prompt") == 2
+    expect report.json_at("clients.1.total.staffing.average_agents") == "1.00"
+    expect day("tokyo", "2027-02-01").int_at("total.answering.incoming") == 1
+  })
+}
+
+test "shifts are for supervisors" {
+  with_server(() => {
+    define_night_shift()
+    define("acme", definition(["sales"]))
+    expect supervisor().get("/shifts").int_at("shifts.night.clock.offset_minutes") == 480
+    expect supervisor().get("/shifts/morning/days/2027-02-01").status() == 404
+    expect holder("acme", client_key("acme")).get("/shifts/night/days/2027-02-01").status() == 403
   })
 }

@@ -1,4 +1,4 @@
-// Definitions of clients, as an admin sends them.
+// Definitions of clients and shifts, as an admin sends them.
 import json
 import ./scene { admin }
 
@@ -26,4 +26,10 @@ pub fn definition(queues: [Str], clock: Str = utc, day_starts_at: Str = "00:00")
 
 pub fn define(client: Str, body: Str) {
   expect admin().put("/clients/{client}", body).status() == 200
+}
+
+// 22:00 to 07:00 in Manila, which is 14:00 to 23:00 UTC.
+pub fn define_night_shift() {
+  night = `{"clock":{"offset_minutes":480},"starts_at":"22:00","ends_at":"07:00"}`
+  expect admin().put("/shifts/night", night).status() == 200
 }

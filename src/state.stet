@@ -6,9 +6,11 @@ import ./access { Key }
 import ./agent { StatusChange, StatusIndexes, StatusKey }
 import ./call_log { CallIndexes, CallLog }
 import ./client { Client }
+import ./shift { Shift }
 
 pub type State {
   pub clients: store.Table<Text, Client, store.InMemory, ClientIndexes> = store.Table(),
+  pub shifts: store.Table<Text, Shift> = store.Table(),
   pub keys: store.Table<Text, Key, store.InMemory, KeyIndexes> = store.Table(),
   pub calls: store.Table<Text, CallLog, store.OnDisk, CallIndexes> = store.Table(),
   pub statuses: store.Table<StatusKey, StatusChange, store.OnDisk, StatusIndexes> = store.Table(),
@@ -44,14 +46,13 @@ pub State is saved_state.Stored {
   }
 
   fn rules(before: State, after: State, edit tx: Tx) {
-    State { clients, keys, calls, statuses, queue_agents } = after
+    State { clients, shifts, keys, calls, statuses, queue_agents } = after
 
     is_admin = tx.role == access.admin_role
-    tx.guard_rule(
-      "only an admin changes the setup",
-      clients.all_changes(before.clients, (_, _, _) => is_admin)
-        and keys.all_changes(before.keys, (_, _, _) => is_admin),
-    )
+    only_admin_sets_up = clients.all_changes(before.clients, (_, _, _) => is_admin)
+      and shifts.all_changes(before.shifts, (_, _, _) => is_admin)
+      and keys.all_changes(before.keys, (_, _, _) => is_admin)
+    tx.guard_rule("only an admin changes the setup", only_admin_sets_up)
 
     is_phone = tx.role == access.phone_role
     only_phone_adds = calls.all_changes(before.calls, (_, _, _) => is_phone)

@@ -14,6 +14,8 @@ import ./state { State }
 
 pub type Workload { incoming: List<Judged> = [], waits: List<Wait> = [], staffed: List<Span> }
 
+pub fn Workload.staffed_by(take staffed: List<Span>) -> Workload { Workload { staffed } }
+
 pub fn Workload.of(
   state: State,
   client: Client,
@@ -21,7 +23,7 @@ pub fn Workload.of(
   span: Span,
   now: Moment,
 ) -> Workload {
-  var work = Workload { staffed: roster.staffed(client.posts()) }
+  var work = Workload.staffed_by(roster.staffed(client.posts()))
   for queue in client.queues {
     work.add_queue(queue, history.calls(state, queue, span, now), client.rules, now)
   }
@@ -35,6 +37,11 @@ fn Workload.add_queue(edit self, queue: Str, calls: [Call], rules: Rules, now: M
     if call.first_queue() == queue { @incoming.push(Judged.of(call, rules, now)) }
     @waits.append(call.waits.filter(wait => wait.queue == queue))
   }
+}
+
+pub fn Workload.add_calls_of(edit self, take other: Workload) {
+  @incoming.append(take other.incoming)
+  @waits.append(take other.waits)
 }
 
 pub data Figures is Json {
