@@ -63,6 +63,8 @@ pub fn Call.arrived(self) -> Moment { @waits[0].entered }
 
 pub fn Call.first_queue(self) -> Str { @waits[0].queue }
 
+pub fn Call.waits_in(self, queue: Str) -> List<Wait> { @waits.filter(wait => wait.queue == queue) }
+
 // Returns none until the call has entered a queue.
 pub fn rebuild(events: [CallEvent]) -> Call? {
   claim (result is not none) == events.any(event => event.action is :queued(_))

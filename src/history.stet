@@ -1,5 +1,5 @@
 // Finds what was going on during a span of time, without reading the rest of the stored history.
-import ./call { Call }
+import ./call { Call, Wait }
 import ./call_log { brief_wait }
 import ./roster { Post, Roster }
 import ./span { Span }
@@ -17,6 +17,10 @@ pub fn calls(state: State, queue: Str, span: Span, now: Moment) -> List<Call> {
     log = state.calls.get(id) else panic("an indexed call is stored")
     call.rebuild(log.events.filter(event => event.at < now))
   })
+}
+
+pub fn waits(state: State, queue: Str, span: Span, now: Moment) -> List<Wait> {
+  calls(state, queue, span, now).flat_map(call => call.waits_in(queue))
 }
 
 // The duties of everyone who has ever served one of the posts.

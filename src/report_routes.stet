@@ -4,12 +4,13 @@ import server/verbs { Verbs }
 import ./access { ClientReader, Supervisor }
 import ./local_clock { Day }
 import ./names { Name }
-import ./reports { Asked, DayReport, ShiftReport }
+import ./reports { Asked, DayReport, ShiftReport, ShortfallReport }
 import ./state { database }
 
 pub fn add_routes(edit router: http.Router<Text>) {
   router.read("GET /clients/:client/days/:day", client_day)
   router.read("GET /shifts/:shift/days/:day", shift_day)
+  router.read("GET /shifts/:shift/days/:day/shortfalls", shortfalls)
 }
 
 type IntervalMinutes = Int where it == 15 or it == 30 or it == 60, "must be 15, 30 or 60"
@@ -33,4 +34,15 @@ fn shift_day(
 ) -> ShiftReport {
   asked = detail.about(day)
   database.read(request, state => reports.shift_day(state, shift, asked))
+}
+
+fn shortfalls(
+  _: Supervisor,
+  request: Request,
+  shift: Name,
+  day: Day,
+  detail: Detail,
+) -> ShortfallReport {
+  asked = detail.about(day)
+  database.read(request, state => reports.shortfalls(state, shift, asked))
 }

@@ -188,6 +188,30 @@ test "a shift spans midnight and two of a client's days, and judges each client'
   })
 }
 
+test "a queue that outruns its agents is listed, however many are idle on the next one" {
+  with_server(() => {
+    define_night_shift()
+    define("acme", definition(["sales", "help"]))
+    pbx = phone()
+    midnight = "2027-02-02T00:00:00+08:00"
+    post_statuses(pbx, "ann", midnight, [(-600, "on_call sales"), (30, "away sales")])
+    for idle in ["bo", "cy"] {
+      post_statuses(pbx, idle, midnight, [(-600, "available help")])
+    }
+
+    post_call(pbx, "a", midnight, [(-100, "queued sales"), (60, "hung_up")])
+    post_call(pbx, "b", midnight, [(-20, "queued sales"), (40, "hung_up")])
+    post_call(pbx, "c", midnight, [(0, "queued help"), (40, "answered bo")])
+
+    report = supervisor().get("/shifts/night/days/2027-02-01/shortfalls")
+    expect report.int_at("intervals.size") == 2
+    expect report.text_at("intervals.0.start") == "2027-02-01T23:30:00+08:00"
+    expect report.json_at("intervals.0.queues.0.outrun_seconds") == "20.00"
+    expect report.json_at("intervals.1.queues")
+      == `[{"client":"acme","queue":"sales","outrun_seconds":60.00,"worst":{"at":"2027-02-02T00:00:30+08:00","waiting":2,"staffed":0}}]`
+  })
+}
+
 test "shifts are for supervisors" {
   with_server(() => {
     define_night_shift()

@@ -1,11 +1,12 @@
 // The reports. Each is counted afresh from the events, and stops at the present until it `is_over`.
 import error
 import json { Json }
-import ./client { Client }
 import ./history
+import ./hundredths { Hundredths, seconds }
 import ./judging { Rules }
 import ./local_clock { Day }
-import ./roster { StaffedStatuses }
+import ./outrun { Shortfall }
+import ./roster { Post, StaffedStatuses }
 import ./span { Span }
 import ./state { State }
 import ./workload { Figures, Workload }
@@ -59,7 +60,7 @@ pub fn shift_day(state: State, id: Str, asked: Asked) -> ShiftReport {
   shift = error.found(state.shifts.get(id))
   whole = shift.on(asked.day)
   span = asked.so_far(whole)
-  posts = state.clients.all().values().flat_map(client => client.posts())
+  posts = all_posts(state)
   roster = history.roster(state, posts, span)
 
   // Staffing isn't added up from the clients', since they may share an agent.
@@ -78,4 +79,55 @@ pub fn shift_day(state: State, id: Str, asked: Asked) -> ShiftReport {
     intervals: span.intervals(asked.interval).map(it => center.figures(it, shift.clock)),
     clients,
   }
+}
+
+fn all_posts(state: State) -> List<Post> {
+  state.clients.all().values().flat_map(client => client.posts())
+}
+
+pub data QueueShortfall { client: Text, queue: Text, outrun_seconds: Hundredths, worst: Worst }
+pub data Worst { at: Text, waiting: Int, staffed: Int }
+pub data ShortInterval { start: Text, end: Text, queues: List<QueueShortfall> = [] }
+
+// Has only the intervals in which some queue outran its staffing.
+pub data ShortfallReport is Json {
+  shift: Text,
+  day: Day,
+  is_over: Bool,
+  intervals: List<ShortInterval>,
+}
+
+// Each queue is taken alone, so that agents who are idle on one can't hide callers on another.
+pub fn shortfalls(state: State, id: Str, asked: Asked) -> ShortfallReport {
+  shift = error.found(state.shifts.get(id))
+  whole = shift.on(asked.day)
+  span = asked.so_far(whole)
+  roster = history.roster(state, all_posts(state), span)
+  intervals = span.intervals(asked.interval)
+  clock = shift.clock
+
+  var listed =
+    intervals.map(it => ShortInterval { start: clock.format(it.start), end: clock.format(it.end) })
+  for row in state.clients.all() {
+    for post in row.value().posts() {
+      waits = history.waits(state, post.queue, span, asked.now)
+      outruns = outrun.find(span, waits, roster.staffed([post]))
+      for i, interval in intervals {
+        short = Shortfall.during(interval, outruns) else continue
+        listed[i].queues.push(QueueShortfall {
+          client: row.key(),
+          queue: post.queue,
+          outrun_seconds: seconds(short.length.micros()),
+          worst: Worst {
+            at: clock.format(short.worst_at),
+            waiting: short.waiting,
+            staffed: short.staffed,
+          },
+        })
+      }
+    }
+  }
+
+  listed.retain(interval => not interval.queues.is_empty())
+  ShortfallReport { shift: id, day: asked.day, is_over: span == whole, intervals: listed }
 }

@@ -35,7 +35,7 @@ pub fn Workload.of(
 fn Workload.add_queue(edit self, queue: Str, calls: [Call], rules: Rules, now: Moment) {
   for call in calls {
     if call.first_queue() == queue { @incoming.push(Judged.of(call, rules, now)) }
-    @waits.append(call.waits.filter(wait => wait.queue == queue))
+    @waits.append(call.waits_in(queue))
   }
 }
 
