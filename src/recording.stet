@@ -21,6 +21,11 @@ pub fn record(edit state: State, events: [Event], now: Moment) -> Int {
 
     addition = match event.fact() {
       :call(id, call_event) => {
+        if call_event.action is :queued(queue) | :transferred(some(queue))
+            and not state.queues.has(queue) {
+          state.queues.insert(queue, Seen {})
+        }
+
         logs.get_or_insert_by(id, () => state.calls.get(id) else CallLog {}).add(call_event)
       }
       :agent(key, change) => add_status(edit state, key, change)

@@ -212,6 +212,27 @@ test "a queue that outruns its agents is listed, however many are idle on the ne
   })
 }
 
+test "a queue with no client is shown apart, until it's given one" {
+  with_server(() => {
+    define_night_shift()
+    post_call(phone(), "c", "2027-02-01T23:00:00+08:00", [
+      (0, "queued new"),
+      (9, "transferred newer"),
+      (15, "answered ann"),
+    ])
+    post_call(phone(), "d", "2027-02-01T21:59:00+08:00", [(0, "queued gone"), (9, "hung_up")])
+    report = supervisor().get("/shifts/night/days/2027-02-01")
+    expect report.int_at("total.answering.incoming") == 0
+    expect report.int_at("unassigned_queues.size") == 2
+    expect report.int_at("unassigned_queues.0.queue.arrived_new") == 1
+
+    define("acme", definition(["new"]))
+    restated = supervisor().get("/shifts/night/days/2027-02-01")
+    expect restated.int_at("total.answering.incoming") == 1
+    expect restated.text_at("unassigned_queues.0.name") == "newer"
+  })
+}
+
 test "shifts are for supervisors" {
   with_server(() => {
     define_night_shift()

@@ -1,6 +1,7 @@
 // The reports. Each is counted afresh from the events, and stops at the present until it `is_over`.
 import error
 import json { Json }
+import ./flow { Flow }
 import ./history
 import ./hundredths { Hundredths, seconds }
 import ./judging { Rules }
@@ -45,6 +46,7 @@ pub fn client_day(state: State, id: Str, asked: Asked) -> DayReport {
 }
 
 pub data ClientShare { client: Text, total: Figures }
+pub data Unassigned { name: Text, queue: Flow }
 
 // `total` and `intervals` are of all the clients' calls, each judged by its own client's rules.
 pub data ShiftReport is Json {
@@ -54,6 +56,7 @@ pub data ShiftReport is Json {
   total: Figures,
   intervals: List<Figures>,
   clients: List<ClientShare>,
+  unassigned_queues: List<Unassigned>,
 }
 
 pub fn shift_day(state: State, id: Str, asked: Asked) -> ShiftReport {
@@ -78,7 +81,18 @@ pub fn shift_day(state: State, id: Str, asked: Asked) -> ShiftReport {
     total: center.figures(span, shift.clock),
     intervals: span.intervals(asked.interval).map(it => center.figures(it, shift.clock)),
     clients,
+    unassigned_queues: unassigned(state, span, asked.now),
   }
+}
+
+// With no client there are no rules to judge a queue's calls by, but they mustn't go unnoticed.
+fn unassigned(state: State, span: Span, now: Moment) -> List<Unassigned> {
+  state.queues.all().keys().filter_map(name => {
+    if state.clients.count_by(it => it.queue, name) > 0 { return none }
+    flow = Flow.during(span, history.waits(state, name, span, now))
+    was_used = flow.waiting_at_start + flow.arrived_new + flow.arrived_by_transfer > 0
+    if was_used { Unassigned { name, queue: flow } } else { none }
+  })
 }
 
 fn all_posts(state: State) -> List<Post> {

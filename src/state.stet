@@ -13,6 +13,7 @@ pub type State {
   pub shifts: store.Table<Text, Shift> = store.Table(),
   pub keys: store.Table<Text, Key, store.InMemory, KeyIndexes> = store.Table(),
   pub calls: store.Table<Text, CallLog, store.OnDisk, CallIndexes> = store.Table(),
+  pub queues: store.Table<Text, Seen> = store.Table(),  // every one that a call was sent to
   pub statuses: store.Table<StatusKey, StatusChange, store.OnDisk, StatusIndexes> = store.Table(),
   pub queue_agents: store.Table<(Text, Text), Seen> = store.Table(),  // by queue, and then agent
 }
@@ -46,7 +47,7 @@ pub State is saved_state.Stored {
   }
 
   fn rules(before: State, after: State, edit tx: Tx) {
-    State { clients, shifts, keys, calls, statuses, queue_agents } = after
+    State { clients, shifts, keys, calls, queues: _, statuses, queue_agents } = after
 
     is_admin = tx.role == access.admin_role
     only_admin_sets_up = clients.all_changes(before.clients, (_, _, _) => is_admin)
