@@ -6,6 +6,7 @@ import ./history
 import ./hundredths { Hundredths, seconds }
 import ./judging { Rules }
 import ./local_clock { Day }
+import ./names { Names }
 import ./outrun { Shortfall }
 import ./roster { Post, StaffedStatuses }
 import ./span { Span }
@@ -22,6 +23,7 @@ pub data DayReport is Json {
   client: Text,
   day: Day,
   is_over: Bool,
+  queues: Names,
   rules: Rules,
   staffed_statuses: StaffedStatuses,
   total: Figures,
@@ -38,6 +40,7 @@ pub fn client_day(state: State, id: Str, asked: Asked) -> DayReport {
     client: id,
     day: asked.day,
     is_over: span == whole,
+    queues: client.queues,
     rules: client.rules,
     staffed_statuses: client.staffed_statuses,
     total: work.figures(span, client.clock),

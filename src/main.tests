@@ -1,0 +1,141 @@
+// Tests of the whole server under races, faults and hostile callers.
+import tasks
+import server/access_test { Customer }
+import server/request_search
+import server/scenarios { TestClient, power_loss, start }
+import ./sample_clients { define, define_night_shift, definition, new_york }
+import ./sample_events { call_events, post_call, post_statuses, status_events }
+import ./scene { admin, batch, client_key, holder, phone, supervisor, with_server }
+
+with scenarios
+
+const night = "2027-02-01T22:00:00+08:00"
+
+// Three batches. Each has a part of one call, and they all have the same change of status.
+fn overlapping_batches() -> List<Text> {
+  status = status_events("ann", night, [(0, "available sales")])
+  steps = [(0, "queued sales"), (10, "answered ann"), (70, "hung_up")]
+  call_events("c", night, steps).map(event => batch([event] + status))
+}
+
+fn expect_one_whole_call(reader: TestClient) {
+  report = reader.get("/clients/acme/days/2027-02-01?interval_minutes=60")
+  expect report.int_at("total.answering.incoming") == 1
+  expect report.json_at("total.answering.talk_seconds") == "60.00"
+  expect report.json_at("intervals.14.staffing.average_agents") == "1.00"
+}
+
+test "batches that are posted at the same time lose and repeat nothing" {
+  with_server(() => {
+    define("acme", definition(["sales"]))
+    pbx = phone()
+    batches = overlapping_batches()
+    simulate(only: [], () => {
+      receipts = tasks.map_index(6, i => pbx.post("/events", batches[i % 3]))
+      expect receipts.sum(receipt => receipt.int_at("added")) == 4
+    })
+
+    expect_one_whole_call(admin())
+  })
+}
+
+test "a report shows all of a batch that's being posted, or none of it" {
+  with_server(() => {
+    define("acme", definition(["sales", "help"]))
+    pbx = phone()
+    both =
+      call_events("a", night, [(0, "queued sales")]) + call_events("b", night, [(0, "queued help")])
+    simulate(only: [], () => {
+      (_, report) = tasks.all(
+        () => pbx.post("/events", batch(both)),
+        () => admin().get("/clients/acme/days/2027-02-01"),
+      )
+      expect report.int_at("total.answering.incoming") is 0 | 2
+    })
+  })
+}
+
+test "of two clients that claim a queue at the same time, one gets it" {
+  with_server(() => {
+    simulate(only: [], () => {
+      replies = tasks.map_index(2, i => admin().put("/clients/c{i}", definition(["sales"])))
+      expect replies.map(reply => reply.status()).sorted() == [200, 409]
+    })
+  })
+}
+
+test "whatever fails, an acknowledged event is kept, and one that's sent again counts once" {
+  set_time_limit(120s)
+  with_server(() => {
+    define("acme", definition(["sales"]))
+    pbx = phone()
+    batches = overlapping_batches()
+    var acknowledged = List<Bool>()
+    simulate(() => {
+      acknowledged = tasks.map_index(3, i => pbx.post("/events", batches[i]).end is :status(200))
+    })
+
+    power_loss()
+    start([])
+    for i, body in batches {
+      added = pbx.post("/events", body).int_at("added")
+      if acknowledged[i] { expect added == 0 }
+    }
+
+    expect_one_whole_call(admin())
+  })
+}
+
+fn set_up_customer(name: Str) -> Customer {
+  queue = "{name}-sales"
+  define(name, definition([queue], new_york))
+  define_night_shift()
+  pbx = phone()
+  boss = supervisor()
+  post_statuses(pbx, "{name}-agent", night, [
+    (0, "on_call {queue} {name}-help"),
+    (5, "wrap_up {queue}"),
+    (9, "offline"),
+  ])
+  post_call(pbx, "{name}-call", night, [(0, "queued {queue}")])
+
+  client = holder(name, client_key(name))
+  expect client.get("/clients/{name}/days/2027-02-01?interval_minutes=60").status() == 200
+  for path in [
+    "/calls/{name}-call",
+    "/calls?only=waiting",
+    "/shifts/night/days/2027-02-01?interval_minutes=60",
+    "/shifts/night/days/2027-02-01/shortfalls?interval_minutes=60",
+  ] {
+    expect boss.get(path).status() == 200
+  }
+
+  spare_key = client_key(name)
+  Customer {
+    people: [client],
+    staff: [admin(), boss, pbx],
+    staff_only: ["/keys/*", "/shifts/*", "/calls/*", "/events", "PUT /clients/:client"],
+    leavers: [
+      (
+        holder("{name}-spare", spare_key),
+        admin().new_request("DELETE", "/keys/{spare_key.text_at("id")}", ""),
+      ),
+    ],
+  }
+}
+
+test "each route keeps clients apart" {
+  set_time_limit(5m)
+  access_test.run(with_server, set_up_customer)
+}
+
+// The search sends its requests as a customer's people, and here only the staff can write.
+fn set_up_everyone(name: Str) -> Customer {
+  customer = set_up_customer(name)
+  Customer { people: customer.staff + customer.people }
+}
+
+test "no request breaks a rule or gets a 500" (seed: request_search.Seed) {
+  set_time_limit(5m)
+  request_search.run(with_server, seed, set_up_everyone)
+}
