@@ -35,7 +35,7 @@ pub fn record(edit state: State, events: [Event], now: Moment) -> Int {
   }
 
   // A call is written once for the batch, since each write rebuilds it for the indexes.
-  for id, log in logs { state.calls.put(id, log) }
+  for id, log in take logs { state.calls.put(id, log) }
 
   added
 }
