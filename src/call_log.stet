@@ -54,8 +54,14 @@ pub CallIndexes is store.Indexes<Text, CallLog> {
     }
 
     if not whole.set_aside.is_empty() { @concern.add((Concern.irregular.name, whole.arrived())) }
+
+    // A caller who left the queue by a transfer may be unanswered still.
+    latest = whole.waits[whole.waits.size - 1]
+    if latest.exit is none or whole.outcome is :waiting {
+      @concern.add((Concern.waiting.name, latest.entered))
+    }
+
     for wait in whole.waits {
-      if wait.exit is none { @concern.add((Concern.waiting.name, wait.entered)) }
       left = wait.exit?.at else end_of_time
       if left - wait.entered <= brief_wait {
         @brief_wait_entered.add((wait.queue, wait.entered))

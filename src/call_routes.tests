@@ -60,3 +60,10 @@ test "a long list comes in pages, oldest first" {
     expect rest.int_at("calls.size") == 1 and rest.text_at("calls.0.id") == "c0"
   })
 }
+
+test "a call that was sent out of its queue and never heard of again is listed as waiting" {
+  with_server(() => {
+    post_call(phone(), "c", night, [(0, "queued sales"), (9, "transferred")])
+    expect supervisor().get("/calls?only=waiting").text_at("calls.0.id") == "c"
+  })
+}
