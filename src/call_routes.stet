@@ -11,7 +11,7 @@ import ./names { Name }
 import ./state { database }
 
 pub fn add_routes(edit router: http.Router<Text>) {
-  router.read("GET /calls/:id", show)
+  router.read("GET /calls/:id*", show)
   router.read("GET /calls", list)
 }
 
@@ -50,8 +50,8 @@ fn Rebuilt.of(whole: Call) -> Rebuilt {
   }
 }
 
-fn show(_: Supervisor, request: Request, id: Name) -> CallView {
-  database.read(request, state => CallView.of(id, error.found(state.calls.get(id))))
+fn show(_: Supervisor, request: Request, id: http.WithSlashes) -> CallView {
+  database.read(request, state => CallView.of(id.text, error.found(state.calls.get(id.text))))
 }
 
 data Search is http.Query { only: Concern, cursor: Text = "" }

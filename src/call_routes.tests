@@ -67,3 +67,15 @@ test "a call that was sent out of its queue and never heard of again is listed a
     expect supervisor().get("/calls?only=waiting").text_at("calls.0.id") == "c"
   })
 }
+
+test "a call's id may have a slash, and its times may have nanoseconds" {
+  entry =
+    `{"id":"1","at":"2027-02-01T14:00:00.123456789Z","type":"queued","call":"SIP/42","queue":"q"}`
+  with_server(() => {
+    expect phone().post("/events", batch([entry])).int_at("added") == 1
+    expect phone().post("/events", batch([entry])).int_at("added") == 0
+    expect supervisor().get("/calls/SIP%2F42").text_at("rebuilt.waits.0.entered")
+      == "2027-02-01T14:00:00.123456Z"
+    expect supervisor().get("/calls/{"x".repeat(4_000)}").status() == 404
+  })
+}
