@@ -15,8 +15,8 @@ pub type OffsetChanges = List<OffsetChange>
 // `offset_minutes` applies until the first change.
 pub data LocalClock is Json { offset_minutes: Offset, changes: OffsetChanges = [] }
 
-// A date that has a next day.
-pub type Day = Date where it.year < 9999
+// A date whose start and end can be written in RFC 3339, by any clock.
+pub type Day = Date where 0 < it.year < 9999
 
 fn LocalClock.offset_at(self, moment: Moment) -> Offset {
   @changes.last_where(change => change.at <= moment)?.offset_minutes else @offset_minutes

@@ -151,7 +151,7 @@ test "a client reads its own days alone, by any real date" {
       == 96
     expect acme.get("/clients/acme/days/2027-02-01?interval_minutes=0").status() == 400
     for (date, status) in [
-      ("0000-01-01", 200),
+      ("0001-01-01", 200),
       ("9998-12-31", 404),
       ("9999-12-31", 404),
       ("2027-02-30", 404),
@@ -240,5 +240,14 @@ test "shifts are for supervisors" {
     expect supervisor().get("/shifts").int_at("shifts.night.clock.offset_minutes") == 480
     expect supervisor().get("/shifts/morning/days/2027-02-01").status() == 404
     expect holder("acme", client_key("acme")).get("/shifts/night/days/2027-02-01").status() == 403
+  })
+}
+
+test "the earliest day can be read by any clock" {
+  offset = each(-720, 840)
+  with_server(() => {
+    define("acme", definition(["sales"], "\{\"offset_minutes\":{offset}}"))
+    expect day("acme", "0001-01-01").text_at("total.start").starts_with("0001-01-01T00:00:00")
+    expect day("acme", "0000-01-01").status() == 404
   })
 }
