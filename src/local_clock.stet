@@ -22,10 +22,6 @@ fn LocalClock.offset_at(self, moment: Moment) -> Offset {
   @changes.last_where(change => change.at <= moment)?.offset_minutes else @offset_minutes
 }
 
-spec fn LocalClock.offset_after(self, changes: Int) -> Int {
-  @changes.get(changes - 1)?.offset_minutes else @offset_minutes
-}
-
 // What the clock shows at a moment, in microseconds since it showed the start of 1970.
 spec fn LocalClock.shows(self, moment: Moment) -> Int {
   moment.micros() + @offset_at(moment) * 60_000_000
@@ -48,8 +44,6 @@ fn LocalClock.first_reaches(self, shown: Moment) -> Moment {
 
   var first = shown - 1m * @offset_minutes
   for done, change in @changes {
-    invariant first.micros() + @offset_after(done) * 60_000_000 >= shown.micros()
-    invariant done == 0 or @changes[done - 1].at <= first
     invariant every earlier: Moment {
       if earlier < first and (done == @changes.size or earlier < @changes[done].at) {
         @shows(earlier) < shown.micros()
