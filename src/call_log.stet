@@ -12,7 +12,8 @@ pub type Addition = added | duplicate | id_reused | full
 pub fn CallLog.add(edit self, event: CallEvent) -> Addition {
   claim if result is :added { @events == old @events + [event] } else { @events == old @events }
   claim if result is :duplicate { @events.has(event) }
-  claim if result is :added { (old @events).all(known => known.id != event.id) }
+  claim (result is :added)
+    == ((old @events).all(known => known.id != event.id) and old @events.size < max_events)
 
   if @events.first_where(it => it.id == event.id) is some(known) {
     return if known == event { :duplicate } else { :id_reused }
