@@ -8,9 +8,12 @@ import ./reports { Asked, DayReport, ShiftReport, ShortfallReport }
 import ./state { database }
 
 pub fn add_routes(edit router: http.Router<Text>) {
-  router.read("GET /clients/:client/days/:day", client_day)
-  router.read("GET /shifts/:shift/days/:day", shift_day)
-  router.read("GET /shifts/:shift/days/:day/shortfalls", shortfalls)
+  // A very busy night takes longer than a request's usual share, so it goes on behind other work.
+  router.with(http.Options { slow: :finish }, group => {
+    group.read("GET /clients/:client/days/:day", client_day)
+    group.read("GET /shifts/:shift/days/:day", shift_day)
+    group.read("GET /shifts/:shift/days/:day/shortfalls", shortfalls)
+  })
 }
 
 type IntervalMinutes = Int where it == 15 or it == 30 or it == 60, "must be 15, 30 or 60"
