@@ -26,3 +26,41 @@ SPEC.md is a brief, so these were decided without the owner.
 6. An event that was acknowledged is never lost, and one that's sent late or twice gives the same
    figures as one that's sent once and on time.
 7. No client sees another client's figures.
+
+## Other rules
+**Events**
+- An event's id need only be unique within its call or its agent. A repeat is a duplicate if it says
+  the same, and 409 `id_reused` if it doesn't. An event can't be corrected or removed.
+- A time before 1970, or over an hour ahead of the server's clock, is 400 `bad_time`. Times are kept
+  to the microsecond.
+- Events with the same time go by `sequence`. After that, a call's go in their likeliest order (queue,
+  answer, hold, resume, hang-up), and an agent's by id.
+- A name or an id has 1 to 100 bytes. A call has at most 1,000 events, a client or a status 200 queues,
+  and a clock 500 changes. A rule's time is at most a week.
+
+**Calls**
+- A call that never entered a queue is in no report. An event that doesn't fit its call, such as a
+  hold in the queue, is set aside. Both make the call irregular.
+- The wait for an answer runs from the first queue entry, through any transfers, to the first answer.
+  Nothing after that changes the verdict.
+- Entering another queue is a transfer, whether it's posted as `queued` or `transferred`. Entering the
+  queue that the call is already waiting in changes nothing.
+- A caller who is still waiting is pending, and late once they can be neither prompt nor a very short
+  hang-up. A call whose hang-up was lost goes on waiting, in every later day, until that's posted.
+- A request for a callback leaves the queue, and is never a very short hang-up. Calling back someone who
+  didn't ask for it leaves their call abandoned.
+- Talk and hold times leave out a stretch that hasn't ended.
+
+**Staffing**
+- A status lasts until the agent's next one, however long that is.
+- An agent on several queues counts once in a client's figures, and once in a shift's total.
+
+**Days and shifts**
+- A period includes its start and not its end. Intervals are counted from the start of the day or shift.
+- A local time that the clock skips is reached as it jumps, and one that it repeats is reached the first
+  time around. The last offset that was supplied applies from then on.
+- A shift that ends at the time that it starts lasts a whole day. Shifts may overlap.
+- A report stops at the present. A day or a shift that hasn't begun is 404 `not_begun`.
+- A queue belongs to one client. Giving it to another gives them its past calls too. One with no client
+  is left out of a shift's totals and shortfalls, and listed under `unassigned_queues`.
+- Figures are rounded to hundredths, with a half going up, after they've been added up.
