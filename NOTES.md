@@ -3,9 +3,6 @@
 ## Open questions
 SPEC.md is a brief, so these were decided without the owner.
 
-1. **When has a queue outrun its staffing?** Taken as: whenever more callers are waiting in it than
-   agents are staffing it, by the client's definition of staffing. An agent who serves several
-   queues counts in full on each, so shared agents can hide a shortfall.
 2. **How does the phone system report a callback?** The brief lists no event for one. Taken as: the
    hang-up says that the caller asked for one, and a `called_back` event says when they were reached.
 3. **Does a transfer keep its call id?** Taken as yes. If the phone system gives each leg an id of
@@ -26,6 +23,10 @@ SPEC.md is a brief, so these were decided without the owner.
 6. An event that was acknowledged is never lost, and one that's sent late or twice gives the same
    figures as one that's sent once and on time.
 7. No client sees another client's figures.
+8. If a caller waits past the client's limit in a queue with nobody free, supervisors see that
+   interval, however many agents are signed in.
+9. A queue isn't listed as a shortfall when every wait is within the limit and callers never
+   outnumber the agents staffing it.
 
 ## Other rules
 **Events**
@@ -54,6 +55,10 @@ SPEC.md is a brief, so these were decided without the owner.
 **Staffing**
 - A status lasts until the agent's next one, however long that is.
 - An agent on several queues counts once in a client's figures, and once in a shift's total.
+
+**Shortfalls**
+- A caller is no longer waiting at the moment that they leave, so a wait of just the limit isn't past it.
+- A queue is listed however briefly it was outrun, even if its `outrun_seconds` rounds to 0.00.
 
 **Days and shifts**
 - A period includes its start and not its end. Intervals are counted from the start of the day or shift.

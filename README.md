@@ -55,7 +55,7 @@ An admin may do all that a supervisor may. Reports take `?interval_minutes=` 15,
 | `GET /clients/:id/days/:date` | that client, supervisor | The business day that starts on that date: its `total` and its `intervals` |
 | `GET /shifts` | supervisor | The shifts' definitions |
 | `GET /shifts/:id/days/:date` | supervisor | The shift that starts on that date: its `total`, `intervals`, `clients` and `unassigned_queues` |
-| `GET /shifts/:id/days/:date/shortfalls` | supervisor | The intervals in which a queue had more callers waiting than agents staffing it |
+| `GET /shifts/:id/days/:date/shortfalls` | supervisor | The intervals in which a queue outran its staffing |
 | `GET /calls/:id` | supervisor | One rebuilt call |
 | `GET /calls?only=waiting` or `irregular` | supervisor | Calls still waiting, or with events that don't fit. Pass a page's `next` as `cursor` |
 | `GET /healthz` | anyone | Whether it's up |
@@ -84,6 +84,25 @@ same time. They may be sent in any order.
 - **`queue`** is about what happened in the queues during the period: who was waiting at its start and
   end, who arrived and who left. A transferred call arrives again here, as `arrived_by_transfer`.
 - **`staffing`** is the time that agents spent on those queues in the client's `staffed_statuses`.
+
+## Shortfalls
+A queue has outrun its staffing whenever either of these is true:
+- More callers are waiting in it than agents are staffing it.
+- More callers are waiting in it than agents are free on it, and at least one of those callers has
+  waited there for the client's `prompt_within_seconds` or longer.
+
+An agent is free on a queue while their status is `available` and names that queue, whatever the
+client's `staffed_statuses` are. A wait runs from the start of that stay in that queue, so a transfer
+starts a new one, and the edge of an interval or a shift doesn't.
+
+Each interval that's listed has these for each queue that was outrun:
+- **`outrun_seconds`** is for how long. A time when both are true counts once.
+- **`worst`** is the outrun moment when `waiting` less `available` was greatest, or the earliest if
+  there's a tie. It has its time `at`, the callers `waiting`, the free agents `available`, and the
+  agents staffing the queue, `staffed`.
+
+An agent on several queues counts in full on each, so shared agents can hide a shortfall. One free
+agent on two queues, with one caller waiting in each, leaves both unlisted.
 
 ## What's proved, and what's only tested
 | Rule | Proved | Only tested |

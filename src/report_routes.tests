@@ -206,9 +206,9 @@ test "a queue that outruns its agents is listed, however many are idle on the ne
     report = supervisor().get("/shifts/night/days/2027-02-01/shortfalls")
     expect report.int_at("intervals.size") == 2
     expect report.text_at("intervals.0.start") == "2027-02-01T23:30:00+08:00"
-    expect report.json_at("intervals.0.queues.0.outrun_seconds") == "20.00"
+    expect report.json_at("intervals.0.queues.0.outrun_seconds") == "80.00"
     expect report.json_at("intervals.1.queues")
-      == `[{"client":"acme","queue":"sales","outrun_seconds":60.00,"worst":{"at":"2027-02-02T00:00:30+08:00","waiting":2,"staffed":0}}]`
+      == `[{"client":"acme","queue":"sales","outrun_seconds":60.00,"worst":{"at":"2027-02-02T00:00:00+08:00","waiting":2,"available":0,"staffed":1}}]`
   })
 }
 

@@ -7,7 +7,7 @@ import ./hundredths { Hundredths, seconds }
 import ./judging { Rules }
 import ./local_clock { Day }
 import ./names { Names }
-import ./outrun { Shortfall }
+import ./outrun { Activity, Shortfall }
 import ./roster { Post, StaffedStatuses }
 import ./span { Span }
 import ./state { State }
@@ -103,7 +103,7 @@ fn all_posts(state: State) -> List<Post> {
 }
 
 pub data QueueShortfall { client: Text, queue: Text, outrun_seconds: Hundredths, worst: Worst }
-pub data Worst { at: Text, waiting: Int, staffed: Int }
+pub data Worst { at: Text, waiting: Int, available: Int, staffed: Int }
 pub data ShortInterval { start: Text, end: Text, queues: List<QueueShortfall> = [] }
 
 // Has only the intervals in which some queue outran its staffing.
@@ -127,8 +127,14 @@ pub fn shortfalls(state: State, id: Str, asked: Asked) -> ShortfallReport {
     intervals.map(it => ShortInterval { start: clock.format(it.start), end: clock.format(it.end) })
   for row in state.clients.all() {
     for post in row.value().posts() {
-      waits = history.waits(state, post.queue, span, asked.now)
-      outruns = outrun.find(span, waits, roster.staffed([post]))
+      activity = Activity {
+        waits: history.waits(state, post.queue, span, asked.now),
+        prompt_within: 1s * row.value().rules.prompt_within_seconds,
+        available: roster.available(post.queue),
+        staffed: roster.staffed([post]),
+      }
+
+      outruns = outrun.find(span, activity)
       for i, interval in intervals {
         short = Shortfall.during(interval, outruns) else continue
         listed[i].queues.push(QueueShortfall {
@@ -137,8 +143,9 @@ pub fn shortfalls(state: State, id: Str, asked: Asked) -> ShortfallReport {
           outrun_seconds: seconds(short.length.micros()),
           worst: Worst {
             at: clock.format(short.worst_at),
-            waiting: short.waiting,
-            staffed: short.staffed,
+            waiting: short.worst.waiting,
+            available: short.worst.available,
+            staffed: short.worst.staffed,
           },
         })
       }

@@ -41,3 +41,8 @@ pub fn Roster.staffed(self, posts: [Post]) -> List<Span> {
 
   counted.map(position => @duties[position].span)
 }
+
+// The stretches in which an agent was free on the queue, whatever its client counts as staffing.
+pub fn Roster.available(self, queue: Str) -> List<Span> {
+  @staffed([Post { queue, staffed_statuses: Set.of([Status.available]) }])
+}

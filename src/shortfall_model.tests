@@ -158,3 +158,27 @@ test "a queue with prompt waits and an agent for each caller isn't listed" (nigh
     }
   }
 }
+
+test "each shortfall's length and worst moment agree with the head counts" (night: Night) {
+  report = night.report()
+  for queue in Queue.all {
+    for start in interval_starts {
+      outrun = night.count_heads(queue, start).filter(it => {
+        it.waiting > if it.overdue == 0 { it.staffed } else { min(it.staffed, it.available) }
+      })
+
+      listed = entry(report, queue, start)
+      expect (listed is none) == outrun.is_empty()
+      short = listed else continue
+
+      worst = outrun.sorted_by(it => (it.available - it.waiting, it.second))[0]
+      expect short.outrun_seconds.units == 100 * outrun.size
+      expect short.worst == reports.Worst {
+        at: shown(worst.second),
+        waiting: worst.waiting,
+        available: worst.available,
+        staffed: worst.staffed,
+      }
+    }
+  }
+}

@@ -48,3 +48,77 @@ test "a swamped queue is listed, though it has more agents than callers" {
     expect listed() == ["22:00 sales 580 s, worst at 22:05:20: waiting 15, available 0, staffed 20"]
   })
 }
+
+test "a wait of just the limit isn't a shortfall, and a second more is" {
+  with_night(pbx => {
+    post_statuses(pbx, "ana", night, [(0, "on_call sales")])
+    post_call(pbx, "a", night, [(300, "queued sales"), (320, "answered ana")])
+    post_call(pbx, "b", night, [(2_100, "queued sales"), (2_121, "answered ana")])
+    expect listed() == ["22:30 sales 1 s, worst at 22:35:20: waiting 1, available 0, staffed 1"]
+  })
+}
+
+test "a long wait is a shortfall only while callers outnumber the free agents" {
+  with_night(pbx => {
+    post_statuses(pbx, "ana", night, [(0, "available sales")])
+    post_statuses(pbx, "bo", night, [(0, "wrap_up sales")])
+    post_call(pbx, "a", night, [(300, "queued sales"), (420, "hung_up")])
+    post_call(pbx, "b", night, [(360, "queued sales"), (370, "hung_up")])
+    expect listed() == ["22:00 sales 10 s, worst at 22:06:00: waiting 2, available 1, staffed 2"]
+  })
+}
+
+test "a wait runs on across the edge of an interval" {
+  with_night(pbx => {
+    post_statuses(pbx, "ana", night, [(0, "on_call sales")])
+    post_call(pbx, "c", night, [(1_770, "queued sales"), (1_840, "hung_up callback")])
+    expect listed() == [
+      "22:00 sales 10 s, worst at 22:29:50: waiting 1, available 0, staffed 1",
+      "22:30 sales 40 s, worst at 22:30:00: waiting 1, available 0, staffed 1",
+    ]
+  })
+}
+
+test "a wait runs on across the start of the shift" {
+  with_night(pbx => {
+    post_statuses(pbx, "ana", night, [(-60, "on_call sales")])
+    post_call(pbx, "c", night, [(-15, "queued sales"), (30, "hung_up")])
+    expect listed() == ["22:00 sales 25 s, worst at 22:00:05: waiting 1, available 0, staffed 1"]
+  })
+}
+
+test "a transfer starts a new wait, and leaves the call prompt" {
+  with_night(pbx => {
+    post_statuses(pbx, "ana", night, [(0, "on_call sales help")])
+    post_call(pbx, "c", night, [
+      (300, "queued sales"),
+      (305, "answered ana"),
+      (600, "transferred help"),
+      (650, "answered ana"),
+    ])
+
+    expect listed() == ["22:00 help 30 s, worst at 22:10:20: waiting 1, available 0, staffed 1"]
+    shift = supervisor().get("/shifts/night/days/2026-12-01")
+    expect shift.int_at("total.answering.incoming") == 1
+    expect shift.int_at("total.answering.verdicts.prompt") == 1
+  })
+}
+
+test "a queue with nobody on it is listed, though its caller is answered promptly" {
+  with_night(pbx => {
+    start = "2026-12-02T00:10:00+08:00"
+    post_statuses(pbx, "ana", start, [(9, "available sales")])
+    post_call(pbx, "c1", start, [(0, "queued sales"), (12, "answered ana"), (240, "hung_up")])
+    expect listed() == ["00:00 sales 9 s, worst at 00:10:00: waiting 1, available 0, staffed 0"]
+  })
+}
+
+test "an available agent is free, even if the client doesn't count that as staffing" {
+  with_night(pbx => {
+    define("acme", definition(["sales"], new_york).replace(`"available", `, ""))
+    post_statuses(pbx, "ana", night, [(0, "available sales")])
+    post_statuses(pbx, "bo", night, [(0, "on_call sales"), (400, "away sales")])
+    post_call(pbx, "c", night, [(300, "queued sales"), (420, "hung_up")])
+    expect listed() == ["22:00 sales 20 s, worst at 22:06:40: waiting 1, available 1, staffed 0"]
+  })
+}
