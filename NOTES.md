@@ -1,16 +1,7 @@
 # Notes
 
 ## Open questions
-SPEC.md is a brief, so these were decided without the owner.
-
-2. **How does the phone system report a callback?** The brief lists no event for one. Taken as: the
-   hang-up says that the caller asked for one, and a `called_back` event says when they were reached.
-3. **Does a transfer keep its call id?** Taken as yes. If the phone system gives each leg an id of
-   its own, it has to post them all under the first, or each leg counts as an incoming call.
-4. **Whose call is one that's transferred between two clients' queues?** Taken as the first
-   client's. The second sees it only as an arrival in its queue.
-5. **Should a change of definitions restate past days?** Taken as yes: every report is worked out
-   from the events, by the client's current rules, clock and queues. No day is ever closed.
+None.
 
 ## Rules that must always hold
 1. A transferred call counts once as an incoming call.
@@ -46,8 +37,14 @@ SPEC.md is a brief, so these were decided without the owner.
   Nothing after that changes the verdict.
 - Entering another queue is a transfer, whether it's posted as `queued` or `transferred`. Entering the
   queue that the call is already waiting in changes nothing.
+- A transfer keeps its call id. If the phone system gives each leg an id of its own, it has to post
+  them all under the first, or each leg counts as an incoming call.
+- A call that's transferred between two clients' queues is the first client's. The second sees it only
+  as a stay in its queue.
 - A caller who is still waiting is pending, and late once they can be neither prompt nor a very short
   hang-up. A call whose hang-up was lost goes on waiting, in every later day, until that's posted.
+- A hang-up says whether the caller asked for a callback, and a `called_back` event says when they
+  were reached.
 - A request for a callback leaves the queue, and is never a very short hang-up. Calling back someone who
   didn't ask for it leaves their call abandoned.
 - Talk and hold times leave out a stretch that hasn't ended.
@@ -66,6 +63,8 @@ SPEC.md is a brief, so these were decided without the owner.
   time around. The last offset that was supplied applies from then on.
 - A shift that ends at the time that it starts lasts a whole day. Shifts may overlap.
 - A report stops at the present. A day or a shift that hasn't begun is 404 `not_begun`.
+- A change of definitions restates past days. Every report goes by the client's current rules, clock and
+  queues, and no day is ever closed.
 - A queue belongs to one client. Giving it to another gives them its past calls too. One with no client
   is left out of a shift's totals and shortfalls, and listed under `unassigned_queues`.
 - Figures are rounded to hundredths, with a half going up, after they've been added up.
