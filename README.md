@@ -114,9 +114,10 @@ agent on two queues, with one caller waiting in each, leaves both unlisted.
 | A client's own rules | The verdict on a rebuilt call follows the rules that it's judged by | Rebuilding the call's outcome, and picking its client's rules |
 | No event is lost or doubled | A call's log takes an event just when its id is new and there's room | Crashes, power cuts, full disks, simultaneous posts, order of sending, and agents' events |
 | Clients are kept apart | The check on a client's routes lets in only that client, a supervisor or an admin | Signing in, and that every route makes its check |
+| Long waits are seen, and calm queues aren't listed | From the waits and agents that were found, a queue is outrun at just the moments that the rule says, each counted once. So an interval has a shortfall if a caller waits past the limit with nobody free, and none if every wait is within the limit and callers never outnumber the staff | Finding the waits, the free and staffing agents, and the client's limit. Adding up `outrun_seconds`, picking `worst`, and putting them in the report |
 
-Staffing and shortfalls are only tested, against models. Every write is checked as it runs: only the
-phone system adds events, only an admin changes the setup, and no event is changed or removed.
+Staffing is only tested, against a model. Every write is checked as it runs: only the phone system
+adds events, only an admin changes the setup, and no event is changed or removed.
 
 test/busy_night.py runs the built server. On four cores, it took 200,000 calls with their agents'
 statuses in 25 s, and reported that shift in 1 s, using 150 MB. 600,000 calls took 4 to 6 s to

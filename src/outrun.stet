@@ -25,12 +25,66 @@ pub data Activity {
   staffed: List<Span>,    // and for each that the client counts as staffing
 } where prompt_within >= 0s
 
+spec fn is_waiting(wait: Wait, at: Moment) -> Bool {
+  wait.entered <= at and not (wait.exit is some(exit) and exit.at <= at)
+}
+
+// Heads, in exact numbers that are counted straight from the waits and the stretches.
+spec data Count { waiting: Int, overdue: Int, available: Int, staffed: Int }
+
+spec fn Heads.count(self) -> Count {
+  Count { waiting: @waiting, overdue: @overdue, available: @available, staffed: @staffed }
+}
+
+spec fn count_of(
+  waits: [Wait],
+  limit: Duration,
+  available: [Span],
+  staffed: [Span],
+  at: Moment,
+) -> Count {
+  Count {
+    waiting: waits.count(it => is_waiting(it, at)),
+    overdue: waits.count(it => is_waiting(it, at) and it.entered + limit <= at),
+    available: available.count(it => it.start <= at < it.end),
+    staffed: staffed.count(it => it.start <= at < it.end),
+  }
+}
+
+spec fn Activity.count_at(self, at: Moment) -> Count {
+  count_of(@waits, @prompt_within, @available, @staffed, at)
+}
+
+spec fn Activity.is_outrun_at(self, at: Moment) -> Bool {
+  count = @count_at(at)
+  count.waiting > count.staffed or (count.waiting > count.available and count.overdue >= 1)
+}
+
 data Step { at: Moment, change: Heads }
+
+spec fn total_by(steps: [Step], at: Moment) -> Count {
+  Count {
+    waiting: steps.sum(it => if it.at <= at { it.change.waiting } else { 0 }),
+    overdue: steps.sum(it => if it.at <= at { it.change.overdue } else { 0 }),
+    available: steps.sum(it => if it.at <= at { it.change.available } else { 0 }),
+    staffed: steps.sum(it => if it.at <= at { it.change.staffed } else { 0 }),
+  }
+}
 
 // Every change to the head count, in order of time.
 fn Activity.steps(self) -> List<Step> {
+  claim every j in 0..result.size {
+    every i in 0..j { result[i].at <= result[j].at }
+  }
+
+  claim every at: Moment { total_by(result, at) == @count_at(at) }
+
   var steps = List<Step>()
-  for wait in @waits {
+  for i, wait in @waits {
+    invariant every at: Moment {
+      total_by(steps, at) == count_of(@waits[..i], @prompt_within, [], [], at)
+    }
+
     due = wait.entered + @prompt_within
     steps.push(Step { at: wait.entered, change: Heads { waiting: 1 } })
     match wait.exit {
@@ -44,12 +98,20 @@ fn Activity.steps(self) -> List<Step> {
     }
   }
 
-  for stretch in @available {
+  for i, stretch in @available {
+    invariant every at: Moment {
+      total_by(steps, at) == count_of(@waits, @prompt_within, @available[..i], [], at)
+    }
+
     steps.push(Step { at: stretch.start, change: Heads { available: 1 } })
     steps.push(Step { at: stretch.end, change: Heads { available: -1 } })
   }
 
-  for stretch in @staffed {
+  for i, stretch in @staffed {
+    invariant every at: Moment {
+      total_by(steps, at) == count_of(@waits, @prompt_within, @available, @staffed[..i], at)
+    }
+
     steps.push(Step { at: stretch.start, change: Heads { staffed: 1 } })
     steps.push(Step { at: stretch.end, change: Heads { staffed: -1 } })
   }
@@ -65,27 +127,70 @@ pub data Outrun { span: Span, heads: Heads }
 pub fn find(span: Span, activity: Activity) -> List<Outrun> {
   claim result.all(outrun => outrun.heads.is_outrun())
 
+  // Each has the true head count.
+  claim every at: Moment {
+    every outrun in result {
+      if outrun.span.has(at) { outrun.heads.count() == activity.count_at(at) }
+    }
+  }
+
+  // A moment that's outrun is in exactly one, even if both reasons apply, and no other is in any.
+  claim every at: Moment {
+    result.count(it => it.span.has(at))
+      == if span.has(at) and activity.is_outrun_at(at) { 1 } else { 0 }
+  }
+
+  steps = activity.steps() + [Step { at: span.end, change: Heads {} }]
+  prove every at: Moment { total_by(steps, at) == activity.count_at(at) }
   var outruns = List<Outrun>(), since = span.start, heads = Heads {}
-  for step in activity.steps() {
-    if step.at >= span.end { break }
+  for i, step in steps {
+    invariant span.start <= since <= span.end
+    invariant if i == steps.size { since == span.end }
+    invariant every at: Moment {
+      if since <= at < span.end { total_by(steps[..i], at) == heads.count() }
+    }
+
+    invariant every at: Moment {
+      every outrun in outruns {
+        if outrun.span.has(at) { outrun.heads.count() == activity.count_at(at) }
+      }
+    }
+
+    invariant every at: Moment {
+      outruns.count(it => it.span.has(at))
+        == if span.start <= at < since and activity.is_outrun_at(at) { 1 } else { 0 }
+    }
 
     // The counts are looked at only once every step at `since` has been taken.
-    if step.at > since {
-      if heads.is_outrun() {
-        outruns.push(Outrun { span: Span { start: since, end: step.at }, heads })
+    until = min(step.at, span.end)
+    if until > since {
+      prove every j in i..steps.size { until <= steps[j].at }
+      prove every at: Moment {
+        if since <= at < until { heads.count() == activity.count_at(at) }
+      } by {
+        later_steps_add_nothing(steps, i, at)
       }
 
-      since = step.at
+      if heads.is_outrun() {
+        outruns.push(Outrun { span: Span { start: since, end: until }, heads })
+      }
+
+      since = until
     }
 
     heads.add(step.change)
   }
 
-  if since < span.end and heads.is_outrun() {
-    outruns.push(Outrun { span: Span { start: since, end: span.end }, heads })
+  outruns
+}
+
+proof fn later_steps_add_nothing(steps: [Step], taken: Int, at: Moment) {
+  require 0 <= taken <= steps.size
+  claim if every j in taken..steps.size { at < steps[j].at } {
+    total_by(steps, at) == total_by(steps[..taken], at)
   }
 
-  outruns
+  if taken < steps.size { later_steps_add_nothing(steps, taken + 1, at) }
 }
 
 // How long a queue was outrun during an interval. The worst of that time is when callers first
@@ -93,11 +198,53 @@ pub fn find(span: Span, activity: Activity) -> List<Outrun> {
 pub data Shortfall { length: Duration, worst_at: Moment, worst: Heads }
 
 pub fn Shortfall.during(interval: Span, outruns: [Outrun]) -> Shortfall? {
+  claim (result is not none) == outruns.any(it => interval.overlap(it.span) > 0s)
+
   within = outruns.filter(outrun => interval.overlap(outrun.span) > 0s)
   worst = try within.min_by(it => (it.heads.available - it.heads.waiting, it.span.start))
   Shortfall {
     length: 1us * within.sum(outrun => interval.overlap(outrun.span).micros()),
     worst_at: max(worst.span.start, interval.start),
     worst: worst.heads,
+  }
+}
+
+// A caller who waits past the limit with nobody free is seen, however many agents are signed in.
+pub proof fn long_wait_is_seen(
+  span: Span,
+  interval: Span,
+  activity: Activity,
+  wait: Wait,
+  at: Moment,
+) {
+  require span.has(at), interval.has(at), activity.waits.has(wait)
+  require is_waiting(wait, at), at - wait.entered >= activity.prompt_within
+  require activity.available.all(it => not it.has(at))
+
+  claim Shortfall.during(interval, find(span, activity)) is not none by {
+    prove activity.is_outrun_at(at)
+    prove find(span, activity).count(it => it.span.has(at)) == 1
+  }
+}
+
+// There's no shortfall if every wait is within the limit, and callers never outnumber the staff.
+pub proof fn calm_queue_has_none(span: Span, interval: Span, activity: Activity) {
+  require activity.waits.all(
+    it => (it.exit?.at else span.end) - it.entered <= activity.prompt_within
+  )
+  require every at: Moment {
+    if span.has(at) {
+      activity.count_at(at).waiting <= activity.count_at(at).staffed
+    }
+  }
+
+  claim Shortfall.during(interval, find(span, activity)) is none by {
+    prove every at: Moment {
+      if span.has(at) { activity.count_at(at).overdue == 0 }
+    }
+
+    prove every outrun in find(span, activity) {
+      find(span, activity).count(it => it.span.has(outrun.span.start)) == 0
+    }
   }
 }
