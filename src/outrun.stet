@@ -62,6 +62,7 @@ spec fn Activity.is_outrun_at(self, at: Moment) -> Bool {
 
 data Step { at: Moment, change: Heads }
 
+// What the steps add up to by `at`, including those at that very moment.
 spec fn total_by(steps: [Step], at: Moment) -> Count {
   Count {
     waiting: steps.sum(it => if it.at <= at { it.change.waiting } else { 0 }),
@@ -140,20 +141,16 @@ pub fn find(span: Span, activity: Activity) -> List<Outrun> {
       == if span.has(at) and activity.is_outrun_at(at) { 1 } else { 0 }
   }
 
+  // The last step changes nothing, but carries the sweep to the end of the span.
   steps = activity.steps() + [Step { at: span.end, change: Heads {} }]
   prove every at: Moment { total_by(steps, at) == activity.count_at(at) }
+
   var outruns = List<Outrun>(), since = span.start, heads = Heads {}
   for i, step in steps {
     invariant span.start <= since <= span.end
     invariant if i == steps.size { since == span.end }
     invariant every at: Moment {
       if since <= at < span.end { total_by(steps[..i], at) == heads.count() }
-    }
-
-    invariant every at: Moment {
-      every outrun in outruns {
-        if outrun.span.has(at) { outrun.heads.count() == activity.count_at(at) }
-      }
     }
 
     invariant every at: Moment {
@@ -164,7 +161,6 @@ pub fn find(span: Span, activity: Activity) -> List<Outrun> {
     // The counts are looked at only once every step at `since` has been taken.
     until = min(step.at, span.end)
     if until > since {
-      prove every j in i..steps.size { until <= steps[j].at }
       prove every at: Moment {
         if since <= at < until { heads.count() == activity.count_at(at) }
       } by {
@@ -223,7 +219,6 @@ pub proof fn long_wait_is_seen(
 
   claim Shortfall.during(interval, find(span, activity)) is not none by {
     prove activity.is_outrun_at(at)
-    prove find(span, activity).count(it => it.span.has(at)) == 1
   }
 }
 
@@ -239,10 +234,6 @@ pub proof fn calm_queue_has_none(span: Span, interval: Span, activity: Activity)
   }
 
   claim Shortfall.during(interval, find(span, activity)) is none by {
-    prove every at: Moment {
-      if span.has(at) { activity.count_at(at).overdue == 0 }
-    }
-
     prove every outrun in find(span, activity) {
       find(span, activity).count(it => it.span.has(outrun.span.start)) == 0
     }
