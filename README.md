@@ -121,4 +121,5 @@ adds events, only an admin changes the setup, and no event is changed or removed
 
 test/busy_night.py runs the built server. On four cores, it took 200,000 calls with their agents'
 statuses in 25 s, and reported that shift in 1 s, using 150 MB. 600,000 calls took 4 to 6 s to
-report.
+report. With the whole night in one queue, it listed the shortfalls of 300,000 calls, and 400,000 got
+507 `over_memory`.

@@ -10,7 +10,10 @@ fn Heads.is_outrun(self) -> Bool {
   @waiting > @staffed or (@waiting > @available and @overdue > 0)
 }
 
-fn Heads.add(edit self, change: Heads) {
+// Its fields are small because a busy queue has millions, which must fit in a request's memory.
+data Change { waiting: i8 = 0, overdue: i8 = 0, available: i8 = 0, staffed: i8 = 0 }
+
+fn Heads.add(edit self, change: Change) {
   @waiting += change.waiting
   @overdue += change.overdue
   @available += change.available
@@ -60,7 +63,7 @@ spec fn Activity.is_outrun_at(self, at: Moment) -> Bool {
   count.waiting > count.staffed or (count.waiting > count.available and count.overdue >= 1)
 }
 
-data Step { at: Moment, change: Heads }
+data Step { at: Moment, change: Change }
 
 // What the steps add up to by `at`, including those at that very moment.
 spec fn total_by(steps: [Step], at: Moment) -> Count {
@@ -87,14 +90,14 @@ fn Activity.steps(self) -> List<Step> {
     }
 
     due = wait.entered + @prompt_within
-    steps.push(Step { at: wait.entered, change: Heads { waiting: 1 } })
+    steps.push(Step { at: wait.entered, change: Change { waiting: 1 } })
     match wait.exit {
-      none => steps.push(Step { at: due, change: Heads { overdue: 1 } })
+      none => steps.push(Step { at: due, change: Change { overdue: 1 } })
       some(exit) if exit.at <= due =>
-        steps.push(Step { at: exit.at, change: Heads { waiting: -1 } })
+        steps.push(Step { at: exit.at, change: Change { waiting: -1 } })
       some(exit) => {
-        steps.push(Step { at: due, change: Heads { overdue: 1 } })
-        steps.push(Step { at: exit.at, change: Heads { waiting: -1, overdue: -1 } })
+        steps.push(Step { at: due, change: Change { overdue: 1 } })
+        steps.push(Step { at: exit.at, change: Change { waiting: -1, overdue: -1 } })
       }
     }
   }
@@ -104,8 +107,8 @@ fn Activity.steps(self) -> List<Step> {
       total_by(steps, at) == count_of(@waits, @prompt_within, @available[..i], [], at)
     }
 
-    steps.push(Step { at: stretch.start, change: Heads { available: 1 } })
-    steps.push(Step { at: stretch.end, change: Heads { available: -1 } })
+    steps.push(Step { at: stretch.start, change: Change { available: 1 } })
+    steps.push(Step { at: stretch.end, change: Change { available: -1 } })
   }
 
   for i, stretch in @staffed {
@@ -113,8 +116,8 @@ fn Activity.steps(self) -> List<Step> {
       total_by(steps, at) == count_of(@waits, @prompt_within, @available, @staffed[..i], at)
     }
 
-    steps.push(Step { at: stretch.start, change: Heads { staffed: 1 } })
-    steps.push(Step { at: stretch.end, change: Heads { staffed: -1 } })
+    steps.push(Step { at: stretch.start, change: Change { staffed: 1 } })
+    steps.push(Step { at: stretch.end, change: Change { staffed: -1 } })
   }
 
   steps.sort_by_int(step => step.at.micros())
@@ -142,7 +145,8 @@ pub fn find(span: Span, activity: Activity) -> List<Outrun> {
   }
 
   // The last step changes nothing, but carries the sweep to the end of the span.
-  steps = activity.steps() + [Step { at: span.end, change: Heads {} }]
+  var steps = activity.steps()
+  steps.push(Step { at: span.end, change: Change {} })
   prove every at: Moment { total_by(steps, at) == activity.count_at(at) }
 
   var outruns = List<Outrun>(), since = span.start, heads = Heads {}
