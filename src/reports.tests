@@ -3,94 +3,40 @@
 import json
 import random
 import time
+import ./answering { Answering, Outcomes, Verdicts }
+import ./call_stories { Doing, Length, Queue, Scene, Story, When, hour }
+import ./client { Client }
 import ./event { Event }
+import ./judging { Verdict }
 import ./recording
 import ./sample_clients { definition, new_york }
-import ./client
-import ./shift
+import ./shift { Shift }
 
-// Times are in seconds from 2026-11-01 00:00 UTC. New York's clocks go back six hours later.
-fn moment(seconds: Int) -> Moment { Moment.from_seconds(1_793_491_200 + seconds) }
-
-// A second before, on or after the hour, so that many things happen at the edge of an interval.
-type Hour = Int where 0 <= it <= 30
-type Nudge = Int where -1 <= it <= 1
-data When { hour: Hour, nudge: Nudge }
-
-fn When.seconds(self) -> Int { @hour * 3_600 + @nudge }
-
-table Length | seconds: Int {
-  instant    | 0
-  short      | 4
-  limit      | 20
-  over       | 21
-  an_hour    | 3_600
-  longer     | 3_601
-  a_day      | 86_400
-}
-
-type Queue = sales | help | desk  // The first two are acme's, and the last is zen's.
-
-fn Queue.client(self) -> Str {
-  if self is :desk { "zen" } else { "acme" }
-}
-
-type Ending = answered | hung_up | never_left
-data Leg { queue: Queue, wait: Length, talk: Length }
-
-// Every leg but the last is answered, and then transferred to the next.
-data Story { arrives: When, first: Leg, later: List<Leg>, ending: Ending }
-
-data Stay { queue: Queue, is_first: Bool, entered: Int, left: Int, ending: Ending }
-
-fn Story.stays(self) -> List<Stay> {
-  var stays = List<Stay>(), entered = @arrives.seconds()
-  for i, leg in [@first] + @later {
-    left = entered + leg.wait.seconds
-    ending: Ending = if i == @later.size { @ending } else { :answered }
-    stays.push(Stay { queue: leg.queue, is_first: i == 0, entered, left, ending })
-    entered = left + leg.talk.seconds
-  }
-
-  stays
-}
-
-fn Story.events(self, id: Int) -> List<Event> {
-  var steps = List<(Int, Text)>()
-  for stay in @stays() {
-    kind = if stay.is_first { "queued" } else { "transferred" }
-    steps.push((stay.entered, `"type":"` + kind + `","queue":"` + stay.queue.name + `"`))
-    match stay.ending {
-      :answered => steps.push((stay.left, `"type":"answered","agent":"ann"`))
-      :hung_up => steps.push((stay.left, `"type":"hung_up"`))
-      :never_left => {}
-    }
-  }
-
-  List.filled_by(steps.size, i => event(i, steps[i].0, "\"call\":\"{id}\",{steps[i].1}"))
-}
-
-fn event(n: Int, at: Int, members: Str) -> Event {
-  json.decode<Event>("\{\"id\":\"{n}\",\"sequence\":{n},\"at\":\"{moment(at)}\",{members}}")
+fn owner(queue: Queue) -> Str {
+  if queue is :desk { "zen" } else { "acme" }
 }
 
 // Each is an agent of its own, who serves two queues for a while and then goes away.
 data Stint { begins: When, length: Length, queues: (Queue, Queue) }
 
 fn Stint.events(self, id: Int) -> List<Event> {
-  queues = json.encode(Set.of([@queues.0.name, @queues.1.name]).keys())
-  members = "\"type\":\"agent_status\",\"agent\":\"{id}\",\"queues\":{queues},\"status\":"
-  [
-    event(0, @begins.seconds(), members + `"available"`),
-    event(1, @begins.seconds() + @length.seconds, members + `"away"`),
-  ]
+  List.filled_by(2, n => {
+    written = json.object()
+      .put("id", "{n}")
+      .put("at", @begins.moment() + @length.time * n)
+      .put("type", "agent_status")
+      .put("agent", "{id}")
+      .put("status", ["available", "away"][n])
+      .put("queues", Set.of([@queues.0.name, @queues.1.name]).keys())
+    json.decode<Event>(written.finish())
+  })
 }
 
 const now = Moment.from_seconds(2_000_000_000)
 
 fn state_after(stories: [Story], stints: [Stint], seed: u64) -> State {
   var events = List<Event>(), rng = random.new(seed), state = State {}
-  for id, story in stories { events.append(story.events(id)) }
+  for id, story in stories { events.append(story.events("{id}")) }
   for id, stint in stints { events.append(stint.events(id)) }
   distinct = events.size
   events.append(events.filter(_ => rng.below(4) == 0))
@@ -100,56 +46,146 @@ fn state_after(stories: [Story], stints: [Stint], seed: u64) -> State {
   for part in events.chunks(3) { added += recording.record(edit state, part, now) }
   expect added == distinct
 
-  state.clients.insert("acme", json.decode<client.Client>(definition(["sales", "help"], new_york)))
+  state.clients.insert("acme", json.decode<Client>(definition(["sales", "help"], new_york)))
   india = definition(["desk"], `{"offset_minutes":330}`, day_starts_at: "08:30")
-  state.clients.insert("zen", json.decode<client.Client>(india.replace(": 20,", ": 21,")))
+  state.clients.insert("zen", json.decode<Client>(india.replace(": 20,", ": 21,")))
   night = `{"clock":{"offset_minutes":480},"starts_at":"22:00","ends_at":"07:00"}`
-  state.shifts.insert("night", json.decode<shift.Shift>(night))
+  state.shifts.insert("night", json.decode<Shift>(night))
   state
 }
 
-data Model { stays: List<Stay>, stints: List<Stint> }
+// A call, as the client of its first queue sees it.
+data Incoming { scenes: List<Scene>, client: Text }
 
-fn Model.check(self, figures: Figures, clients: [Str], start: Int, end: Int) {
-  expect time.parse(figures.start) == moment(start) and time.parse(figures.end) == moment(end)
+fn Incoming.arrived(self) -> Moment { @scenes[0].from }
 
-  stays = @stays.filter(it => clients.has(it.queue.client()))
-  arrivals = stays.filter(it => start <= it.entered < end)
-  calls = arrivals.filter(it => it.is_first)
-  prompt = calls.count(it => {
-    it.ending is :answered and it.left - it.entered <= if it.queue is :desk { 21 } else { 20 }
-  })
-
-  counted = calls.count(it => not (it.ending is :hung_up and it.left - it.entered < 5))
-  expect figures.answering.incoming == calls.size
-  expect figures.answering.prompt_percent.map(it => it.units)
-    == if counted == 0 { none } else { (20_000 * prompt + counted) / (2 * counted) }
-
-  queue = figures.queue
-  expect queue.waiting_at_start == stays.count(it => it.is_waiting_before(start))
-  expect queue.arrived_new == calls.size
-  expect queue.arrived_by_transfer == arrivals.size - calls.size
-  expect queue.left_answered == stays.count(it => it.ending is :answered and start <= it.left < end)
-  expect queue.left_abandoned == stays.count(it => it.ending is :hung_up and start <= it.left < end)
-  expect queue.waiting_at_end == stays.count(it => it.is_waiting_before(end))
-
-  worked = @stints.sum(it => {
-    serves = clients.has(it.queues.0.client()) or clients.has(it.queues.1.client())
-    seconds_in = min(it.begins.seconds() + it.length.seconds, end) - max(it.begins.seconds(), start)
-    if serves and seconds_in > 0 { seconds_in } else { 0 }
-  })
-
-  expect figures.staffing.staffed_seconds.units == worked * 100
+// The scenes from when the caller first spoke to an agent or hung up.
+fn Incoming.after_wait(self) -> List<Scene> {
+  copy @scenes[@scenes.find_where(it => it.doing is :talking | :gone(_)) else @scenes.size..]
 }
 
-fn Stay.is_waiting_before(self, at: Int) -> Bool {
-  @entered < at and (@ending is :never_left or @left >= at)
+fn Incoming.ending(self) -> Doing? { @after_wait().first()?.doing }
+
+fn Incoming.waited(self) -> Duration { (@after_wait().first()?.from else now) - @arrived() }
+
+fn Incoming.is_short_hang_up(self) -> Bool { @ending() is some(:gone(false)) and @waited() < 5s }
+
+fn Incoming.verdict(self) -> Verdict {
+  is_in_time = @waited() <= if @client == "zen" { 21s } else { 20s }
+  match @ending() {
+    none => :late
+    some(:talking) => if is_in_time { :prompt } else { :late }
+    some(:gone(false)) => if @is_short_hang_up() { :excluded } else { :abandoned }
+    some(_) => if @after_wait() is [asked, reached, ..] and reached.from - asked.from <= 10m {
+      :prompt
+    } else {
+      :late
+    }
+  }
+}
+
+fn Incoming.micros_spent(self, doing: Doing) -> Int {
+  var micros = 0
+  for i in 1..@scenes.size {
+    if @scenes[i - 1].doing == doing { micros += (@scenes[i].from - @scenes[i - 1].from).micros() }
+  }
+
+  micros
+}
+
+// Rounds a half upward, and is none if there's nothing to divide by.
+fn share(part: Int, whole: Int) -> Hundredths? {
+  if whole == 0 { return none }
+  Hundredths.units(100 * part / whole + Int(2 * (100 * part % whole) >= whole))
+}
+
+fn in_seconds(micros: Int) -> Hundredths { share(micros, 1_000_000) else panic("it's not 0") }
+
+fn answering_of(calls: [Incoming]) -> Answering {
+  [prompt, late, abandoned, excluded, pending] =
+    Verdict.all.map(verdict => calls.count(it => it.verdict() == verdict)) else panic("there are 5")
+  waits = calls.filter(it => it.ending() is some(:talking)).map(it => it.waited().micros())
+  callbacks = calls.filter(it => it.ending() is some(:gone(true)))
+  Answering {
+    incoming: calls.size,
+    outcomes: Outcomes {
+      answered: waits.size,
+      hung_up: calls.count(it => it.ending() is some(:gone(false))),
+      asked_for_callback: callbacks.size,
+      waiting: calls.count(it => it.ending() is none),
+    },
+    verdicts: Verdicts { prompt, late, abandoned, excluded, pending },
+    prompt_percent: share(100 * prompt, calls.size - excluded - pending),
+    abandoned_percent: share(100 * abandoned, calls.size - excluded - pending),
+    short_hang_ups: calls.count(it => it.is_short_hang_up()),
+    callbacks_returned: callbacks.count(it => it.after_wait().size > 1),
+    transferred: calls.count(it => it.scenes[1..].any(at => at.doing is :waiting(_) | :in_transit)),
+    average_answer_seconds: share(waits.sum(), 1_000_000 * waits.size),
+    longest_answer_seconds: waits.max().map(micros => in_seconds(micros)),
+    talk_seconds: in_seconds(calls.sum(it => it.micros_spent(:talking))),
+    hold_seconds: in_seconds(calls.sum(it => it.micros_spent(:on_hold))),
+  }
+}
+
+data Stay { queue: Queue, is_first: Bool, entered: Moment, next: Scene? }
+
+fn Stay.is_waiting_before(self, at: Moment) -> Bool {
+  @entered < at and (@next is not some(next) or next.from >= at)
+}
+
+fn check_flow(flow: Flow, stays: [Stay], start: Moment, end: Moment) {
+  arrivals = stays.filter(it => start <= it.entered < end)
+  exits = stays.filter_map(it => it.next).filter(it => start <= it.from < end).map(it => it.doing)
+  expect flow.waiting_at_start == stays.count(it => it.is_waiting_before(start))
+  expect flow.arrived_new == arrivals.count(it => it.is_first)
+  expect flow.arrived_by_transfer == arrivals.count(it => not it.is_first)
+  expect flow.left_answered == exits.count(it => it is :talking)
+  expect flow.left_abandoned == exits.count(it => it is :gone(false))
+  expect flow.left_for_callback == exits.count(it => it is :gone(true))
+  expect flow.left_by_transfer == exits.count(it => it is :waiting(_) | :in_transit)
+  expect flow.waiting_at_end == stays.count(it => it.is_waiting_before(end))
+}
+
+data Model { calls: List<Incoming> = [], stays: List<Stay> = [], stints: List<Stint> }
+
+fn Model.of(stories: [Story], stints: [Stint]) -> Model {
+  var model = Model { stints }
+  for story in stories {
+    scenes = story.scenes()
+    model.calls.push(Incoming { scenes, client: owner(story.queue) })
+    for i, scene in scenes {
+      :waiting(queue) = scene.doing else continue
+      model.stays.push(Stay {
+        queue,
+        is_first: i == 0,
+        entered: scene.from,
+        next: scenes.get(i + 1),
+      })
+    }
+  }
+
+  model
+}
+
+fn Model.check(self, figures: Figures, clients: [Str], start: Moment, end: Moment) {
+  expect time.parse(figures.start) == start and time.parse(figures.end) == end
+  expect figures.answering
+    == answering_of(@calls.filter(it => clients.has(it.client) and start <= it.arrived() < end))
+  check_flow(figures.queue, @stays.filter(it => clients.has(owner(it.queue))), start, end)
+
+  worked = @stints.sum(it => {
+    serves = clients.has(owner(it.queues.0)) or clients.has(owner(it.queues.1))
+    time_in = min(it.begins.moment() + it.length.time, end) - max(it.begins.moment(), start)
+    if serves and time_in > 0s { time_in.micros() } else { 0 }
+  })
+
+  expect figures.staffing.staffed_seconds == in_seconds(worked)
 }
 
 fn Model.check_hours(self, intervals: [Figures], clients: [Str], first_hour: Int, end_hour: Int) {
   expect intervals.size == end_hour - first_hour
   for i, figures in intervals {
-    @check(figures, clients, (first_hour + i) * 3_600, (first_hour + i + 1) * 3_600)
+    @check(figures, clients, hour(first_hour + i), hour(first_hour + i + 1))
   }
 }
 
@@ -173,12 +209,12 @@ test "days and shifts agree with the calls' stories" (
   seed: u64,
 ) {
   state = state_after(stories, stints, seed)
-  model = Model { stays: stories.flat_map(story => story.stays()), stints }
+  model = Model.of(stories, stints)
 
   var incoming = 0
   for (client, date, first_hour, end_hour) in days {
     report = client_day(state, client, asked(date))
-    model.check(report.total, [client], first_hour * 3_600, end_hour * 3_600)
+    model.check(report.total, [client], hour(first_hour), hour(end_hour))
     model.check_hours(report.intervals, [client], first_hour, end_hour)
     incoming += report.total.answering.incoming
   }
@@ -187,10 +223,8 @@ test "days and shifts agree with the calls' stories" (
   expect incoming == stories.size
 
   night = shift_day(state, "night", asked("2026-11-01"))
-  model.check(night.total, ["acme", "zen"], 14 * 3_600, 23 * 3_600)
+  model.check(night.total, ["acme", "zen"], hour(14), hour(23))
   model.check_hours(night.intervals, ["acme", "zen"], 14, 23)
   expect night.clients.size == 2
-  for share in night.clients {
-    model.check(share.total, [share.client], 14 * 3_600, 23 * 3_600)
-  }
+  for part in night.clients { model.check(part.total, [part.client], hour(14), hour(23)) }
 }
