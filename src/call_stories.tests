@@ -25,7 +25,8 @@ pub table Length | time: Duration {
   a_day          | 24h
 }
 
-pub type Queue = sales | help | desk
+// One name begins with another, which a search by queue could confuse it with.
+pub type Queue = sales | help | sales_desk | spare
 
 pub type Doing = waiting(Queue) | talking | on_hold | in_transit | gone(wants_callback: Bool)
 

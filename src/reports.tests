@@ -1,61 +1,18 @@
 // Checks whole reports against a model. The model starts from the story of each call and counts
 // straight from that. The server gets only the stories' events, shuffled and with some sent twice.
 import json
-import random
 import time
+import ./agent_stories { Stint }
 import ./answering { Answering, Outcomes, Verdicts }
-import ./call_stories { Doing, Length, Queue, Scene, Story, When, hour }
-import ./client { Client }
-import ./event { Event }
+import ./call_stories { Doing, Queue, Scene, hour }
+import ./drawn_center { Account, Center, Terms, long_after, owner }
 import ./judging { Verdict }
-import ./recording
-import ./sample_clients { definition, new_york }
-import ./shift { Shift }
+import ./staffing { Staffing }
 
-fn owner(queue: Queue) -> Str {
-  if queue is :desk { "zen" } else { "acme" }
-}
-
-// Each is an agent of its own, who serves two queues for a while and then goes away.
-data Stint { begins: When, length: Length, queues: (Queue, Queue) }
-
-fn Stint.events(self, id: Int) -> List<Event> {
-  List.filled_by(2, n => {
-    written = json.object()
-      .put("id", "{n}")
-      .put("at", @begins.moment() + @length.time * n)
-      .put("type", "agent_status")
-      .put("agent", "{id}")
-      .put("status", ["available", "away"][n])
-      .put("queues", Set.of([@queues.0.name, @queues.1.name]).keys())
-    json.decode<Event>(written.finish())
-  })
-}
-
-const now = Moment.from_seconds(2_000_000_000)
-
-fn state_after(stories: [Story], stints: [Stint], seed: u64) -> State {
-  var events = List<Event>(), rng = random.new(seed), state = State {}
-  for id, story in stories { events.append(story.events("{id}")) }
-  for id, stint in stints { events.append(stint.events(id)) }
-  distinct = events.size
-  events.append(events.filter(_ => rng.below(4) == 0))
-  rng.shuffle(edit events)
-
-  var added = 0
-  for part in events.chunks(3) { added += recording.record(edit state, part, now) }
-  expect added == distinct
-
-  state.clients.insert("acme", json.decode<Client>(definition(["sales", "help"], new_york)))
-  india = definition(["desk"], `{"offset_minutes":330}`, day_starts_at: "08:30")
-  state.clients.insert("zen", json.decode<Client>(india.replace(": 20,", ": 21,")))
-  night = `{"clock":{"offset_minutes":480},"starts_at":"22:00","ends_at":"07:00"}`
-  state.shifts.insert("night", json.decode<Shift>(night))
-  state
-}
+const now = long_after
 
 // A call, as the client of its first queue sees it.
-data Incoming { scenes: List<Scene>, client: Text }
+data Incoming { scenes: List<Scene>, account: Account, terms: Terms }
 
 fn Incoming.arrived(self) -> Moment { @scenes[0].from }
 
@@ -68,18 +25,29 @@ fn Incoming.ending(self) -> Doing? { @after_wait().first()?.doing }
 
 fn Incoming.waited(self) -> Duration { (@after_wait().first()?.from else now) - @arrived() }
 
-fn Incoming.is_short_hang_up(self) -> Bool { @ending() is some(:gone(false)) and @waited() < 5s }
+fn Incoming.is_short_hang_up(self) -> Bool {
+  @ending() is some(:gone(false)) and @waited() < 1s * @terms.short_under.seconds
+}
 
 fn Incoming.verdict(self) -> Verdict {
-  is_in_time = @waited() <= if @client == "zen" { 21s } else { 20s }
+  is_in_time = @waited() <= 1s * @terms.prompt_within.seconds
   match @ending() {
     none => :late
     some(:talking) => if is_in_time { :prompt } else { :late }
-    some(:gone(false)) => if @is_short_hang_up() { :excluded } else { :abandoned }
-    some(_) => if @after_wait() is [asked, reached, ..] and reached.from - asked.from <= 10m {
-      :prompt
-    } else {
-      :late
+    some(:gone(false)) if @is_short_hang_up() =>
+      Verdict.from_name(@terms.short_counts_as.name) else panic("it's named for a verdict")
+    some(:gone(false)) => :abandoned
+    some(_) => @callback_verdict()
+  }
+}
+
+fn Incoming.callback_verdict(self) -> Verdict {
+  match @terms.callbacks {
+    :excluded => :excluded
+    :abandoned => :abandoned
+    :prompt_within(limit) => {
+      [asked, reached, ..] = @after_wait() else return :late
+      if reached.from - asked.from <= 1s * limit.seconds { :prompt } else { :late }
     }
   }
 }
@@ -146,13 +114,21 @@ fn check_flow(flow: Flow, stays: [Stay], start: Moment, end: Moment) {
   expect flow.waiting_at_end == stays.count(it => it.is_waiting_before(end))
 }
 
-data Model { calls: List<Incoming> = [], stays: List<Stay> = [], stints: List<Stint> }
+data Model {
+  center: Center,
+  calls: List<Incoming> = [],
+  stays: List<Stay> = [],
+  stints: List<Stint>,
+}
 
-fn Model.of(stories: [Story], stints: [Stint]) -> Model {
-  var model = Model { stints }
-  for story in stories {
+fn Model.of(center: Center) -> Model {
+  var model = Model { center, stints: center.agents.flat_map(agent => agent.stints()) }
+  for story in center.stories {
     scenes = story.scenes()
-    model.calls.push(Incoming { scenes, client: owner(story.queue) })
+    if owner(story.queue) is some(account) {
+      model.calls.push(Incoming { scenes, account, terms: center.terms(account) })
+    }
+
     for i, scene in scenes {
       :waiting(queue) = scene.doing else continue
       model.stays.push(Stay {
@@ -167,26 +143,51 @@ fn Model.of(stories: [Story], stints: [Stint]) -> Model {
   model
 }
 
-fn Model.check(self, figures: Figures, clients: [Str], start: Moment, end: Moment) {
-  expect time.parse(figures.start) == start and time.parse(figures.end) == end
-  expect figures.answering
-    == answering_of(@calls.filter(it => clients.has(it.client) and start <= it.arrived() < end))
-  check_flow(figures.queue, @stays.filter(it => clients.has(owner(it.queue))), start, end)
+fn Model.staffing(self, accounts: [Account], start: Moment, end: Moment) -> Staffing {
+  worked = @stints.sum(stint => {
+    counts = stint.queues.any(queue => {
+      owner(queue) is some(account)
+        and accounts.has(account)
+        and @center.terms(account).staffed_statuses.has(stint.status)
+    })
 
-  worked = @stints.sum(it => {
-    serves = clients.has(owner(it.queues.0)) or clients.has(owner(it.queues.1))
-    time_in = min(it.begins.moment() + it.length.time, end) - max(it.begins.moment(), start)
-    if serves and time_in > 0s { time_in.micros() } else { 0 }
+    time_in = min(stint.to else end, end) - max(stint.from, start)
+    if counts and time_in > 0s { time_in.micros() } else { 0 }
   })
 
-  expect figures.staffing.staffed_seconds == in_seconds(worked)
+  Staffing {
+    staffed_seconds: in_seconds(worked),
+    average_agents: share(worked, (end - start).micros()),
+  }
 }
 
-fn Model.check_hours(self, intervals: [Figures], clients: [Str], first_hour: Int, end_hour: Int) {
+fn Model.check(self, figures: Figures, accounts: [Account], start: Moment, end: Moment) {
+  calls = @calls.filter(it => accounts.has(it.account) and start <= it.arrived() < end)
+  stays = @stays.filter(it => owner(it.queue) is some(account) and accounts.has(account))
+  expect time.parse(figures.start) == start and time.parse(figures.end) == end
+  expect figures.answering == answering_of(calls)
+  check_flow(figures.queue, stays, start, end)
+  expect figures.staffing == @staffing(accounts, start, end)
+}
+
+fn Model.check_hours(
+  self,
+  intervals: [Figures],
+  accounts: [Account],
+  first_hour: Int,
+  end_hour: Int,
+) {
   expect intervals.size == end_hour - first_hour
   for i, figures in intervals {
-    @check(figures, clients, hour(first_hour + i), hour(first_hour + i + 1))
+    @check(figures, accounts, hour(first_hour + i), hour(first_hour + i + 1))
   }
+}
+
+fn Model.check_unassigned(self, listed: [Unassigned], start: Moment, end: Moment) {
+  stays = @stays.filter(it => it.queue is :spare)
+  was_used = stays.any(it => it.is_waiting_before(start) or start <= it.entered < end)
+  expect listed.map(it => it.name) == if was_used { ["spare"] } else { [] }
+  for spare in listed { check_flow(spare.queue, stays, start, end) }
 }
 
 fn asked(date: Str) -> Asked {
@@ -194,37 +195,36 @@ fn asked(date: Str) -> Asked {
 }
 
 // Each day, and the hours at which it starts and ends, worked out by hand.
-const days: List<(Text, Text, Int, Int)> = [
-  ("acme", "2026-10-31", -20, 4),
-  ("acme", "2026-11-01", 4, 29),
-  ("acme", "2026-11-02", 29, 53),
-  ("zen", "2026-10-31", -21, 3),
-  ("zen", "2026-11-01", 3, 27),
-  ("zen", "2026-11-02", 27, 51),
+const days: List<(Account, Text, Int, Int)> = [
+  (:acme, "2026-10-31", -20, 4),
+  (:acme, "2026-11-01", 4, 29),
+  (:acme, "2026-11-02", 29, 53),
+  (:zen, "2026-10-31", -21, 3),
+  (:zen, "2026-11-01", 3, 27),
+  (:zen, "2026-11-02", 27, 51),
 ]
 
-test "days and shifts agree with the calls' stories" (
-  stories: List<Story>,
-  stints: List<Stint>,
-  seed: u64,
-) {
-  state = state_after(stories, stints, seed)
-  model = Model.of(stories, stints)
+test "days and shifts agree with the calls' stories" (center: Center, seed: u64) {
+  state = center.state(seed)
+  model = Model.of(center)
 
   var incoming = 0
-  for (client, date, first_hour, end_hour) in days {
-    report = client_day(state, client, asked(date))
-    model.check(report.total, [client], hour(first_hour), hour(end_hour))
-    model.check_hours(report.intervals, [client], first_hour, end_hour)
+  for (account, date, first_hour, end_hour) in days {
+    report = client_day(state, account.name, asked(date))
+    model.check(report.total, [account], hour(first_hour), hour(end_hour))
+    model.check_hours(report.intervals, [account], first_hour, end_hour)
     incoming += report.total.answering.incoming
   }
 
   // However it was transferred, each call was counted on one day, for one client.
-  expect incoming == stories.size
+  expect incoming == center.stories.count(story => story.queue is not :spare)
 
   night = shift_day(state, "night", asked("2026-11-01"))
-  model.check(night.total, ["acme", "zen"], hour(14), hour(23))
-  model.check_hours(night.intervals, ["acme", "zen"], 14, 23)
-  expect night.clients.size == 2
-  for part in night.clients { model.check(part.total, [part.client], hour(14), hour(23)) }
+  model.check(night.total, Account.all, hour(14), hour(23))
+  model.check_hours(night.intervals, Account.all, 14, 23)
+  model.check_unassigned(night.unassigned_queues, hour(14), hour(23))
+  expect night.clients.map(it => it.client) == ["acme", "zen"]
+  for i, part in night.clients {
+    model.check(part.total, [Account.all[i]], hour(14), hour(23))
+  }
 }

@@ -1,0 +1,87 @@
+// A whole call center for tests to draw: two clients with terms of their own, calls and agents.
+import json
+import random
+import ./agent_stories { Agent }
+import ./call_stories { Queue, Story }
+import ./client { Client }
+import ./event { Event }
+import ./judging { CallbackRule, Deadline, Rules, ShortHangUpRule, ShortHangUps }
+import ./recording
+import ./roster { StaffedStatuses }
+import ./sample_clients { definition, new_york }
+import ./shift { Shift }
+import ./state { State }
+
+pub type Account = acme | zen
+
+pub table owner(queue: Queue) -> Account? {
+  :sales or :help => :acme
+  :sales_desk     => :zen
+  :spare          => none
+}
+
+// Each is one of the lengths that a story's scenes have.
+pub table Limit | seconds: judging.Seconds {
+  zero          | 0
+  five          | 5
+  twenty        | 20
+  an_hour       | 3_600
+}
+
+pub type Callbacks = excluded | abandoned | prompt_within(Limit)
+
+pub data Terms {
+  prompt_within: Limit,
+  short_under: Limit,
+  short_counts_as: ShortHangUpRule,
+  callbacks: Callbacks,
+  staffed_statuses: StaffedStatuses,
+}
+
+fn Terms.added_to(self, definition: Str) -> Client {
+  callbacks: CallbackRule = match @callbacks {
+    :excluded => :excluded
+    :abandoned => :abandoned
+    :prompt_within(limit) => :prompt_if_returned(Deadline { within_seconds: limit.seconds })
+  }
+
+  rules = Rules {
+    prompt_within_seconds: @prompt_within.seconds,
+    short_hang_ups: ShortHangUps {
+      under_seconds: @short_under.seconds,
+      count_as: @short_counts_as,
+    },
+    callbacks,
+  }
+
+  Client { ..json.decode<Client>(definition), rules, staffed_statuses: @staffed_statuses }
+}
+
+pub data Center { acme: Terms, zen: Terms, stories: List<Story>, agents: List<Agent> }
+
+pub fn Center.terms(self, account: Account) -> Terms {
+  if account is :acme { @acme } else { @zen }
+}
+
+pub const long_after = Moment.from_seconds(2_000_000_000)
+
+// What's stored once the events have been sent, shuffled and with some of them twice.
+pub fn Center.state(self, seed: u64) -> State {
+  var events = List<Event>(), rng = random.new(seed), state = State {}
+  for id, story in @stories { events.append(story.events("{id}")) }
+  for id, agent in @agents { events.append(agent.events("{id}")) }
+  distinct = events.size
+  events.append(events.filter(_ => rng.below(4) == 0))
+  rng.shuffle(edit events)
+
+  var added = 0
+  for part in events.chunks(3) { added += recording.record(edit state, part, long_after) }
+  expect added == distinct
+
+  state.clients.insert("acme", @acme.added_to(definition(["sales", "help"], new_york)))
+  india = definition(["sales_desk"], `{"offset_minutes":330}`, day_starts_at: "08:30")
+  state.clients.insert("zen", @zen.added_to(india))
+  night = `{"clock":{"offset_minutes":480},"starts_at":"22:00","ends_at":"07:00"}`
+  state.shifts.insert("night", json.decode<Shift>(night))
+  state
+}
