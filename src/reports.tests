@@ -4,15 +4,13 @@ import json
 import time
 import ./agent_stories { Stint }
 import ./answering { Answering, Outcomes, Verdicts }
-import ./call_stories { Doing, Queue, Scene, hour }
+import ./call_stories { Doing, Length, Nudge, Queue, Scene, hour }
 import ./drawn_center { Account, Center, Terms, long_after, owner }
 import ./judging { Verdict }
 import ./staffing { Staffing }
 
-const now = long_after
-
-// A call, as the client of its first queue sees it.
-data Incoming { scenes: List<Scene>, account: Account, terms: Terms }
+// A call, as the client of its first queue sees it `now`.
+data Incoming { scenes: List<Scene>, account: Account, terms: Terms, now: Moment }
 
 fn Incoming.arrived(self) -> Moment { @scenes[0].from }
 
@@ -23,7 +21,7 @@ fn Incoming.after_wait(self) -> List<Scene> {
 
 fn Incoming.ending(self) -> Doing? { @after_wait().first()?.doing }
 
-fn Incoming.waited(self) -> Duration { (@after_wait().first()?.from else now) - @arrived() }
+fn Incoming.waited(self) -> Duration { (@after_wait().first()?.from else @now) - @arrived() }
 
 fn Incoming.is_short_hang_up(self) -> Bool {
   @ending() is some(:gone(false)) and @waited() < 1s * @terms.short_under.seconds
@@ -32,7 +30,7 @@ fn Incoming.is_short_hang_up(self) -> Bool {
 fn Incoming.verdict(self) -> Verdict {
   is_in_time = @waited() <= 1s * @terms.prompt_within.seconds
   match @ending() {
-    none => :late
+    none => if is_in_time or @waited() < 1s * @terms.short_under.seconds { :pending } else { :late }
     some(:talking) => if is_in_time { :prompt } else { :late }
     some(:gone(false)) if @is_short_hang_up() =>
       Verdict.from_name(@terms.short_counts_as.name) else panic("it's named for a verdict")
@@ -46,8 +44,9 @@ fn Incoming.callback_verdict(self) -> Verdict {
     :excluded => :excluded
     :abandoned => :abandoned
     :prompt_within(limit) => {
-      [asked, reached, ..] = @after_wait() else return :late
-      if reached.from - asked.from <= 1s * limit.seconds { :prompt } else { :late }
+      deadline = @after_wait()[0].from + 1s * limit.seconds
+      reached = @after_wait().get(1) else return if @now <= deadline { :pending } else { :late }
+      if reached.from <= deadline { :prompt } else { :late }
     }
   }
 }
@@ -116,17 +115,18 @@ fn check_flow(flow: Flow, stays: [Stay], start: Moment, end: Moment) {
 
 data Model {
   center: Center,
+  now: Moment,
   calls: List<Incoming> = [],
   stays: List<Stay> = [],
   stints: List<Stint>,
 }
 
-fn Model.of(center: Center) -> Model {
-  var model = Model { center, stints: center.agents.flat_map(agent => agent.stints()) }
+fn Model.of(center: Center, now: Moment) -> Model {
+  var model = Model { center, now, stints: center.agents.flat_map(agent => agent.stints()) }
   for story in center.stories {
-    scenes = story.scenes()
-    if owner(story.queue) is some(account) {
-      model.calls.push(Incoming { scenes, account, terms: center.terms(account) })
+    scenes = story.scenes().filter(it => it.from < now)
+    if not scenes.is_empty() and owner(story.queue) is some(account) {
+      model.calls.push(Incoming { scenes, account, terms: center.terms(account), now })
     }
 
     for i, scene in scenes {
@@ -170,16 +170,10 @@ fn Model.check(self, figures: Figures, accounts: [Account], start: Moment, end: 
   expect figures.staffing == @staffing(accounts, start, end)
 }
 
-fn Model.check_hours(
-  self,
-  intervals: [Figures],
-  accounts: [Account],
-  first_hour: Int,
-  end_hour: Int,
-) {
-  expect intervals.size == end_hour - first_hour
+fn Model.check_hours(self, intervals: [Figures], accounts: [Account], start: Moment, end: Moment) {
+  expect intervals.size == (end - start).micros().ceil_div(1h.micros())
   for i, figures in intervals {
-    @check(figures, accounts, hour(first_hour + i), hour(first_hour + i + 1))
+    @check(figures, accounts, start + 1h * i, min(start + 1h * (i + 1), end))
   }
 }
 
@@ -190,8 +184,8 @@ fn Model.check_unassigned(self, listed: [Unassigned], start: Moment, end: Moment
   for spare in listed { check_flow(spare.queue, stays, start, end) }
 }
 
-fn asked(date: Str) -> Asked {
-  Asked { day: json.decode<Day>(json.quote(date)), interval: 1h, now }
+fn Model.asked(self, date: Str) -> Asked {
+  Asked { day: json.decode<Day>(json.quote(date)), interval: 1h, now: @now }
 }
 
 // Each day, and the hours at which it starts and ends, worked out by hand.
@@ -204,27 +198,64 @@ const days: List<(Account, Text, Int, Int)> = [
   (:zen, "2026-11-02", 27, 51),
 ]
 
-test "days and shifts agree with the calls' stories" (center: Center, seed: u64) {
-  state = center.state(seed)
-  model = Model.of(center)
-
+// Returns how many incoming calls were reported in all.
+fn Model.check_days(self, state: State) -> Int {
   var incoming = 0
   for (account, date, first_hour, end_hour) in days {
-    report = client_day(state, account.name, asked(date))
-    model.check(report.total, [account], hour(first_hour), hour(end_hour))
-    model.check_hours(report.intervals, [account], first_hour, end_hour)
+    (start, end) = (hour(first_hour), min(hour(end_hour), @now))
+    if @now < start {
+      expect client_day(state, account.name, @asked(date)) fails error.Error { status: 404, .. }
+      continue
+    }
+
+    report = client_day(state, account.name, @asked(date))
+    expect report.is_over == (@now >= hour(end_hour))
+    @check(report.total, [account], start, end)
+    @check_hours(report.intervals, [account], start, end)
     incoming += report.total.answering.incoming
   }
 
-  // However it was transferred, each call was counted on one day, for one client.
-  expect incoming == center.stories.count(story => story.queue is not :spare)
+  incoming
+}
 
-  night = shift_day(state, "night", asked("2026-11-01"))
-  model.check(night.total, Account.all, hour(14), hour(23))
-  model.check_hours(night.intervals, Account.all, 14, 23)
-  model.check_unassigned(night.unassigned_queues, hour(14), hour(23))
-  expect night.clients.map(it => it.client) == ["acme", "zen"]
-  for i, part in night.clients {
-    model.check(part.total, [Account.all[i]], hour(14), hour(23))
+fn Model.check_night(self, state: State) {
+  (start, end) = (hour(14), min(hour(23), @now))
+  if @now < start {
+    expect shift_day(state, "night", @asked("2026-11-01")) fails error.Error { status: 404, .. }
+    return
   }
+
+  night = shift_day(state, "night", @asked("2026-11-01"))
+  expect night.is_over == (@now >= hour(23))
+  @check(night.total, Account.all, start, end)
+  @check_hours(night.intervals, Account.all, start, end)
+  @check_unassigned(night.unassigned_queues, start, end)
+  expect night.clients.map(it => it.client) == ["acme", "zen"]
+  for i, part in night.clients { @check(part.total, [Account.all[i]], start, end) }
+}
+
+fn check_reports(center: Center, seed: u64, now: Moment) {
+  state = center.state(seed)
+  model = Model.of(center, now)
+  model.check_night(state)
+
+  // However it was transferred, each call was counted on one day, for one client.
+  expect model.check_days(state)
+    == center.stories.count(it => it.queue is not :spare and it.arrives.moment() < now)
+}
+
+test "days and shifts agree with the calls' stories" (center: Center, seed: u64) {
+  check_reports(center, seed, long_after)
+}
+
+// It's read near one of the scenes, since that's where a caller stops being pending.
+test "a day or a shift that's under way agrees with the stories so far" (
+  center: Center,
+  seed: u64,
+  scene: Size,
+  after: Length,
+  nudge: Nudge,
+) {
+  times = center.stories.flat_map(story => story.scenes().map(it => it.from)) + [hour(14)]
+  check_reports(center, seed, times[scene % times.size] + after.time + 1us * nudge)
 }
