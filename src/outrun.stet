@@ -197,8 +197,41 @@ proof fn later_steps_add_nothing(steps: [Step], taken: Int, at: Moment) {
 // outnumbered the free agents by the most.
 pub data Shortfall { length: Duration, worst_at: Moment, worst: Heads }
 
+// Whether the worst moment has more callers for its free agents than this one, or as many and no
+// later.
+spec fn Shortfall.outranks(self, count: Count, at: Moment) -> Bool {
+  gap = count.waiting - count.available
+  worst_gap = @worst.waiting - @worst.available
+  worst_gap > gap or (worst_gap == gap and @worst_at <= at)
+}
+
+spec fn micros_in(outruns: [Outrun], start: Moment, end: Moment) -> Int {
+  outruns.sum(it => {
+    max(min(end.micros(), it.span.end.micros()) - max(start.micros(), it.span.start.micros()), 0)
+  })
+}
+
 pub fn Shortfall.during(interval: Span, outruns: [Outrun]) -> Shortfall? {
   claim (result is not none) == outruns.any(it => interval.overlap(it.span) > 0s)
+
+  // Outruns that overlapped one another could add up to more than a Duration holds.
+  spec total = micros_in(outruns, interval.start, interval.end)
+  claim if result is some(short) and total <= interval.length().micros() {
+    short.length.micros() == total
+  }
+
+  claim if result is some(short) {
+    interval.has(short.worst_at)
+      and outruns.any(it => it.span.has(short.worst_at) and it.heads == short.worst)
+  }
+
+  claim if result is some(short) {
+    every at: Moment {
+      every outrun in outruns {
+        if interval.has(at) and outrun.span.has(at) { short.outranks(outrun.heads.count(), at) }
+      }
+    }
+  }
 
   within = outruns.filter(outrun => interval.overlap(outrun.span) > 0s)
   worst = try within.min_by(it => (it.heads.available - it.heads.waiting, it.span.start))
@@ -206,6 +239,78 @@ pub fn Shortfall.during(interval: Span, outruns: [Outrun]) -> Shortfall? {
     length: 1us * within.sum(outrun => interval.overlap(outrun.span).micros()),
     worst_at: max(worst.span.start, interval.start),
     worst: worst.heads,
+  }
+}
+
+// How many of the microseconds from `start` to `end` the queue is outrun at.
+pub spec fn Activity.micros_outrun(self, start: Moment, end: Moment) -> Int {
+  decreases end.micros() - start.micros()
+  claim 0 <= result <= max(end.micros() - start.micros(), 0)
+
+  if end <= start {
+    0
+  } else {
+    @micros_outrun(start, end - 1us) + Int(@is_outrun_at(end - 1us))
+  }
+}
+
+// Whether `short` says just what a head count at every moment of the interval would.
+pub spec fn Activity.has_shortfall(self, interval: Span, short: Shortfall) -> Bool {
+  short.length.micros() == @micros_outrun(interval.start, interval.end)
+    and interval.has(short.worst_at)
+    and @is_outrun_at(short.worst_at)
+    and short.worst.count() == @count_at(short.worst_at)
+    and every at: Moment {
+      if interval.has(at) and @is_outrun_at(at) { short.outranks(@count_at(at), at) }
+    }
+}
+
+pub spec fn Activity.is_calm(self, interval: Span) -> Bool {
+  every at: Moment { not (interval.has(at) and @is_outrun_at(at)) }
+}
+
+spec fn Activity.is_outrun_in(self, outruns: [Outrun], start: Moment, end: Moment) -> Bool {
+  every at: Moment {
+    if start <= at < end {
+      outruns.count(it => it.span.has(at)) == Int(@is_outrun_at(at))
+    }
+  }
+}
+
+// Returns one for each of the intervals, which are parts of the span.
+pub fn Activity.shortfalls(self, span: Span, intervals: [Span]) -> List<Shortfall?> {
+  require intervals.all(it => span.start <= it.start and it.end <= span.end)
+
+  claim result.size == intervals.size
+  claim every i, interval in intervals {
+    match result[i] {
+      none => @is_calm(interval)
+      some(short) => @has_shortfall(interval, short)
+    }
+  }
+
+  outruns = find(span, self)
+  found = intervals.map(interval => Shortfall.during(interval, outruns))
+  prove every i, interval in intervals {
+    if found[i] is some(short) { @has_shortfall(interval, short) }
+  } by {
+    lengths_add_up(self, outruns, interval.start, interval.end)
+  }
+
+  found
+}
+
+proof fn lengths_add_up(activity: Activity, outruns: [Outrun], start: Moment, end: Moment) {
+  require activity.is_outrun_in(outruns, start, end)
+  decreases end.micros() - start.micros()
+
+  claim micros_in(outruns, start, end) == activity.micros_outrun(start, end)
+
+  if start < end {
+    last = end - 1us
+    lengths_add_up(activity, outruns, start, last)
+    prove micros_in(outruns, start, end)
+      == micros_in(outruns, start, last) + outruns.count(it => it.span.has(last))
   }
 }
 

@@ -5,7 +5,7 @@ import ./flow { Flow }
 import ./history
 import ./hundredths { Hundredths, seconds }
 import ./judging { Rules }
-import ./local_clock { Day }
+import ./local_clock { Day, LocalClock }
 import ./names { Names }
 import ./outrun { Activity, Shortfall }
 import ./roster { Post, StaffedStatuses }
@@ -134,24 +134,83 @@ pub fn shortfalls(state: State, id: Str, asked: Asked) -> ShortfallReport {
         staffed: roster.staffed([post]),
       }
 
-      outruns = outrun.find(span, activity)
-      for i, interval in intervals {
-        short = Shortfall.during(interval, outruns) else continue
-        listed[i].queues.push(QueueShortfall {
-          client: row.key(),
-          queue: post.queue,
-          outrun_seconds: seconds(short.length.micros()),
-          worst: Worst {
-            at: clock.format(short.worst_at),
-            waiting: short.worst.waiting,
-            available: short.worst.available,
-            staffed: short.worst.staffed,
-          },
-        })
-      }
+      list_queue(edit listed, row.key(), post.queue, activity, span, intervals, clock)
     }
   }
 
   listed.retain(interval => not interval.queues.is_empty())
   ShortfallReport { shift: id, day: asked.day, is_over: span == whole, intervals: listed }
+}
+
+// Adds the queue to each interval in which it was outrun. `listed` has an item for each interval.
+fn list_queue(
+  edit listed: List<ShortInterval>,
+  client: Str,
+  queue: Str,
+  activity: Activity,
+  span: Span,
+  intervals: [Span],
+  clock: LocalClock,
+) {
+  require listed.size == intervals.size
+
+  claim listed.size == intervals.size
+  claim every i, interval in intervals {
+    listed[i].follows((old listed)[i], client, queue, activity, interval, clock)
+  }
+
+  for done, found in activity.shortfalls(span, intervals) {
+    invariant listed.size == intervals.size
+    invariant every i in done..listed.size { listed[i] == (old listed)[i] }
+    invariant every i in 0..done {
+      listed[i].follows((old listed)[i], client, queue, activity, intervals[i], clock)
+    }
+
+    short = found else continue
+    entry = QueueShortfall {
+      client,
+      queue,
+      outrun_seconds: seconds(short.length.micros()),
+      worst: Worst {
+        at: clock.format(short.worst_at),
+        waiting: short.worst.waiting,
+        available: short.worst.available,
+        staffed: short.worst.staffed,
+      },
+    }
+
+    prove entry.shows(short, clock)
+    listed[done].queues.push(entry)
+  }
+}
+
+// Whether this is `before` with one true entry for the queue, or with none if it was never outrun.
+spec fn ShortInterval.follows(
+  self,
+  before: ShortInterval,
+  client: Str,
+  queue: Str,
+  activity: Activity,
+  interval: Span,
+  clock: LocalClock,
+) -> Bool {
+  if activity.is_calm(interval) { return self == before }
+
+  entry = @queues.last() else return false
+  @start == before.start
+    and @end == before.end
+    and @queues == before.queues + [entry]
+    and entry.client == client
+    and entry.queue == queue
+    and any short: Shortfall {
+      activity.has_shortfall(interval, short) and entry.shows(short, clock)
+    }
+}
+
+spec fn QueueShortfall.shows(self, short: Shortfall, clock: LocalClock) -> Bool {
+  -5_000 <= short.length.micros() - 10_000 * @outrun_seconds.units < 5_000
+    and @worst.at == clock.format(short.worst_at)
+    and @worst.waiting == short.worst.waiting
+    and @worst.available == short.worst.available
+    and @worst.staffed == short.worst.staffed
 }
