@@ -1,7 +1,7 @@
 // What's stored of a call: just its events. Everything else is rebuilt from them when it's read.
 import time
 import server/store
-import ./call { CallEvent }
+import ./call { Call, CallEvent }
 
 pub const max_events = 1_000
 
@@ -22,6 +22,11 @@ pub fn CallLog.add(edit self, event: CallEvent) -> Addition {
   if @events.size >= max_events { return :full }
   @events.push(event)
   :added
+}
+
+// The call as it stood at `now`, or none if it hadn't entered a queue by then.
+pub fn CallLog.as_of(self, now: Moment) -> Call? {
+  call.rebuild(@events.filter(event => event.at < now))
 }
 
 pub fn CallLog.continues(self, earlier: CallLog) -> Bool {
