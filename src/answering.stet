@@ -17,6 +17,9 @@ pub data Judged {
 }
 
 pub fn Judged.of(call: Call, rules: Rules, now: Moment) -> Judged {
+  claim never panics
+  claim result.arrived == call.waits[0].entered and result.verdict == rules.judge(call, now)
+
   Judged {
     arrived: call.arrived(),
     outcome: call.outcome,

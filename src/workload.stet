@@ -1,12 +1,16 @@
 // The work of some queues, from which a day's, a shift's or an interval's figures are all counted.
+part proofs/workload
+
 import json { Json }
 import ./answering { Answering, Judged }
 import ./call { Call, Wait }
 import ./client { Client }
+import ./counting
 import ./flow { Flow }
 import ./history
 import ./judging { Rules }
 import ./local_clock { LocalClock }
+import ./names { Name }
 import ./roster { Roster }
 import ./span { Span }
 import ./staffing { Staffing }
@@ -16,6 +20,27 @@ pub type Workload { incoming: List<Judged> = [], waits: List<Wait> = [], staffed
 
 pub fn Workload.staffed_by(take staffed: List<Span>) -> Workload { Workload { staffed } }
 
+// A client's calls are those that first entered one of its queues, each judged by its rules.
+pub spec fn incoming_of(client: Client, all: [Call], now: Moment) -> List<Judged> {
+  all
+    .filter(call => client.queues.has(call.waits[0].queue))
+    .map(call => Judged.of(call, client.rules, now))
+}
+
+pub spec fn waits_of(client: Client, all: [Call]) -> List<Wait> {
+  history.waits_of(all).filter(wait => client.queues.has(wait.queue))
+}
+
+// Whether it has just these calls and waits, none missed and none doubled, as far as the span goes.
+pub spec fn Workload.has_just(self, calls: [Judged], waits: [Wait], span: Span) -> Bool {
+  every call: Judged {
+    if span.has(call.arrived) { @incoming.count_of(call) == calls.count_of(call) }
+  }
+    and every wait: Wait {
+      if history.touches(wait, span) { @waits.count_of(wait) == waits.count_of(wait) }
+    }
+}
+
 pub fn Workload.of(
   state: State,
   client: Client,
@@ -23,17 +48,37 @@ pub fn Workload.of(
   span: Span,
   now: Moment,
 ) -> Workload {
-  var work = Workload.staffed_by(roster.staffed(client.posts()))
-  for queue in client.queues {
-    work.add_queue(queue, history.calls(state, queue, span, now), client.rules, now)
+  spec all = history.all_calls(state, now)
+  claim if history.index_missed_none(state, now) {
+    result.has_just(incoming_of(client, all, now), waits_of(client, all), span)
   }
 
+  var work = Workload.staffed_by(roster.staffed(client.posts()))
+  queues = client.queues.keys()
+  for done, queue in queues {
+    invariant if history.index_missed_none(state, now) {
+      work.has_queues(queues[..done], all, client.rules, span, now)
+    }
+
+    calls = history.calls(state, queue, span, now)
+    spec before = work
+    work.add_queue(queue, calls, client.rules, now)
+    prove not queues[..done].has(queue)
+    prove queues[..done + 1] == queues[..done] + [queue]
+    proof one_more_queue(before, work, queues[..done], queue, calls, all, client.rules, span, now)
+  }
+
+  proof all_queues(work, client, all, span, now)
   work
 }
 
 // A call that passes through several queues is an incoming call only in the first.
 fn Workload.add_queue(edit self, queue: Str, calls: [Call], rules: Rules, now: Moment) {
-  for call in calls {
+  claim @adds(old self, queue, calls, rules, now)
+
+  for done, call in calls {
+    invariant @adds(old self, queue, calls[..done], rules, now)
+
     if call.first_queue() == queue { @incoming.push(Judged.of(call, rules, now)) }
     @waits.append(call.waits_in(queue))
   }

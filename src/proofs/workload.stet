@@ -1,0 +1,107 @@
+// Why going through a client's queues one at a time picks up each call and each wait once.
+part of workload
+
+spec fn is_judged_as(call: Call, judged: Judged, rules: Rules, now: Moment) -> Bool {
+  identical(Judged.of(call, rules, now), judged)
+}
+
+spec fn first_in(queue: Str, calls: [Call], judged: Judged, rules: Rules, now: Moment) -> Int {
+  calls.sum(call => Int(call.waits[0].queue == queue and is_judged_as(call, judged, rules, now)))
+}
+
+spec fn Workload.adds(
+  self,
+  before: Workload,
+  queue: Str,
+  calls: [Call],
+  rules: Rules,
+  now: Moment,
+) -> Bool {
+  every judged: Judged {
+    @incoming.count_of(judged)
+      == before.incoming.count_of(judged) + first_in(queue, calls, judged, rules, now)
+  }
+    and every wait: Wait {
+      @waits.count_of(wait)
+        == before.waits.count_of(wait)
+          + if wait.queue == queue { history.waits_of(calls).count_of(wait) } else { 0 }
+    }
+}
+
+spec fn first_in_any(
+  queues: [Name],
+  calls: [Call],
+  judged: Judged,
+  rules: Rules,
+  now: Moment,
+) -> Int {
+  calls.sum(call => Int(queues.has(call.waits[0].queue) and is_judged_as(call, judged, rules, now)))
+}
+
+spec fn Workload.has_queues(
+  self,
+  queues: [Name],
+  all: [Call],
+  rules: Rules,
+  span: Span,
+  now: Moment,
+) -> Bool {
+  every judged: Judged {
+    if span.has(judged.arrived) {
+      @incoming.count_of(judged) == first_in_any(queues, all, judged, rules, now)
+    }
+  }
+    and every wait: Wait {
+      if history.touches(wait, span) {
+        @waits.count_of(wait)
+          == if queues.has(wait.queue) { history.waits_of(all).count_of(wait) } else { 0 }
+      }
+    }
+}
+
+proof fn one_more_queue(
+  before: Workload,
+  after: Workload,
+  done: [Name],
+  queue: Name,
+  calls: [Call],
+  all: [Call],
+  rules: Rules,
+  span: Span,
+  now: Moment,
+) {
+  require not done.has(queue), after.adds(before, queue, calls, rules, now)
+
+  claim if before.has_queues(done, all, rules, span, now)
+      and history.have_same_callers(calls, all, queue, span) {
+    after.has_queues(done + [queue], all, rules, span, now)
+  }
+
+  if not history.have_same_callers(calls, all, queue, span) { return }
+  history.same_callers_have_same_waits(calls, all, queue, span)
+  prove every judged: Judged {
+    if span.has(judged.arrived) {
+      first_in_any(done + [queue], all, judged, rules, now)
+        == first_in_any(done, all, judged, rules, now) + first_in(queue, calls, judged, rules, now)
+    }
+  } by {
+    counting.same_sum(
+      calls,
+      all,
+      it => history.waited(it, queue, span),
+      call => Int(call.waits[0].queue == queue and is_judged_as(call, judged, rules, now)),
+    )
+    prove first_in(queue, calls, judged, rules, now) == first_in(queue, all, judged, rules, now)
+  }
+}
+
+proof fn all_queues(work: Workload, client: Client, all: [Call], span: Span, now: Moment) {
+  claim if work.has_queues(client.queues.keys(), all, client.rules, span, now) {
+    work.has_just(incoming_of(client, all, now), waits_of(client, all), span)
+  }
+
+  prove every judged: Judged {
+    incoming_of(client, all, now).count_of(judged)
+      == first_in_any(client.queues.keys(), all, judged, client.rules, now)
+  }
+}
