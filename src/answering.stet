@@ -1,6 +1,7 @@
 // How quickly the calls that arrived during a span of time were answered.
 import json { Json }
 import ./call { Call, Outcome }
+import ./counting
 import ./hundredths { Hundredths, ratio, micros_per_second, seconds }
 import ./judging { Rules, Verdict }
 import ./span { Span }
@@ -77,20 +78,21 @@ spec fn counted(calls: [Judged], span: Span) -> Int {
     + judged_as(calls, span, :abandoned)
 }
 
+// Whether the verdicts and the percentages are those of the calls that arrived during the span.
+pub spec fn Answering.counts(self, span: Span, calls: [Judged]) -> Bool {
+  @incoming == incoming(calls, span)
+    and @verdicts.prompt == judged_as(calls, span, :prompt)
+    and @verdicts.late == judged_as(calls, span, :late)
+    and @verdicts.abandoned == judged_as(calls, span, :abandoned)
+    and @verdicts.excluded == judged_as(calls, span, :excluded)
+    and @verdicts.pending == judged_as(calls, span, :pending)
+    and is_percent(@prompt_percent, judged_as(calls, span, :prompt), counted(calls, span))
+    and is_percent(@abandoned_percent, judged_as(calls, span, :abandoned), counted(calls, span))
+}
+
 // A day, a shift and an interval are each counted straight from their calls.
 pub fn Answering.during(span: Span, calls: [Judged]) -> Answering {
-  claim result.incoming == incoming(calls, span)
-  claim result.verdicts.prompt == judged_as(calls, span, :prompt)
-  claim result.verdicts.late == judged_as(calls, span, :late)
-  claim result.verdicts.abandoned == judged_as(calls, span, :abandoned)
-  claim result.verdicts.excluded == judged_as(calls, span, :excluded)
-  claim result.verdicts.pending == judged_as(calls, span, :pending)
-  claim is_percent(result.prompt_percent, judged_as(calls, span, :prompt), counted(calls, span))
-  claim is_percent(
-    result.abandoned_percent,
-    judged_as(calls, span, :abandoned),
-    counted(calls, span),
-  )
+  claim result.counts(span, calls)
 
   arrived = calls.filter(call => span.has(call.arrived))
   verdicts = Verdicts {
@@ -100,6 +102,12 @@ pub fn Answering.during(span: Span, calls: [Judged]) -> Answering {
     excluded: arrived.count(call => call.verdict is :excluded),
     pending: arrived.count(call => call.verdict is :pending),
   }
+
+  prove verdicts.prompt == judged_as(calls, span, :prompt)
+  prove verdicts.late == judged_as(calls, span, :late)
+  prove verdicts.abandoned == judged_as(calls, span, :abandoned)
+  prove verdicts.excluded == judged_as(calls, span, :excluded)
+  prove verdicts.pending == judged_as(calls, span, :pending)
 
   base = verdicts.prompt + verdicts.late + verdicts.abandoned
   answer_micros = arrived.filter_map(call => call.answer_wait().map(wait => wait.micros()))
@@ -149,4 +157,22 @@ pub proof fn counts_add_up(
   claim incoming(calls, whole) == incoming(calls, first) + incoming(calls, rest)
   claim judged_as(calls, whole, verdict)
     == judged_as(calls, first, verdict) + judged_as(calls, rest, verdict)
+}
+
+// Neither the order of the calls matters, nor those that arrived at other times.
+pub proof fn same_calls_count_alike(answering: Answering, span: Span, a: [Judged], b: [Judged]) {
+  require every call: Judged {
+    not span.has(call.arrived) or a.count_of(call) == b.count_of(call)
+  }
+
+  claim answering.counts(span, a) == answering.counts(span, b)
+
+  counting.same_count(a, b, call => span.start <= call.arrived < span.end)
+  prove every verdict: Verdict { judged_as(a, span, verdict) == judged_as(b, span, verdict) } by {
+    counting.same_count(
+      a,
+      b,
+      call => span.start <= call.arrived < span.end and call.verdict == verdict,
+    )
+  }
 }

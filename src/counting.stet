@@ -29,6 +29,16 @@ pub proof fn filter_map_count<T: Exact, U: Exact>(xs: [T], f: fn(T) -> U?, wante
   claim xs.filter_map(f).count_of(wanted) == xs.count(x => identical(f(x), some(wanted)))
 }
 
+pub proof fn filtered_map_count<T: Exact, U: Exact>(
+  xs: [T],
+  keep: fn(T) -> Bool,
+  f: fn(T) -> U,
+  wanted: U,
+) {
+  claim xs.filter(keep).map(f).count_of(wanted)
+    == xs.sum(x => Int(keep(x) and identical(f(x), wanted)))
+}
+
 pub proof fn flat_map_count<T: Exact, U: Exact>(xs: [T], f: fn(T) -> List<U>, wanted: U) {
   claim xs.flat_map(f).count_of(wanted) == xs.sum(x => f(x).count_of(wanted))
 }
@@ -43,4 +53,13 @@ pub proof fn same_sum<T: Exact>(a: [T], b: [T], matters: fn(T) -> Bool, amount: 
   permutation_sum(a.filter(matters), b.filter(matters), amount)
   filter_sum(a, matters, amount)
   filter_sum(b, matters, amount)
+}
+
+// Two lists have the same count if they have as many of each item that passes the test.
+pub proof fn same_count<T: Exact>(a: [T], b: [T], passes: fn(T) -> Bool) {
+  require every x in a + b { not passes(x) or a.count_of(x) == b.count_of(x) }
+
+  claim a.count(passes) == b.count(passes)
+
+  prove is_permutation(a.filter(passes), b.filter(passes))
 }

@@ -1,6 +1,8 @@
 // How calls moved through queues during a span of time.
 import json { Json }
 import ./call { ExitKind, Wait }
+import ./counting
+import ./history
 import ./span { Span }
 
 // Each stay in a queue is counted here, so a transferred call can arrive more than once.
@@ -35,16 +37,20 @@ spec fn exits(waits: [Wait], span: Span, kind: ExitKind) -> Int {
   })
 }
 
+// Each figure is a count of its own, and none is worked out from the others.
+pub spec fn Flow.counts(self, span: Span, waits: [Wait]) -> Bool {
+  @waiting_at_start == waiting_before(waits, span.start)
+    and @arrived_new == arrivals(waits, span, false)
+    and @arrived_by_transfer == arrivals(waits, span, true)
+    and @left_answered == exits(waits, span, :answered)
+    and @left_abandoned == exits(waits, span, :abandoned)
+    and @left_for_callback == exits(waits, span, :callback)
+    and @left_by_transfer == exits(waits, span, :transferred)
+    and @waiting_at_end == waiting_before(waits, span.end)
+}
+
 pub fn Flow.during(span: Span, waits: [Wait]) -> Flow {
-  // Each figure is a count of its own, and none is worked out from the others.
-  claim result.waiting_at_start == waiting_before(waits, span.start)
-  claim result.arrived_new == arrivals(waits, span, false)
-  claim result.arrived_by_transfer == arrivals(waits, span, true)
-  claim result.left_answered == exits(waits, span, :answered)
-  claim result.left_abandoned == exits(waits, span, :abandoned)
-  claim result.left_for_callback == exits(waits, span, :callback)
-  claim result.left_by_transfer == exits(waits, span, :transferred)
-  claim result.waiting_at_end == waiting_before(waits, span.end)
+  claim result.counts(span, waits)
 
   var flow = Flow {
     waiting_at_start: 0,
@@ -89,4 +95,39 @@ pub proof fn waiting_carries_over(first: Span, second: Span, waits: [Wait]) {
   require first.end == second.start
 
   claim Flow.during(first, waits).waiting_at_end == Flow.during(second, waits).waiting_at_start
+}
+
+// Neither the order of the waits matters, nor those that were at other times.
+pub proof fn same_waits_count_alike(flow: Flow, span: Span, a: [Wait], b: [Wait]) {
+  require every wait: Wait {
+    not history.touches(wait, span) or a.count_of(wait) == b.count_of(wait)
+  }
+
+  claim flow.counts(span, a) == flow.counts(span, b)
+
+  prove every moment in [span.start, span.end] {
+    waiting_before(a, moment) == waiting_before(b, moment)
+  } by {
+    counting.same_count(
+      a,
+      b,
+      wait => wait.entered < moment and not (wait.exit is some(exit) and exit.at < moment),
+    )
+  }
+
+  prove every is_transfer: Bool {
+    arrivals(a, span, is_transfer) == arrivals(b, span, is_transfer)
+  } by {
+    counting.same_count(
+      a,
+      b,
+      wait => span.start <= wait.entered < span.end and wait.is_transfer == is_transfer,
+    )
+  }
+
+  prove every kind: ExitKind { exits(a, span, kind) == exits(b, span, kind) } by {
+    counting.same_count(a, b, wait => {
+      wait.exit is some(exit) and span.start <= exit.at < span.end and exit.kind == kind
+    })
+  }
 }

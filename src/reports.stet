@@ -1,6 +1,7 @@
 // The reports. Each is counted afresh from the events, and stops at the present until it `is_over`.
 import error
 import json { Json }
+import ./client { Client }
 import ./flow { Flow }
 import ./history
 import ./hundredths { Hundredths, seconds }
@@ -11,12 +12,27 @@ import ./outrun { Activity, Shortfall }
 import ./roster { Post, StaffedStatuses }
 import ./span { Span }
 import ./state { State }
-import ./workload { Figures, Workload }
+import ./workload { Expected, Figures, Workload }
 
 pub data Asked { day: Day, interval: Duration, now: Moment } where interval > 0s
 
 fn Asked.so_far(self, whole: Span) -> Span {
   whole.until(@now) else fail error.new(404, code: "not_begun")
+}
+
+// Whether the total up to now, and the figures for each interval of that, count what's expected.
+spec fn Asked.is_answered(
+  self,
+  whole: Span,
+  total: Figures,
+  intervals: [Figures],
+  expected: Expected,
+) -> Bool {
+  span = Span { start: whole.start, end: max(whole.start, min(whole.end, @now)) }
+  periods = span.intervals(@interval)
+  total.counts(span, expected)
+    and intervals.size == periods.size
+    and every i, period in periods { intervals[i].counts(period, expected) }
 }
 
 pub data DayReport is Json {
@@ -31,11 +47,22 @@ pub data DayReport is Json {
 }
 
 pub fn client_day(state: State, id: Str, asked: Asked) -> DayReport {
+  claim if succeeds and history.index_missed_none(state, asked.now) {
+    state.clients.row(id) is some(own)
+      and asked.is_answered(
+        own.business_day(asked.day),
+        result.total,
+        result.intervals,
+        workload.expected_of(own, state, asked.now),
+      )
+  }
+
   client = error.found(state.clients.get(id))
   whole = client.business_day(asked.day)
   span = asked.so_far(whole)
   roster = history.roster(state, client.posts(), span)
   work = Workload.of(state, client, roster, span, asked.now)
+  proof workload.figures_are_true(work, workload.expected_of(client, state, asked.now), span)
   DayReport {
     client: id,
     day: asked.day,

@@ -27,6 +27,7 @@ pub fn Span.intervals(self, length: Duration) -> List<Span> {
   }
 
   claim every i in 1..result.size { result[i - 1].end == result[i].start }
+  claim result.all(it => @start <= it.start and it.end <= @end)
 
   var intervals = List<Span>(), start = @start
   while start < @end {

@@ -20,25 +20,31 @@ pub type Workload { incoming: List<Judged> = [], waits: List<Wait> = [], staffed
 
 pub fn Workload.staffed_by(take staffed: List<Span>) -> Workload { Workload { staffed } }
 
-// A client's calls are those that first entered one of its queues, each judged by its rules.
-pub spec fn incoming_of(client: Client, all: [Call], now: Moment) -> List<Judged> {
-  all
-    .filter(call => client.queues.has(call.waits[0].queue))
-    .map(call => Judged.of(call, client.rules, now))
-}
+// The calls and waits that a report ought to count.
+pub spec data Expected { calls: List<Judged>, waits: List<Wait> }
 
-pub spec fn waits_of(client: Client, all: [Call]) -> List<Wait> {
-  history.waits_of(all).filter(wait => client.queues.has(wait.queue))
-}
-
-// Whether it has just these calls and waits, none missed and none doubled, as far as the span goes.
-pub spec fn Workload.has_just(self, calls: [Judged], waits: [Wait], span: Span) -> Bool {
-  every call: Judged {
-    if span.has(call.arrived) { @incoming.count_of(call) == calls.count_of(call) }
+// Out of all that's stored, a client's calls are those that first entered one of its queues, each
+// judged by its rules. Its waits are the stays in those queues.
+pub spec fn expected_of(client: Client, state: State, now: Moment) -> Expected {
+  all = history.all_calls(state, now)
+  own = all.filter(call => client.queues.has(call.waits[0].queue))
+  Expected {
+    calls: own.map(call => Judged.of(call, client.rules, now)),
+    waits: history.waits_of(all).filter(wait => client.queues.has(wait.queue)),
   }
-    and every wait: Wait {
-      if history.touches(wait, span) { @waits.count_of(wait) == waits.count_of(wait) }
-    }
+}
+
+// Whether it has just those, with none missed and none doubled, as far as the span goes.
+pub spec fn Workload.has_just(self, expected: Expected, span: Span) -> Bool {
+  has_calls = every call: Judged {
+    if span.has(call.arrived) { @incoming.count_of(call) == expected.calls.count_of(call) }
+  }
+
+  has_waits = every wait: Wait {
+    if history.touches(wait, span) { @waits.count_of(wait) == expected.waits.count_of(wait) }
+  }
+
+  has_calls and has_waits
 }
 
 pub fn Workload.of(
@@ -48,11 +54,11 @@ pub fn Workload.of(
   span: Span,
   now: Moment,
 ) -> Workload {
-  spec all = history.all_calls(state, now)
   claim if history.index_missed_none(state, now) {
-    result.has_just(incoming_of(client, all, now), waits_of(client, all), span)
+    result.has_just(expected_of(client, state, now), span)
   }
 
+  spec all = history.all_calls(state, now)
   var work = Workload.staffed_by(roster.staffed(client.posts()))
   queues = client.queues.keys()
   for done, queue in queues {
@@ -68,7 +74,7 @@ pub fn Workload.of(
     proof one_more_queue(before, work, queues[..done], queue, calls, all, client.rules, span, now)
   }
 
-  proof all_queues(work, client, all, span, now)
+  proof all_queues(work, client, state, span, now)
   work
 }
 
@@ -85,6 +91,9 @@ fn Workload.add_queue(edit self, queue: Str, calls: [Call], rules: Rules, now: M
 }
 
 pub fn Workload.add_calls_of(edit self, take other: Workload) {
+  claim @incoming == old @incoming + (old other).incoming
+  claim @waits == old @waits + (old other).waits
+
   @incoming.append(take other.incoming)
   @waits.append(take other.waits)
 }
@@ -97,7 +106,15 @@ pub data Figures is Json {
   staffing: Staffing,
 }
 
+pub spec fn Figures.counts(self, span: Span, expected: Expected) -> Bool {
+  @answering.counts(span, expected.calls) and @queue.counts(span, expected.waits)
+}
+
+pub spec fn Workload.contents(self) -> Expected { Expected { calls: @incoming, waits: @waits } }
+
 pub fn Workload.figures(self, span: Span, clock: LocalClock) -> Figures {
+  claim result.counts(span, @contents())
+
   Figures {
     start: clock.format(span.start),
     end: clock.format(span.end),

@@ -95,13 +95,57 @@ proof fn one_more_queue(
   }
 }
 
-proof fn all_queues(work: Workload, client: Client, all: [Call], span: Span, now: Moment) {
+proof fn all_queues(work: Workload, client: Client, state: State, span: Span, now: Moment) {
+  spec all = history.all_calls(state, now)
   claim if work.has_queues(client.queues.keys(), all, client.rules, span, now) {
-    work.has_just(incoming_of(client, all, now), waits_of(client, all), span)
+    work.has_just(expected_of(client, state, now), span)
   }
 
   prove every judged: Judged {
-    incoming_of(client, all, now).count_of(judged)
+    expected_of(client, state, now).calls.count_of(judged)
       == first_in_any(client.queues.keys(), all, judged, client.rules, now)
+  } by {
+    counting.filtered_map_count(
+      all,
+      call => client.queues.has(call.waits[0].queue),
+      call => Judged.of(call, client.rules, now),
+      judged,
+    )
+    sum_same(
+      all,
+      call => Int(
+        client.queues.has(call.waits[0].queue)
+          and identical(Judged.of(call, client.rules, now), judged)
+      ),
+      call => Int(
+        client.queues.keys().has(call.waits[0].queue)
+          and is_judged_as(call, judged, client.rules, now)
+      ),
+    )
+  }
+}
+
+// If a workload has just what's expected, its figures for any part of the span are counts of that.
+pub proof fn figures_are_true(work: Workload, expected: Expected, span: Span) {
+  claim if work.has_just(expected, span) {
+    every figures: Figures, period: Span {
+      if span.start <= period.start
+          and period.end <= span.end
+          and figures.counts(period, work.contents()) {
+        figures.counts(period, expected)
+      }
+    }
+  }
+
+  if not work.has_just(expected, span) { return }
+  prove every figures: Figures, period: Span {
+    if span.start <= period.start
+        and period.end <= span.end
+        and figures.counts(period, work.contents()) {
+      figures.counts(period, expected)
+    }
+  } by {
+    answering.same_calls_count_alike(figures.answering, period, work.incoming, expected.calls)
+    flow.same_waits_count_alike(figures.queue, period, work.waits, expected.waits)
   }
 }
