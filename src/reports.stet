@@ -20,6 +20,10 @@ fn Asked.so_far(self, whole: Span) -> Span {
   whole.until(@now) else fail error.new(404, code: "not_begun")
 }
 
+spec fn Asked.part_of(self, whole: Span) -> Span {
+  Span { start: whole.start, end: max(whole.start, min(whole.end, @now)) }
+}
+
 // Whether the total up to now, and the figures for each interval of that, count what's expected.
 spec fn Asked.is_answered(
   self,
@@ -28,9 +32,8 @@ spec fn Asked.is_answered(
   intervals: [Figures],
   expected: Expected,
 ) -> Bool {
-  span = Span { start: whole.start, end: max(whole.start, min(whole.end, @now)) }
-  periods = span.intervals(@interval)
-  total.counts(span, expected)
+  periods = @part_of(whole).intervals(@interval)
+  total.counts(@part_of(whole), expected)
     and intervals.size == periods.size
     and every i, period in periods { intervals[i].counts(period, expected) }
 }
@@ -89,7 +92,33 @@ pub data ShiftReport is Json {
   unassigned_queues: List<Unassigned>,
 }
 
+// Whether there's a share for each client, which counts what that client's own days would.
+spec fn are_shares(
+  shares: [ClientShare],
+  clients: [(Text, Client)],
+  state: State,
+  span: Span,
+  now: Moment,
+) -> Bool {
+  shares.size == clients.size and every i, (id, client) in clients {
+    shares[i].client == id
+      and shares[i].total.counts(span, workload.expected_of(client, state, now))
+  }
+}
+
 pub fn shift_day(state: State, id: Str, asked: Asked) -> ShiftReport {
+  spec everyone = state.clients.entries()
+  claim if succeeds and history.index_missed_none(state, asked.now) {
+    state.shifts.row(id) is some(own)
+      and are_shares(result.clients, everyone, state, asked.part_of(own.on(asked.day)), asked.now)
+      and asked.is_answered(
+        own.on(asked.day),
+        result.total,
+        result.intervals,
+        workload.expected_of_all(everyone, state, asked.now),
+      )
+  }
+
   shift = error.found(state.shifts.get(id))
   whole = shift.on(asked.day)
   span = asked.so_far(whole)
@@ -98,12 +127,27 @@ pub fn shift_day(state: State, id: Str, asked: Asked) -> ShiftReport {
 
   // Staffing isn't added up from the clients', since they may share an agent.
   var center = Workload.staffed_by(roster.staffed(posts)), clients = List<ClientShare>()
-  for row in state.clients.all() {
-    work = Workload.of(state, row.value(), roster, span, asked.now)
-    clients.push(ClientShare { client: row.key(), total: work.figures(span, shift.clock) })
+  for done, (name, client) in state.clients.all().to_list() {
+    invariant if history.index_missed_none(state, asked.now) {
+      are_shares(clients, everyone[..done], state, span, asked.now)
+        and center.has_just(workload.expected_of_all(everyone[..done], state, asked.now), span)
+    }
+
+    work = Workload.of(state, client, roster, span, asked.now)
+    proof workload.figures_are_true(work, workload.expected_of(client, state, asked.now), span)
+    clients.push(ClientShare { client: name, total: work.figures(span, shift.clock) })
+
+    spec before = center
+    spec added = work
     center.add_calls_of(work)
+    proof workload.one_more_client(before, added, center, everyone, done, state, span, asked.now)
   }
 
+  proof workload.figures_are_true(
+    center,
+    workload.expected_of_all(everyone, state, asked.now),
+    span,
+  )
   ShiftReport {
     shift: id,
     day: asked.day,

@@ -34,6 +34,13 @@ pub spec fn expected_of(client: Client, state: State, now: Moment) -> Expected {
   }
 }
 
+pub spec fn expected_of_all(clients: [(Text, Client)], state: State, now: Moment) -> Expected {
+  Expected {
+    calls: clients.flat_map(((_, client)) => expected_of(client, state, now).calls),
+    waits: clients.flat_map(((_, client)) => expected_of(client, state, now).waits),
+  }
+}
+
 // Whether it has just those, with none missed and none doubled, as far as the span goes.
 pub spec fn Workload.has_just(self, expected: Expected, span: Span) -> Bool {
   has_calls = every call: Judged {
@@ -90,9 +97,12 @@ fn Workload.add_queue(edit self, queue: Str, calls: [Call], rules: Rules, now: M
   }
 }
 
+pub spec fn Workload.has_both(self, a: Workload, b: Workload) -> Bool {
+  identical(@incoming, a.incoming + b.incoming) and identical(@waits, a.waits + b.waits)
+}
+
 pub fn Workload.add_calls_of(edit self, take other: Workload) {
-  claim @incoming == old @incoming + (old other).incoming
-  claim @waits == old @waits + (old other).waits
+  claim @has_both(old self, old other)
 
   @incoming.append(take other.incoming)
   @waits.append(take other.waits)

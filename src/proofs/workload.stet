@@ -125,6 +125,29 @@ proof fn all_queues(work: Workload, client: Client, state: State, span: Span, no
   }
 }
 
+pub proof fn one_more_client(
+  before: Workload,
+  added: Workload,
+  after: Workload,
+  clients: [(Text, Client)],
+  done: Int,
+  state: State,
+  span: Span,
+  now: Moment,
+) {
+  require 0 <= done < clients.size, after.has_both(before, added)
+
+  spec earlier = expected_of_all(clients[..done], state, now)
+  spec own = expected_of(clients[done].1, state, now)
+  spec both = expected_of_all(clients[..done + 1], state, now)
+  claim if before.has_just(earlier, span) and added.has_just(own, span) {
+    after.has_just(both, span)
+  }
+
+  prove identical(both.calls, earlier.calls + own.calls)
+  prove identical(both.waits, earlier.waits + own.waits)
+}
+
 // If a workload has just what's expected, its figures for any part of the span are counts of that.
 pub proof fn figures_are_true(work: Workload, expected: Expected, span: Span) {
   claim if work.has_just(expected, span) {
