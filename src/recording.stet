@@ -2,16 +2,55 @@
 import error
 import ./agent { StatusChange, StatusKey }
 import ./call_log { Addition, CallLog }
-import ./event { Event }
+import ./event { Event, Fact }
 import ./state { Seen, State }
 
 // An event that's stamped later than this after it arrives comes from a clock that's wrong.
 const max_clock_error = 1h
 
+spec fn is_stored(fact: Fact, state: State) -> Bool {
+  match fact {
+    :call(id, event) => state.calls.row(id) is some(log) and log.events.has(event)
+    :agent(key, change) => state.statuses.row(key) == change
+  }
+}
+
+// A call's events are in `logs` until the end of the batch.
+spec fn is_gathered(fact: Fact, logs: Map<Text, CallLog>, state: State) -> Bool {
+  match fact {
+    :call(id, event) => logs.get(id) is some(log) and log.events.has(event)
+    :agent(key, change) => state.statuses.row(key) == change
+  }
+}
+
+// Whether `later` has all of `earlier`, and then only events of the batch whose ids were new.
+spec fn is_extended(earlier: CallLog?, later: CallLog?, id: Text, batch: [Event]) -> Bool {
+  log = later else return earlier is none
+  known = earlier?.events else []
+  known.is_prefix_of(log.events) and every i in known.size..log.events.size {
+    (every j in 0..i { log.events[j].id != log.events[i].id })
+      and batch.any(event => event.fact() is :call(call, it) and call == id and it == log.events[i])
+  }
+}
+
 // Returns how many of the events were new.
 pub fn record(edit state: State, events: [Event], now: Moment) -> Int {
+  claim if succeeds {
+    every event in events { is_stored(event.fact(), state) }
+  }
+
+  claim if succeeds {
+    every id: Text {
+      is_extended((old state).calls.row(id), state.calls.row(id), id, events)
+    }
+  }
+
   var logs = Map<Text, CallLog>(), added = 0
   for position, event in events {
+    invariant every i in 0..position { is_gathered(events[i].fact(), logs, state) }
+    invariant identical(state.calls, (old state).calls)
+    invariant every id, log in logs { is_extended(state.calls.row(id), log, id, events) }
+
     if not Moment.epoch() <= event.at <= now + max_clock_error {
       fail at_event(
         position,
@@ -41,6 +80,8 @@ pub fn record(edit state: State, events: [Event], now: Moment) -> Int {
 }
 
 fn add_status(edit state: State, key: StatusKey, change: StatusChange) -> Addition {
+  claim if result is :added | :duplicate { state.statuses.row(key) == change }
+
   (agent, _, _, id) = key
   if state.statuses.find(it => it.event, (agent, id)) is some(known) {
     return if known == (key, change) { :duplicate } else { :id_reused }
