@@ -65,9 +65,32 @@ pub fn Call.first_queue(self) -> Str { @waits[0].queue }
 
 pub fn Call.waits_in(self, queue: Str) -> List<Wait> { @waits.filter(wait => wait.queue == queue) }
 
+spec fn Call.starts_at_first_entry(self, events: [CallEvent]) -> Bool {
+  first = @waits[0]
+  events.any(it => it.action is :queued(queue) and queue == first.queue and it.at == first.entered)
+    and events.all(it => it.action is not :queued(_) or first.entered <= it.at)
+}
+
+spec fn Call.is_in_one_queue_at_a_time(self) -> Bool {
+  every i in 1..@waits.size {
+    @waits[i - 1].exit is some(exit) and exit.at <= @waits[i].entered
+  }
+}
+
+// Its last wait is open just while it's in a queue.
+spec fn Call.is_in_step(self) -> Bool {
+  @is_in_one_queue_at_a_time() and match @waits[@waits.size - 1].exit {
+    none => @phase is :in_queue
+    some(exit) => @phase is not :in_queue and exit.at <= @phase_began
+  }
+}
+
 // Returns none until the call has entered a queue.
 pub fn rebuild(events: [CallEvent]) -> Call? {
   claim (result is not none) == events.any(event => event.action is :queued(_))
+  claim if result is some(call) {
+    call.starts_at_first_entry(events) and call.is_in_one_queue_at_a_time()
+  }
 
   ordered = in_order(events)
   for first, entry in ordered {
@@ -78,7 +101,13 @@ pub fn rebuild(events: [CallEvent]) -> Call? {
       phase_began: entry.at,
     }
 
+    spec var latest = first
     for event in ordered[first + 1..] {
+      invariant call.waits[0].queue == queue and call.waits[0].entered == entry.at
+      invariant call.is_in_step()
+      invariant call.phase_began <= ordered[latest].at
+
+      spec latest += 1
       if fits(call.phase, event.action) { call.apply(event) } else { call.set_aside.push(event.id) }
     }
 
@@ -99,6 +128,13 @@ table fits(phase: Phase, action: Action) -> Bool {
 }
 
 fn Call.apply(edit self, event: CallEvent) {
+  claim @waits[0].queue == old @waits[0].queue and @waits[0].entered == old @waits[0].entered
+  claim if (old self).is_in_step()
+      and fits(old @phase, event.action)
+      and old @phase_began <= event.at {
+    @is_in_step() and @phase_began <= event.at
+  }
+
   at = event.at
   match event.action {
     :queued(queue) | :transferred(some(queue)) => {
@@ -146,4 +182,11 @@ fn Call.begin(edit self, next: Phase, at: Moment) {
 
   @phase = next
   @phase_began = at
+}
+
+// An event that's sent late takes the same place in its call as one that's sent on time.
+pub proof fn order_of_sending_is_ignored(sent: [CallEvent], resent: [CallEvent]) {
+  require is_permutation(sent, resent), sent.all_distinct(event => event.id)
+
+  claim identical(in_order(sent), in_order(resent))
 }
