@@ -33,6 +33,27 @@ spec fn is_extended(earlier: CallLog?, later: CallLog?, id: Text, batch: [Event]
   }
 }
 
+// Whether no status has been changed or removed, and each new one's queues list its agent.
+spec fn keeps_statuses(earlier: State, later: State) -> Bool {
+  statuses_stay = every key: StatusKey {
+    if earlier.statuses.row(key) is some(change) {
+      identical(later.statuses.row(key), some(change))
+    } else if later.statuses.row(key) is some(change) {
+      every queue in change.queues { later.queue_agents.row((queue, key.0)) is not none }
+    } else {
+      true
+    }
+  }
+
+  statuses_stay and keeps_lists(earlier, later)
+}
+
+spec fn keeps_lists(earlier: State, later: State) -> Bool {
+  every key: (Text, Text) {
+    earlier.queue_agents.row(key) is none or later.queue_agents.row(key) is not none
+  }
+}
+
 // Returns how many of the events were new.
 pub fn record(edit state: State, events: [Event], now: Moment) -> Int {
   claim if succeeds {
@@ -45,9 +66,12 @@ pub fn record(edit state: State, events: [Event], now: Moment) -> Int {
     }
   }
 
+  claim if succeeds { keeps_statuses(old state, state) }
+
   var logs = Map<Text, CallLog>(), added = 0
   for position, event in events {
     invariant every i in 0..position { is_gathered(events[i].fact(), logs, state) }
+    invariant keeps_statuses(old state, state)
     invariant identical(state.calls, (old state).calls)
     invariant every id, log in logs { is_extended(state.calls.row(id), log, id, events) }
 
@@ -81,6 +105,7 @@ pub fn record(edit state: State, events: [Event], now: Moment) -> Int {
 
 fn add_status(edit state: State, key: StatusKey, change: StatusChange) -> Addition {
   claim if result is :added | :duplicate { state.statuses.row(key) == change }
+  claim keeps_statuses(old state, state)
 
   (agent, _, _, id) = key
   if state.statuses.find(it => it.event, (agent, id)) is some(known) {

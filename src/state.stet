@@ -65,13 +65,17 @@ pub State is saved_state.Stored {
     })
 
     statuses_stay = statuses.all_old_rows(before.statuses, _ => false)
-    tx.guard_rule("an event is never changed or removed", calls_only_grow and statuses_stay)
+    kept_events =
+      tx.keeps_rule("an event is never changed or removed", calls_only_grow and statuses_stay)
+    proved require kept_events
 
     agents_are_listed = statuses.all_changes(before.statuses, (key, _, added) => {
       added is not some(change) or change.queues.all(queue => queue_agents.has((queue, key.0)))
     })
 
     lists_stay = queue_agents.all_old_rows(before.queue_agents, _ => false)
-    tx.guard_rule("a queue lists everyone who has served it", agents_are_listed and lists_stay)
+    kept_lists =
+      tx.keeps_rule("a queue lists everyone who has served it", agents_are_listed and lists_stay)
+    proved require kept_lists
   }
 }
