@@ -39,6 +39,11 @@ pub fn sign_in(admins: config.Tokens, request: http.SignInRequest) -> auth.SignI
 
 fn id_of_client(client: Str) -> Text { "client:{client}" }
 
+// One client's key never signs in as another.
+pub proof fn client_ids_differ(a: Name, b: Name) {
+  claim (id_of_client(a) == id_of_client(b)) == (a == b)
+}
+
 pub type Supervisor = verbs.HasRole<Text, 2>
 pub type Admin = verbs.HasRole<Text, 3>
 
@@ -62,9 +67,10 @@ pub ClientReader is verbs.Caller<Text> {
 
   // Another client gets 404, as if this one didn't exist.
   fn admit(take by: SignedIn<Text>, given: OneClient, edit _tx: NoDatabase) -> ClientReader {
-    claim if succeeds and by.role < supervisor_role {
-      by.role == client_role and by.id == id_of_client(result.client)
-    }
+    claim succeeds
+      == (by.role >= supervisor_role
+        or (by.role == client_role and by.id == id_of_client(given.client)))
+    claim if succeeds { result.client == given.client }
 
     is_own = by.role == client_role and by.id == id_of_client(given.client)
     if not is_own and by.role < supervisor_role { fail error.not_found() }

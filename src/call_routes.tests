@@ -31,6 +31,16 @@ test "a call is rebuilt from events that arrive backward" {
   })
 }
 
+test "a callback shows when the caller was reached" {
+  with_server(() => {
+    steps = [(0, "queued sales"), (30, "hung_up callback"), (90, "called_back ann")]
+    post_call(phone(), "c", night, steps)
+    shown = supervisor().get("/calls/c")
+    expect shown.text_at("rebuilt.outcome") == "asked_for_callback"
+    expect shown.text_at("rebuilt.callback_returned_at") == "2027-02-01T14:01:30.000Z"
+  })
+}
+
 test "a call is listed until its missing events arrive" {
   with_server(() => {
     pbx = phone()

@@ -22,3 +22,13 @@ pub fn Client.business_day(self, day: Day) -> Span {
 pub fn Client.posts(self) -> List<Post> {
   @queues.map(queue => Post { queue, staffed_statuses: @staffed_statuses })
 }
+
+// No moment falls between two of a client's days, or in two of them, whatever its clock does.
+pub proof fn days_follow_on(client: Client, day: Day, later: Day) {
+  require day.day_number() < later.day_number()
+
+  claim client.business_day(day).end <= client.business_day(later).start
+  claim if later.day_number() == day.day_number() + 1 {
+    client.business_day(day).end == client.business_day(later).start
+  }
+}

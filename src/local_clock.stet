@@ -59,6 +59,9 @@ fn LocalClock.first_reaches(self, shown: Moment) -> Moment {
 
 // The time from `starts_at` on `day` until the next `ends_at`. That's a whole day if they're equal.
 pub fn LocalClock.span(self, day: Day, starts_at: TimeOfDay, ends_at: TimeOfDay) -> Span {
+  // No offsets can make it end before it starts.
+  claim never panics
+
   ends_next_day = ends_at.ms_since_midnight() <= starts_at.ms_since_midnight()
   last_day = if ends_next_day { Date.from_day_number(day.day_number() + 1) } else { day }
   Span { start: @first_reaches(day.at(starts_at)), end: @first_reaches(last_day.at(ends_at)) }

@@ -64,6 +64,24 @@ test "of two clients that claim a queue at the same time, one gets it" {
   })
 }
 
+test "a batch that's posted as its key is revoked is saved before the key goes, or refused" {
+  with_server(() => {
+    issued = admin().post("/keys", `{"role":"phone_system"}`)
+    entry = batch(call_events("c", night, [(0, "queued sales")]))
+    simulate(only: [], () => {
+      (posted, seen_after_revoking) = tasks.all(
+        () => holder("phone", issued).post("/events", entry).status(),
+        () => {
+          expect admin().delete("/keys/{issued.text_at("id")}").status() == 204
+          admin().get("/calls/c").status()
+        },
+      )
+      expect (posted, seen_after_revoking) is (200, 200) | (401, 404)
+      expect admin().get("/calls/c").status() == seen_after_revoking
+    })
+  })
+}
+
 test "whatever fails, an acknowledged event is kept, and one that's sent again counts once" {
   set_time_limit(120s)
   with_server(() => {
