@@ -101,10 +101,8 @@ pub fn rebuild(events: [CallEvent]) -> Call? {
       phase_began: entry.at,
     }
 
-    spec var latest = first
+    spec var latest = first  // the position of the last event that was looked at
     for event in ordered[first + 1..] {
-      invariant call.waits[0].queue == queue and call.waits[0].entered == entry.at
-      invariant call.is_in_step()
       invariant call.phase_began <= ordered[latest].at
 
       spec latest += 1

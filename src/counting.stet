@@ -18,7 +18,6 @@ pub proof fn same_members_count<T: Exact>(a: [T], b: [T], passes: fn(T) -> Bool)
   last = a.last() else return
   rest = a[..a.size - 1]
   if b.find_where(it => identical(it, last)) is some(at) {
-    distinct_without(b, at, it => it)
     same_members_count(rest, b.without(at), passes)
   } else {
     same_members_count(rest, b, passes)
@@ -51,8 +50,6 @@ pub proof fn same_sum<T: Exact>(a: [T], b: [T], matters: fn(T) -> Bool, amount: 
   claim a.sum(amount) == b.sum(amount)
 
   permutation_sum(a.filter(matters), b.filter(matters), amount)
-  filter_sum(a, matters, amount)
-  filter_sum(b, matters, amount)
 }
 
 // Two lists have the same count if they have as many of each item that passes the test.

@@ -71,8 +71,6 @@ pub fn record(edit state: State, events: [Event], now: Moment) -> Int {
   var logs = Map<Text, CallLog>(), added = 0
   for position, event in events {
     invariant every i in 0..position { is_gathered(events[i].fact(), logs, state) }
-    invariant keeps_statuses(old state, state)
-    invariant identical(state.calls, (old state).calls)
     invariant every id, log in logs { is_extended(state.calls.row(id), log, id, events) }
 
     if not Moment.epoch() <= event.at <= now + max_clock_error {

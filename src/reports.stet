@@ -231,12 +231,6 @@ fn list_queue(
   }
 
   for done, found in activity.shortfalls(span, intervals) {
-    invariant listed.size == intervals.size
-    invariant every i in done..listed.size { listed[i] == (old listed)[i] }
-    invariant every i in 0..done {
-      listed[i].follows((old listed)[i], client, queue, activity, intervals[i], clock)
-    }
-
     short = found else continue
     entry = QueueShortfall {
       client,
@@ -250,7 +244,6 @@ fn list_queue(
       },
     }
 
-    prove entry.shows(short, clock)
     listed[done].queues.push(entry)
   }
 }

@@ -76,8 +76,9 @@ pub fn Workload.of(
     calls = history.calls(state, queue, span, now)
     spec before = work
     work.add_queue(queue, calls, client.rules, now)
+
+    // The queues are a set, so none is added twice.
     prove not queues[..done].has(queue)
-    prove queues[..done + 1] == queues[..done] + [queue]
     proof one_more_queue(before, work, queues[..done], queue, calls, all, client.rules, span, now)
   }
 

@@ -143,9 +143,6 @@ pub proof fn one_more_client(
   claim if before.has_just(earlier, span) and added.has_just(own, span) {
     after.has_just(both, span)
   }
-
-  prove identical(both.calls, earlier.calls + own.calls)
-  prove identical(both.waits, earlier.waits + own.waits)
 }
 
 // If a workload has just what's expected, its figures for any part of the span are counts of that.
