@@ -1,7 +1,10 @@
 # Notes
 
 ## Open questions
-None.
+1. Should a client's figures stop where its call is transferred to another client? Today they don't,
+   since the call stays the first one's, so it can see how long the other's agents talked on that
+   call. That's where rule 7 stops, and README.md has the details under "Where clients meet". Cutting
+   the call there would leave that talk in nobody's figures, and an unanswered call with no verdict.
 
 ## Rules that must always hold
 1. A transferred call counts once as an incoming call.

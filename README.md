@@ -104,20 +104,44 @@ Each interval that's listed has these for each queue that was outrun:
 An agent on several queues counts in full on each, so shared agents can hide a shortfall. One free
 agent on two queues, with one caller waiting in each, leaves both unlisted.
 
+## Where clients meet
+No client sees another's figures (rule 7 in NOTES.md). A client's replies depend only on its own
+definitions, the calls that entered its queues, and what agents' statuses say of those queues. The
+rule stops where one of those is shared:
+- **A call that's transferred to another client** is still the first one's. So the first one's
+  `answering` includes what happened afterward: `talk_seconds` and `hold_seconds` at the other client,
+  and, if nobody had answered yet, the wait, the outcome, any callback and the verdict. With few calls
+  in an interval, it can tell how the other client handled that one call. It isn't told who had it.
+- **The client that receives the call** sees only its stay in that client's own queue: that it came
+  by transfer, when, and how it left.
+- **A shared agent** has one status for all their queues. So a client whose `staffed_statuses` leave
+  out `on_call` sees its staffing fall while that agent takes another client's call.
+- **A queue that's given to another client** takes its past calls with it.
+
 ## What's proved, and what's only tested
+A proof can't see into the indexes on disk. So the proofs marked † suppose that a search of them
+misses no call that waited in that queue and period. That's only tested, against a walk of every
+stored call. All the proofs take the store library's word for reading and writing rows.
+
 | Rule | Proved | Only tested |
 |-|-|-|
-| A transferred call counts once | A rebuilt call has exactly one queue entry that isn't a transfer | That a report picks up each call once, for its first queue's client |
-| Queues balance | In any period, waiting at the start plus arrivals equals those leaving plus those still waiting. Each is a true count of the waits that were found, and an interval starts with as many as the last one ended with | Rebuilding the waits from events, and finding them in the store |
-| Percentages come from counts | Each is the rounded ratio of the period's own counts of verdicts, and those counts add up across intervals | Finding the calls. Outcomes, averages, and talk and hold times |
-| Every call is in one day | Each day starts as the one before it ends, whatever offsets are supplied, and its intervals cover it with no gap or overlap | That a day has the right local hours, and that shifts and days agree |
-| A client's own rules | The verdict on a rebuilt call follows the rules that it's judged by | Rebuilding the call's outcome, and picking its client's rules |
-| No event is lost or doubled | A call's log takes an event just when its id is new and there's room | Crashes, power cuts, full disks, simultaneous posts, order of sending, and agents' events |
-| Clients are kept apart | The check on a client's routes lets in only that client, a supervisor or an admin | Signing in, and that every route makes its check |
-| Long waits are seen, and calm queues aren't listed | From the waits and agents that were found, a queue is outrun at just the moments that the rule says, each counted once. So an interval has a shortfall if a caller waits past the limit with nobody free, and none if every wait is within the limit and callers never outnumber the staff | Finding the waits, the free and staffing agents, and the client's limit. Adding up `outrun_seconds`, picking `worst`, and putting them in the report |
+| A transferred call counts once | A rebuilt call has exactly one queue entry that isn't a transfer, and it's the earliest `queued` event. † A client's day, and each of its intervals, counts every stored call that first entered one of its queues then, once, and no other | Leaving out the events after the present |
+| Queues balance | In any period, waiting at the start plus arrivals equals those leaving plus those still waiting, and an interval starts with as many as the last one ended with. A call is in one queue at a time. † In days, shifts and their intervals, each figure is a true count of the stored calls' waits in the clients' queues, with none missed or doubled | Which events begin and end a wait, and how it ended. The figures of `unassigned_queues`, apart from their balance |
+| Percentages come from counts | Each is the rounded ratio of the period's own counts of verdicts, and those counts add up across intervals. † They're counts of the stored calls | Outcomes, averages, and talk and hold times |
+| Every call is in one day | Each of a client's days starts as the one before it ends, and no two overlap, whatever offsets are supplied. Its intervals cover it with no gap or overlap. † A shift has a share for each client, counted from the same calls and waits as that client's days, and its total counts those of all the shares | That a day or a shift has the right local hours, that intervals have the right length, and how times are written |
+| A client's own rules | The verdict on a rebuilt call follows the rules that it's judged by. † In days and shifts, those are the current rules of its first queue's client | Rebuilding the call's outcome |
+| No event is lost or doubled | When a batch is accepted, every event of it is in the stored data, and no call gains an event that wasn't in it or a second with the same id. A call's log takes an event just when its id is new and there's room. No route changes or removes an event. A call's events are put in the same order however they were sent | That what's stored outlasts crashes, power cuts and full disks. Simultaneous posts, that a good batch is accepted, that an agent's event isn't doubled, and that the order of sending changes no figure |
+| Clients are kept apart | The check on a client's routes lets in just that client, a supervisor or an admin, and two clients never share an id. † A day's `incoming`, `verdicts`, percentages and `queue` count only the client's own calls and waits | Signing in, and that every route makes its check. That no reply or refusal depends on another client's data, except as "Where clients meet" says. Nothing checks how long a reply takes |
+| Long waits are seen, and calm queues aren't listed | From the waits and agents that were found, a queue is added to an interval just when the rule says that it's outrun at some moment of it. Its `outrun_seconds` is the rounded total of those moments, and `worst` is the worst of them, with the true head count then. So it's listed if a caller waits past the limit with nobody free, and isn't if every wait is within the limit and callers never outnumber the staff. † The search for a queue's waits finds each once | Finding the free and staffing agents, and the client's limit. Going through every client's queues with their own waits, and dropping the empty intervals |
 
-Staffing is only tested, against a model. Every write is checked as it runs: only the phone system
-adds events, only an admin changes the setup, and no event is changed or removed.
+Staffing is only tested, though it's proved that a queue's list of agents has everyone whose status
+names it. Every write is checked as it runs: only the phone system adds events, only an admin changes
+the setup, and no queue has two clients. A shift's total rests on that last check to count a call once.
+
+The main test draws whole call centers, and compares every figure of their days and a shift with a
+model, both afterward and while they're under way. They have callbacks, holds, every kind of transfer,
+stray events, agents with many statuses, and clients with different rules. Their clocks are fixed: one
+is New York's, on the day that it goes back. Shortfalls are compared with a head count at every second.
 
 test/busy_night.py runs the built server. On four cores, it took 200,000 calls with their agents'
 statuses in 25 s, and reported that shift in 1 s, using 150 MB. 600,000 calls took 4 to 6 s to
