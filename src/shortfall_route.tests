@@ -104,6 +104,18 @@ test "a transfer starts a new wait, and leaves the call prompt" {
   })
 }
 
+test "a caller whose first queue is one that they're transferred to is seen waiting there" {
+  with_night(pbx => {
+    post_statuses(pbx, "ana", night, [(0, "on_call sales")])
+    post_call(pbx, "c", night, [(0, "answered bo"), (300, "transferred sales"), (900, "hung_up")])
+
+    expect listed() == ["22:00 sales 580 s, worst at 22:05:20: waiting 1, available 0, staffed 1"]
+    shift = supervisor().get("/shifts/night/days/2026-12-01")
+    expect shift.int_at("total.answering.incoming") == 1
+    expect shift.int_at("total.queue.left_abandoned") == 1
+  })
+}
+
 test "a queue with nobody on it is listed, though its caller is answered promptly" {
   with_night(pbx => {
     start = "2026-12-02T00:10:00+08:00"
