@@ -85,11 +85,23 @@ spec fn Call.is_in_step(self) -> Bool {
   }
 }
 
+spec fn Call.was_in(self, queue: Name, at: Moment) -> Bool {
+  @waits.any(it => it.queue == queue and it.entered <= at and at <= (it.exit?.at else at))
+}
+
 // Returns none until the call has entered a queue.
 pub fn rebuild(events: [CallEvent]) -> Call? {
   claim (result is not none) == events.any(event => event.action is :queued(_))
   claim if result is some(call) {
     call.starts_at_first_entry(events) and call.is_in_one_queue_at_a_time()
+  }
+
+  // A caller who hasn't hung up is never missing from a queue that they were sent to.
+  claim every event in events {
+    if event.action is :queued(queue) | :transferred(some(queue))
+        and not events.any(it => it.action is :hung_up(_) and it.at <= event.at) {
+      result is some(call) and call.was_in(queue, event.at)
+    }
   }
 
   ordered = in_order(events)
