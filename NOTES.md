@@ -36,6 +36,8 @@
 **Calls**
 - A call that never entered a queue is in no report. An event that doesn't fit its call, such as a
   hold in the queue, is set aside. Both make the call irregular.
+- A call arrives at its first entry to a queue, even if that's posted as `transferred`. Such a call
+  is irregular too, since an earlier entry may have been lost. Events before that entry are set aside.
 - The wait for an answer runs from the first queue entry, through any transfers, to the first answer.
   Nothing after that changes the verdict.
 - Entering another queue is a transfer, whether it's posted as `queued` or `transferred`. Entering the

@@ -57,7 +57,7 @@ An admin may do all that a supervisor may. Reports take `?interval_minutes=` 15,
 | `GET /shifts/:id/days/:date` | supervisor | The shift that starts on that date: its `total`, `intervals`, `clients` and `unassigned_queues` |
 | `GET /shifts/:id/days/:date/shortfalls` | supervisor | The intervals in which a queue outran its staffing |
 | `GET /calls/:id` | supervisor | One rebuilt call |
-| `GET /calls?only=waiting` or `irregular` | supervisor | Calls still waiting, or with events that don't fit. Pass a page's `next` as `cursor` |
+| `GET /calls?only=waiting` or `irregular` | supervisor | Calls still waiting, or with events that are missing or don't fit. Pass a page's `next` as `cursor` |
 | `GET /healthz` | anyone | Whether it's up |
 
 ## Events
@@ -127,8 +127,8 @@ and writing rows.
 
 | Rule | Proved | Only tested |
 |-|-|-|
-| A transferred call counts once | A rebuilt call has exactly one queue entry that isn't a transfer, and it's the earliest `queued` event. † A client's day, and each of its intervals, counts every stored call that first entered one of its queues then, once, and no other | Leaving out the events after the present |
-| Queues balance | In any period, waiting at the start plus arrivals equals those leaving plus those still waiting, and an interval starts with as many as the last one ended with. A call is in one queue at a time. † In days, shifts and their intervals, each figure is a true count of the stored calls' waits in the clients' queues, with none missed or doubled | Which events begin and end a wait, and how it ended. The figures of `unassigned_queues`, apart from their balance |
+| A transferred call counts once | A rebuilt call has exactly one queue entry that isn't a transfer, and it's the earliest event that names a queue. † A client's day, and each of its intervals, counts every stored call that first entered one of its queues then, once, and no other | Leaving out the events after the present |
+| Queues balance | In any period, waiting at the start plus arrivals equals those leaving plus those still waiting, and an interval starts with as many as the last one ended with. A call is in one queue at a time, and before it first hangs up, it's in each queue that an event sends it to, at that event's time. † In days, shifts and their intervals, each figure is a true count of the stored calls' waits in the clients' queues, with none missed or doubled | When and how a wait ends, and that none is made up. The figures of `unassigned_queues`, apart from their balance |
 | Percentages come from counts | Each is the rounded ratio of the period's own counts of verdicts, and those counts add up across intervals. † They're counts of the stored calls | Outcomes, averages, and talk and hold times |
 | Every call is in one day | Each of a client's days starts as the one before it ends, and no two overlap, whatever offsets are supplied. Its intervals cover it with no gap or overlap. † A shift has a share for each client, counted from the same calls and waits as that client's days, and its total counts those of all the shares | That a day or a shift has the right local hours, that intervals have the right length, and how times are written |
 | A client's own rules | The verdict on a rebuilt call follows the rules that it's judged by. † In days and shifts, those are the current rules of its first queue's client | Rebuilding the call's outcome |

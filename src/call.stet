@@ -10,6 +10,12 @@ pub type Action =
   | resumed
   | hung_up(wants_callback: Bool)
 
+// The queue that it sends the caller to.
+pub fn Action.queue(self) -> Name? {
+  :queued(queue) | :transferred(some(queue)) = self else return none
+  queue
+}
+
 pub data CallEvent { id: Name, at: Moment, sequence: Int, action: Action }
 
 // The likeliest order of events that have the same time and sequence number.
@@ -49,7 +55,8 @@ pub type Call {
   pub readonly waits: List<Wait>,
   pub readonly outcome: Outcome = :waiting,
   pub readonly was_transferred: Bool = false,
-  pub readonly talk: Duration = 0s,  // These two leave out a stretch that hasn't ended.
+  pub readonly began_with_transfer: Bool,  // An earlier entry may have been lost.
+  pub readonly talk: Duration = 0s,        // These two leave out a stretch that hasn't ended.
   pub readonly hold: Duration = 0s,
   pub readonly set_aside: List<Name>,  // the ids of events that didn't fit the call
   phase: Phase = :in_queue,
@@ -63,12 +70,14 @@ pub fn Call.arrived(self) -> Moment { @waits[0].entered }
 
 pub fn Call.first_queue(self) -> Str { @waits[0].queue }
 
+pub fn Call.is_irregular(self) -> Bool { @began_with_transfer or not @set_aside.is_empty() }
+
 pub fn Call.waits_in(self, queue: Str) -> List<Wait> { @waits.filter(wait => wait.queue == queue) }
 
 spec fn Call.starts_at_first_entry(self, events: [CallEvent]) -> Bool {
   first = @waits[0]
-  events.any(it => it.action is :queued(queue) and queue == first.queue and it.at == first.entered)
-    and events.all(it => it.action is not :queued(_) or first.entered <= it.at)
+  events.any(it => it.action.queue() == first.queue and it.at == first.entered)
+    and events.all(it => it.action.queue() is none or first.entered <= it.at)
 }
 
 spec fn Call.is_in_one_queue_at_a_time(self) -> Bool {
@@ -80,7 +89,7 @@ spec fn Call.is_in_one_queue_at_a_time(self) -> Bool {
 // Its last wait is open just while it's in a queue.
 spec fn Call.is_in_step(self) -> Bool {
   @is_in_one_queue_at_a_time() and match @waits[@waits.size - 1].exit {
-    none => @phase is :in_queue
+    none => @phase is :in_queue and @waits[@waits.size - 1].entered <= @phase_began
     some(exit) => @phase is not :in_queue and exit.at <= @phase_began
   }
 }
@@ -89,9 +98,13 @@ spec fn Call.was_in(self, queue: Name, at: Moment) -> Bool {
   @waits.any(it => it.queue == queue and it.entered <= at and at <= (it.exit?.at else at))
 }
 
+spec fn has_hung_up_by(events: [CallEvent], at: Moment) -> Bool {
+  events.any(it => it.action is :hung_up(_) and it.at <= at)
+}
+
 // Returns none until the call has entered a queue.
 pub fn rebuild(events: [CallEvent]) -> Call? {
-  claim (result is not none) == events.any(event => event.action is :queued(_))
+  claim (result is not none) == events.any(event => event.action.queue() is not none)
   claim if result is some(call) {
     call.starts_at_first_entry(events) and call.is_in_one_queue_at_a_time()
   }
@@ -99,16 +112,17 @@ pub fn rebuild(events: [CallEvent]) -> Call? {
   // A caller who hasn't hung up is never missing from a queue that they were sent to.
   claim every event in events {
     if event.action is :queued(queue) | :transferred(some(queue))
-        and not events.any(it => it.action is :hung_up(_) and it.at <= event.at) {
+        and not has_hung_up_by(events, event.at) {
       result is some(call) and call.was_in(queue, event.at)
     }
   }
 
   ordered = in_order(events)
   for first, entry in ordered {
-    :queued(queue) = entry.action else continue
+    queue = entry.action.queue() else continue
     var call = Call {
       waits: [Wait { queue, is_transfer: false, entered: entry.at }],
+      began_with_transfer: entry.action is :transferred(_),
       set_aside: ordered[..first].map(event => event.id),
       phase_began: entry.at,
     }
@@ -116,6 +130,13 @@ pub fn rebuild(events: [CallEvent]) -> Call? {
     spec var latest = first  // the position of the last event that was looked at
     for event in ordered[first + 1..] {
       invariant call.phase_began <= ordered[latest].at
+      invariant if call.phase is :ended { has_hung_up_by(events, ordered[latest].at) }
+      invariant every i in 0..=latest {
+        if ordered[i].action.queue() is some(sent_to)
+            and not has_hung_up_by(events, ordered[i].at) {
+          call.was_in(sent_to, ordered[i].at)
+        }
+      }
 
       spec latest += 1
       if fits(call.phase, event.action) { call.apply(event) } else { call.set_aside.push(event.id) }
@@ -142,8 +163,16 @@ fn Call.apply(edit self, event: CallEvent) {
   claim if (old self).is_in_step()
       and fits(old @phase, event.action)
       and old @phase_began <= event.at {
-    @is_in_step() and @phase_began <= event.at
+    @is_in_step()
+      and @phase_began <= event.at
+      and (event.action.queue() is not some(queue) or @was_in(queue, event.at))
   }
+
+  claim every queue: Name, at: Moment {
+    if at <= event.at and (old self).was_in(queue, at) { @was_in(queue, at) }
+  }
+
+  claim if @phase is :ended { old @phase is :ended or event.action is :hung_up(_) }
 
   at = event.at
   match event.action {

@@ -33,7 +33,8 @@ pub fn CallLog.continues(self, earlier: CallLog) -> Bool {
   @events.first_items(earlier.events.size) == earlier.events
 }
 
-// Why a supervisor might want to look at a call. An irregular one has events that don't fit it.
+// Why a supervisor might want to look at a call. An irregular one has events that don't fit it, or
+// seems to lack some.
 pub type Concern = waiting | irregular
 
 // The waits that overlap a span are the brief ones that began in it or up to this long before it,
@@ -59,7 +60,7 @@ pub CallIndexes is store.Indexes<Text, CallLog> {
       return
     }
 
-    if not whole.set_aside.is_empty() { @concern.add((Concern.irregular.name, whole.arrived())) }
+    if whole.is_irregular() { @concern.add((Concern.irregular.name, whole.arrived())) }
 
     // A caller who left the queue by a transfer may be unanswered still.
     latest = whole.waits[whole.waits.size - 1]

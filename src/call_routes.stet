@@ -24,6 +24,7 @@ data Rebuilt {
   waits: List<Wait>,
   callback_returned_at: Moment?,
   was_transferred: Bool,
+  began_with_transfer: Bool,
   talk_seconds: Hundredths,
   hold_seconds: Hundredths,
   events_set_aside: List<Name>,
@@ -44,6 +45,7 @@ fn Rebuilt.of(whole: Call) -> Rebuilt {
     waits: whole.waits,
     callback_returned_at: if whole.outcome is :callback(_, returned) { returned } else { none },
     was_transferred: whole.was_transferred,
+    began_with_transfer: whole.began_with_transfer,
     talk_seconds: seconds(whole.talk.micros()),
     hold_seconds: seconds(whole.hold.micros()),
     events_set_aside: whole.set_aside,

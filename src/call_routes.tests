@@ -60,6 +60,23 @@ test "a call is listed until its missing events arrive" {
   })
 }
 
+test "a call that begins with a transfer is irregular, until an earlier entry arrives" {
+  with_server(() => {
+    pbx = phone()
+    boss = supervisor()
+    events = call_events("c", night, [(0, "queued sales"), (9, "transferred help")])
+    expect pbx.post("/events", batch([events[1]])).status() == 200
+    irregular = boss.get("/calls?only=irregular")
+    expect irregular.json_at("calls.0.rebuilt.began_with_transfer") == "true"
+    expect irregular.text_at("calls.0.rebuilt.waits.0.queue") == "help"
+    expect boss.get("/calls?only=waiting").text_at("calls.0.id") == "c"
+
+    expect pbx.post("/events", batch([events[0]])).status() == 200
+    expect boss.get("/calls?only=irregular").int_at("calls.size") == 0
+    expect boss.get("/calls/c").text_at("rebuilt.waits.0.queue") == "sales"
+  })
+}
+
 test "a long list comes in pages, oldest first" {
   with_server(() => {
     events = List.filled_by(101, i => call_events("c{i}", night, [(-i, "queued sales")])[0])

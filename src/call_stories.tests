@@ -41,7 +41,9 @@ fn Doing.can_follow(self, before: Doing) -> Bool {
 }
 
 pub data Turn { after: Length, doing: Doing }
-pub data Story { arrives: When, queue: Queue, turns: List<Turn> }
+
+// The phone system may post any entry to a queue in either way, and in a story they alternate.
+pub data Story { arrives: When, queue: Queue, is_posted_as_transfer: Bool, turns: List<Turn> }
 
 // It lasts until the next scene begins.
 pub data Scene { from: Moment, doing: Doing }
@@ -53,23 +55,22 @@ pub fn Story.events(self, id: Str) -> List<Event> { @play(id).1 }
 fn Story.play(self, id: Str) -> (List<Scene>, List<Event>) {
   var at = @arrives.moment()
   var scenes: List<Scene> = [Scene { from: at, doing: :waiting(@queue) }]
-  var events: List<Event> = [call_event(id, 0, at, none, scenes[0].doing)]
+  var events: List<Event> = [@event(id, 0, at, none, scenes[0].doing)]
   for turn in @turns {
     at += turn.after.time
     before = copy scenes[scenes.size - 1].doing
-    events.push(call_event(id, events.size, at, before, turn.doing))
+    events.push(@event(id, events.size, at, before, turn.doing))
     if turn.doing.can_follow(before) { scenes.push(Scene { from: at, doing: turn.doing }) }
   }
 
   (scenes, events)
 }
 
-fn call_event(id: Str, n: Int, at: Moment, before: Doing?, doing: Doing) -> Event {
+fn Story.event(self, id: Str, n: Int, at: Moment, before: Doing?, doing: Doing) -> Event {
   members = json.object().put("id", "{n}").put("sequence", n).put("at", at).put("call", id)
   written = match doing {
-    // The phone system may post a transfer in either way.
     :waiting(queue) => members
-      .put("type", if n % 2 == 0 { "queued" } else { "transferred" })
+      .put("type", if (n % 2 == 0) == @is_posted_as_transfer { "transferred" } else { "queued" })
       .put("queue", queue.name)
     :talking if before is some(:on_hold) => members.put("type", "resumed")
     :talking if before is some(:gone(_)) => members.put("type", "called_back").put("agent", "ann")

@@ -82,8 +82,7 @@ pub fn record(edit state: State, events: [Event], now: Moment) -> Int {
 
     addition = match event.fact() {
       :call(id, call_event) => {
-        if call_event.action is :queued(queue) | :transferred(some(queue))
-            and not state.queues.has(queue) {
+        if call_event.action.queue() is some(queue) and not state.queues.has(queue) {
           state.queues.insert(queue, Seen {})
         }
 
