@@ -1,7 +1,8 @@
 #!/usr/bin/env python3
 """Posts a busy night to the built server, kills it, and checks the reports once it has restarted.
 
-It also sends the largest batches that are allowed. To time a larger night, set CALLS.
+It also sends the largest batches that are allowed. To time a larger night, set CALLS, QUEUES, and
+QUEUES_EACH, which is how many of them each agent is on.
 """
 import json
 import os
@@ -12,7 +13,9 @@ import urllib.request
 from datetime import datetime, timedelta
 
 CALLS = int(os.environ.get("CALLS", 18_000))
-CLIENTS, QUEUES, AGENTS = 10, 50, 300
+QUEUES = int(os.environ.get("QUEUES", 50))
+QUEUES_EACH = int(os.environ.get("QUEUES_EACH", 3))
+CLIENTS, AGENTS = 10, 300
 ADMIN = "an-admin-token-for-the-script"
 NIGHT = datetime.fromisoformat("2026-02-01T22:00:00+08:00")
 NIGHT_SECONDS = 9 * 3600
@@ -62,7 +65,7 @@ def night_events():
     for n in range(CALLS):
         call, agent, arrived = f"call-{n}", f"agent-{n % AGENTS}", n * NIGHT_SECONDS / CALLS
         answered = arrived + (45 if n % 4 == 0 else 10)
-        queues = [f"q{(n % AGENTS + i) % QUEUES}" for i in range(3)]
+        queues = [f"q{(n % AGENTS + i) % QUEUES}" for i in range(QUEUES_EACH)]
         yield event(1, arrived, "queued", call=call, queue=queues[0])
         yield event(2, answered, "answered", call=call, agent=agent)
         if n % 10 == 0:
