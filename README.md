@@ -146,6 +146,7 @@ stray events, agents with many statuses, and clients with different rules. Their
 is New York's, on the day that it goes back. Shortfalls are compared with a head count at every second.
 
 test/busy_night.py runs the built server. On four cores, it took 200,000 calls with their agents'
-statuses in 25 s, and reported that shift in 1 s, using 150 MB. 600,000 calls took 4 to 6 s to
-report. With the whole night in one queue, it listed the shortfalls of 300,000 calls, and 400,000 got
-507 `over_memory`.
+statuses in 25 s, and reported that shift in 1 s, using 125 MB. 600,000 calls took 4 to 6 s to
+report. With the whole night in one queue, it listed the shortfalls of 400,000 calls, and 500,000 got
+507 `over_memory`. slow/shared_agents.sh, which the gate doesn't run, has 50,000 calls with every
+agent on 200 queues. Each of its reports took under 5 s, using 90 MB.

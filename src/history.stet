@@ -4,7 +4,7 @@ part proofs/history
 import ./call { Call, Wait }
 import ./call_log { brief_wait }
 import ./counting
-import ./roster { Post, Roster }
+import ./roster { Post, Roster, Timesheet }
 import ./span { Span }
 import ./state { State }
 
@@ -109,10 +109,13 @@ pub fn roster(state: State, posts: [Post], span: Span) -> Roster {
 
   var found = Roster()
   for agent in agents {
-    at_start = state.statuses.all().under(agent).before((agent, span.start)).reversed().limit(1)
-    during = state.statuses.all().from((agent, span.start)).before((agent, span.end))
-    rows = at_start.to_list() + during.to_list()
-    found.add_agent(rows.map(((key, change)) => (key.1, change)), span)
+    var sheet = Timesheet(span)
+    for row in state.statuses.all().under(agent).before((agent, span.end)).reversed() {
+      sheet.add_earlier(row.key().1, row.value())
+      if sheet.is_complete() { break }
+    }
+
+    found.add_agent(sheet)
   }
 
   found

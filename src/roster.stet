@@ -1,5 +1,6 @@
 // Who was staffing which queues during a span of time.
 import ./agent { Status, StatusChange }
+import ./names { Name }
 import ./span { Span }
 
 pub type StaffedStatuses = Set<Status> where not it.has(:offline), "can't include offline"
@@ -10,22 +11,40 @@ pub data Post { queue: Text, staffed_statuses: StaffedStatuses }
 // A stretch that one agent spent in one status. An agent's duties never overlap.
 data Duty { span: Span, status: Status }
 
-pub type Roster {
-  duties: List<Duty> = [],
-  by_queue: Map<Text, List<Int>> = Map(),  // positions in `duties`
+// One agent's duties during a span. An agent may be on hundreds of queues and change status
+// thousands of times, so each set of queues is kept only once.
+pub type Timesheet {
+  unknown: Span,                                // the part that's earlier than every change so far
+  duties: Map<List<Name>, List<Duty>> = Map(),  // by their queues, sorted
 }
+
+pub fn Timesheet.new(span: Span) -> Timesheet { Timesheet { unknown: span } }
+
+pub fn Timesheet.is_complete(self) -> Bool { @unknown.length() == 0s }
+
+// Takes the changes latest first. Each lasts until the one after it, or until the span ends.
+pub fn Timesheet.add_earlier(edit self, at: Moment, change: StatusChange) {
+  start = max(at, @unknown.start)
+  if start >= @unknown.end { return }
+
+  duty = Duty { span: Span { start, end: @unknown.end }, status: change.status }
+  @duties.get_or_insert(change.queues.keys().sorted(), []).push(duty)
+  @unknown.end = start
+}
+
+// The positions of one agent's duties on one set of queues. Its fields are small because there can
+// be millions, which must fit in a request's memory.
+data Run { start: u32, end: u32 }
+
+pub type Roster { duties: List<Duty> = [], by_queue: Map<Text, List<Run>> = Map() }
 
 pub fn Roster.new() -> Roster { Roster {} }
 
-// Takes one agent's changes in order. Each lasts until the next, and the last until the span ends.
-pub fn Roster.add_agent(edit self, changes: [(Moment, StatusChange)], span: Span) {
-  for i, (at, change) in changes {
-    start = max(at, span.start)
-    end = min(changes.get(i + 1)?.0 else span.end, span.end)
-    if start >= end { continue }
-
-    for queue in change.queues { @by_queue.get_or_insert(queue, []).push(@duties.size) }
-    @duties.push(Duty { span: Span { start, end }, status: change.status })
+pub fn Roster.add_agent(edit self, sheet: Timesheet) {
+  for queues, duties in sheet.duties {
+    run = Run { start: u32(@duties.size), end: u32(@duties.size + duties.size) }
+    for queue in queues { @by_queue.get_or_insert(queue, []).push(run) }
+    @duties.extend(duties)
   }
 }
 
@@ -34,8 +53,10 @@ pub fn Roster.add_agent(edit self, changes: [(Moment, StatusChange)], span: Span
 pub fn Roster.staffed(self, posts: [Post]) -> List<Span> {
   var counted = Set<Int>()
   for post in posts {
-    for position in @by_queue.get(post.queue) else continue {
-      if post.staffed_statuses.has(@duties[position].status) { counted.add(position) }
+    for run in @by_queue.get(post.queue) else continue {
+      for position in run.start..run.end {
+        if post.staffed_statuses.has(@duties[position].status) { counted.add(position) }
+      }
     }
   }
 
