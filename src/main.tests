@@ -108,6 +108,8 @@ fn set_up_customer(name: Str) -> Customer {
   queue = "{name}-sales"
   define(name, definition([queue], new_york))
   define_night_shift()
+  onshore = "\{\"clock\":{new_york},\"starts_at\":\"09:00\",\"ends_at\":\"17:00\"}"
+  expect admin().put("/shifts/onshore", onshore).status() == 200
   pbx = phone()
   boss = supervisor()
   post_statuses(pbx, "{name}-agent", night, [
