@@ -80,6 +80,27 @@ test "events at one moment go in their likeliest order, unless they're numbered"
   expect rebuild(events)?.outcome == :abandoned(second(0))
 }
 
+test "a transfer with no queue is taken to lead to the queue that's entered at that moment" {
+  moved = call_of([(0, :queued("sales")), (9, :queued("help")), (9, :transferred(none))])
+  expect stays(moved) == "sales 0-9 transferred, help 9-" and not moved.is_irregular()
+}
+
+// NOTES.md asks the owner about these.
+test "events at one moment that happened in a less likely order make the call irregular" {
+  overflowed = call_of([(0, :queued("sales")), (0, :transferred(none))])
+  expect stays(overflowed) == "sales 0-" and overflowed.set_aside == ["e1"]
+
+  held_again = call_of([
+    (0, :queued("sales")),
+    (5, :answered("ana")),
+    (10, :held),
+    (20, :resumed),
+    (20, :held),
+    (320, :resumed),
+  ])
+  expect held_again.hold == 10s and held_again.set_aside == ["e4", "e5"]
+}
+
 type Second = Int where 0 <= it <= 5
 
 test "the order of sending makes no difference" (steps: List<(Second, Action)>, seed: u64) {

@@ -95,6 +95,14 @@ test "a call that was sent out of its queue and never heard of again is listed a
   })
 }
 
+test "a caller who was answered, and then left in another queue, is listed as waiting" {
+  with_server(() => {
+    steps = [(0, "queued sales"), (9, "answered ann"), (60, "transferred help")]
+    post_call(phone(), "c", night, steps)
+    expect supervisor().get("/calls?only=waiting").text_at("calls.0.id") == "c"
+  })
+}
+
 test "a call's id may have a slash, and its times may have nanoseconds" {
   entry =
     `{"id":"1","at":"2027-02-01T14:00:00.123456789Z","type":"queued","call":"SIP/42","queue":"q"}`

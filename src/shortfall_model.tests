@@ -161,6 +161,8 @@ test "a queue with prompt waits and an agent for each caller isn't listed" (nigh
 
 test "each shortfall's length and worst moment agree with the head counts" (night: Night) {
   report = night.report()
+  expect report.is_over == (night.unfinished == 0)
+  expect report.intervals.all(it => not it.queues.is_empty())
   for queue in Queue.all {
     for start in interval_starts {
       outrun = night.count_heads(queue, start).filter(it => {
@@ -172,6 +174,7 @@ test "each shortfall's length and worst moment agree with the head counts" (nigh
       short = listed else continue
 
       worst = outrun.sorted_by(it => (it.available - it.waiting, it.second))[0]
+      expect short.client == queue.name
       expect short.outrun_seconds.units == 100 * outrun.size
       expect short.worst == reports.Worst {
         at: shown(worst.second),
