@@ -5,6 +5,24 @@
    since the call stays the first one's, so it can see how long the other's agents talked on that
    call. That's where rule 7 stops, and README.md has the details under "Where clients meet". Cutting
    the call there would leave that talk in nobody's figures, and an unanswered call with no verdict.
+2. Does the phone system send `sequence`, or times finer than a second? With neither, the order of
+   events in one second is a guess. A call that's queued and sent to an outside line in one second
+   stays in the queue. A resume and a new hold in one second turn that hold into talk. Both calls are
+   listed as irregular, but an agent's status "10" goes before "9" with no warning. Requiring
+   `sequence` would end the guessing, and refuse a phone system that has none.
+3. Should a wait or a status expire? Today neither does. One lost hang-up is a caller who waits for
+   ever, so every later interval with nobody free on that queue is a shortfall, until it's posted.
+   One lost `offline` is an agent who stays free, which adds to staffing and can hide shortfalls, and
+   nothing lists such agents. A limit would end both, but would also cut off any real one that long.
+4. What is a call that goes to an outside line unanswered? Today it's late and listed as waiting. If a
+   hang-up is posted later it's abandoned, however long the caller spoke to someone there. It could
+   have an outcome of its own, which each client's rules would judge.
+5. Whose is a call whose first queue has no client, such as a shared menu? Today it's nobody's
+   incoming call, even once it's transferred to a client's queue, so only `unassigned_queues` shows it
+   as new. It could go to the first client that it reaches.
+6. Should a call that an agent takes directly, and then transfers to a queue, count as incoming? Today
+   it does, and it's judged from that entry, so it's abandoned if the caller gives up there. It could
+   be just a stay in that queue, but it looks the same as a call whose first entry was lost.
 
 ## Rules that must always hold
 1. A transferred call counts once as an incoming call.
@@ -28,10 +46,13 @@
   the same, and 409 `id_reused` if it doesn't. An event can't be corrected or removed.
 - A time before 1970, or over an hour ahead of the server's clock, is 400 `bad_time`. Times are kept
   to the microsecond.
-- Events with the same time go by `sequence`. After that, a call's go in their likeliest order (queue,
-  answer, hold, resume, hang-up), and an agent's by id.
+- Events with the same time go by `sequence`. After that, a call's go in their likeliest order (transfer
+  with no queue, queue, transfer to a queue, answer or callback, hold, resume, hang-up). Any that are
+  still tied, and an agent's, go by their ids as text.
 - A name or an id has 1 to 100 bytes. A call has at most 1,000 events, a client or a status 200 queues,
   and a clock 500 changes. A rule's time is at most a week.
+- A call whose id has a control character, or a `.` or `..` between slashes, is counted and listed,
+  but `GET /calls/:id` answers 400.
 
 **Calls**
 - A call that never entered a queue is in no report. An event that doesn't fit its call, such as a
