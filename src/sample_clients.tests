@@ -33,3 +33,11 @@ pub fn define_night_shift() {
   night = `{"clock":{"offset_minutes":480},"starts_at":"22:00","ends_at":"07:00"}`
   expect admin().put("/shifts/night", night).status() == 200
 }
+
+// Two clients and a night shift from 22:00 to 07:00, all on UTC.
+pub fn define_acme_and_bolt() {
+  define("acme", definition(["sales", "help"]))
+  define("bolt", definition(["orders"]))
+  night = `{"clock":{"offset_minutes":0},"starts_at":"22:00","ends_at":"07:00"}`
+  expect admin().put("/shifts/night", night).status() == 200
+}

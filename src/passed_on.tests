@@ -1,0 +1,78 @@
+// Whose talk and hold it is, when acme passes a call on to bolt.
+import server/scenarios { Reply }
+import ./sample_clients { define, define_acme_and_bolt, definition }
+import ./sample_events { post_call }
+import ./scene { admin, phone, with_server }
+
+with scenarios
+
+fn with_call(steps: [(Int, Str)], scene: fn()) {
+  with_server(() => {
+    define_acme_and_bolt()
+    post_call(phone(), "c", "2026-12-01T23:00:00Z", steps)
+    scene()
+  })
+}
+
+fn day(client: Str) -> Reply { admin().get("/clients/{client}/days/2026-12-01") }
+
+fn times(reply: Reply, path: Str) -> Text {
+  "talk {reply.json_at("{path}.talk_seconds")}, hold {reply.json_at("{path}.hold_seconds")}"
+}
+
+const until_resumed_at_bolt: List<(Int, Str)> = [
+  (0, "queued sales"),
+  (9, "answered ann"),
+  (19, "transferred orders"),
+  (29, "answered bo"),
+  (100, "held"),
+  (130, "resumed"),
+]
+
+fn expect_only_acmes_part() {
+  shift = admin().get("/shifts/night/days/2026-12-01")
+  for (report, path) in [
+    (day("acme"), "total.answering"),
+    (shift, "clients.0.total.answering"),
+    (shift, "total.answering"),
+  ] {
+    expect report.int_at("{path}.incoming") == 1 and report.int_at("{path}.verdicts.prompt") == 1
+    expect times(report, path) == "talk 10.00, hold 0.00"
+  }
+}
+
+test "talk and hold at another client, or in a queue that has none, are in nobody's figures" {
+  with_call(until_resumed_at_bolt + [(1_029, "hung_up")], () => {
+    expect_only_acmes_part()
+    bolt = day("bolt")
+    expect bolt.int_at("total.answering.incoming") == 0
+    expect times(bolt, "total.answering") == "talk 0.00, hold 0.00"
+    expect bolt.int_at("total.queue.arrived_by_transfer") == 1
+
+    call = admin().get("/calls/c")
+    expect times(call, "rebuilt") == "talk 980.00, hold 30.00"
+    expect call.json_at("rebuilt.waits.1")
+      == `{"queue":"orders","is_transfer":true,"entered":"2026-12-01T23:00:19.000Z","exit":{"at":"2026-12-01T23:00:29.000Z","kind":"answered"}}`
+
+    define("bolt", definition([]))
+    expect_only_acmes_part()
+  })
+}
+
+test "talk counts again once the call is back in one of the client's queues" {
+  back: List<(Int, Str)> = [(500, "transferred help"), (510, "answered ann"), (600, "hung_up")]
+  with_call(until_resumed_at_bolt + back, () => {
+    expect times(day("acme"), "total.answering") == "talk 100.00, hold 0.00"
+    expect times(admin().get("/calls/c"), "rebuilt") == "talk 541.00, hold 30.00"
+  })
+}
+
+test "a call that another client answers has its verdict and its wait, but no talk" {
+  steps = [(0, "queued sales"), (5, "transferred orders"), (15, "answered bo"), (115, "hung_up")]
+  with_call(steps, () => {
+    acme = day("acme")
+    expect acme.int_at("total.answering.verdicts.prompt") == 1
+    expect acme.json_at("total.answering.average_answer_seconds") == "15.00"
+    expect times(acme, "total.answering") == "talk 0.00, hold 0.00"
+  })
+}
