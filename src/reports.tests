@@ -51,10 +51,13 @@ fn Incoming.callback_verdict(self) -> Verdict {
   }
 }
 
+// Only the time while the last queue that it entered was one of its own client's.
 fn Incoming.micros_spent(self, doing: Doing) -> Int {
-  var micros = 0
+  var micros = 0, is_at_home = true
   for i in 1..@scenes.size {
-    if @scenes[i - 1].doing == doing { micros += (@scenes[i].from - @scenes[i - 1].from).micros() }
+    scene = @scenes[i - 1]
+    if scene.doing is :waiting(queue) { is_at_home = owner(queue) == @account }
+    if is_at_home and scene.doing == doing { micros += (@scenes[i].from - scene.from).micros() }
   }
 
   micros
