@@ -1,26 +1,22 @@
 # Notes
 
 ## Open questions
-1. Should a client's figures stop where its call is transferred to another client? Today they don't,
-   since the call stays the first one's, so it can see how long the other's agents talked on that
-   call. That's where rule 7 stops, and README.md has the details under "Where clients meet". Cutting
-   the call there would leave that talk in nobody's figures, and an unanswered call with no verdict.
-2. Does the phone system send `sequence`, or times finer than a second? With neither, the order of
+1. Does the phone system send `sequence`, or times finer than a second? With neither, the order of
    events in one second is a guess. A call that's queued and sent to an outside line in one second
    stays in the queue. A resume and a new hold in one second turn that hold into talk. Both calls are
    listed as irregular, but an agent's status "10" goes before "9" with no warning. Requiring
    `sequence` would end the guessing, and refuse a phone system that has none.
-3. Should a wait or a status expire? Today neither does. One lost hang-up is a caller who waits for
+2. Should a wait or a status expire? Today neither does. One lost hang-up is a caller who waits for
    ever, so every later interval with nobody free on that queue is a shortfall, until it's posted.
    One lost `offline` is an agent who stays free, which adds to staffing and can hide shortfalls, and
    nothing lists such agents. A limit would end both, but would also cut off any real one that long.
-4. What is a call that goes to an outside line unanswered? Today it's late and listed as waiting. If a
+3. What is a call that goes to an outside line unanswered? Today it's late and listed as waiting. If a
    hang-up is posted later it's abandoned, however long the caller spoke to someone there. It could
    have an outcome of its own, which each client's rules would judge.
-5. Whose is a call whose first queue has no client, such as a shared menu? Today it's nobody's
+4. Whose is a call whose first queue has no client, such as a shared menu? Today it's nobody's
    incoming call, even once it's transferred to a client's queue, so only `unassigned_queues` shows it
    as new. It could go to the first client that it reaches.
-6. Should a call that an agent takes directly, and then transfers to a queue, count as incoming? Today
+5. Should a call that an agent takes directly, and then transfers to a queue, count as incoming? Today
    it does, and it's judged from that entry, so it's abandoned if the caller gives up there. It could
    be just a stay in that queue, but it looks the same as a call whose first entry was lost.
 
@@ -39,6 +35,7 @@
    interval, however many agents are signed in.
 9. A queue isn't listed as a shortfall when every wait is within the limit and callers never
    outnumber the agents staffing it.
+10. My talk and hold times never include time on a call while it's with another client.
 
 ## Other rules
 **Events**
@@ -73,6 +70,8 @@
   were reached.
 - A request for a callback leaves the queue, and is never a very short hang-up. Calling back someone who
   didn't ask for it leaves their call abandoned.
+- Talk and hold go by the queue that the call last entered, even after a transfer with no queue or
+  during a callback.
 - Talk and hold times leave out a stretch that hasn't ended.
 
 **Staffing**

@@ -77,6 +77,8 @@ same time. They may be sent in any order.
 - **`answering`** is about the calls that first arrived in the period, whenever they ended. Each has
   one verdict: `prompt`, `late`, `abandoned`, `excluded` or `pending`. `prompt_percent` and
   `abandoned_percent` are out of the first three, and null if there are none.
+  - `talk_seconds` and `hold_seconds` count only while the queue that the call last entered is one of
+    its client's own. The rest is in no day or shift, and `GET /calls/:id` shows it all.
   - An answer is prompt if it comes within `prompt_within_seconds`, inclusive.
   - A hang-up before `under_seconds` counts as `excluded`, `abandoned` or `prompt`.
   - A request for a callback counts as `excluded`, `abandoned` or `prompt_if_returned`. That's prompt
@@ -108,10 +110,12 @@ agent on two queues, with one caller waiting in each, leaves both unlisted.
 No client sees another's figures (rule 7 in NOTES.md). A client's replies depend only on its own
 definitions, the calls that entered its queues, and what agents' statuses say of those queues. The
 rule stops where one of those is shared:
-- **A call that's transferred to another client** is still the first one's. So the first one's
-  `answering` includes what happened afterward: `talk_seconds` and `hold_seconds` at the other client,
-  and, if nobody had answered yet, the wait, the outcome, any callback and the verdict. With few calls
-  in an interval, it can tell how the other client handled that one call. It isn't told who had it.
+- **A call that's transferred to another client** is still the first one's, though its talk and hold
+  there aren't. If nobody had answered yet, the first one's `answering` has the wait, the outcome, any
+  callback and the verdict. With few calls in an interval, it can tell how quickly the other client
+  answered that one call. It isn't told who had it.
+- **A call that's passed straight to another client's agent,** with no queue, can't be told from one
+  that stayed. Its talk and hold go on counting, so post such a transfer with that client's queue.
 - **The client that receives the call** sees only its stay in that client's own queue: that it came
   by transfer, when, and how it left.
 - **A shared agent** has one status for all their queues. So a client whose `staffed_statuses` leave

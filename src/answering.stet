@@ -1,34 +1,35 @@
 // How quickly the calls that arrived during a span of time were answered.
 import json { Json }
 import ./call { Call, Outcome }
+import ./client { Client }
 import ./counting
 import ./hundredths { Hundredths, ratio, micros_per_second, seconds }
-import ./judging { Rules, Verdict }
+import ./judging { Verdict }
 import ./span { Span }
 
-// An incoming call, as its client's rules see it.
+// An incoming call, as its client sees it.
 pub data Judged {
   arrived: Moment,
   outcome: Outcome,
   verdict: Verdict,
   is_short_hang_up: Bool,
   was_transferred: Bool,
-  talk: Duration,
+  talk: Duration,  // These two leave out what followed an entry to a queue that isn't the client's.
   hold: Duration,
 }
 
-pub fn Judged.of(call: Call, rules: Rules, now: Moment) -> Judged {
+pub fn Judged.of(call: Call, client: Client, now: Moment) -> Judged {
   claim never panics
-  claim result.arrived == call.waits[0].entered and result.verdict == rules.judge(call, now)
+  claim result.arrived == call.waits[0].entered and result.verdict == client.rules.judge(call, now)
 
   Judged {
     arrived: call.arrived(),
     outcome: call.outcome,
-    verdict: rules.judge(call, now),
-    is_short_hang_up: rules.is_short_hang_up(call),
+    verdict: client.rules.judge(call, now),
+    is_short_hang_up: client.rules.is_short_hang_up(call),
     was_transferred: call.was_transferred,
-    talk: call.talk,
-    hold: call.hold,
+    talk: call.waits.sum(wait => if client.queues.has(wait.queue) { wait.talk } else { 0s }),
+    hold: call.waits.sum(wait => if client.queues.has(wait.queue) { wait.hold } else { 0s }),
   }
 }
 

@@ -1,9 +1,15 @@
+import json
 import ./call { Action }
-import ./sample_calls { call_of, second, usual_rules }
+import ./sample_calls { call_of, second }
+import ./sample_clients { definition }
 
 fn judged(arrived: Int, steps: List<(Int, Action)>) -> Judged {
   entry: List<(Int, Action)> = [(arrived, :queued("sales"))]
-  Judged.of(call_of(entry + steps), usual_rules(), second(1_000))
+  Judged.of(
+    call_of(entry + steps),
+    json.decode<Client>(definition(["sales", "help"])),
+    second(1_000),
+  )
 }
 
 fn during(start: Int, end: Int, calls: [Judged]) -> Answering {

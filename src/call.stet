@@ -1,4 +1,5 @@
 // Rebuilds a whole call from its events, in whatever order they were sent.
+import json { Json }
 import ./names { Name }
 
 pub type Action =
@@ -38,9 +39,20 @@ pub fn in_order(events: [CallEvent]) -> List<CallEvent> {
 pub type ExitKind = answered | abandoned | callback | transferred
 pub data Exit { at: Moment, kind: ExitKind }
 
-// One stay in one queue. It has no exit while the caller is still there.
-pub data Wait { queue: Name, is_transfer: Bool, entered: Moment, exit: Exit? = none }
-  where exit is not some(left) or entered <= left.at
+// One stay in one queue, and the talk and hold that followed it until the call entered another.
+pub data Wait {
+  queue: Name,
+  is_transfer: Bool,
+  entered: Moment,
+  exit: Exit? = none,   // It has none while the caller is still there.
+  talk: Duration = 0s,  // These two leave out a stretch that hasn't ended.
+  hold: Duration = 0s,
+} where exit is not some(left) or entered <= left.at
+
+pub Wait is Json {
+  skip talk
+  skip hold
+}
 
 // How the caller's wait for a first answer ended. Nothing after a transfer changes it.
 pub type Outcome =
@@ -56,9 +68,7 @@ pub type Call {
   pub readonly outcome: Outcome = :waiting,
   pub readonly was_transferred: Bool = false,
   pub readonly began_with_transfer: Bool,  // An earlier entry may have been lost.
-  pub readonly talk: Duration = 0s,        // These two leave out a stretch that hasn't ended.
-  pub readonly hold: Duration = 0s,
-  pub readonly set_aside: List<Name>,  // the ids of events that didn't fit the call
+  pub readonly set_aside: List<Name>,      // the ids of events that didn't fit the call
   phase: Phase = :in_queue,
   phase_began: Moment,
 }
@@ -71,6 +81,11 @@ pub fn Call.arrived(self) -> Moment { @waits[0].entered }
 pub fn Call.first_queue(self) -> Str { @waits[0].queue }
 
 pub fn Call.is_irregular(self) -> Bool { @began_with_transfer or not @set_aside.is_empty() }
+
+// These two are of the whole call, whichever clients it was with.
+pub fn Call.talk(self) -> Duration { @waits.sum(wait => wait.talk) }
+
+pub fn Call.hold(self) -> Duration { @waits.sum(wait => wait.hold) }
 
 pub fn Call.waits_in(self, queue: Str) -> List<Wait> { @waits.filter(wait => wait.queue == queue) }
 
@@ -214,8 +229,8 @@ fn Call.move(edit self, next: Phase, exit: Exit) {
 
 fn Call.begin(edit self, next: Phase, at: Moment) {
   match @phase {
-    :talking => @talk += at - @phase_began
-    :on_hold => @hold += at - @phase_began
+    :talking => @waits[@waits.size - 1].talk += at - @phase_began
+    :on_hold => @waits[@waits.size - 1].hold += at - @phase_began
     :in_queue | :in_transit | :ended => {}
   }
 

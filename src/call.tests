@@ -25,7 +25,7 @@ test "a call is followed through a hold and a transfer" {
 
   expect stays(call) == "sales 0-10 answered, help 60-90 answered"
   expect call.outcome == :answered(second(10)) and call.was_transferred
-  expect call.talk == 135s and call.hold == 15s and call.set_aside.is_empty()
+  expect call.talk() == 135s and call.hold() == 15s and call.set_aside.is_empty()
 }
 
 test "a caller who gives up after a transfer was still answered" {
@@ -56,7 +56,7 @@ test "the first return of a callback is the one that counts" {
   ])
 
   expect stays(call) == "sales 0-30 callback"
-  expect call.outcome == :callback(second(30), second(600)) and call.talk == 60s
+  expect call.outcome == :callback(second(30), second(600)) and call.talk() == 60s
 }
 
 test "events that don't fit are set aside" {
@@ -98,7 +98,7 @@ test "events at one moment that happened in a less likely order make the call ir
     (20, :held),
     (320, :resumed),
   ])
-  expect held_again.hold == 10s and held_again.set_aside == ["e4", "e5"]
+  expect held_again.hold() == 10s and held_again.set_aside == ["e4", "e5"]
 }
 
 type Second = Int where 0 <= it <= 5

@@ -46,8 +46,8 @@ fn Rebuilt.of(whole: Call) -> Rebuilt {
     callback_returned_at: if whole.outcome is :callback(_, returned) { returned } else { none },
     was_transferred: whole.was_transferred,
     began_with_transfer: whole.began_with_transfer,
-    talk_seconds: seconds(whole.talk.micros()),
-    hold_seconds: seconds(whole.hold.micros()),
+    talk_seconds: seconds(whole.talk().micros()),
+    hold_seconds: seconds(whole.hold().micros()),
     events_set_aside: whole.set_aside,
   }
 }

@@ -67,6 +67,23 @@ test "talk counts again once the call is back in one of the client's queues" {
   })
 }
 
+test "a callback's talk goes by the queue that the caller asked for it from" {
+  (queue, talk) = each(("help", "60.00"), ("orders", "0.00"))
+  moved = "transferred {queue}"
+  steps: List<(Int, Str)> = [
+    (0, "queued sales"),
+    (5, moved),
+    (30, "hung_up callback"),
+    (90, "called_back bo"),
+    (150, "hung_up"),
+  ]
+
+  with_call(steps, () => {
+    expect day("acme").int_at("total.answering.callbacks_returned") == 1
+    expect times(day("acme"), "total.answering") == "talk {talk}, hold 0.00"
+  })
+}
+
 test "a call that another client answers has its verdict and its wait, but no talk" {
   steps = [(0, "queued sales"), (5, "transferred orders"), (15, "answered bo"), (115, "hung_up")]
   with_call(steps, () => {

@@ -103,13 +103,13 @@ fn day_after_passing_on(then: [(Int, Str)]) -> Reply {
   holder("acme", client_key("acme")).get(acmes_day)
 }
 
-test "a call that acme passes on is still acme's, with its talk and hold at zen" with scenarios {
+test "a call that acme passes on is still acme's, but not its talk and hold at zen" with scenarios {
   with_server(() => {
     day = day_after_passing_on([(45, "answered bo"), (145, "held"), (152, "hung_up")])
     expect day.int_at("total.answering.verdicts.late") == 1
     expect day.json_at("total.answering.longest_answer_seconds") == "45.00"
-    expect day.json_at("total.answering.talk_seconds") == "100.00"
-    expect day.json_at("total.answering.hold_seconds") == "7.00"
+    expect day.json_at("total.answering.talk_seconds") == "0.00"
+    expect day.json_at("total.answering.hold_seconds") == "0.00"
 
     // Its stay in zen's queue is zen's.
     expect day.int_at("total.queue.left_by_transfer") == 1

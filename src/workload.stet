@@ -8,7 +8,6 @@ import ./client { Client }
 import ./counting
 import ./flow { Flow }
 import ./history
-import ./judging { Rules }
 import ./local_clock { LocalClock }
 import ./names { Name }
 import ./roster { Roster }
@@ -29,7 +28,7 @@ pub spec fn expected_of(client: Client, state: State, now: Moment) -> Expected {
   all = history.all_calls(state, now)
   own = all.filter(call => client.queues.has(call.waits[0].queue))
   Expected {
-    calls: own.map(call => Judged.of(call, client.rules, now)),
+    calls: own.map(call => Judged.of(call, client, now)),
     waits: history.waits_of(all).filter(wait => client.queues.has(wait.queue)),
   }
 }
@@ -70,16 +69,16 @@ pub fn Workload.of(
   queues = client.queues.keys()
   for done, queue in queues {
     invariant if history.index_missed_none(state, now) {
-      work.has_queues(queues[..done], all, client.rules, span, now)
+      work.has_queues(queues[..done], all, client, span, now)
     }
 
     calls = history.calls(state, queue, span, now)
     spec before = work
-    work.add_queue(queue, calls, client.rules, now)
+    work.add_queue(queue, calls, client, now)
 
     // The queues are a set, so none is added twice.
     prove not queues[..done].has(queue)
-    proof one_more_queue(before, work, queues[..done], queue, calls, all, client.rules, span, now)
+    proof one_more_queue(before, work, queues[..done], queue, calls, all, client, span, now)
   }
 
   proof all_queues(work, client, state, span, now)
@@ -87,13 +86,13 @@ pub fn Workload.of(
 }
 
 // A call that passes through several queues is an incoming call only in the first.
-fn Workload.add_queue(edit self, queue: Str, calls: [Call], rules: Rules, now: Moment) {
-  claim @adds(old self, queue, calls, rules, now)
+fn Workload.add_queue(edit self, queue: Str, calls: [Call], client: Client, now: Moment) {
+  claim @adds(old self, queue, calls, client, now)
 
   for done, call in calls {
-    invariant @adds(old self, queue, calls[..done], rules, now)
+    invariant @adds(old self, queue, calls[..done], client, now)
 
-    if call.first_queue() == queue { @incoming.push(Judged.of(call, rules, now)) }
+    if call.first_queue() == queue { @incoming.push(Judged.of(call, client, now)) }
     @waits.append(call.waits_in(queue))
   }
 }

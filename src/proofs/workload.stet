@@ -1,12 +1,12 @@
 // Why going through a client's queues one at a time picks up each call and each wait once.
 part of workload
 
-spec fn is_judged_as(call: Call, judged: Judged, rules: Rules, now: Moment) -> Bool {
-  identical(Judged.of(call, rules, now), judged)
+spec fn is_judged_as(call: Call, judged: Judged, client: Client, now: Moment) -> Bool {
+  identical(Judged.of(call, client, now), judged)
 }
 
-spec fn first_in(queue: Str, calls: [Call], judged: Judged, rules: Rules, now: Moment) -> Int {
-  calls.sum(call => Int(call.waits[0].queue == queue and is_judged_as(call, judged, rules, now)))
+spec fn first_in(queue: Str, calls: [Call], judged: Judged, client: Client, now: Moment) -> Int {
+  calls.sum(call => Int(call.waits[0].queue == queue and is_judged_as(call, judged, client, now)))
 }
 
 spec fn Workload.adds(
@@ -14,12 +14,12 @@ spec fn Workload.adds(
   before: Workload,
   queue: Str,
   calls: [Call],
-  rules: Rules,
+  client: Client,
   now: Moment,
 ) -> Bool {
   every judged: Judged {
     @incoming.count_of(judged)
-      == before.incoming.count_of(judged) + first_in(queue, calls, judged, rules, now)
+      == before.incoming.count_of(judged) + first_in(queue, calls, judged, client, now)
   }
     and every wait: Wait {
       @waits.count_of(wait)
@@ -32,23 +32,25 @@ spec fn first_in_any(
   queues: [Name],
   calls: [Call],
   judged: Judged,
-  rules: Rules,
+  client: Client,
   now: Moment,
 ) -> Int {
-  calls.sum(call => Int(queues.has(call.waits[0].queue) and is_judged_as(call, judged, rules, now)))
+  calls.sum(
+    call => Int(queues.has(call.waits[0].queue) and is_judged_as(call, judged, client, now))
+  )
 }
 
 spec fn Workload.has_queues(
   self,
   queues: [Name],
   all: [Call],
-  rules: Rules,
+  client: Client,
   span: Span,
   now: Moment,
 ) -> Bool {
   every judged: Judged {
     if span.has(judged.arrived) {
-      @incoming.count_of(judged) == first_in_any(queues, all, judged, rules, now)
+      @incoming.count_of(judged) == first_in_any(queues, all, judged, client, now)
     }
   }
     and every wait: Wait {
@@ -66,60 +68,59 @@ proof fn one_more_queue(
   queue: Name,
   calls: [Call],
   all: [Call],
-  rules: Rules,
+  client: Client,
   span: Span,
   now: Moment,
 ) {
-  require not done.has(queue), after.adds(before, queue, calls, rules, now)
+  require not done.has(queue), after.adds(before, queue, calls, client, now)
 
-  claim if before.has_queues(done, all, rules, span, now)
+  claim if before.has_queues(done, all, client, span, now)
       and history.have_same_callers(calls, all, queue, span) {
-    after.has_queues(done + [queue], all, rules, span, now)
+    after.has_queues(done + [queue], all, client, span, now)
   }
 
   if not history.have_same_callers(calls, all, queue, span) { return }
   history.same_callers_have_same_waits(calls, all, queue, span)
   prove every judged: Judged {
     if span.has(judged.arrived) {
-      first_in_any(done + [queue], all, judged, rules, now)
-        == first_in_any(done, all, judged, rules, now) + first_in(queue, calls, judged, rules, now)
+      first_in_any(done + [queue], all, judged, client, now)
+        == first_in_any(done, all, judged, client, now)
+          + first_in(queue, calls, judged, client, now)
     }
   } by {
     counting.same_sum(
       calls,
       all,
       it => history.waited(it, queue, span),
-      call => Int(call.waits[0].queue == queue and is_judged_as(call, judged, rules, now)),
+      call => Int(call.waits[0].queue == queue and is_judged_as(call, judged, client, now)),
     )
-    prove first_in(queue, calls, judged, rules, now) == first_in(queue, all, judged, rules, now)
+    prove first_in(queue, calls, judged, client, now) == first_in(queue, all, judged, client, now)
   }
 }
 
 proof fn all_queues(work: Workload, client: Client, state: State, span: Span, now: Moment) {
   spec all = history.all_calls(state, now)
-  claim if work.has_queues(client.queues.keys(), all, client.rules, span, now) {
+  claim if work.has_queues(client.queues.keys(), all, client, span, now) {
     work.has_just(expected_of(client, state, now), span)
   }
 
   prove every judged: Judged {
     expected_of(client, state, now).calls.count_of(judged)
-      == first_in_any(client.queues.keys(), all, judged, client.rules, now)
+      == first_in_any(client.queues.keys(), all, judged, client, now)
   } by {
     counting.filtered_map_count(
       all,
       call => client.queues.has(call.waits[0].queue),
-      call => Judged.of(call, client.rules, now),
+      call => Judged.of(call, client, now),
       judged,
     )
     sum_same(
       all,
       call => Int(
-        client.queues.has(call.waits[0].queue)
-          and identical(Judged.of(call, client.rules, now), judged)
+        client.queues.has(call.waits[0].queue) and identical(Judged.of(call, client, now), judged)
       ),
       call => Int(
-        client.queues.keys().has(call.waits[0].queue)
-          and is_judged_as(call, judged, client.rules, now)
+        client.queues.keys().has(call.waits[0].queue) and is_judged_as(call, judged, client, now)
       ),
     )
   }
