@@ -1,24 +1,7 @@
 # Notes
 
 ## Open questions
-1. Does the phone system send `sequence`, or times finer than a second? With neither, the order of
-   events in one second is a guess. A call that's queued and sent to an outside line in one second
-   stays in the queue. A resume and a new hold in one second turn that hold into talk. Both calls are
-   listed as irregular, but an agent's status "10" goes before "9" with no warning. Requiring
-   `sequence` would end the guessing, and refuse a phone system that has none.
-2. Should a wait or a status expire? Today neither does. One lost hang-up is a caller who waits for
-   ever, so every later interval with nobody free on that queue is a shortfall, until it's posted.
-   One lost `offline` is an agent who stays free, which adds to staffing and can hide shortfalls, and
-   nothing lists such agents. A limit would end both, but would also cut off any real one that long.
-3. What is a call that goes to an outside line unanswered? Today it's late and listed as waiting. If a
-   hang-up is posted later it's abandoned, however long the caller spoke to someone there. It could
-   have an outcome of its own, which each client's rules would judge.
-4. Whose is a call whose first queue has no client, such as a shared menu? Today it's nobody's
-   incoming call, even once it's transferred to a client's queue, so only `unassigned_queues` shows it
-   as new. It could go to the first client that it reaches.
-5. Should a call that an agent takes directly, and then transfers to a queue, count as incoming? Today
-   it does, and it's judged from that entry, so it's abandoned if the caller gives up there. It could
-   be just a stay in that queue, but it looks the same as a call whose first entry was lost.
+None.
 
 ## Rules that must always hold
 1. A transferred call counts once as an incoming call.
@@ -36,6 +19,9 @@
 9. A queue isn't listed as a shortfall when every wait is within the limit and callers never
    outnumber the agents staffing it.
 10. My talk and hold times never include time on a call while it's with another client.
+11. A call sent outside unanswered counts once, by my rule for it, whatever happens to it afterward.
+12. Supervisors see every status of 12 hours or more, other than `offline`, on a client's queue during
+    their shift.
 
 ## Other rules
 **Events**
@@ -43,9 +29,10 @@
   the same, and 409 `id_reused` if it doesn't. An event can't be corrected or removed.
 - A time before 1970, or over an hour ahead of the server's clock, is 400 `bad_time`. Times are kept
   to the microsecond.
-- Events with the same time go by `sequence`. After that, a call's go in their likeliest order (transfer
-  with no queue, queue, transfer to a queue, answer or callback, hold, resume, hang-up). Any that are
-  still tied, and an agent's, go by their ids as text.
+- Events with the same time go by `sequence`, which is optional. After that, their order is a guess. A
+  call's go in their likeliest order (transfer with no queue, queue, transfer to a queue, answer or
+  callback, hold, resume, transfer outside, hang-up). Any that are still tied, and an agent's, go by
+  their ids as text.
 - A name or an id has 1 to 100 bytes. A call has at most 1,000 events, a client or a status 200 queues,
   and a clock 500 changes. A rule's time is at most a week.
 - A call whose id has a control character, or a `.` or `..` between slashes, is counted and listed,
@@ -56,8 +43,13 @@
   hold in the queue, is set aside. Both make the call irregular.
 - A call arrives at its first entry to a queue, even if that's posted as `transferred`. Such a call
   is irregular too, since an earlier entry may have been lost. Events before that entry are set aside.
+- A direct call that's transferred to a queue counts as incoming, and is judged from that entry.
+- A call whose first queue has no client is nobody's incoming call, wherever it goes next.
 - The wait for an answer runs from the first queue entry, through any transfers, to the first answer.
   Nothing after that changes the verdict.
+- A call that's sent outside with no outcome yet is `sent_outside` for good, and never a very short
+  hang-up. It's listed as waiting only while it's in a queue again. In all else, that event is a
+  transfer with no queue, so it's set aside before the first queue entry or after a hang-up.
 - Entering another queue is a transfer, whether it's posted as `queued` or `transferred`. Entering the
   queue that the call is already waiting in changes nothing.
 - A transfer keeps its call id. If the phone system gives each leg an id of its own, it has to post
@@ -65,7 +57,8 @@
 - A call that's transferred between two clients' queues is the first client's. The second sees it only
   as a stay in its queue.
 - A caller who is still waiting is pending, and late once they can be neither prompt nor a very short
-  hang-up. A call whose hang-up was lost goes on waiting, in every later day, until that's posted.
+  hang-up. No wait expires, so a call whose hang-up was lost goes on waiting, in every later day,
+  until that's posted.
 - A hang-up says whether the caller asked for a callback, and a `called_back` event says when they
   were reached.
 - A request for a callback leaves the queue, and is never a very short hang-up. Calling back someone who
@@ -75,7 +68,9 @@
 - Talk and hold times leave out a stretch that hasn't ended.
 
 **Staffing**
-- A status lasts until the agent's next one, however long that is.
+- No status expires. It lasts until the agent's next one, however long that is.
+- A status is long by its own length. The agent's next one ends it even if that says the same, or
+  names no client's queue. One that's stamped at the present or later hasn't ended it yet.
 - An agent on several queues counts once in a client's figures, and once in a shift's total.
 
 **Shortfalls**

@@ -3,8 +3,7 @@
 An HTTP service that rebuilds calls from a phone system's events. Each client reads answering speed
 and staffing in its own business day, by its own rules. Supervisors read the same work by shift, and
 see when queues outran their staffing. It stores only events and definitions, and counts each report
-afresh, so an event that comes late corrects the figures. NOTES.md has the open questions, and the
-finer rules.
+afresh, so an event that comes late corrects the figures. NOTES.md has the finer rules.
 
 ## Running it
 ```sh
@@ -105,6 +104,18 @@ Each interval that's listed has these for each queue that was outrun:
 
 An agent on several queues counts in full on each, so shared agents can hide a shortfall. One free
 agent on two queues, with one caller waiting in each, leaves both unlisted.
+
+## What the events can't tell
+- **The order of ties.** Without `sequence`, the order of events with the same time is a guess. A
+  resume and a new hold at one moment turn that hold into talk, and make the call irregular. An
+  agent's status "10" goes before "9" with no warning.
+- **That an event was lost.** No wait or status expires. A lost hang-up is a caller who waits for
+  ever, so every later interval with nobody free on that queue is a shortfall. A lost `offline` adds to
+  staffing, and can hide shortfalls. The remedy is to post the missing event.
+- **Whose a shared queue's call is.** A call whose first queue has no client is nobody's incoming
+  call, even once it reaches a client's queue. So don't post a shared menu as a queue.
+- **A direct call from one whose first entry was lost.** A direct call that's transferred to a queue
+  counts as incoming, so it's abandoned if the caller gives up there.
 
 ## Where clients meet
 No client sees another's figures (rule 7 in NOTES.md). A client's replies depend only on its own

@@ -85,7 +85,7 @@ test "a transfer with no queue is taken to lead to the queue that's entered at t
   expect stays(moved) == "sales 0-9 transferred, help 9-" and not moved.is_irregular()
 }
 
-// NOTES.md asks the owner about these.
+// Without `sequence` the order is a guess, and the owner has settled that it stays one.
 test "events at one moment that happened in a less likely order make the call irregular" {
   overflowed = call_of([(0, :queued("sales")), (0, :transferred(none))])
   expect stays(overflowed) == "sales 0-" and overflowed.set_aside == ["e1"]
