@@ -23,7 +23,8 @@ api $ADMIN PUT /clients/acme '{
   "rules": {
     "prompt_within_seconds": 20,
     "short_hang_ups": {"under_seconds": 5, "count_as": "excluded"},
-    "callbacks": {"count_as": "prompt_if_returned", "within_seconds": 600}
+    "callbacks": {"count_as": "prompt_if_returned", "within_seconds": 600},
+    "sent_outside": {"count_as": "late"}
   },
   "staffed_statuses": ["available", "on_call", "wrap_up"]
 }'
@@ -68,7 +69,7 @@ same time. They may be sent in any order.
 | `queued` | `call`, `queue` |
 | `answered`, `called_back` | `call`, `agent` |
 | `held`, `resumed` | `call` |
-| `transferred` | `call`, and `queue` unless it goes to an agent or an outside line |
+| `transferred` | `call`, and its `queue`, or `"outside": true` for an outside line, or neither for an agent. Both is 400 |
 | `hung_up` | `call`, and `"wants_callback": true` if the caller asked for one |
 | `agent_status` | `agent`, `queues`, and `status`: `available`, `on_call`, `wrap_up`, `away` or `offline` |
 
@@ -82,6 +83,8 @@ same time. They may be sent in any order.
   - A hang-up before `under_seconds` counts as `excluded`, `abandoned` or `prompt`.
   - A request for a callback counts as `excluded`, `abandoned` or `prompt_if_returned`. That's prompt
     if the caller is reached `within_seconds` of asking, and otherwise late.
+  - A call that's sent outside unanswered counts as `late`, `abandoned` or `excluded`, whatever
+    happens to it afterward. It's `late` if the rules leave out `sent_outside`.
 - **`queue`** is about what happened in the queues during the period: who was waiting at its start and
   end, who arrived and who left. A transferred call arrives again here, as `arrived_by_transfer`.
 - **`staffing`** is the time that agents spent on those queues in the client's `staffed_statuses`.

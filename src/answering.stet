@@ -38,7 +38,14 @@ fn Judged.answer_wait(self) -> Duration? {
   at - @arrived
 }
 
-pub data Outcomes { answered: Size, hung_up: Size, asked_for_callback: Size, waiting: Size }
+pub data Outcomes {
+  answered: Size,
+  hung_up: Size,
+  asked_for_callback: Size,
+  sent_outside: Size,
+  waiting: Size,
+}
+
 pub data Verdicts { prompt: Size, late: Size, abandoned: Size, excluded: Size, pending: Size }
 
 // A percentage or an average of no calls is none.
@@ -118,6 +125,7 @@ pub fn Answering.during(span: Span, calls: [Judged]) -> Answering {
       answered: answer_micros.size,
       hung_up: arrived.count(call => call.outcome is :abandoned(_)),
       asked_for_callback: arrived.count(call => call.outcome is :callback(_, _)),
+      sent_outside: arrived.count(call => call.outcome is :sent_outside),
       waiting: arrived.count(call => call.outcome is :waiting),
     },
     verdicts,

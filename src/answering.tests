@@ -46,7 +46,13 @@ test "each kind of call is counted where it arrived" {
 
   expect during(0, 100, calls) == Answering {
     incoming: 8,
-    outcomes: Outcomes { answered: 2, hung_up: 2, asked_for_callback: 2, waiting: 2 },
+    outcomes: Outcomes {
+      answered: 2,
+      hung_up: 2,
+      asked_for_callback: 2,
+      sent_outside: 0,
+      waiting: 2,
+    },
     verdicts: Verdicts { prompt: 2, late: 3, abandoned: 1, excluded: 1, pending: 1 },
     prompt_percent: 33.33,
     abandoned_percent: 16.67,

@@ -4,12 +4,14 @@ import ./names { Name }
 
 pub type Action =
   | queued(queue: Name)
-  | transferred(queue: Name?)  // With no queue, it's on its way to an agent or an outside line.
+  // With no queue, it's on its way to an agent, or it isn't said where.
+  | transferred(queue: Name?)
   | answered(agent: Name)
   | called_back(agent: Name)
   | held
   | resumed
   | hung_up(wants_callback: Bool)
+  | sent_outside  // a transfer to an outside line
 
 // The queue that it sends the caller to.
 pub fn Action.queue(self) -> Name? {
@@ -28,7 +30,8 @@ fn Action.rank(self) -> Int {
     :answered(_) | :called_back(_) => 3
     :held => 4
     :resumed => 5
-    :hung_up(_) => 6
+    :sent_outside => 6
+    :hung_up(_) => 7
   }
 }
 
@@ -54,12 +57,13 @@ pub Wait is Json {
   skip hold
 }
 
-// How the caller's wait for a first answer ended. Nothing after a transfer changes it.
+// How the caller's wait for a first answer ended. Only a callback's return can change it afterward.
 pub type Outcome =
   | waiting
   | answered(at: Moment)
   | abandoned(at: Moment)
   | callback(asked: Moment, returned: Moment?)
+  | sent_outside
 
 type Phase = in_queue | in_transit | talking | on_hold | ended
 
@@ -198,9 +202,10 @@ fn Call.apply(edit self, event: CallEvent) {
       @waits.push(Wait { queue, is_transfer: true, entered: at })
       @was_transferred = true
     }
-    :transferred(none) => {
+    :transferred(none) | :sent_outside => {
       @move(:in_transit, Exit { at, kind: :transferred })
       @was_transferred = true
+      if event.action is :sent_outside and @outcome is :waiting { @outcome = :sent_outside }
     }
     :answered(_) => {
       @move(:talking, Exit { at, kind: :answered })

@@ -85,6 +85,27 @@ test "a transfer with no queue is taken to lead to the queue that's entered at t
   expect stays(moved) == "sales 0-9 transferred, help 9-" and not moved.is_irregular()
 }
 
+test "a transfer outside goes after a resume and before a hang-up at the same moment" {
+  call = call_of([
+    (0, :queued("sales")),
+    (5, :answered("ana")),
+    (10, :held),
+    (20, :hung_up(false)),
+    (20, :sent_outside),
+    (20, :resumed),
+  ])
+
+  expect call.was_transferred and call.set_aside.is_empty()
+  expect call.outcome == :answered(second(5))
+}
+
+test "a transfer outside is set aside before the first queue entry, or after a hang-up" {
+  call =
+    call_of([(0, :sent_outside), (1, :queued("sales")), (9, :hung_up(false)), (10, :sent_outside)])
+
+  expect call.outcome == :abandoned(second(9)) and call.set_aside == ["e0", "e3"]
+}
+
 // Without `sequence` the order is a guess, and the owner has settled that it stays one.
 test "events at one moment that happened in a less likely order make the call irregular" {
   overflowed = call_of([(0, :queued("sales")), (0, :transferred(none))])

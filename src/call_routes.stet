@@ -41,6 +41,7 @@ fn Rebuilt.of(whole: Call) -> Rebuilt {
       :answered(_) => "answered"
       :abandoned(_) => "hung_up"
       :callback(_, _) => "asked_for_callback"
+      :sent_outside => "sent_outside"
     },
     waits: whole.waits,
     callback_returned_at: if whole.outcome is :callback(_, returned) { returned } else { none },

@@ -28,7 +28,13 @@ pub table Length | time: Duration {
 // One name begins with another, which a search by queue could confuse it with.
 pub type Queue = sales | help | sales_desk | spare
 
-pub type Doing = waiting(Queue) | talking | on_hold | in_transit | gone(wants_callback: Bool)
+pub type Doing =
+  | waiting(Queue)
+  | talking
+  | on_hold
+  | in_transit
+  | outside
+  | gone(wants_callback: Bool)
 
 // What can't happen next is still posted, as a stray event that has to make no difference.
 fn Doing.can_follow(self, before: Doing) -> Bool {
@@ -77,6 +83,7 @@ fn Story.event(self, id: Str, n: Int, at: Moment, before: Doing?, doing: Doing) 
     :talking => members.put("type", "answered").put("agent", "ann")
     :on_hold => members.put("type", "held")
     :in_transit => members.put("type", "transferred")
+    :outside => members.put("type", "transferred").put("outside", true)
     :gone(wants_callback) => members.put("type", "hung_up").put("wants_callback", wants_callback)
   }
 

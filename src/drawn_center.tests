@@ -5,7 +5,9 @@ import ./agent_stories { Agent }
 import ./call_stories { Queue, Story }
 import ./client { Client }
 import ./event { Event }
-import ./judging { CallbackRule, Deadline, Rules, ShortHangUpRule, ShortHangUps }
+import ./judging {
+  CallbackRule, Deadline, OutsideRule, Rules, SentOutside, ShortHangUpRule, ShortHangUps,
+}
 import ./recording
 import ./roster { StaffedStatuses }
 import ./sample_clients { definition, new_york }
@@ -35,6 +37,7 @@ pub data Terms {
   short_under: Limit,
   short_counts_as: ShortHangUpRule,
   callbacks: Callbacks,
+  outside_counts_as: OutsideRule,
   staffed_statuses: StaffedStatuses,
 }
 
@@ -52,6 +55,7 @@ fn Terms.added_to(self, definition: Str) -> Client {
       count_as: @short_counts_as,
     },
     callbacks,
+    sent_outside: SentOutside { count_as: @outside_counts_as },
   }
 
   Client { ..json.decode<Client>(definition), rules, staffed_statuses: @staffed_statuses }

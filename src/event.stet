@@ -21,7 +21,10 @@ pub type Details =
 pub Details is Json { tag = :member("type") }
 
 pub data QueueEntry { call: Name, queue: Name }
-pub data Transfer { call: Name, queue: Name? = none }
+
+pub data Transfer { call: Name, queue: Name? = none, outside: Bool = false }
+  where not outside or queue is none, "can't go both outside and to a queue"
+
 pub data Answer { call: Name, agent: Name }
 pub data OnCall { call: Name }
 pub data HangUp { call: Name, wants_callback: Bool = false }
@@ -32,6 +35,7 @@ pub type Fact = call(id: Name, event: CallEvent) | agent(key: StatusKey, change:
 pub fn Event.fact(self) -> Fact {
   match @details.value {
     :queued(entry) => @on_call(entry.call, :queued(entry.queue))
+    :transferred(transfer) if transfer.outside => @on_call(transfer.call, :sent_outside)
     :transferred(transfer) => @on_call(transfer.call, :transferred(transfer.queue))
     :answered(answer) => @on_call(answer.call, :answered(answer.agent))
     :called_back(answer) => @on_call(answer.call, :called_back(answer.agent))

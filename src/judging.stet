@@ -12,10 +12,14 @@ pub data Deadline { within_seconds: Seconds }
 pub type CallbackRule = excluded | abandoned | prompt_if_returned(Deadline)
 pub CallbackRule is Json { tag = :member("count_as") }
 
+pub type OutsideRule = late | abandoned | excluded
+pub data SentOutside { count_as: OutsideRule }
+
 pub data Rules is Json {
   prompt_within_seconds: Seconds,
   short_hang_ups: ShortHangUps,
   callbacks: CallbackRule,
+  sent_outside: SentOutside = SentOutside { count_as: :late },
 }
 
 // Only the first three count toward a percentage. A call is pending while it may still be prompt.
@@ -57,6 +61,8 @@ pub fn Rules.judge(self, call: Call, now: Moment) -> Verdict {
     }
   }
 
+  claim if call.outcome is :sent_outside { result.name == @sent_outside.count_as.name }
+
   // Callers who are stuck in a queue can't make the figures look good.
   claim if call.outcome is :waiting {
     result
@@ -75,6 +81,7 @@ pub fn Rules.judge(self, call: Call, now: Moment) -> Verdict {
     :abandoned(_) if @is_short_hang_up(call) => @short_hang_ups.count_as.verdict()
     :abandoned(_) => :abandoned
     :callback(asked, returned) => @callbacks.verdict(asked, returned, now)
+    :sent_outside => @sent_outside.count_as.verdict()
     :waiting => {
       waited = now - call.arrived()
       may_be_short = waited < 1s * @short_hang_ups.under_seconds
@@ -87,6 +94,12 @@ table ShortHangUpRule.verdict(self) -> Verdict {
   :excluded  => :excluded
   :abandoned => :abandoned
   :prompt    => :prompt
+}
+
+table OutsideRule.verdict(self) -> Verdict {
+  :late      => :late
+  :abandoned => :abandoned
+  :excluded  => :excluded
 }
 
 fn CallbackRule.verdict(self, asked: Moment, returned: Moment?, now: Moment) -> Verdict {

@@ -14,9 +14,11 @@ data Incoming { scenes: List<Scene>, account: Account, terms: Terms, now: Moment
 
 fn Incoming.arrived(self) -> Moment { @scenes[0].from }
 
-// The scenes from when the caller first spoke to an agent or hung up.
+// The scenes from when the caller first spoke to an agent, was sent outside or hung up.
 fn Incoming.after_wait(self) -> List<Scene> {
-  copy @scenes[@scenes.find_where(it => it.doing is :talking | :gone(_)) else @scenes.size..]
+  copy @scenes[
+    @scenes.find_where(it => it.doing is :talking | :outside | :gone(_)) else @scenes.size..
+  ]
 }
 
 fn Incoming.ending(self) -> Doing? { @after_wait().first()?.doing }
@@ -35,6 +37,8 @@ fn Incoming.verdict(self) -> Verdict {
     some(:gone(false)) if @is_short_hang_up() =>
       Verdict.from_name(@terms.short_counts_as.name) else panic("it's named for a verdict")
     some(:gone(false)) => :abandoned
+    some(:outside) =>
+      Verdict.from_name(@terms.outside_counts_as.name) else panic("it's named for a verdict")
     some(_) => @callback_verdict()
   }
 }
@@ -82,6 +86,7 @@ fn answering_of(calls: [Incoming]) -> Answering {
       answered: waits.size,
       hung_up: calls.count(it => it.ending() is some(:gone(false))),
       asked_for_callback: callbacks.size,
+      sent_outside: calls.count(it => it.ending() is some(:outside)),
       waiting: calls.count(it => it.ending() is none),
     },
     verdicts: Verdicts { prompt, late, abandoned, excluded, pending },
@@ -89,7 +94,9 @@ fn answering_of(calls: [Incoming]) -> Answering {
     abandoned_percent: share(100 * abandoned, calls.size - excluded - pending),
     short_hang_ups: calls.count(it => it.is_short_hang_up()),
     callbacks_returned: callbacks.count(it => it.after_wait().size > 1),
-    transferred: calls.count(it => it.scenes[1..].any(at => at.doing is :waiting(_) | :in_transit)),
+    transferred: calls.count(
+      it => it.scenes[1..].any(at => at.doing is :waiting(_) | :in_transit | :outside)
+    ),
     average_answer_seconds: share(waits.sum(), 1_000_000 * waits.size),
     longest_answer_seconds: waits.max().map(micros => in_seconds(micros)),
     talk_seconds: in_seconds(calls.sum(it => it.micros_spent(:talking))),
@@ -112,7 +119,7 @@ fn check_flow(flow: Flow, stays: [Stay], start: Moment, end: Moment) {
   expect flow.left_answered == exits.count(it => it is :talking)
   expect flow.left_abandoned == exits.count(it => it is :gone(false))
   expect flow.left_for_callback == exits.count(it => it is :gone(true))
-  expect flow.left_by_transfer == exits.count(it => it is :waiting(_) | :in_transit)
+  expect flow.left_by_transfer == exits.count(it => it is :waiting(_) | :in_transit | :outside)
   expect flow.waiting_at_end == stays.count(it => it.is_waiting_before(end))
 }
 

@@ -4,8 +4,8 @@ import time
 import server/scenarios { TestClient }
 import ./scene { batch }
 
-// A step is a number of seconds after `start`, and words such as "queued sales", "answered ann" or
-// "hung_up callback".
+// A step is a number of seconds after `start`, and words such as "queued sales", "answered ann",
+// "hung_up callback" or "transferred outside".
 pub fn call_events(id: Str, start: Str, steps: [(Int, Str)]) -> List<Text> {
   List.filled_by(steps.size, i => {
     (kind, detail) = steps[i].1.cut(' ')
@@ -16,6 +16,7 @@ pub fn call_events(id: Str, start: Str, steps: [(Int, Str)]) -> List<Text> {
       .put("type", kind)
     match (kind, detail) {
       (_, none) => event.finish()
+      ("transferred", some("outside")) => event.put("outside", true).finish()
       ("queued" | "transferred", some(queue)) => event.put("queue", queue).finish()
       ("hung_up", some(_)) => event.put("wants_callback", true).finish()
       (_, some(agent)) => event.put("agent", agent).finish()

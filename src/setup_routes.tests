@@ -29,6 +29,7 @@ test "a definition that makes no sense is refused" {
     ("2026-11-01", "2027-11-01"),
     ("00:00\"", "24:00\""),
     (": 20,", ": -1,"),
+    (`"callbacks"`, `"sent_outside": {"count_as": "prompt"}, "callbacks"`),
   )
 
   with_server(() => {

@@ -1,0 +1,154 @@
+// Calls that overflow to an outside line.
+import server/scenarios { Reply, kill, start }
+import ./sample_clients { define, define_acme_and_bolt, definition }
+import ./sample_events { call_events, post_call }
+import ./scene { admin, batch, phone, with_server }
+
+with scenarios
+
+const evening = "2026-12-01T23:00:00Z"
+
+fn with_clients(scene: fn()) {
+  with_server(() => {
+    define_acme_and_bolt()
+    scene()
+  })
+}
+
+fn acmes_day() -> Reply { admin().get("/clients/acme/days/2026-12-01") }
+
+fn expect_totals(expected: [(Str, Str)]) {
+  day = acmes_day()
+  for (path, value) in expected {
+    expect "{path} {day.json_at("total.{path}")}" == "{path} {value}"
+  }
+}
+
+fn listed_as(concern: Str) -> Int { admin().get("/calls?only={concern}").int_at("calls.size") }
+
+fn acme_counting_it_as(rule: Str) -> Text {
+  added = "\"sent_outside\": \{\"count_as\": \"{rule}\"}, \"callbacks\""
+  definition(["sales", "help"]).replace(`"callbacks"`, added)
+}
+
+const overflow: List<(Int, Str)> = [
+  (0, "queued sales"),
+  (10, "transferred outside"),
+  (300, "hung_up"),
+]
+
+test "a call that's sent outside is late and isn't waiting, with or without a hang-up" {
+  posted = each(2, 3)
+  with_clients(() => {
+    post_call(phone(), "c", evening, overflow[..posted])
+    expect_totals([
+      ("answering.outcomes.sent_outside", "1"),
+      ("answering.outcomes.hung_up", "0"),
+      ("answering.verdicts.late", "1"),
+      ("answering.abandoned_percent", "0.00"),
+      ("queue.left_by_transfer", "1"),
+    ])
+    expect admin().get("/calls/c").text_at("rebuilt.outcome") == "sent_outside"
+    expect listed_as("waiting") == 0
+  })
+}
+
+test "a client may leave such calls out, or count them as abandoned" {
+  with_clients(() => {
+    post_call(phone(), "c", evening, overflow)
+    define("acme", acme_counting_it_as("excluded"))
+    expect_totals([
+      ("answering.verdicts.excluded", "1"),
+      ("answering.prompt_percent", "null"),
+      ("answering.abandoned_percent", "null"),
+    ])
+
+    define("acme", acme_counting_it_as("abandoned"))
+    kill()
+    start([])
+    expect_totals([("answering.abandoned_percent", "100.00")])
+  })
+}
+
+test "every reply with a client's rules shows this one, even if it was left out" {
+  (body, rule) =
+    each((definition(["sales"]), "late"), (acme_counting_it_as("excluded"), "excluded"))
+  with_server(() => {
+    for reply in [admin().put("/clients/acme", body), admin().get("/clients/acme"), acmes_day()] {
+      expect reply.text_at("rules.sent_outside.count_as") == rule
+    }
+  })
+}
+
+test "a transfer that doesn't say that it's outside leaves a hang-up abandoned" {
+  with_clients(() => {
+    pbx = phone()
+    said = batch(call_events("c", evening, overflow))
+    expect pbx.post("/events", said.replace(`,"outside":true`, "")).int_at("added") == 3
+    expect pbx.post("/events", said.replace("true", "false")).int_at("duplicates") == 3
+    expect pbx.post("/events", said).text_at("error") == "id_reused"
+    expect_totals([
+      ("answering.outcomes.sent_outside", "0"),
+      ("answering.outcomes.hung_up", "1"),
+      ("answering.verdicts.abandoned", "1"),
+    ])
+  })
+}
+
+test "a call that's sent outside as it's queued has left, and isn't a very short hang-up" {
+  (first, second) =
+    each(("queued sales", "transferred outside"), ("transferred outside", "queued sales"))
+  with_clients(() => {
+    post_call(phone(), "c", evening, [(0, first), (0, second), (3, "hung_up")])
+    expect_totals([
+      ("answering.outcomes.sent_outside", "1"),
+      ("answering.verdicts.late", "1"),
+      ("answering.short_hang_ups", "0"),
+      ("queue.arrived_new", "1"),
+      ("queue.left_by_transfer", "1"),
+      ("queue.waiting_at_end", "0"),
+    ])
+    expect listed_as("irregular") == 0
+  })
+}
+
+test "a batch with a transfer both outside and to a queue saves nothing" {
+  with_clients(() => {
+    pbx = phone()
+    both = batch(call_events("c", evening, overflow)).replace("true", `true,"queue":"help"`)
+    refusal = pbx.post("/events", both)
+    expect refusal.status() == 400 and refusal.contains("events[1]")
+    expect admin().get("/calls/c").status() == 404
+    expect pbx.post("/events", both.replace("true", "false")).int_at("added") == 3
+  })
+}
+
+test "whichever comes first of an answer and a transfer outside is final" {
+  with_clients(() => {
+    pbx = phone()
+    post_call(pbx, "a", evening, [
+      (0, "queued sales"),
+      (9, "answered ann"),
+      (60, "transferred outside"),
+      (300, "hung_up"),
+    ])
+
+    returned = overflow[..2] + [(15, "queued sales")]
+    post_call(pbx, "b", evening, returned)
+    expect listed_as("waiting") == 1
+
+    post_call(pbx, "b", evening, returned + [(18, "answered ann"), (48, "hung_up")])
+    expect listed_as("waiting") == 0
+    expect_totals([
+      ("answering.incoming", "2"),
+      ("answering.outcomes.answered", "1"),
+      ("answering.outcomes.sent_outside", "1"),
+      ("answering.verdicts.prompt", "1"),
+      ("answering.verdicts.late", "1"),
+      ("answering.average_answer_seconds", "9.00"),
+      ("answering.talk_seconds", "81.00"),
+      ("queue.left_answered", "2"),
+      ("queue.arrived_by_transfer", "1"),
+    ])
+  })
+}
