@@ -54,8 +54,8 @@ An admin may do all that a supervisor may. Reports take `?interval_minutes=` 15,
 | `GET /clients/:id` | that client, supervisor | Its definitions |
 | `GET /clients/:id/days/:date` | that client, supervisor | The business day that starts on that date: its `total` and its `intervals` |
 | `GET /shifts` | supervisor | The shifts' definitions |
-| `GET /shifts/:id/days/:date` | supervisor | The shift that starts on that date: its `total`, `intervals`, `clients` and `unassigned_queues` |
-| `GET /shifts/:id/days/:date/shortfalls` | supervisor | The intervals in which a queue outran its staffing |
+| `GET /shifts/:id/days/:date` | supervisor | The shift that starts on that date: its `total`, `intervals`, `clients`, `unassigned_queues` and `long_statuses` |
+| `GET /shifts/:id/days/:date/shortfalls` | supervisor | The intervals in which a queue outran its staffing, and `long_statuses` |
 | `GET /calls/:id` | supervisor | One rebuilt call |
 | `GET /calls?only=waiting` or `irregular` | supervisor | Calls still waiting, or with events that are missing or don't fit. Pass a page's `next` as `cursor` |
 | `GET /healthz` | anyone | Whether it's up |
@@ -108,13 +108,23 @@ Each interval that's listed has these for each queue that was outrun:
 An agent on several queues counts in full on each, so shared agents can hide a shortfall. One free
 agent on two queues, with one caller waiting in each, leaves both unlisted.
 
+## Long statuses
+A status that has lasted 12 hours or more has probably lost its sign-off. A shift and its shortfalls
+list each one in `long_statuses`, if it isn't `offline`, names a queue of some client, and covers some
+moment of the shift so far. Its length runs to the agent's next status or the present, and time outside
+the shift counts.
+
+Each has its `agent`, `status`, `since` and `until`, which is null while it lasts. They're in order of
+`since`, and then of `agent`. The list changes no figure, and no client sees it.
+
 ## What the events can't tell
 - **The order of ties.** Without `sequence`, the order of events with the same time is a guess. A
   resume and a new hold at one moment turn that hold into talk, and make the call irregular. An
   agent's status "10" goes before "9" with no warning.
 - **That an event was lost.** No wait or status expires. A lost hang-up is a caller who waits for
   ever, so every later interval with nobody free on that queue is a shortfall. A lost `offline` adds to
-  staffing, and can hide shortfalls. The remedy is to post the missing event.
+  staffing, and can hide shortfalls. The remedy is to post the missing event. `GET /calls?only=waiting`
+  points to the first kind, and `long_statuses` to the second once it has lasted 12 hours.
 - **Whose a shared queue's call is.** A call whose first queue has no client is nobody's incoming
   call, even once it reaches a client's queue. So don't post a shared menu as a queue.
 - **A direct call from one whose first entry was lost.** A direct call that's transferred to a queue

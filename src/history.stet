@@ -100,15 +100,20 @@ pub fn waits(state: State, queue: Str, span: Span, now: Moment) -> List<Wait> {
   kept
 }
 
-// The duties of everyone who has ever served one of the posts.
-pub fn roster(state: State, posts: [Post], span: Span) -> Roster {
+// Everyone who has ever served one of the posts.
+pub fn agents_on(state: State, posts: [Post]) -> Set<Text> {
   var agents = Set<Text>()
   for post in posts {
     for (_, agent) in state.queue_agents.all().under(post.queue).keys() { agents.add(agent) }
   }
 
+  agents
+}
+
+// The duties of everyone who has ever served one of the posts.
+pub fn roster(state: State, posts: [Post], span: Span) -> Roster {
   var found = Roster()
-  for agent in agents {
+  for agent in agents_on(state, posts) {
     var sheet = Timesheet(span)
     for row in state.statuses.all().under(agent).before((agent, span.end)).reversed() {
       sheet.add_earlier(row.key().1, row.value())

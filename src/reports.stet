@@ -7,6 +7,7 @@ import ./history
 import ./hundredths { Hundredths, seconds }
 import ./judging { Rules }
 import ./local_clock { Day, LocalClock }
+import ./long_status { LongStatus }
 import ./names { Names }
 import ./outrun { Activity, Shortfall }
 import ./roster { Post, StaffedStatuses }
@@ -90,6 +91,7 @@ pub data ShiftReport is Json {
   intervals: List<Figures>,
   clients: List<ClientShare>,
   unassigned_queues: List<Unassigned>,
+  long_statuses: List<LongStatus>,
 }
 
 // Whether there's a share for each client, which counts what that client's own days would.
@@ -156,6 +158,7 @@ pub fn shift_day(state: State, id: Str, asked: Asked) -> ShiftReport {
     intervals: span.intervals(asked.interval).map(it => center.figures(it, shift.clock)),
     clients,
     unassigned_queues: unassigned(state, span, asked.now),
+    long_statuses: long_status.during(state, posts, span, asked.now, shift.clock),
   }
 }
 
@@ -183,6 +186,7 @@ pub data ShortfallReport is Json {
   day: Day,
   is_over: Bool,
   intervals: List<ShortInterval>,
+  long_statuses: List<LongStatus>,
 }
 
 // Each queue is taken alone, so that agents who are idle on one can't hide callers on another.
@@ -190,7 +194,8 @@ pub fn shortfalls(state: State, id: Str, asked: Asked) -> ShortfallReport {
   shift = error.found(state.shifts.get(id))
   whole = shift.on(asked.day)
   span = asked.so_far(whole)
-  roster = history.roster(state, all_posts(state), span)
+  posts = all_posts(state)
+  roster = history.roster(state, posts, span)
   intervals = span.intervals(asked.interval)
   clock = shift.clock
 
@@ -210,7 +215,13 @@ pub fn shortfalls(state: State, id: Str, asked: Asked) -> ShortfallReport {
   }
 
   listed.retain(interval => not interval.queues.is_empty())
-  ShortfallReport { shift: id, day: asked.day, is_over: span == whole, intervals: listed }
+  ShortfallReport {
+    shift: id,
+    day: asked.day,
+    is_over: span == whole,
+    intervals: listed,
+    long_statuses: long_status.during(state, posts, span, asked.now, clock),
+  }
 }
 
 // Adds the queue to each interval in which it was outrun. `listed` has an item for each interval.

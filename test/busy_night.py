@@ -114,6 +114,13 @@ def check_reports():
     shortfalls = timed("its shortfalls", lambda: send("GET", path + "/shortfalls?interval_minutes=15", ADMIN))
     assert shortfalls["intervals"][0]["queues"][0]["queue"] == "q0"
 
+    # Nobody signs off, so an agent's last status is listed if it began before the shift ended.
+    statuses = (it for it in night_events() if it["type"] == "agent_status")
+    changed_later = {it["agent"] for it in statuses if it["at"] >= shift["total"]["end"]}
+    forgotten = {f"agent-{n}" for n in range(AGENTS)} - changed_later
+    assert sorted(it["agent"] for it in shift["long_statuses"]) == sorted(forgotten)
+    assert shortfalls["long_statuses"] == shift["long_statuses"]
+
     days = [f"/clients/c{n}/days/2026-02-0{day}?interval_minutes=15" for n in range(CLIENTS) for day in (1, 2)]
     reports = timed(f"{len(days)} clients' days", lambda: [send("GET", day, ADMIN) for day in days])
     assert sum(report["total"]["answering"]["incoming"] for report in reports) == CALLS
