@@ -21,6 +21,8 @@ pub data Judged {
 pub fn Judged.of(call: Call, client: Client, now: Moment) -> Judged {
   claim never panics
   claim result.arrived == call.waits[0].entered and result.verdict == client.rules.judge(call, now)
+  claim result.talk == call.waits.filter(it => client.queues.has(it.queue)).sum(it => it.talk)
+  claim result.hold == call.waits.filter(it => client.queues.has(it.queue)).sum(it => it.hold)
 
   Judged {
     arrived: call.arrived(),
@@ -86,7 +88,20 @@ spec fn counted(calls: [Judged], span: Span) -> Int {
     + judged_as(calls, span, :abandoned)
 }
 
-// Whether the verdicts and the percentages are those of the calls that arrived during the span.
+spec fn talk_micros(calls: [Judged], span: Span) -> Int {
+  calls.sum(call => if span.has(call.arrived) { call.talk.micros() } else { 0 })
+}
+
+spec fn hold_micros(calls: [Judged], span: Span) -> Int {
+  calls.sum(call => if span.has(call.arrived) { call.hold.micros() } else { 0 })
+}
+
+spec fn is_rounded(shown: Hundredths, micros: Int) -> Bool {
+  -5_000 <= micros - 10_000 * shown.units < 5_000
+}
+
+// Whether the verdicts, percentages, talk and hold are those of the calls that arrived during the
+// span.
 pub spec fn Answering.counts(self, span: Span, calls: [Judged]) -> Bool {
   @incoming == incoming(calls, span)
     and @verdicts.prompt == judged_as(calls, span, :prompt)
@@ -96,6 +111,8 @@ pub spec fn Answering.counts(self, span: Span, calls: [Judged]) -> Bool {
     and @verdicts.pending == judged_as(calls, span, :pending)
     and is_percent(@prompt_percent, judged_as(calls, span, :prompt), counted(calls, span))
     and is_percent(@abandoned_percent, judged_as(calls, span, :abandoned), counted(calls, span))
+    and is_rounded(@talk_seconds, talk_micros(calls, span))
+    and is_rounded(@hold_seconds, hold_micros(calls, span))
 }
 
 // A day, a shift and an interval are each counted straight from their calls.
@@ -116,6 +133,8 @@ pub fn Answering.during(span: Span, calls: [Judged]) -> Answering {
   prove verdicts.abandoned == judged_as(calls, span, :abandoned)
   prove verdicts.excluded == judged_as(calls, span, :excluded)
   prove verdicts.pending == judged_as(calls, span, :pending)
+  prove arrived.sum(call => call.talk.micros()) == talk_micros(calls, span)
+  prove arrived.sum(call => call.hold.micros()) == hold_micros(calls, span)
 
   base = verdicts.prompt + verdicts.late + verdicts.abandoned
   answer_micros = arrived.filter_map(call => call.answer_wait().map(wait => wait.micros()))
@@ -177,6 +196,18 @@ pub proof fn same_calls_count_alike(answering: Answering, span: Span, a: [Judged
   claim answering.counts(span, a) == answering.counts(span, b)
 
   counting.same_count(a, b, call => span.start <= call.arrived < span.end)
+  counting.same_sum(
+    a,
+    b,
+    call => span.has(call.arrived),
+    call => if span.has(call.arrived) { call.talk.micros() } else { 0 },
+  )
+  counting.same_sum(
+    a,
+    b,
+    call => span.has(call.arrived),
+    call => if span.has(call.arrived) { call.hold.micros() } else { 0 },
+  )
   prove every verdict: Verdict { judged_as(a, span, verdict) == judged_as(b, span, verdict) } by {
     counting.same_count(
       a,

@@ -113,6 +113,18 @@ spec fn Call.is_in_step(self) -> Bool {
   }
 }
 
+// Whether its talk and hold fit between when the caller left the queue and `end`.
+spec fn Wait.is_handled_by(self, end: Moment) -> Bool {
+  left = @exit else return @talk == 0s and @hold == 0s
+  @talk >= 0s and @hold >= 0s and left.at.micros() + @talk.micros() + @hold.micros() <= end.micros()
+}
+
+// No stay is given talk or hold from before it, or from after the call entered another queue.
+spec fn Call.keeps_stays_apart(self, end: Moment) -> Bool {
+  @waits[@waits.size - 1].is_handled_by(end)
+    and every i in 1..@waits.size { @waits[i - 1].is_handled_by(@waits[i].entered) }
+}
+
 spec fn Call.was_in(self, queue: Name, at: Moment) -> Bool {
   @waits.any(it => it.queue == queue and it.entered <= at and at <= (it.exit?.at else at))
 }
@@ -127,6 +139,8 @@ pub fn rebuild(events: [CallEvent]) -> Call? {
   claim if result is some(call) {
     call.starts_at_first_entry(events) and call.is_in_one_queue_at_a_time()
   }
+
+  claim if result is some(call) { events.any(event => call.keeps_stays_apart(event.at)) }
 
   // A caller who hasn't hung up is never missing from a queue that they were sent to.
   claim every event in events {
@@ -149,6 +163,7 @@ pub fn rebuild(events: [CallEvent]) -> Call? {
     spec var latest = first  // the position of the last event that was looked at
     for event in ordered[first + 1..] {
       invariant call.phase_began <= ordered[latest].at
+      invariant call.keeps_stays_apart(call.phase_began)
       invariant if call.phase is :ended { has_hung_up_by(events, ordered[latest].at) }
       invariant every i in 0..=latest {
         if ordered[i].action.queue() is some(sent_to)
@@ -185,6 +200,13 @@ fn Call.apply(edit self, event: CallEvent) {
     @is_in_step()
       and @phase_began <= event.at
       and (event.action.queue() is not some(queue) or @was_in(queue, event.at))
+  }
+
+  claim if (old self).is_in_step()
+      and (old self).keeps_stays_apart(old @phase_began)
+      and fits(old @phase, event.action)
+      and old @phase_began <= event.at {
+    @keeps_stays_apart(@phase_began)
   }
 
   claim every queue: Name, at: Moment {
