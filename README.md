@@ -158,17 +158,21 @@ library's word for reading and writing rows.
 |-|-|-|
 | A transferred call counts once | A rebuilt call has exactly one queue entry that isn't a transfer, and it's the earliest event that names a queue. † A client's day, and each of its intervals, counts every stored call that first entered one of its queues then, once, and no other | Leaving out the events after the present |
 | Queues balance | In any period, waiting at the start plus arrivals equals those leaving plus those still waiting, and an interval starts with as many as the last one ended with. A call is in one queue at a time, and before it first hangs up, it's in each queue that an event sends it to, at that event's time. † In days, shifts and their intervals, each figure is a true count of the stored calls' waits in the clients' queues, with none missed or doubled | When and how a wait ends, and that none is made up. The figures of `unassigned_queues`, apart from their balance |
-| Percentages come from counts | Each is the rounded ratio of the period's own counts of verdicts, and those counts add up across intervals. † They're counts of the stored calls | Outcomes and averages |
+| Percentages come from counts | Each is the rounded ratio of the period's own counts of verdicts, and those counts add up across intervals. † They're counts of the stored calls | The counts of outcomes, and averages |
 | Every call is in one day | Each of a client's days starts as the one before it ends, and no two overlap, whatever offsets are supplied. Its intervals cover it with no gap or overlap. † A shift has a share for each client, counted from the same calls and waits as that client's days, and its total counts those of all the shares | That a day or a shift has the right local hours, that intervals have the right length, and how times are written |
-| A client's own rules | The verdict on a rebuilt call follows the rules that it's judged by. † In days and shifts, those are the current rules of its first queue's client | Rebuilding the call's outcome |
+| A client's own rules | The verdict on a rebuilt call follows the rules that it's judged by. † In days and shifts, those are the current rules of its first queue's client | Rebuilding the call's outcome, apart from `sent_outside` |
+| A call sent outside counts once, by the client's rule | A call that's been queued, and is sent outside before any answer or hang-up, has the outcome `sent_outside` whatever follows. No call has it that wasn't sent outside. Its verdict is the one that the rule names. † It's counted once, like any other call | That an earlier answer or hang-up stands, the count in `outcomes`, that it's no very short hang-up, and when it's listed as waiting |
 | Talk and hold are the client's own | The talk and hold of a stay in a queue fit between the caller's leaving it and entering the next. † A day's or a shift's figure is the rounded total for its incoming calls' stays in their own client's queues, and no others | That none of that time is left out, and which of it is talk and which is hold |
 | No event is lost or doubled | When a batch is accepted, every event of it is in the stored data, and no call gains an event that wasn't in it or a second with the same id. A call's log takes an event just when its id is new and there's room. No route changes or removes an event. A call's events are put in the same order however they were sent | That what's stored outlasts crashes, power cuts and full disks. Turning a posted event into a stored one. Simultaneous posts, that a good batch is accepted, that an agent's event isn't doubled, and that the order of sending changes no figure |
 | Clients are kept apart | The check on a client's routes lets in just that client, a supervisor or an admin, and two clients never share an id. † A day's `incoming`, `verdicts`, percentages, talk, hold and `queue` count only the client's own calls and waits | Signing in, and that every route makes its check, which is tried as every role. That no reply or refusal depends on another client's data, except as "Where clients meet" says. Nothing checks how long a reply takes |
 | Long waits are seen, and calm queues aren't listed | From the waits and agents that were found, a queue is added to an interval just when the rule says that it's outrun at some moment of it. Its `outrun_seconds` is the rounded total of those moments, and `worst` is the worst of them, with the true head count then. So it's listed if a caller waits past the limit with nobody free, and isn't if every wait is within the limit and callers never outnumber the staff. † The search for a queue's waits finds each once | Finding the free and staffing agents, and the client's limit. Going through every client's queues with their own waits, and dropping the empty intervals |
 
-Staffing is only tested, though it's proved that a queue's list of agents has everyone whose status
-names it. Every write is checked as it runs: only the phone system adds events, only an admin changes
-the setup, and no queue has two clients. A shift's total rests on that last check to count a call once.
+Staffing and `long_statuses` are only tested, though it's proved that a queue's list of agents has
+everyone whose status names it. The long statuses are compared with a look at every status, using drawn
+times on and beside the edges of the shift and of 12 hours.
+
+Every write is checked as it runs: only the phone system adds events, only an admin changes the setup,
+and no queue has two clients. A shift's total rests on that last check to count a call once.
 
 The main test draws whole call centers, and compares every figure of their days and a shift with a
 model, both afterward and while they're under way. They have callbacks, holds, every kind of transfer,

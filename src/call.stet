@@ -133,6 +133,19 @@ spec fn has_hung_up_by(events: [CallEvent], at: Moment) -> Bool {
   events.any(it => it.action is :hung_up(_) and it.at <= at)
 }
 
+spec fn CallEvent.is_before(self, other: CallEvent) -> Bool {
+  @at < other.at or (@at == other.at and @sequence < other.sequence)
+}
+
+// Whether `sent` takes the caller to an outside line once they've been queued, and before any
+// answer or hang-up. In a tie, a queue entry or an answer comes before it, and a hang-up after it.
+spec fn overflows(sent: CallEvent, events: [CallEvent]) -> Bool {
+  sent.action is :sent_outside
+    and events.any(it => it.action.queue() is not none and not sent.is_before(it))
+    and events.all(it => it.action is not :answered(_) or sent.is_before(it))
+    and events.all(it => it.action is not :hung_up(_) or not it.is_before(sent))
+}
+
 // Returns none until the call has entered a queue.
 pub fn rebuild(events: [CallEvent]) -> Call? {
   claim (result is not none) == events.any(event => event.action.queue() is not none)
@@ -148,6 +161,15 @@ pub fn rebuild(events: [CallEvent]) -> Call? {
         and not has_hung_up_by(events, event.at) {
       result is some(call) and call.was_in(queue, event.at)
     }
+  }
+
+  // Nothing that happens to a call after it's sent outside unanswered changes its outcome.
+  claim every event in events {
+    if overflows(event, events) { result is some(call) and call.outcome is :sent_outside }
+  }
+
+  claim if result is some(call) and call.outcome is :sent_outside {
+    events.any(event => event.action is :sent_outside)
   }
 
   ordered = in_order(events)
@@ -170,6 +192,16 @@ pub fn rebuild(events: [CallEvent]) -> Call? {
             and not has_hung_up_by(events, ordered[i].at) {
           call.was_in(sent_to, ordered[i].at)
         }
+      }
+
+      invariant if call.phase is :ended { call.outcome is not :waiting }
+      invariant if call.outcome is :sent_outside { events.any(it => it.action is :sent_outside) }
+      invariant if call.outcome is not :waiting | :sent_outside {
+        any i in 0..=latest { ordered[i].action is :answered(_) | :hung_up(_) }
+      }
+
+      invariant every i in 0..=latest {
+        if overflows(ordered[i], events) { call.outcome is :sent_outside }
       }
 
       spec latest += 1
@@ -214,6 +246,7 @@ fn Call.apply(edit self, event: CallEvent) {
   }
 
   claim if @phase is :ended { old @phase is :ended or event.action is :hung_up(_) }
+  claim if @outcome is :waiting { old @outcome is :waiting and event.action is not :hung_up(_) }
 
   at = event.at
   match event.action {
