@@ -195,7 +195,6 @@ pub proof fn same_calls_count_alike(answering: Answering, span: Span, a: [Judged
 
   claim answering.counts(span, a) == answering.counts(span, b)
 
-  counting.same_count(a, b, call => span.start <= call.arrived < span.end)
   counting.same_sum(
     a,
     b,
