@@ -1,7 +1,9 @@
 # Notes
 
 ## Open questions
-None.
+1. Is a call ever passed straight to another client's agent, with no queue? The events don't say whose
+   agent that is, so its talk and hold go on counting toward the queue that it last entered. That's
+   where rule 10 stops. Posting such a transfer with the other client's queue avoids it.
 
 ## Rules that must always hold
 1. A transferred call counts once as an incoming call.

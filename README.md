@@ -168,8 +168,8 @@ library's word for reading and writing rows.
 | Long waits are seen, and calm queues aren't listed | From the waits and agents that were found, a queue is added to an interval just when the rule says that it's outrun at some moment of it. Its `outrun_seconds` is the rounded total of those moments, and `worst` is the worst of them, with the true head count then. So it's listed if a caller waits past the limit with nobody free, and isn't if every wait is within the limit and callers never outnumber the staff. † The search for a queue's waits finds each once | Finding the free and staffing agents, and the client's limit. Going through every client's queues with their own waits, and dropping the empty intervals |
 
 Staffing and `long_statuses` are only tested, though it's proved that a queue's list of agents has
-everyone whose status names it. The long statuses are compared with a look at every status, using drawn
-times on and beside the edges of the shift and of 12 hours.
+everyone whose status names it. The long statuses are compared with a look at every status, using
+drawn times on and beside the edges of the shift and of 12 hours.
 
 Every write is checked as it runs: only the phone system adds events, only an admin changes the setup,
 and no queue has two clients. A shift's total rests on that last check to count a call once.
@@ -183,4 +183,4 @@ test/busy_night.py runs the built server. On four cores, it took 200,000 calls w
 statuses in 25 s, and reported that shift in 1 s, using 125 MB. 600,000 calls took 4 to 6 s to
 report. With the whole night in one queue, it listed the shortfalls of 400,000 calls, and 500,000 got
 507 `over_memory`. slow/shared_agents.sh, which the gate doesn't run, has 50,000 calls with every
-agent on 200 queues. Each of its reports took under 5 s, using 90 MB.
+agent on 200 queues. Each of its reports took 3 to 6 s, using 90 MB.
