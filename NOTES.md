@@ -1,9 +1,7 @@
 # Notes
 
 ## Open questions
-1. Is a call ever passed straight to another client's agent, with no queue? The events don't say whose
-   agent that is, so its talk and hold go on counting toward the queue that it last entered. That's
-   where rule 10 stops. Posting such a transfer with the other client's queue avoids it.
+None.
 
 ## Rules that must always hold
 1. A transferred call counts once as an incoming call.
@@ -24,6 +22,10 @@
 11. A call sent outside unanswered counts once, by my rule for it, whatever happens to it afterward.
 12. Supervisors see every status of 12 hours or more, other than `offline`, on a client's queue during
     their shift.
+13. My period counts each of my calls once, with the verdict that its day gives it, and its percentages
+    come from those counts.
+14. Adding a change of rules never alters my report for a day before its date.
+15. A target is shown as met only when the exact counts meet it.
 
 ## Other rules
 **Events**
@@ -58,6 +60,8 @@
   them all under the first, or each leg counts as an incoming call.
 - A call that's transferred between two clients' queues is the first client's. The second sees it only
   as a stay in its queue.
+- A transfer to another client's agent must be posted with that client's queue. Without one, the events
+  don't say whose agent it is, so its talk and hold go on counting as before. That's where rule 10 stops.
 - A caller who is still waiting is pending, and late once they can be neither prompt nor a very short
   hang-up. No wait expires, so a call whose hang-up was lost goes on waiting, in every later day,
   until that's posted.
@@ -69,6 +73,13 @@
   during a callback.
 - Talk and hold times leave out a stretch that hasn't ended.
 
+**Dated rules and targets**
+- A change of rules holds from the start of the client's business day `from`, until the next change.
+  The client's `rules` hold before the first.
+- In every report, a call is judged wholly by the rules of the business day in which it first arrived.
+- A target is met if the exact prompt share is at least it, or the exact abandoned share at most it. It's
+  null with no such target or no percentage. Shifts and whole periods have no targets.
+
 **Staffing**
 - No status expires. It lasts until the agent's next one, however long that is.
 - A status is long by its own length. The agent's next one ends it even if that says the same, or
@@ -76,17 +87,26 @@
 - An agent on several queues counts once in a client's figures, and once in a shift's total.
 
 **Shortfalls**
+- Each stay in a queue keeps the limit that the queue's client had when that stay began.
 - A caller is no longer waiting at the moment that they leave, so a wait of just the limit isn't past it.
 - A queue is listed however briefly it was outrun, even if its `outrun_seconds` rounds to 0.00.
 
 **Days and shifts**
-- A period includes its start and not its end. Intervals are counted from the start of the day or shift.
+- A day, a shift or an interval includes its start and not its end. Intervals are counted from the start
+  of the day or shift.
 - A local time that the clock skips is reached as it jumps, and one that it repeats is reached the first
   time around. The last offset that was supplied applies from then on.
 - A shift that ends at the time that it starts lasts a whole day. Shifts may overlap.
 - A report stops at the present. A day or a shift that hasn't begun is 404 `not_begun`.
-- A change of definitions restates past days. Every report goes by the client's current rules, clock and
-  queues, and no day is ever closed.
+- A PUT replaces a client's whole definition, with its `rule_changes`, and so can restate past days. Only
+  rules are dated. Every report goes by the client's current clock, queues, day's start and staffed
+  statuses, and no day is ever closed.
 - A queue belongs to one client. Giving it to another gives them its past calls too. One with no client
   is left out of a shift's totals and shortfalls, and listed under `unassigned_queues`.
 - Figures are rounded to hundredths, with a half going up, after they've been added up.
+
+**Periods**
+- A period is 1 to 92 of a client's business days, or else it's 400 `bad_period`. It stops at the
+  present, and is 404 `not_begun` if its first day hasn't begun.
+- Its parts are the days that have begun, split at each change of rules, even one that alters nothing.
+  Each is judged on its own counts.

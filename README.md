@@ -139,7 +139,8 @@ rule stops where one of those is shared:
   callback and the verdict. With few calls in an interval, it can tell how quickly the other client
   answered that one call. It isn't told who had it.
 - **A call that's passed straight to another client's agent,** with no queue, can't be told from one
-  that stayed. Its talk and hold go on counting, so post such a transfer with that client's queue.
+  that stayed. Its talk and hold go on counting, so such a transfer must be posted with that client's
+  queue.
 - **The client that receives the call** sees only its stay in that client's own queue: that it came
   by transfer, when, and how it left.
 - **A shared agent** has one status for all their queues. So a client whose `staffed_statuses` leave
