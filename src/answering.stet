@@ -20,15 +20,17 @@ pub data Judged {
 
 pub fn Judged.of(call: Call, client: Client, now: Moment) -> Judged {
   claim never panics
-  claim result.arrived == call.waits[0].entered and result.verdict == client.rules.judge(call, now)
+  claim result.arrived == call.waits[0].entered
+  claim result.verdict == client.rules_at(call.waits[0].entered).judge(call, now)
   claim result.talk == call.waits.filter(it => client.queues.has(it.queue)).sum(it => it.talk)
   claim result.hold == call.waits.filter(it => client.queues.has(it.queue)).sum(it => it.hold)
 
+  rules = client.rules_at(call.arrived())
   Judged {
     arrived: call.arrived(),
     outcome: call.outcome,
-    verdict: client.rules.judge(call, now),
-    is_short_hang_up: client.rules.is_short_hang_up(call),
+    verdict: rules.judge(call, now),
+    is_short_hang_up: rules.is_short_hang_up(call),
     was_transferred: call.was_transferred,
     talk: call.waits.sum(wait => if client.queues.has(wait.queue) { wait.talk } else { 0s }),
     hold: call.waits.sum(wait => if client.queues.has(wait.queue) { wait.hold } else { 0s }),

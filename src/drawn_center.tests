@@ -1,13 +1,15 @@
-// A whole call center for tests to draw: two clients with terms of their own, calls and agents.
+// A whole call center for tests to draw: two clients with contracts of their own, calls and agents.
 import json
 import random
+import time { Date }
 import ./agent_stories { Agent }
 import ./call_stories { Queue, Story }
-import ./client { Client }
+import ./client { Client, RuleChange }
 import ./event { Event }
 import ./judging {
   CallbackRule, Deadline, OutsideRule, Rules, SentOutside, ShortHangUpRule, ShortHangUps,
 }
+import ./local_clock { Day }
 import ./recording
 import ./roster { StaffedStatuses }
 import ./sample_clients { definition, new_york }
@@ -38,17 +40,16 @@ pub data Terms {
   short_counts_as: ShortHangUpRule,
   callbacks: Callbacks,
   outside_counts_as: OutsideRule,
-  staffed_statuses: StaffedStatuses,
 }
 
-fn Terms.added_to(self, definition: Str) -> Client {
+pub fn Terms.rules(self) -> Rules {
   callbacks: CallbackRule = match @callbacks {
     :excluded => :excluded
     :abandoned => :abandoned
     :prompt_within(limit) => :prompt_if_returned(Deadline { within_seconds: limit.seconds })
   }
 
-  rules = Rules {
+  Rules {
     prompt_within_seconds: @prompt_within.seconds,
     short_hang_ups: ShortHangUps {
       under_seconds: @short_under.seconds,
@@ -57,13 +58,44 @@ fn Terms.added_to(self, definition: Str) -> Client {
     callbacks,
     sent_outside: SentOutside { count_as: @outside_counts_as },
   }
-
-  Client { ..json.decode<Client>(definition), rules, staffed_statuses: @staffed_statuses }
 }
 
-pub data Center { acme: Terms, zen: Terms, stories: List<Story>, agents: List<Agent> }
+// Every story begins in one of these business days.
+pub const dates: [Day; 3] = [
+  Date { year: 2026, month: 10, day: 31 },
+  Date { year: 2026, month: 11, day: 1 },
+  Date { year: 2026, month: 11, day: 2 },
+]
 
-pub fn Center.terms(self, account: Account) -> Terms {
+// The terms may change on each of the `dates`.
+pub data Contract { terms: Terms, changes: [Terms?; 3], staffed_statuses: StaffedStatuses }
+
+pub fn Contract.terms_on(self, day: Day) -> Terms {
+  var terms = @terms
+  for i, date in dates {
+    if date <= day and @changes[i] is some(changed) { terms = changed }
+  }
+
+  terms
+}
+
+fn Contract.added_to(self, definition: Str) -> Client {
+  var rule_changes = List<RuleChange>()
+  for i, from in dates {
+    if @changes[i] is some(terms) { rule_changes.push(RuleChange { from, rules: terms.rules() }) }
+  }
+
+  Client {
+    ..json.decode<Client>(definition),
+    rules: @terms.rules(),
+    rule_changes,
+    staffed_statuses: @staffed_statuses,
+  }
+}
+
+pub data Center { acme: Contract, zen: Contract, stories: List<Story>, agents: List<Agent> }
+
+pub fn Center.contract(self, account: Account) -> Contract {
   if account is :acme { @acme } else { @zen }
 }
 

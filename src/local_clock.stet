@@ -57,6 +57,10 @@ fn LocalClock.first_reaches(self, shown: Moment) -> Moment {
   first
 }
 
+pub fn LocalClock.reaches(self, date: Date, time_of_day: TimeOfDay) -> Moment {
+  @first_reaches(date.at(time_of_day))
+}
+
 // The time from `starts_at` on `day` until the next `ends_at`. That's a whole day if they're equal.
 pub fn LocalClock.span(self, day: Day, starts_at: TimeOfDay, ends_at: TimeOfDay) -> Span {
   // No offsets can make it end before it starts.
@@ -64,7 +68,7 @@ pub fn LocalClock.span(self, day: Day, starts_at: TimeOfDay, ends_at: TimeOfDay)
 
   ends_next_day = ends_at.ms_since_midnight() <= starts_at.ms_since_midnight()
   last_day = if ends_next_day { Date.from_day_number(day.day_number() + 1) } else { day }
-  Span { start: @first_reaches(day.at(starts_at)), end: @first_reaches(last_day.at(ends_at)) }
+  Span { start: @reaches(day, starts_at), end: @reaches(last_day, ends_at) }
 }
 
 // Each business day begins just as the one before it ends, whatever the clock does.

@@ -4,6 +4,7 @@ import server/access_test { Customer }
 import server/request_search
 import server/scenarios { TestClient, power_loss, start }
 import ./sample_clients { define, define_night_shift, definition, new_york }
+import ./sample_contracts { change, contract }
 import ./sample_events { call_events, post_call, post_statuses, status_events }
 import ./scene { admin, batch, client_key, holder, phone, supervisor, with_server }
 
@@ -107,6 +108,8 @@ test "whatever fails, an acknowledged event is kept, and one that's sent again c
 fn set_up_customer(name: Str) -> Customer {
   queue = "{name}-sales"
   define(name, definition([queue], new_york))
+  dated = contract(changes: [change("2027-01-01"), change("2027-02-01")], clock: new_york)
+  define(name, dated.replace("sales", queue))
   define_night_shift()
   onshore = "\{\"clock\":{new_york},\"starts_at\":\"09:00\",\"ends_at\":\"17:00\"}"
   expect admin().put("/shifts/onshore", onshore).status() == 200

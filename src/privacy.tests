@@ -5,7 +5,7 @@ import server/scenarios { Reply, TestClient, anonymous }
 import server/two_worlds
 import ./agent_stories { Agent, Change }
 import ./call_stories { Queue }
-import ./drawn_center { Center, Terms, long_after, owner }
+import ./drawn_center { Center, Contract, long_after, owner }
 import ./local_clock { Day }
 import ./reports { Asked }
 import ./sample_clients { define, define_night_shift, definition }
@@ -122,7 +122,7 @@ test "a call that acme passes on is still acme's, but not its talk and hold at z
 fn is_acmes(queue: Queue) -> Bool { owner(queue) is some(:acme) }
 
 // Keeps the calls that enter acme's queues, and what the agents' statuses say of those queues.
-fn only_acmes(center: Center, zen: Terms) -> Center {
+fn only_acmes(center: Center, zen: Contract) -> Center {
   stories = center.stories.filter(story => {
     story.scenes().any(it => it.doing is :waiting(queue) and is_acmes(queue))
   })
@@ -141,10 +141,10 @@ fn only_acmes(center: Center, zen: Terms) -> Center {
 
 test "acme's days are the same without the others' calls, statuses and rules" (
   center: Center,
-  other_terms: Terms,
+  other_contract: Contract,
   seed: u64,
 ) {
-  (whole, bare) = (center.state(seed), only_acmes(center, other_terms).state(seed))
+  (whole, bare) = (center.state(seed), only_acmes(center, other_contract).state(seed))
   for date in ["2026-10-31", "2026-11-01", "2026-11-02"] {
     asked = Asked { day: json.decode<Day>(json.quote(date)), interval: 1h, now: long_after }
     expect json.encode(reports.client_day(whole, "acme", asked))

@@ -72,7 +72,7 @@ pub fn client_day(state: State, id: Str, asked: Asked) -> DayReport {
     day: asked.day,
     is_over: span == whole,
     queues: client.queues,
-    rules: client.rules,
+    rules: client.rules_on(asked.day),
     staffed_statuses: client.staffed_statuses,
     total: work.figures(span, client.clock),
     intervals: span.intervals(asked.interval).map(it => work.figures(it, client.clock)),

@@ -5,7 +5,7 @@ import time
 import ./agent_stories { Stint }
 import ./answering { Answering, Outcomes, Verdicts }
 import ./call_stories { Doing, Length, Nudge, Queue, Scene, hour }
-import ./drawn_center { Account, Center, Terms, long_after, owner }
+import ./drawn_center { Account, Center, Terms, dates, long_after, owner }
 import ./judging { Verdict }
 import ./staffing { Staffing }
 
@@ -123,6 +123,24 @@ fn check_flow(flow: Flow, stays: [Stay], start: Moment, end: Moment) {
   expect flow.waiting_at_end == stays.count(it => it.is_waiting_before(end))
 }
 
+// Each day, and the hours at which it starts and ends, worked out by hand.
+const days: List<(Account, Day, Int, Int)> = [
+  (:acme, dates[0], -20, 4),
+  (:acme, dates[1], 4, 29),
+  (:acme, dates[2], 29, 53),
+  (:zen, dates[0], -21, 3),
+  (:zen, dates[1], 3, 27),
+  (:zen, dates[2], 27, 51),
+]
+
+fn day_of(at: Moment, account: Account) -> Day {
+  for (whose, date, first_hour, end_hour) in days {
+    if whose == account and hour(first_hour) <= at < hour(end_hour) { return date }
+  }
+
+  panic("every story begins in one of the days")
+}
+
 data Model {
   center: Center,
   now: Moment,
@@ -136,7 +154,8 @@ fn Model.of(center: Center, now: Moment) -> Model {
   for story in center.stories {
     scenes = story.scenes().filter(it => it.from < now)
     if not scenes.is_empty() and owner(story.queue) is some(account) {
-      model.calls.push(Incoming { scenes, account, terms: center.terms(account), now })
+      terms = center.contract(account).terms_on(day_of(scenes[0].from, account))
+      model.calls.push(Incoming { scenes, account, terms, now })
     }
 
     for i, scene in scenes {
@@ -158,7 +177,7 @@ fn Model.staffing(self, accounts: [Account], start: Moment, end: Moment) -> Staf
     counts = stint.queues.any(queue => {
       owner(queue) is some(account)
         and accounts.has(account)
-        and @center.terms(account).staffed_statuses.has(stint.status)
+        and @center.contract(account).staffed_statuses.has(stint.status)
     })
 
     time_in = min(stint.to else end, end) - max(stint.from, start)
@@ -194,19 +213,7 @@ fn Model.check_unassigned(self, listed: [Unassigned], start: Moment, end: Moment
   for spare in listed { check_flow(spare.queue, stays, start, end) }
 }
 
-fn Model.asked(self, date: Str) -> Asked {
-  Asked { day: json.decode<Day>(json.quote(date)), interval: 1h, now: @now }
-}
-
-// Each day, and the hours at which it starts and ends, worked out by hand.
-const days: List<(Account, Text, Int, Int)> = [
-  (:acme, "2026-10-31", -20, 4),
-  (:acme, "2026-11-01", 4, 29),
-  (:acme, "2026-11-02", 29, 53),
-  (:zen, "2026-10-31", -21, 3),
-  (:zen, "2026-11-01", 3, 27),
-  (:zen, "2026-11-02", 27, 51),
-]
+fn Model.asked(self, day: Day) -> Asked { Asked { day, interval: 1h, now: @now } }
 
 // Returns how many incoming calls were reported in all.
 fn Model.check_days(self, state: State) -> Int {
@@ -220,6 +227,7 @@ fn Model.check_days(self, state: State) -> Int {
 
     report = client_day(state, account.name, @asked(date))
     expect report.is_over == (@now >= hour(end_hour))
+    expect report.rules == @center.contract(account).terms_on(date).rules()
     @check(report.total, [account], start, end)
     @check_hours(report.intervals, [account], start, end)
     incoming += report.total.answering.incoming
@@ -231,11 +239,11 @@ fn Model.check_days(self, state: State) -> Int {
 fn Model.check_night(self, state: State) {
   (start, end) = (hour(14), min(hour(23), @now))
   if @now < start {
-    expect shift_day(state, "night", @asked("2026-11-01")) fails error.Error { status: 404, .. }
+    expect shift_day(state, "night", @asked(dates[1])) fails error.Error { status: 404, .. }
     return
   }
 
-  night = shift_day(state, "night", @asked("2026-11-01"))
+  night = shift_day(state, "night", @asked(dates[1]))
   expect night.is_over == (@now >= hour(23))
   @check(night.total, Account.all, start, end)
   @check_hours(night.intervals, Account.all, start, end)
@@ -268,4 +276,18 @@ test "a day or a shift that's under way agrees with the stories so far" (
 ) {
   times = center.stories.flat_map(story => story.scenes().map(it => it.from)) + [hour(14)]
   check_reports(center, seed, times[scene % times.size] + after.time + 1us * nudge)
+}
+
+test "adding a change of rules alters no day before its date" (center: Center, terms: Terms) {
+  for changed in 1..dates.size {
+    var without = center, added = center
+    without.acme.changes[changed] = none
+    added.acme.changes[changed] = terms
+    (before, after) = (without.state(0), added.state(0))
+    for day in dates[..changed] {
+      asked = Asked { day, interval: 1h, now: long_after }
+      expect json.encode(client_day(after, "acme", asked))
+        == json.encode(client_day(before, "acme", asked))
+    }
+  }
 }

@@ -10,8 +10,12 @@ import ./shift { Shift }
 import ./state { database }
 
 pub fn add_routes(edit router: http.Router<Text>) {
-  // allow(mass-assignment): an admin sets every field of a client
-  router.write("PUT /clients/:client", put_client)
+  // A definition with all the queues and changes that it may have is over the usual limit.
+  router.with(http.Options { max_body: 1 << 20 }, group => {
+    // allow(mass-assignment): an admin sets every field of a client
+    group.write("PUT /clients/:client", put_client)
+  })
+
   router.read("GET /clients/:client", get_client)
 
   // allow(mass-assignment): an admin sets every field of a shift

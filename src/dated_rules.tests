@@ -1,0 +1,89 @@
+// Rules that change from a date on.
+import json
+import server/scenarios { Reply, kill, start }
+import ./sample_clients { define, define_acme_and_bolt, definition }
+import ./sample_contracts { change, contract }
+import ./sample_events { post_call }
+import ./scene { admin, phone, with_server }
+
+with scenarios
+
+fn day(date: Str) -> Reply { admin().get("/clients/acme/days/{date}") }
+
+test "a call is judged wholly by the rules of the day in which it arrived" {
+  with_server(() => {
+    define_acme_and_bolt()
+    define("acme", contract())
+    pbx = phone()
+    post_call(pbx, "a", "2026-12-01T23:59:50Z", [
+      (0, "queued sales"),
+      (30, "hung_up callback"),
+      (330, "called_back ann"),
+    ])
+    post_call(pbx, "b", "2026-12-01T23:59:55Z", [(0, "queued sales"), (15, "answered ann")])
+    post_call(pbx, "c", "2026-12-02T00:00:00Z", [(0, "queued sales"), (15, "answered ann")])
+    before = day("2026-12-01")
+    define("acme", contract(changes: [change("2026-12-02")]))
+
+    (first, second) = (day("2026-12-01"), day("2026-12-02"))
+    expect first.body == before.body
+    expect first.int_at("total.answering.verdicts.prompt") == 2
+    expect first.int_at("rules.prompt_within_seconds") == 20
+    expect second.int_at("total.answering.verdicts.late") == 1
+    expect second.int_at("rules.prompt_within_seconds") == 10
+
+    shift = admin().get("/shifts/night/days/2026-12-01")
+    expect shift.int_at("total.answering.incoming") == 3
+    expect shift.int_at("total.answering.verdicts.prompt") == 2
+    expect shift.int_at("total.answering.verdicts.late") == 1
+  })
+}
+
+test "a client that leaves out its changes has none" {
+  with_server(() => {
+    expect admin().put("/clients/acme", definition(["sales"])).json_at("rule_changes") == "[]"
+    expect admin().get("/clients/acme").json_at("rule_changes") == "[]"
+  })
+}
+
+fn yearly(count: Size) -> List<Text> { List.filled_by(count, n => change("{2000 + n}-01-01")) }
+
+test "changes that make no sense are refused, and leave the client as it was" {
+  no_callbacks =
+    `{"prompt_within_seconds":10,"short_hang_ups":{"under_seconds":5,"count_as":"excluded"}}`
+  refused: List<List<Text>> = [
+    [change("2026-12-02"), change("2026-12-02")],
+    [change("2026-12-02"), change("2026-12-01")],
+    yearly(101),
+    [change("2026-12-02", no_callbacks)],
+    [change("2026-02-30")],
+    [`{"from":"2026-12-02"}`],
+  ]
+
+  with_server(() => {
+    define("acme", contract(changes: [change("2026-11-01")]))
+    before = admin().get("/clients/acme")
+    for changes in refused {
+      expect admin().put("/clients/acme", contract(changes: changes)).status() == 400
+      expect admin().get("/clients/acme").body == before.body
+    }
+  })
+}
+
+test "a client may have the most queues, clock changes and rule changes all at once" {
+  queues = List.filled_by(200, n => n.zero_pad(100))
+  offsets = List.filled_by(
+    500,
+    n => "\{\"at\":\"{1800 + n}-06-01T00:00:00+00:00\",\"offset_minutes\":-300}",
+  )
+  clock = "\{\"offset_minutes\":0,\"changes\":[{offsets.join(",")}]}"
+  largest = contract(changes: yearly(100), clock: clock).replace(`["sales"]`, json.encode(queues))
+  expect largest.size > 65_536
+
+  with_server(() => {
+    define("acme", largest)
+    kill()
+    start([])
+    expect admin().get("/clients/acme").text_at("rule_changes.99.from") == "2099-01-01"
+  })
+}
