@@ -3,12 +3,16 @@ import json
 import server/scenarios { Reply, kill, start }
 import ./sample_clients { define, define_acme_and_bolt, definition }
 import ./sample_contracts { change, contract }
-import ./sample_events { post_call }
+import ./sample_events { post_call, post_statuses }
 import ./scene { admin, phone, with_server }
 
 with scenarios
 
+const midnight = "2026-12-02T00:00:00Z"
+
 fn day(date: Str) -> Reply { admin().get("/clients/acme/days/{date}") }
+
+fn shortfalls() -> Reply { admin().get("/shifts/night/days/2026-12-01/shortfalls") }
 
 test "a call is judged wholly by the rules of the day in which it arrived" {
   with_server(() => {
@@ -21,7 +25,7 @@ test "a call is judged wholly by the rules of the day in which it arrived" {
       (330, "called_back ann"),
     ])
     post_call(pbx, "b", "2026-12-01T23:59:55Z", [(0, "queued sales"), (15, "answered ann")])
-    post_call(pbx, "c", "2026-12-02T00:00:00Z", [(0, "queued sales"), (15, "answered ann")])
+    post_call(pbx, "c", midnight, [(0, "queued sales"), (15, "answered ann")])
     before = day("2026-12-01")
     define("acme", contract(changes: [change("2026-12-02")]))
 
@@ -36,6 +40,43 @@ test "a call is judged wholly by the rules of the day in which it arrived" {
     expect shift.int_at("total.answering.incoming") == 3
     expect shift.int_at("total.answering.verdicts.prompt") == 2
     expect shift.int_at("total.answering.verdicts.late") == 1
+  })
+}
+
+test "a stay in a queue keeps the limit that it began with" {
+  (from, outrun_seconds, worst_at, waiting) =
+    each(("2026-12-02", "15.00", "00:00:12", 2), ("2026-12-03", "12.00", "00:00:18", 1))
+  with_server(() => {
+    define_acme_and_bolt()
+    define("acme", contract(changes: [change(from)]))
+    pbx = phone()
+    for agent in ["ann", "bo"] {
+      post_statuses(pbx, agent, "2026-12-01T22:00:00Z", [(0, "on_call sales")])
+    }
+
+    post_call(pbx, "a", midnight, [(-2, "queued sales"), (30, "answered ann")])
+    post_call(pbx, "b", midnight, [(2, "queued sales"), (15, "answered bo")])
+    report = shortfalls()
+    expect report.int_at("intervals.size") == 1
+    expect report.text_at("intervals.0.start").starts_with("2026-12-02T00:00:00")
+    expect report.json_at("intervals.0.queues.0.outrun_seconds") == outrun_seconds
+    expect report.text_at("intervals.0.queues.0.worst.at").starts_with("2026-12-02T{worst_at}")
+    expect report.int_at("intervals.0.queues.0.worst.waiting") == waiting
+  })
+}
+
+test "a transfer after a change has the new limit of the queue's client, whoever's call it is" {
+  with_server(() => {
+    define_acme_and_bolt()
+    define("acme", contract(changes: [change("2026-12-02")]))
+    pbx = phone()
+    post_statuses(pbx, "ann", midnight, [(-60, "on_call sales orders")])
+    post_call(pbx, "c", midnight, [
+      (-5, "queued orders"),
+      (1, "transferred sales"),
+      (14, "hung_up"),
+    ])
+    expect shortfalls().json_at("intervals.0.queues.0.outrun_seconds") == "3.00"
   })
 }
 

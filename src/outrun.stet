@@ -3,7 +3,7 @@ import ./call { Wait }
 import ./span { Span }
 
 // Who is in a queue, and on it. The `overdue` are those of the `waiting` who have been there for
-// their client's limit or longer.
+// their stay's limit or longer.
 pub data Heads { waiting: Int = 0, overdue: Int = 0, available: Int = 0, staffed: Int = 0 }
 
 fn Heads.is_outrun(self) -> Bool {
@@ -20,13 +20,15 @@ fn Heads.add(edit self, change: Change) {
   @staffed += change.staffed
 }
 
+// A wait, and the limit that it keeps to its end, even if the client's rules change meanwhile.
+pub data Stay { wait: Wait, prompt_within: Duration } where prompt_within >= 0s
+
 // What went on in one queue.
 pub data Activity {
-  waits: List<Wait>,
-  prompt_within: Duration,
+  stays: List<Stay>,
   available: List<Span>,  // a span for each stretch that an agent was free
   staffed: List<Span>,    // and for each that the client counts as staffing
-} where prompt_within >= 0s
+}
 
 spec fn is_waiting(wait: Wait, at: Moment) -> Bool {
   wait.entered <= at and not (wait.exit is some(exit) and exit.at <= at)
@@ -39,24 +41,18 @@ spec fn Heads.count(self) -> Count {
   Count { waiting: @waiting, overdue: @overdue, available: @available, staffed: @staffed }
 }
 
-spec fn count_of(
-  waits: [Wait],
-  limit: Duration,
-  available: [Span],
-  staffed: [Span],
-  at: Moment,
-) -> Count {
+spec fn count_of(stays: [Stay], available: [Span], staffed: [Span], at: Moment) -> Count {
   Count {
-    waiting: waits.count(it => is_waiting(it, at)),
-    overdue: waits.count(it => is_waiting(it, at) and it.entered + limit <= at),
+    waiting: stays.count(it => is_waiting(it.wait, at)),
+    overdue: stays.count(
+      it => is_waiting(it.wait, at) and it.wait.entered + it.prompt_within <= at
+    ),
     available: available.count(it => it.start <= at < it.end),
     staffed: staffed.count(it => it.start <= at < it.end),
   }
 }
 
-spec fn Activity.count_at(self, at: Moment) -> Count {
-  count_of(@waits, @prompt_within, @available, @staffed, at)
-}
+spec fn Activity.count_at(self, at: Moment) -> Count { count_of(@stays, @available, @staffed, at) }
 
 spec fn Activity.is_outrun_at(self, at: Moment) -> Bool {
   count = @count_at(at)
@@ -84,12 +80,11 @@ fn Activity.steps(self) -> List<Step> {
   claim every at: Moment { total_by(result, at) == @count_at(at) }
 
   var steps = List<Step>()
-  for i, wait in @waits {
-    invariant every at: Moment {
-      total_by(steps, at) == count_of(@waits[..i], @prompt_within, [], [], at)
-    }
+  for i, stay in @stays {
+    invariant every at: Moment { total_by(steps, at) == count_of(@stays[..i], [], [], at) }
 
-    due = wait.entered + @prompt_within
+    wait = stay.wait
+    due = wait.entered + stay.prompt_within
     steps.push(Step { at: wait.entered, change: Change { waiting: 1 } })
     match wait.exit {
       none => steps.push(Step { at: due, change: Change { overdue: 1 } })
@@ -104,7 +99,7 @@ fn Activity.steps(self) -> List<Step> {
 
   for i, stretch in @available {
     invariant every at: Moment {
-      total_by(steps, at) == count_of(@waits, @prompt_within, @available[..i], [], at)
+      total_by(steps, at) == count_of(@stays, @available[..i], [], at)
     }
 
     steps.push(Step { at: stretch.start, change: Change { available: 1 } })
@@ -113,7 +108,7 @@ fn Activity.steps(self) -> List<Step> {
 
   for i, stretch in @staffed {
     invariant every at: Moment {
-      total_by(steps, at) == count_of(@waits, @prompt_within, @available, @staffed[..i], at)
+      total_by(steps, at) == count_of(@stays, @available, @staffed[..i], at)
     }
 
     steps.push(Step { at: stretch.start, change: Change { staffed: 1 } })
@@ -319,11 +314,11 @@ pub proof fn long_wait_is_seen(
   span: Span,
   interval: Span,
   activity: Activity,
-  wait: Wait,
+  stay: Stay,
   at: Moment,
 ) {
-  require span.has(at), interval.has(at), activity.waits.has(wait)
-  require is_waiting(wait, at), at - wait.entered >= activity.prompt_within
+  require span.has(at), interval.has(at), activity.stays.has(stay)
+  require is_waiting(stay.wait, at), at - stay.wait.entered >= stay.prompt_within
   require activity.available.all(it => not it.has(at))
 
   claim Shortfall.during(interval, find(span, activity)) is not none by {
@@ -333,8 +328,8 @@ pub proof fn long_wait_is_seen(
 
 // There's no shortfall if every wait is within the limit, and callers never outnumber the staff.
 pub proof fn calm_queue_has_none(span: Span, interval: Span, activity: Activity) {
-  require activity.waits.all(
-    it => (it.exit?.at else span.end) - it.entered <= activity.prompt_within
+  require activity.stays.all(
+    it => (it.wait.exit?.at else span.end) - it.wait.entered <= it.prompt_within
   )
   require every at: Moment {
     if span.has(at) {

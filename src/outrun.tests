@@ -12,7 +12,8 @@ fn wait(a: Int, b: Int?) -> Wait {
 
 // Each agent is free, and nobody waits long enough to be overdue.
 fn calm(waits: [Wait], agents: [Span]) -> Activity {
-  Activity { waits, prompt_within: 20s, available: agents, staffed: agents }
+  stays = waits.map(it => Stay { wait: it, prompt_within: 20s })
+  Activity { stays, available: agents, staffed: agents }
 }
 
 test "one agent taking over from another leaves no gap" {
@@ -28,8 +29,7 @@ test "a caller who waits in an unstaffed queue is a shortfall in every interval"
 
 test "a wait that's a microsecond past the limit is a shortfall" {
   busy = Activity {
-    waits: [wait(0, 5)],
-    prompt_within: 5s - 1us,
+    stays: [Stay { wait: wait(0, 5), prompt_within: 5s - 1us }],
     available: [],
     staffed: [span(0, 10)],
   }
@@ -38,13 +38,13 @@ test "a wait that's a microsecond past the limit is a shortfall" {
 }
 
 test "agrees with a head count at every second" (
-  stays: List<(Second, Second?)>,
-  limit: Second,
+  waits_and_limits: List<(Second, Second?, Second)>,
   free_stretches: List<(Second, Second)>,
   stretches: List<(Second, Second)>,
   ends: (Second, Second),
 ) {
-  waits = stays.map(((a, b)) => wait(a, b))
+  stays =
+    waits_and_limits.map(((a, b, limit)) => Stay { wait: wait(a, b), prompt_within: 1s * limit })
   available = free_stretches.map(((a, b)) => span(a, b))
   staffed = stretches.map(((a, b)) => span(a, b))
   interval = span(ends.0, ends.1)
@@ -52,10 +52,11 @@ test "agrees with a head count at every second" (
   var expected: Shortfall? = none
   for n in max(interval.start.seconds(), 2)..min(interval.end.seconds(), 11) {
     at = second(n)
-    callers = waits.filter(it => it.entered <= at and (it.exit is not some(exit) or at < exit.at))
+    callers =
+      stays.filter(it => it.wait.entered <= at and (it.wait.exit is not some(exit) or at < exit.at))
     heads = Heads {
       waiting: callers.size,
-      overdue: callers.count(it => n - it.entered.seconds() >= limit),
+      overdue: callers.count(it => at - it.wait.entered >= it.prompt_within),
       available: available.count(it => it.start <= at < it.end),
       staffed: staffed.count(it => it.start <= at < it.end),
     }
@@ -69,6 +70,6 @@ test "agrees with a head count at every second" (
     expected = Shortfall { ..worst, length: so_far.length + 1s }
   }
 
-  activity = Activity { waits, prompt_within: 1s * limit, available, staffed }
+  activity = Activity { stays, available, staffed }
   expect Shortfall.during(interval, find(span(2, 11), activity)) == expected
 }

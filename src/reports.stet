@@ -1,6 +1,7 @@
 // The reports. Each is counted afresh from the events, and stops at the present until it `is_over`.
 import error
 import json { Json }
+import ./call { Wait }
 import ./client { Client }
 import ./flow { Flow }
 import ./history
@@ -202,10 +203,10 @@ pub fn shortfalls(state: State, id: Str, asked: Asked) -> ShortfallReport {
   var listed =
     intervals.map(it => ShortInterval { start: clock.format(it.start), end: clock.format(it.end) })
   for row in state.clients.all() {
-    for post in row.value().posts() {
+    client = row.value()
+    for post in client.posts() {
       activity = Activity {
-        waits: history.waits(state, post.queue, span, asked.now),
-        prompt_within: 1s * row.value().rules.prompt_within_seconds,
+        stays: history.waits(state, post.queue, span, asked.now).map(it => with_limit(it, client)),
         available: roster.available(post.queue),
         staffed: roster.staffed([post]),
       }
@@ -222,6 +223,10 @@ pub fn shortfalls(state: State, id: Str, asked: Asked) -> ShortfallReport {
     intervals: listed,
     long_statuses: long_status.during(state, posts, span, asked.now, clock),
   }
+}
+
+fn with_limit(wait: Wait, client: Client) -> outrun.Stay {
+  outrun.Stay { wait, prompt_within: 1s * client.rules_at(wait.entered).prompt_within_seconds }
 }
 
 // Adds the queue to each interval in which it was outrun. `listed` has an item for each interval.

@@ -2,8 +2,9 @@
 // against a head count at every second.
 import json
 import ./agent { Status }
-import ./client { Client }
+import ./client { Client, RuleChange }
 import ./event { Event }
+import ./judging { Rules }
 import ./local_clock { Day }
 import ./recording
 import ./reports { Asked, QueueShortfall, ShortfallReport }
@@ -24,7 +25,13 @@ type Limit = Int where 0 <= it <= 12
 
 type Queue = sales | desk  // Each has a client of its own, with the same name.
 
-data Terms { limit: Limit, staffed_statuses: Set<Status> } where not staffed_statuses.has(:offline)
+// The client's day starts as the shift does, and a `new_limit` holds from then.
+data Terms { limit: Limit, new_limit: Limit?, staffed_statuses: Set<Status> }
+  where not staffed_statuses.has(:offline)
+
+fn Terms.limit_of(self, stay: Stay) -> Limit {
+  if stay.entered >= 0 and @new_limit is some(limit) { limit } else { @limit }
+}
 
 // With no `talk`, the call is transferred to its next leg unanswered.
 data Leg { wait: Length, talk: Length? }
@@ -78,9 +85,15 @@ fn Night.report(self) -> ShortfallReport {
   var state = State {}, events = List<Text>()
   shift = json.decode<Shift>(one_minute)
   state.shifts.insert("night", shift)
+  day = json.decode<Day>(`"2026-12-01"`)
   for queue in Queue.all {
-    var client = json.decode<Client>(definition([queue.name]))
+    var client = json.decode<Client>(definition([queue.name], day_starts_at: "14:00"))
     client.rules.prompt_within_seconds = @terms[Int(queue)].limit
+    if @terms[Int(queue)].new_limit is some(limit) {
+      rules = Rules { ..client.rules, prompt_within_seconds: limit }
+      client.rule_changes = [RuleChange { from: day, rules }]
+    }
+
     client.staffed_statuses = @terms[Int(queue)].staffed_statuses
     state.clients.insert(queue.name, client)
   }
@@ -98,7 +111,6 @@ fn Night.report(self) -> ShortfallReport {
     events.append(status_events("{id}", shown(0), steps.map(((at, words)) => (at, words[..]))))
   }
 
-  day = json.decode<Day>(`"2026-12-01"`)
   now = shift.on(day).start + 1s * @end()
   _ = recording.record(edit state, events.map(event => json.decode<Event>(event)), now)
   reports.shortfalls(state, "night", Asked { day, interval: 15s, now })
@@ -128,7 +140,7 @@ fn Night.count_heads(self, queue: Queue, start: Int) -> List<Heads> {
     counts.push(Heads {
       second,
       waiting: stays.count(it => it.has(second)),
-      overdue: stays.count(it => it.has(second) and second + 1 - it.entered > terms.limit),
+      overdue: stays.count(it => it.has(second) and second + 1 - it.entered > terms.limit_of(it)),
       available: statuses.count(it => it is :available),
       staffed: statuses.count(it => terms.staffed_statuses.has(it)),
     })
