@@ -79,6 +79,7 @@ None.
 - In every report, a call is judged wholly by the rules of the business day in which it first arrived.
 - A target is met if the exact prompt share is at least it, or the exact abandoned share at most it. It's
   null with no such target or no percentage. Shifts and whole periods have no targets.
+- A target that's sent as null is left out, and one in quotes is read as its number.
 
 **Staffing**
 - No status expires. It lasts until the agent's next one, however long that is.

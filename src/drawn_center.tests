@@ -15,6 +15,7 @@ import ./roster { StaffedStatuses }
 import ./sample_clients { definition, new_york }
 import ./shift { Shift }
 import ./state { State }
+import ./targets { Percent, Targets }
 
 pub type Account = acme | zen
 
@@ -34,12 +35,23 @@ pub table Limit | seconds: judging.Seconds {
 
 pub type Callbacks = excluded | abandoned | prompt_within(Limit)
 
+// Each is on or beside a share that a few calls can have.
+pub table Target  | percent: Percent {
+  nil             | 0
+  under_a_third   | 33.33
+  half            | 50
+  over_two_thirds | 66.67
+  whole           | 100
+}
+
 pub data Terms {
   prompt_within: Limit,
   short_under: Limit,
   short_counts_as: ShortHangUpRule,
   callbacks: Callbacks,
   outside_counts_as: OutsideRule,
+  prompt_target: Target?,
+  abandoned_target: Target?,
 }
 
 pub fn Terms.rules(self) -> Rules {
@@ -57,6 +69,10 @@ pub fn Terms.rules(self) -> Rules {
     },
     callbacks,
     sent_outside: SentOutside { count_as: @outside_counts_as },
+    targets: Targets {
+      prompt_percent: @prompt_target?.percent,
+      abandoned_percent: @abandoned_target?.percent,
+    },
   }
 }
 

@@ -1,6 +1,7 @@
 // A client's rules for judging how quickly its calls were answered.
 import json { Json }
 import ./call { Call }
+import ./targets { Targets }
 
 // Up to a week.
 pub type Seconds = Int where 0 <= it <= 604_800
@@ -20,6 +21,7 @@ pub data Rules is Json {
   short_hang_ups: ShortHangUps,
   callbacks: CallbackRule,
   sent_outside: SentOutside = SentOutside { count_as: :late },
+  targets: Targets? = none,
 }
 
 // Only the first three count toward a percentage. A call is pending while it may still be prompt.

@@ -14,6 +14,7 @@ import ./outrun { Activity, Shortfall }
 import ./roster { Post, StaffedStatuses }
 import ./span { Span }
 import ./state { State }
+import ./targets { TargetsMet }
 import ./workload { Expected, Figures, Workload }
 
 pub data Asked { day: Day, interval: Duration, now: Moment } where interval > 0s
@@ -48,6 +49,7 @@ pub data DayReport is Json {
   rules: Rules,
   staffed_statuses: StaffedStatuses,
   total: Figures,
+  targets_met: TargetsMet,
   intervals: List<Figures>,
 }
 
@@ -68,14 +70,17 @@ pub fn client_day(state: State, id: Str, asked: Asked) -> DayReport {
   roster = history.roster(state, client.posts(), span)
   work = Workload.of(state, client, roster, span, asked.now)
   proof workload.figures_are_true(work, workload.expected_of(client, state, asked.now), span)
+  rules = client.rules_on(asked.day)
+  total = work.figures(span, client.clock)
   DayReport {
     client: id,
     day: asked.day,
     is_over: span == whole,
     queues: client.queues,
-    rules: client.rules_on(asked.day),
+    rules,
     staffed_statuses: client.staffed_statuses,
-    total: work.figures(span, client.clock),
+    total,
+    targets_met: TargetsMet.of(rules.targets, total.answering.verdicts),
     intervals: span.intervals(asked.interval).map(it => work.figures(it, client.clock)),
   }
 }

@@ -104,6 +104,19 @@ fn answering_of(calls: [Incoming]) -> Answering {
   }
 }
 
+// Targets are whole hundredths, so it cuts each share to those, toward the side that misses.
+fn targets_met(calls: [Incoming], terms: Terms) -> TargetsMet {
+  counted = calls.count(it => it.verdict() is not :excluded | :pending)
+  if counted == 0 { return TargetsMet { prompt: none, abandoned: none } }
+
+  prompt = (10_000 * calls.count(it => it.verdict() is :prompt)).floor_div(counted)
+  abandoned = (10_000 * calls.count(it => it.verdict() is :abandoned)).ceil_div(counted)
+  TargetsMet {
+    prompt: terms.prompt_target.map(target => prompt >= target.percent.units),
+    abandoned: terms.abandoned_target.map(target => abandoned <= target.percent.units),
+  }
+}
+
 data Stay { queue: Queue, is_first: Bool, entered: Moment, next: Scene? }
 
 fn Stay.is_waiting_before(self, at: Moment) -> Bool {
@@ -190,11 +203,14 @@ fn Model.staffing(self, accounts: [Account], start: Moment, end: Moment) -> Staf
   }
 }
 
+fn Model.incoming(self, accounts: [Account], start: Moment, end: Moment) -> List<Incoming> {
+  @calls.filter(it => accounts.has(it.account) and start <= it.arrived() < end)
+}
+
 fn Model.check(self, figures: Figures, accounts: [Account], start: Moment, end: Moment) {
-  calls = @calls.filter(it => accounts.has(it.account) and start <= it.arrived() < end)
   stays = @stays.filter(it => owner(it.queue) is some(account) and accounts.has(account))
   expect time.parse(figures.start) == start and time.parse(figures.end) == end
-  expect figures.answering == answering_of(calls)
+  expect figures.answering == answering_of(@incoming(accounts, start, end))
   check_flow(figures.queue, stays, start, end)
   expect figures.staffing == @staffing(accounts, start, end)
 }
@@ -227,7 +243,9 @@ fn Model.check_days(self, state: State) -> Int {
 
     report = client_day(state, account.name, @asked(date))
     expect report.is_over == (@now >= hour(end_hour))
-    expect report.rules == @center.contract(account).terms_on(date).rules()
+    terms = @center.contract(account).terms_on(date)
+    expect report.rules == terms.rules()
+    expect report.targets_met == targets_met(@incoming([account], start, end), terms)
     @check(report.total, [account], start, end)
     @check_hours(report.intervals, [account], start, end)
     incoming += report.total.answering.incoming

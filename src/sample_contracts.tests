@@ -14,6 +14,10 @@ fn rules(limit: Int, callback_within: Int) -> Text {
 pub const old_rules = rules(20, 600)
 pub const new_rules = rules(10, 60)
 
+pub fn with_targets(targets: Str) -> Text {
+  old_rules.replace(`"callbacks"`, "\"targets\": {targets}, \"callbacks\"")
+}
+
 pub fn change(from: Str, to: Str = new_rules) -> Text { "\{\"from\":\"{from}\",\"rules\":{to}}" }
 
 pub fn contract(
