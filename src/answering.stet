@@ -102,23 +102,48 @@ spec fn is_rounded(shown: Hundredths, micros: Int) -> Bool {
   -5_000 <= micros - 10_000 * shown.units < 5_000
 }
 
+spec fn Verdicts.counts(self, span: Span, calls: [Judged]) -> Bool {
+  @prompt == judged_as(calls, span, :prompt)
+    and @late == judged_as(calls, span, :late)
+    and @abandoned == judged_as(calls, span, :abandoned)
+    and @excluded == judged_as(calls, span, :excluded)
+    and @pending == judged_as(calls, span, :pending)
+}
+
 // Whether the verdicts, percentages, talk and hold are those of the calls that arrived during the
 // span.
 pub spec fn Answering.counts(self, span: Span, calls: [Judged]) -> Bool {
   @incoming == incoming(calls, span)
-    and @verdicts.prompt == judged_as(calls, span, :prompt)
-    and @verdicts.late == judged_as(calls, span, :late)
-    and @verdicts.abandoned == judged_as(calls, span, :abandoned)
-    and @verdicts.excluded == judged_as(calls, span, :excluded)
-    and @verdicts.pending == judged_as(calls, span, :pending)
+    and @verdicts.counts(span, calls)
     and is_percent(@prompt_percent, judged_as(calls, span, :prompt), counted(calls, span))
     and is_percent(@abandoned_percent, judged_as(calls, span, :abandoned), counted(calls, span))
     and is_rounded(@talk_seconds, talk_micros(calls, span))
     and is_rounded(@hold_seconds, hold_micros(calls, span))
 }
 
+// Exact counts and times, before anything is divided or rounded.
+pub data Tally {
+  incoming: Size,
+  outcomes: Outcomes,
+  verdicts: Verdicts,
+  short_hang_ups: Size,
+  callbacks_returned: Size,
+  transferred: Size,
+  answer_micros: i128,
+  longest_answer_micros: Int?,
+  talk_micros: i128,
+  hold_micros: i128,
+}
+
+pub spec fn Tally.counts(self, span: Span, calls: [Judged]) -> Bool {
+  @incoming == incoming(calls, span)
+    and @verdicts.counts(span, calls)
+    and @talk_micros == talk_micros(calls, span)
+    and @hold_micros == hold_micros(calls, span)
+}
+
 // A day, a shift and an interval are each counted straight from their calls.
-pub fn Answering.during(span: Span, calls: [Judged]) -> Answering {
+pub fn Tally.during(span: Span, calls: [Judged]) -> Tally {
   claim result.counts(span, calls)
 
   arrived = calls.filter(call => span.has(call.arrived))
@@ -138,9 +163,8 @@ pub fn Answering.during(span: Span, calls: [Judged]) -> Answering {
   prove arrived.sum(call => call.talk.micros()) == talk_micros(calls, span)
   prove arrived.sum(call => call.hold.micros()) == hold_micros(calls, span)
 
-  base = verdicts.prompt + verdicts.late + verdicts.abandoned
   answer_micros = arrived.filter_map(call => call.answer_wait().map(wait => wait.micros()))
-  Answering {
+  Tally {
     incoming: arrived.size,
     outcomes: Outcomes {
       answered: answer_micros.size,
@@ -150,19 +174,37 @@ pub fn Answering.during(span: Span, calls: [Judged]) -> Answering {
       waiting: arrived.count(call => call.outcome is :waiting),
     },
     verdicts,
-    prompt_percent: percent(verdicts.prompt, base),
-    abandoned_percent: percent(verdicts.abandoned, base),
     short_hang_ups: arrived.count(call => call.is_short_hang_up),
     callbacks_returned: arrived.count(call => call.outcome is :callback(_, some(_))),
     transferred: arrived.count(call => call.was_transferred),
-    average_answer_seconds: if answer_micros.is_empty() {
+    answer_micros: answer_micros.sum(micros => i128(micros)),
+    longest_answer_micros: answer_micros.max(),
+    talk_micros: arrived.sum(call => i128(call.talk.micros())),
+    hold_micros: arrived.sum(call => i128(call.hold.micros())),
+  }
+}
+
+pub fn Answering.of(tally: Tally) -> Answering {
+  verdicts = tally.verdicts
+  base = verdicts.prompt + verdicts.late + verdicts.abandoned
+  answered = i128(tally.outcomes.answered)
+  Answering {
+    incoming: tally.incoming,
+    outcomes: tally.outcomes,
+    verdicts,
+    prompt_percent: percent(verdicts.prompt, base),
+    abandoned_percent: percent(verdicts.abandoned, base),
+    short_hang_ups: tally.short_hang_ups,
+    callbacks_returned: tally.callbacks_returned,
+    transferred: tally.transferred,
+    average_answer_seconds: if answered == 0 {
       none
     } else {
-      ratio(answer_micros.sum(micros => i128(micros)), i128(answer_micros.size) * micros_per_second)
+      ratio(tally.answer_micros, answered * micros_per_second)
     },
-    longest_answer_seconds: answer_micros.max().map(micros => seconds(micros)),
-    talk_seconds: seconds(arrived.sum(call => i128(call.talk.micros()))),
-    hold_seconds: seconds(arrived.sum(call => i128(call.hold.micros()))),
+    longest_answer_seconds: tally.longest_answer_micros.map(micros => seconds(micros)),
+    talk_seconds: seconds(tally.talk_micros),
+    hold_seconds: seconds(tally.hold_micros),
   }
 }
 

@@ -13,7 +13,7 @@ fn judged(arrived: Int, steps: List<(Int, Action)>) -> Judged {
 }
 
 fn during(start: Int, end: Int, calls: [Judged]) -> Answering {
-  Answering.during(Span { start: second(start), end: second(end) }, calls)
+  Answering.of(Tally.during(Span { start: second(start), end: second(end) }, calls))
 }
 
 test "a quiet interval weighs less in the day than a busy one" {

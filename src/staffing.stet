@@ -7,9 +7,8 @@ import ./span { Span }
 pub data Staffing { staffed_seconds: Hundredths, average_agents: Hundredths? }
 pub Staffing is Json { writes_null = true }
 
-// `staffed` has a span for each stretch that an agent worked.
-pub fn Staffing.during(span: Span, staffed: [Span]) -> Staffing {
-  micros = staffed.sum(stretch => i128(span.overlap(stretch).micros()))
+// `micros` is all the time that agents worked during the span.
+pub fn Staffing.of(span: Span, micros: i128) -> Staffing {
   length = span.length().micros()
   Staffing {
     staffed_seconds: seconds(micros),

@@ -2,7 +2,7 @@
 part proofs/workload
 
 import json { Json }
-import ./answering { Answering, Judged }
+import ./answering { Answering, Judged, Tally }
 import ./call { Call, Wait }
 import ./client { Client }
 import ./counting
@@ -125,11 +125,27 @@ pub spec fn Workload.contents(self) -> Expected { Expected { calls: @incoming, w
 pub fn Workload.figures(self, span: Span, clock: LocalClock) -> Figures {
   claim result.counts(span, @contents())
 
-  Figures {
-    start: clock.format(span.start),
-    end: clock.format(span.end),
-    answering: Answering.during(span, @incoming),
+  @totals(span).figures(clock)
+}
+
+// What the figures of a span are worked out from, with nothing rounded.
+pub data Totals { span: Span, calls: Tally, queue: Flow, staffed_micros: i128 }
+
+pub fn Workload.totals(self, span: Span) -> Totals {
+  Totals {
+    span,
+    calls: Tally.during(span, @incoming),
     queue: Flow.during(span, @waits),
-    staffing: Staffing.during(span, @staffed),
+    staffed_micros: @staffed.sum(stretch => i128(span.overlap(stretch).micros())),
+  }
+}
+
+pub fn Totals.figures(self, clock: LocalClock) -> Figures {
+  Figures {
+    start: clock.format(@span.start),
+    end: clock.format(@span.end),
+    answering: Answering.of(@calls),
+    queue: @queue,
+    staffing: Staffing.of(@span, @staffed_micros),
   }
 }
