@@ -184,6 +184,33 @@ pub fn Tally.during(span: Span, calls: [Judged]) -> Tally {
   }
 }
 
+pub fn Tally.plus(self, other: Tally) -> Tally {
+  Tally {
+    incoming: @incoming + other.incoming,
+    outcomes: Outcomes {
+      answered: @outcomes.answered + other.outcomes.answered,
+      hung_up: @outcomes.hung_up + other.outcomes.hung_up,
+      asked_for_callback: @outcomes.asked_for_callback + other.outcomes.asked_for_callback,
+      sent_outside: @outcomes.sent_outside + other.outcomes.sent_outside,
+      waiting: @outcomes.waiting + other.outcomes.waiting,
+    },
+    verdicts: Verdicts {
+      prompt: @verdicts.prompt + other.verdicts.prompt,
+      late: @verdicts.late + other.verdicts.late,
+      abandoned: @verdicts.abandoned + other.verdicts.abandoned,
+      excluded: @verdicts.excluded + other.verdicts.excluded,
+      pending: @verdicts.pending + other.verdicts.pending,
+    },
+    short_hang_ups: @short_hang_ups + other.short_hang_ups,
+    callbacks_returned: @callbacks_returned + other.callbacks_returned,
+    transferred: @transferred + other.transferred,
+    answer_micros: @answer_micros + other.answer_micros,
+    longest_answer_micros: [self, other].filter_map(it => it.longest_answer_micros).max(),
+    talk_micros: @talk_micros + other.talk_micros,
+    hold_micros: @hold_micros + other.hold_micros,
+  }
+}
+
 pub fn Answering.of(tally: Tally) -> Answering {
   verdicts = tally.verdicts
   base = verdicts.prompt + verdicts.late + verdicts.abandoned

@@ -36,10 +36,15 @@ test "a call is judged wholly by the rules of the day in which it arrived" {
     expect second.int_at("total.answering.verdicts.late") == 1
     expect second.int_at("rules.prompt_within_seconds") == 10
 
-    shift = admin().get("/shifts/night/days/2026-12-01")
-    expect shift.int_at("total.answering.incoming") == 3
-    expect shift.int_at("total.answering.verdicts.prompt") == 2
-    expect shift.int_at("total.answering.verdicts.late") == 1
+    period = admin().get("/clients/acme/periods/2026-12-01/2026-12-02")
+    for report in [admin().get("/shifts/night/days/2026-12-01"), period] {
+      expect report.int_at("total.answering.incoming") == 3
+      expect report.int_at("total.answering.verdicts.prompt") == 2
+      expect report.int_at("total.answering.verdicts.late") == 1
+    }
+
+    expect period.int_at("total.queue.waiting_at_start") == 0
+    expect period.int_at("total.queue.waiting_at_end") == 0
   })
 }
 

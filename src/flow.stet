@@ -90,6 +90,22 @@ pub fn Flow.during(span: Span, waits: [Wait]) -> Flow {
   flow
 }
 
+// `next` is of the span that starts as this one's ends.
+pub fn Flow.followed_by(self, next: Flow) -> Flow {
+  require @waiting_at_end == next.waiting_at_start
+
+  Flow {
+    waiting_at_start: @waiting_at_start,
+    arrived_new: @arrived_new + next.arrived_new,
+    arrived_by_transfer: @arrived_by_transfer + next.arrived_by_transfer,
+    left_answered: @left_answered + next.left_answered,
+    left_abandoned: @left_abandoned + next.left_abandoned,
+    left_for_callback: @left_for_callback + next.left_for_callback,
+    left_by_transfer: @left_by_transfer + next.left_by_transfer,
+    waiting_at_end: next.waiting_at_end,
+  }
+}
+
 // Nobody appears or vanishes between one interval and the next.
 pub proof fn waiting_carries_over(first: Span, second: Span, waits: [Wait]) {
   require first.end == second.start

@@ -149,7 +149,13 @@ fn set_up_customer(name: Str) -> Customer {
 
 test "each route keeps clients apart" {
   set_time_limit(5m)
-  access_test.run(with_server, set_up_customer)
+  access_test.run(with_server, name => {
+    customer = set_up_customer(name)
+
+    // The search below can't replay a `*` that has a slash, so period.tests draws dates instead.
+    expect customer.people[0].get("/clients/{name}/periods/2027-01-31/2027-02-01").status() == 200
+    customer
+  })
 }
 
 // The search sends its requests as a customer's people, and here only the staff can write.

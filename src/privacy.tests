@@ -27,7 +27,9 @@ fn set_up_acme() -> (TestClient, TestClient) {
 
 const days: List<Text> = [
   acmes_day,
+  "/clients/acme/periods/2027-02-01/2027-02-02",
   "/clients/zen/days/2027-02-01",
+  "/clients/zen/periods/2027-02-01/2027-02-02",
   "/shifts/night/days/2027-02-01",
 ]
 

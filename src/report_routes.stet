@@ -1,9 +1,12 @@
 // The routes that report figures. Each reads one version of the data, so its figures agree.
+import error
+import time { Date }
 import server/http { Request }
 import server/verbs { Verbs }
 import ./access { ClientReader, Supervisor }
 import ./local_clock { Day }
 import ./names { Name }
+import ./period { PeriodReport }
 import ./reports { Asked, DayReport, ShiftReport, ShortfallReport }
 import ./state { database }
 
@@ -11,6 +14,7 @@ pub fn add_routes(edit router: http.Router<Text>) {
   // A very busy night takes longer than a request's usual share, so it goes on behind other work.
   router.with(http.Options { slow: :finish }, group => {
     group.read("GET /clients/:client/days/:day", client_day)
+    group.read("GET /clients/:client/periods/*", client_period)
     group.read("GET /shifts/:shift/days/:day", shift_day)
     group.read("GET /shifts/:shift/days/:day/shortfalls", shortfalls)
   })
@@ -26,6 +30,21 @@ fn Detail.about(self, day: Day) -> Asked {
 fn client_day(reader: ClientReader, request: Request, day: Day, detail: Detail) -> DayReport {
   asked = detail.about(day)
   database.read(request, state => reports.client_day(state, reader.client, asked))
+}
+
+// `dates` is ":from/:to". They're one input because privacy.tests tries every combination of words
+// in a path's inputs, and can't finish with three.
+fn client_period(reader: ClientReader, request: Request, dates: http.Rest) -> PeriodReport {
+  (first, last) = dates.text.cut('/')
+  (from, to) = (day_in_path("from", first), day_in_path("to", error.found(last)))
+  now = Clock.now()
+  database.read(request, state => period.report(state, reader.client, from, to, now))
+}
+
+// Refuses a date just as the router does for a `:day`.
+fn day_in_path(field: Str, text: Str) -> Day {
+  if Date.parse(text) is some(date) and Day.of(date) is some(day) { return day }
+  fail error.with_field(error.not_found(), field)
 }
 
 fn shift_day(

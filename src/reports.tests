@@ -7,6 +7,7 @@ import ./answering { Answering, Outcomes, Verdicts }
 import ./call_stories { Doing, Length, Nudge, Queue, Scene, hour }
 import ./drawn_center { Account, Center, Terms, dates, long_after, owner }
 import ./judging { Verdict }
+import ./period
 import ./staffing { Staffing }
 
 // A call, as the client of its first queue sees it `now`.
@@ -254,6 +255,34 @@ fn Model.check_days(self, state: State) -> Int {
   incoming
 }
 
+// `covered` is some of one client's `days`, in a row.
+fn Model.check_period(self, state: State, covered: [(Account, Day, Int, Int)]) {
+  (account, from, first_hour, _) = covered[0]
+  (_, to, _, end_hour) = covered[covered.size - 1]
+  if @now < hour(first_hour) {
+    expect period.report(state, account.name, from, to, @now) fails error.Error { status: 404, .. }
+    return
+  }
+
+  report = period.report(state, account.name, from, to, @now)
+  expect report.is_over == (@now >= hour(end_hour))
+  @check(report.total, [account], hour(first_hour), min(hour(end_hour), @now))
+
+  begun = covered.filter(((_, _, starts, _)) => hour(starts) <= @now)
+  expect report.days == begun.map(((_, day, _, _)) => {
+    own = client_day(state, account.name, @asked(day))
+    period.PeriodDay { day, is_over: own.is_over, total: own.total, targets_met: own.targets_met }
+  })
+}
+
+fn Model.check_periods(self, state: State) {
+  for own in days.chunks_by(it => it.0) {
+    for first in 0..own.size {
+      for last in first..own.size { @check_period(state, own[first..last + 1]) }
+    }
+  }
+}
+
 fn Model.check_night(self, state: State) {
   (start, end) = (hour(14), min(hour(23), @now))
   if @now < start {
@@ -274,6 +303,7 @@ fn check_reports(center: Center, seed: u64, now: Moment) {
   state = center.state(seed)
   model = Model.of(center, now)
   model.check_night(state)
+  model.check_periods(state)
 
   // However it was transferred, each call was counted on one day, for one client.
   expect model.check_days(state)

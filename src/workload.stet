@@ -140,6 +140,17 @@ pub fn Workload.totals(self, span: Span) -> Totals {
   }
 }
 
+pub fn Totals.followed_by(self, next: Totals) -> Totals {
+  require @span.end == next.span.start
+
+  Totals {
+    span: Span { start: @span.start, end: next.span.end },
+    calls: @calls.plus(next.calls),
+    queue: @queue.followed_by(next.queue),
+    staffed_micros: @staffed_micros + next.staffed_micros,
+  }
+}
+
 pub fn Totals.figures(self, clock: LocalClock) -> Figures {
   Figures {
     start: clock.format(@span.start),
