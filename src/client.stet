@@ -27,6 +27,10 @@ pub fn Client.business_day(self, day: Day) -> Span {
   @clock.span(day, @day_starts_at, @day_starts_at)
 }
 
+pub fn Client.changes_rules_on(self, day: Day) -> Bool {
+  @rule_changes.any(change => change.from == day)
+}
+
 pub fn Client.rules_on(self, day: Day) -> Rules {
   @rule_changes.last_where(change => change.from <= day)?.rules else @rules
 }

@@ -45,6 +45,8 @@ test "a call is judged wholly by the rules of the day in which it arrived" {
 
     expect period.int_at("total.queue.waiting_at_start") == 0
     expect period.int_at("total.queue.waiting_at_end") == 0
+    expect period.int_at("parts.size") == 2
+    expect period.int_at("parts.1.total.queue.waiting_at_start") == 2
   })
 }
 

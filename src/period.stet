@@ -6,6 +6,7 @@ import error
 import json { Json }
 import ./client { Client }
 import ./history
+import ./judging { Rules }
 import ./local_clock { Day }
 import ./span { Span }
 import ./state { State }
@@ -16,6 +17,10 @@ const max_days = 92
 
 pub data PeriodDay { day: Day, is_over: Bool, total: Figures, targets_met: TargetsMet }
 
+// The days between one change of rules and the next.
+pub data Part { from: Day, to: Day, rules: Rules, total: Figures, targets_met: TargetsMet }
+
+// `days` and `parts` have only the days that have begun.
 pub data PeriodReport is Json {
   client: Text,
   from: Day,
@@ -23,6 +28,7 @@ pub data PeriodReport is Json {
   is_over: Bool,
   total: Figures,
   days: List<PeriodDay>,
+  parts: List<Part>,
 }
 
 pub fn report(state: State, id: Str, from: Day, to: Day, now: Moment) -> PeriodReport {
@@ -42,6 +48,7 @@ pub fn report(state: State, id: Str, from: Day, to: Day, now: Moment) -> PeriodR
     is_over: client.business_day(to).end <= now,
     total: joined(days).totals.figures(client.clock),
     days: days.map(run => PeriodDay.of(run, client, now)),
+    parts: joined_between_changes(days, client).map(run => Part.of(run, client)),
   }
 }
 
@@ -77,11 +84,35 @@ fn joined(days: [Run]) -> Run {
   whole
 }
 
+fn joined_between_changes(days: [Run], client: Client) -> List<Run> {
+  var parts = List<Run>()
+  for day in days {
+    if parts.is_empty() or client.changes_rules_on(day.from) {
+      parts.push(day)
+    } else {
+      parts[parts.size - 1] = parts[parts.size - 1].followed_by(day)
+    }
+  }
+
+  parts
+}
+
 fn PeriodDay.of(run: Run, client: Client, now: Moment) -> PeriodDay {
   PeriodDay {
     day: run.from,
     is_over: client.business_day(run.from).end <= now,
     total: run.totals.figures(client.clock),
     targets_met: TargetsMet.of(client.rules_on(run.from).targets, run.totals.calls.verdicts),
+  }
+}
+
+fn Part.of(run: Run, client: Client) -> Part {
+  rules = client.rules_on(run.from)
+  Part {
+    from: run.from,
+    to: run.to,
+    rules,
+    total: run.totals.figures(client.clock),
+    targets_met: TargetsMet.of(rules.targets, run.totals.calls.verdicts),
   }
 }

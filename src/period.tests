@@ -1,7 +1,8 @@
+import json
 import time { Date }
 import server/scenarios { Reply }
 import ./sample_clients { define, define_acme_and_bolt, new_york }
-import ./sample_contracts { change, contract, with_targets }
+import ./sample_contracts { change, contract, old_rules, with_targets }
 import ./sample_events { call_events, post_call, post_statuses }
 import ./scene { admin, batch, client_key, holder, phone, supervisor, with_server }
 
@@ -41,6 +42,10 @@ test "a period's percentages and averages come from its calls, and not from its 
       ("days.0.targets_met", `{"prompt":true,"abandoned":true}`),
       ("days.1.targets_met", `{"prompt":false,"abandoned":false}`),
       ("days.2.targets_met", `{"prompt":null,"abandoned":null}`),
+      ("parts.size", "1"),
+      ("parts.0.from", `"2026-12-01"`),
+      ("parts.0.to", `"2026-12-03"`),
+      ("parts.0.targets_met", `{"prompt":false,"abandoned":true}`),
     ])
   })
 }
@@ -82,7 +87,18 @@ test "a period's time is rounded once" {
       ("days.0.total.answering.talk_seconds", "1.00"),
       ("days.1.total.answering.talk_seconds", "1.00"),
       ("total.answering.talk_seconds", "2.01"),
+      ("parts.0.total.answering.talk_seconds", "2.01"),
     ])
+  })
+}
+
+test "a period is split at each change within it, even one that alters nothing" {
+  with_server(() => {
+    dates = ["2026-11-01", "2026-12-01", "2026-12-10", "2026-12-31", "2027-01-01"]
+    define("acme", contract(changes: dates.map(date => change(date, old_rules))))
+    report = json.parse(period("2026-12-01/2026-12-31").body)
+    expect report.at("parts").items().map(it => "{it.at("from").text()} {it.at("to").text()}")
+      == ["2026-12-01 2026-12-09", "2026-12-10 2026-12-30", "2026-12-31 2026-12-31"]
   })
 }
 
@@ -118,6 +134,8 @@ test "a period stops at the present" {
       ("is_over", "false"),
       ("days.0.is_over", "true"),
       ("days.1.is_over", "false"),
+      ("parts.size", "1"),
+      ("parts.0.to", `"2027-03-01"`),
     ])
 
     tomorrow = period("2027-03-02/2027-03-02")

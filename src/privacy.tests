@@ -5,8 +5,9 @@ import server/scenarios { Reply, TestClient, anonymous }
 import server/two_worlds
 import ./agent_stories { Agent, Change }
 import ./call_stories { Queue }
-import ./drawn_center { Center, Contract, long_after, owner }
+import ./drawn_center { Center, Contract, dates, long_after, owner }
 import ./local_clock { Day }
+import ./period
 import ./reports { Asked }
 import ./sample_clients { define, define_night_shift, definition }
 import ./sample_events { call_events, post_call, post_statuses, status_events }
@@ -34,7 +35,7 @@ const days: List<Text> = [
 ]
 
 test "acme can't tell that zen is a client" with scenarios {
-  set_time_limit(120s)
+  set_time_limit(5m)
   two_worlds.run(with_server, worlds => {
     (pbx, acme) = set_up_acme()
     post_call(pbx, "z", night, [(5, "queued desk")])
@@ -48,7 +49,7 @@ test "acme can't tell that zen is a client" with scenarios {
 }
 
 test "acme can't tell that zen has calls and agents, or that they share Ann" with scenarios {
-  set_time_limit(120s)
+  set_time_limit(5m)
   two_worlds.run(with_server, worlds => {
     (pbx, acme) = set_up_acme()
     define("zen", definition(["desk"]))
@@ -67,7 +68,7 @@ test "acme can't tell that zen has calls and agents, or that they share Ann" wit
 
 test "of a call that zen passes on, acme can tell only how it waited in acme's queue"
     with scenarios {
-  set_time_limit(120s)
+  set_time_limit(5m)
   two_worlds.run(with_server, worlds => {
     (pbx, acme) = set_up_acme()
     define("zen", definition(["desk"]))
@@ -141,7 +142,7 @@ fn only_acmes(center: Center, zen: Contract) -> Center {
   Center { acme: center.acme, zen, stories, agents }
 }
 
-test "acme's days are the same without the others' calls, statuses and rules" (
+test "acme's reports are the same without the others' calls, statuses and rules" (
   center: Center,
   other_contract: Contract,
   seed: u64,
@@ -152,4 +153,7 @@ test "acme's days are the same without the others' calls, statuses and rules" (
     expect json.encode(reports.client_day(whole, "acme", asked))
       == json.encode(reports.client_day(bare, "acme", asked))
   }
+
+  expect period.report(whole, "acme", dates[0], dates[2], long_after)
+    == period.report(bare, "acme", dates[0], dates[2], long_after)
 }

@@ -273,6 +273,22 @@ fn Model.check_period(self, state: State, covered: [(Account, Day, Int, Int)]) {
     own = client_day(state, account.name, @asked(day))
     period.PeriodDay { day, is_over: own.is_over, total: own.total, targets_met: own.targets_met }
   })
+
+  // Days are in the same part if as many changes have come by each.
+  contract = @center.contract(account)
+  parts = begun.chunks_by(((_, day, _, _)) => {
+    contract.changes[..dates.count(date => date <= day)].count(it => it is not none)
+  })
+
+  expect report.parts.size == parts.size
+  for i, part in report.parts {
+    (first, last) = (parts[i][0], parts[i][parts[i].size - 1])
+    (start, end) = (hour(first.2), min(hour(last.3), @now))
+    terms = contract.terms_on(last.1)
+    expect part.from == first.1 and part.to == last.1 and part.rules == terms.rules()
+    expect part.targets_met == targets_met(@incoming([account], start, end), terms)
+    @check(part.total, [account], start, end)
+  }
 }
 
 fn Model.check_periods(self, state: State) {
