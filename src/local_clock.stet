@@ -42,14 +42,18 @@ fn LocalClock.first_reaches(self, shown: Moment) -> Moment {
     if earlier < result { @shows(earlier) < shown.micros() }
   }
 
-  var first = shown - 1m * @offset_minutes
-  for done, change in @changes {
+  // No clock is over 14 hours ahead, so of the changes before that, only the last one matters.
+  past = @changes.partition_point(change => change.at <= shown - 14h)
+  offset = if past == 0 { @offset_minutes } else { @changes[past - 1].offset_minutes }
+  var first = shown - 1m * offset
+  for done in past..@changes.size {
     invariant every earlier: Moment {
       if earlier < first and (done == @changes.size or earlier < @changes[done].at) {
         @shows(earlier) < shown.micros()
       }
     }
 
+    change = @changes[done]
     if first < change.at { break }
     first = max(shown - 1m * change.offset_minutes, change.at)
   }
