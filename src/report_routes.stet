@@ -14,9 +14,13 @@ pub fn add_routes(edit router: http.Router<Text>) {
   // A very busy night takes longer than a request's usual share, so it goes on behind other work.
   router.with(http.Options { slow: :finish }, group => {
     group.read("GET /clients/:client/days/:day", client_day)
-    group.read("GET /clients/:client/periods/*", client_period)
     group.read("GET /shifts/:shift/days/:day", shift_day)
     group.read("GET /shifts/:shift/days/:day/shortfalls", shortfalls)
+  })
+
+  // A period may have a million calls, which can take more than a request's usual 30 seconds.
+  router.with(http.Options { time_limit: 5m }, group => {
+    group.read("GET /clients/:client/periods/*", client_period)
   })
 }
 

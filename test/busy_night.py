@@ -147,14 +147,15 @@ def check_largest_batches(phone):
     send("POST", "/events", phone, {"events": [status(n, 0) for n in range(1001)]}, 400)
 
 
-server = start()
-try:
-    phone = set_up()
-    timed(f"posting {CALLS} calls", lambda: post(phone, night_events()))
-    server.kill()
-    server.wait()
-    server = timed("restarting", start)
-    check_reports()
-    check_largest_batches(phone)
-finally:
-    server.kill()
+if __name__ == "__main__":
+    server = start()
+    try:
+        phone = set_up()
+        timed(f"posting {CALLS} calls", lambda: post(phone, night_events()))
+        server.kill()
+        server.wait()
+        server = timed("restarting", start)
+        check_reports()
+        check_largest_batches(phone)
+    finally:
+        server.kill()
