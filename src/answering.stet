@@ -5,6 +5,7 @@ import ./client { Client }
 import ./counting
 import ./hundredths { Hundredths, ratio, micros_per_second, seconds }
 import ./judging { Verdict }
+import ./local_clock { Day }
 import ./span { Span }
 
 // An incoming call, as its client sees it.
@@ -35,6 +36,25 @@ pub fn Judged.of(call: Call, client: Client, now: Moment) -> Judged {
     talk: call.waits.sum(wait => if client.queues.has(wait.queue) { wait.talk } else { 0s }),
     hold: call.waits.sum(wait => if client.queues.has(wait.queue) { wait.hold } else { 0s }),
   }
+}
+
+// Adding a change of rules alters nothing about a call that arrived on a day before its date.
+pub proof fn earlier_calls_stay(
+  before: Client,
+  after: Client,
+  position: Int,
+  day: Day,
+  call: Call,
+  now: Moment,
+) {
+  require after.adds_change(before, position), day < after.rule_changes[position].from
+  require before.business_day(day).has(call.arrived())
+
+  claim Judged.of(call, after, now) == Judged.of(call, before, now)
+
+  client.earlier_rules_stay(before, after, position, day)
+  client.rules_hold_all_day(before, day, call.arrived())
+  client.rules_hold_all_day(after, day, call.arrived())
 }
 
 fn Judged.answer_wait(self) -> Duration? {

@@ -114,6 +114,11 @@ proof fn all_queues(work: Workload, client: Client, state: State, span: Span, no
       call => Judged.of(call, client, now),
       judged,
     )
+    prove every queue: Name { client.queues.has(queue) == client.queues.keys().has(queue) }
+    prove every call in all {
+      identical(Judged.of(call, client, now), judged) == is_judged_as(call, judged, client, now)
+    }
+
     sum_same(
       all,
       call => Int(
