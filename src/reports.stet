@@ -64,6 +64,12 @@ pub fn client_day(state: State, id: Str, asked: Asked) -> DayReport {
       )
   }
 
+  claim if succeeds {
+    state.clients.row(id) is some(own)
+      and result.rules == own.rules_on(asked.day)
+      and result.targets_met.is_true_of(result.rules.targets, result.total.answering.verdicts)
+  }
+
   client = error.found(state.clients.get(id))
   whole = client.business_day(asked.day)
   span = asked.so_far(whole)
