@@ -264,27 +264,27 @@ fn percent(part: Int, whole: Int) -> Hundredths? {
 }
 
 // A day's counts are the sums of its intervals' counts, and so are a shift's, wherever they're cut.
-pub proof fn counts_add_up(
-  whole: Span,
-  first: Span,
-  rest: Span,
-  calls: [Judged],
-  verdict: Verdict,
-) {
+pub proof fn counts_add_up(whole: Span, first: Span, rest: Span, calls: [Judged]) {
   require whole.start == first.start, first.end == rest.start, rest.end == whole.end
 
   claim incoming(calls, whole) == incoming(calls, first) + incoming(calls, rest)
-  claim judged_as(calls, whole, verdict)
-    == judged_as(calls, first, verdict) + judged_as(calls, rest, verdict)
+  claim every verdict: Verdict {
+    judged_as(calls, whole, verdict)
+      == judged_as(calls, first, verdict) + judged_as(calls, rest, verdict)
+  }
+
+  claim talk_micros(calls, whole) == talk_micros(calls, first) + talk_micros(calls, rest)
+  claim hold_micros(calls, whole) == hold_micros(calls, first) + hold_micros(calls, rest)
 }
 
 // Neither the order of the calls matters, nor those that arrived at other times.
-pub proof fn same_calls_count_alike(answering: Answering, span: Span, a: [Judged], b: [Judged]) {
+pub proof fn same_calls_count_alike(span: Span, a: [Judged], b: [Judged]) {
   require every call: Judged {
     not span.has(call.arrived) or a.count_of(call) == b.count_of(call)
   }
 
-  claim answering.counts(span, a) == answering.counts(span, b)
+  claim every answering: Answering { answering.counts(span, a) == answering.counts(span, b) }
+  claim every tally: Tally { tally.counts(span, a) == tally.counts(span, b) }
 
   counting.same_sum(
     a,

@@ -113,6 +113,19 @@ pub proof fn waiting_carries_over(first: Span, second: Span, waits: [Wait]) {
   claim Flow.during(first, waits).waiting_at_end == Flow.during(second, waits).waiting_at_start
 }
 
+pub proof fn counts_add_up(whole: Span, first: Span, rest: Span, waits: [Wait]) {
+  require whole.start == first.start, first.end == rest.start, rest.end == whole.end
+
+  claim every is_transfer: Bool {
+    arrivals(waits, whole, is_transfer)
+      == arrivals(waits, first, is_transfer) + arrivals(waits, rest, is_transfer)
+  }
+
+  claim every kind: ExitKind {
+    exits(waits, whole, kind) == exits(waits, first, kind) + exits(waits, rest, kind)
+  }
+}
+
 // Neither the order of the waits matters, nor those that were at other times.
 pub proof fn same_waits_count_alike(flow: Flow, span: Span, a: [Wait], b: [Wait]) {
   require every wait: Wait {

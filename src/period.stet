@@ -11,7 +11,7 @@ import ./local_clock { Day }
 import ./span { Span }
 import ./state { State }
 import ./targets { TargetsMet }
-import ./workload { Figures, Totals, Workload }
+import ./workload { Expected, Figures, Totals, Workload }
 
 const max_days = 92
 
@@ -31,7 +31,32 @@ pub data PeriodReport is Json {
   parts: List<Part>,
 }
 
+// The client's business days `from` through `to`, as far as the present.
+spec fn so_far(client: Client, from: Day, to: Day, now: Moment) -> Span {
+  start = client.business_day(from).start
+  Span { start, end: max(start, min(client.business_day(to).end, now)) }
+}
+
+spec fn PeriodDay.counts(self, client: Client, expected: Expected, now: Moment) -> Bool {
+  @total.counts(so_far(client, @day, @day, now), expected)
+    and @targets_met.is_true_of(client.rules_on(@day).targets, @total.answering.verdicts)
+}
+
+spec fn Part.counts(self, client: Client, expected: Expected, now: Moment) -> Bool {
+  @total.counts(so_far(client, @from, @to, now), expected)
+    and @rules == client.rules_on(@from)
+    and @targets_met.is_true_of(@rules.targets, @total.answering.verdicts)
+}
+
 pub fn report(state: State, id: Str, from: Day, to: Day, now: Moment) -> PeriodReport {
+  // What's expected is just what a day's own report counts, with the same verdicts.
+  claim if succeeds and history.index_missed_none(state, now) {
+    state.clients.row(id) is some(own)
+      and result.total.counts(so_far(own, from, to, now), workload.expected_of(own, state, now))
+      and result.days.all(day => day.counts(own, workload.expected_of(own, state, now), now))
+      and result.parts.all(part => part.counts(own, workload.expected_of(own, state, now), now))
+  }
+
   client = error.found(state.clients.get(id))
   length = to.day_number() - from.day_number() + 1
   if length < 1 or length > max_days {
@@ -41,6 +66,11 @@ pub fn report(state: State, id: Str, from: Day, to: Day, now: Moment) -> PeriodR
   days = days_begun(state, client, from, to, now)
   if days.is_empty() { fail error.new(404, code: "not_begun") }
 
+  parts = joined_between_changes(days, client)
+  prove if history.index_missed_none(state, now) {
+    parts.all(run => run.counts(client, workload.expected_of(client, state, now), now))
+  }
+
   PeriodReport {
     client: id,
     from,
@@ -48,21 +78,52 @@ pub fn report(state: State, id: Str, from: Day, to: Day, now: Moment) -> PeriodR
     is_over: client.business_day(to).end <= now,
     total: joined(days).totals.figures(client.clock),
     days: days.map(run => PeriodDay.of(run, client, now)),
-    parts: joined_between_changes(days, client).map(run => Part.of(run, client)),
+    parts: parts.map(run => Part.of(run, client)),
   }
 }
 
 // The business days `from` through `to`, as far as the present.
 data Run { from: Day, to: Day, totals: Totals }
 
+spec fn Run.counts(self, client: Client, expected: Expected, now: Moment) -> Bool {
+  @totals.span.start == client.business_day(@from).start
+    and @totals.span.end == min(client.business_day(@to).end, now)
+    and @totals.counts(expected)
+}
+
 fn Run.followed_by(self, next: Run) -> Run {
+  claim every client: Client, expected: Expected, now: Moment {
+    if @counts(client, expected, now) and next.counts(client, expected, now) {
+      result.counts(client, expected, now)
+    }
+  }
+
   Run { from: @from, to: next.to, totals: @totals.followed_by(next.totals) }
 }
 
 // Returns a run for each day.
 fn days_begun(state: State, client: Client, from: Day, to: Day, now: Moment) -> List<Run> {
+  spec expected = workload.expected_of(client, state, now)
+  claim if history.index_missed_none(state, now) {
+    result.all(day => day.counts(client, expected, now))
+  }
+
+  claim result.all(day => day.from == day.to)
+  claim if result.last() is some(last) {
+    result[0].from == from and so_far(client, from, last.to, now) == so_far(client, from, to, now)
+  }
+
   var days = List<Run>()
-  for day in from.through(to) {
+  for done, day in from.through(to) {
+    invariant days.size == done
+    invariant every i, run in days {
+      run.from == run.to and run.to.day_number() == from.day_number() + i
+    }
+
+    invariant if history.index_missed_none(state, now) {
+      days.all(run => run.counts(client, expected, now))
+    }
+
     span = client.business_day(day).until(now) else break
     days.push(Run { from: day, to: day, totals: count(state, client, span, now) })
   }
@@ -71,22 +132,49 @@ fn days_begun(state: State, client: Client, from: Day, to: Day, now: Moment) -> 
 }
 
 fn count(state: State, client: Client, span: Span, now: Moment) -> Totals {
+  claim result.span == span
+  claim if history.index_missed_none(state, now) {
+    result.counts(workload.expected_of(client, state, now))
+  }
+
   roster = history.roster(state, client.posts(), span)
   work = Workload.of(state, client, roster, span, now)
-  work.totals(span)
+  totals = work.totals(span)
+  proof workload.totals_are_true(work, workload.expected_of(client, state, now), totals)
+  totals
+}
+
+// Whether it's a true count of whatever all the days are.
+spec fn Run.counts_as(self, days: [Run]) -> Bool {
+  every client: Client, expected: Expected, now: Moment {
+    if days.all(day => day.counts(client, expected, now)) { @counts(client, expected, now) }
+  }
 }
 
 fn joined(days: [Run]) -> Run {
   require not days.is_empty()
 
+  claim result.from == days[0].from and result.to == days[days.size - 1].to
+  claim result.counts_as(days)
+
   var whole = days[0]
-  for day in days[1..] { whole = whole.followed_by(day) }
+  for done in 1..days.size {
+    invariant whole.from == days[0].from and whole.to == days[done - 1].to
+    invariant whole.counts_as(days)
+
+    whole = whole.followed_by(days[done])
+  }
+
   whole
 }
 
 fn joined_between_changes(days: [Run], client: Client) -> List<Run> {
+  claim result.all(part => part.counts_as(days))
+
   var parts = List<Run>()
   for day in days {
+    invariant parts.all(part => part.counts_as(days))
+
     if parts.is_empty() or client.changes_rules_on(day.from) {
       parts.push(day)
     } else {
@@ -98,6 +186,12 @@ fn joined_between_changes(days: [Run], client: Client) -> List<Run> {
 }
 
 fn PeriodDay.of(run: Run, client: Client, now: Moment) -> PeriodDay {
+  claim every expected: Expected {
+    if run.from == run.to and run.counts(client, expected, now) {
+      result.counts(client, expected, now)
+    }
+  }
+
   PeriodDay {
     day: run.from,
     is_over: client.business_day(run.from).end <= now,
@@ -107,6 +201,10 @@ fn PeriodDay.of(run: Run, client: Client, now: Moment) -> PeriodDay {
 }
 
 fn Part.of(run: Run, client: Client) -> Part {
+  claim every expected: Expected, now: Moment {
+    if run.counts(client, expected, now) { result.counts(client, expected, now) }
+  }
+
   rules = client.rules_on(run.from)
   Part {
     from: run.from,

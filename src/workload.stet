@@ -131,7 +131,13 @@ pub fn Workload.figures(self, span: Span, clock: LocalClock) -> Figures {
 // What the figures of a span are worked out from, with nothing rounded.
 pub data Totals { span: Span, calls: Tally, queue: Flow, staffed_micros: i128 }
 
+pub spec fn Totals.counts(self, expected: Expected) -> Bool {
+  @calls.counts(@span, expected.calls) and @queue.counts(@span, expected.waits)
+}
+
 pub fn Workload.totals(self, span: Span) -> Totals {
+  claim result.span == span and result.counts(@contents())
+
   Totals {
     span,
     calls: Tally.during(span, @incoming),
@@ -143,6 +149,14 @@ pub fn Workload.totals(self, span: Span) -> Totals {
 pub fn Totals.followed_by(self, next: Totals) -> Totals {
   require @span.end == next.span.start
 
+  claim result.span.start == @span.start and result.span.end == next.span.end
+  claim every expected: Expected {
+    if @counts(expected) and next.counts(expected) { result.counts(expected) }
+  } by {
+    answering.counts_add_up(result.span, @span, next.span, expected.calls)
+    flow.counts_add_up(result.span, @span, next.span, expected.waits)
+  }
+
   Totals {
     span: Span { start: @span.start, end: next.span.end },
     calls: @calls.plus(next.calls),
@@ -152,6 +166,10 @@ pub fn Totals.followed_by(self, next: Totals) -> Totals {
 }
 
 pub fn Totals.figures(self, clock: LocalClock) -> Figures {
+  claim every expected: Expected {
+    if @counts(expected) { result.counts(@span, expected) }
+  }
+
   Figures {
     start: clock.format(@span.start),
     end: clock.format(@span.end),

@@ -171,7 +171,17 @@ pub proof fn figures_are_true(work: Workload, expected: Expected, span: Span) {
       figures.counts(period, expected)
     }
   } by {
-    answering.same_calls_count_alike(figures.answering, period, work.incoming, expected.calls)
+    answering.same_calls_count_alike(period, work.incoming, expected.calls)
     flow.same_waits_count_alike(figures.queue, period, work.waits, expected.waits)
   }
+}
+
+pub proof fn totals_are_true(work: Workload, expected: Expected, totals: Totals) {
+  require totals.counts(work.contents())
+
+  claim if work.has_just(expected, totals.span) { totals.counts(expected) }
+
+  if not work.has_just(expected, totals.span) { return }
+  answering.same_calls_count_alike(totals.span, work.incoming, expected.calls)
+  flow.same_waits_count_alike(totals.queue, totals.span, work.waits, expected.waits)
 }
