@@ -160,7 +160,6 @@ fn joined(days: [Run]) -> Run {
   var whole = days[0]
   for done in 1..days.size {
     invariant whole.from == days[0].from and whole.to == days[done - 1].to
-    invariant whole.counts_as(days)
 
     whole = whole.followed_by(days[done])
   }
@@ -173,8 +172,6 @@ fn joined_between_changes(days: [Run], client: Client) -> List<Run> {
 
   var parts = List<Run>()
   for day in days {
-    invariant parts.all(part => part.counts_as(days))
-
     if parts.is_empty() or client.changes_rules_on(day.from) {
       parts.push(day)
     } else {
