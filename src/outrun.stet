@@ -1,5 +1,5 @@
 // When a queue outran its staffing.
-import ./call { Wait }
+import ./call { Exit, Wait }
 import ./span { Span }
 
 // Who is in a queue, and on it. The `overdue` are those of the `waiting` who have been there for
@@ -21,7 +21,12 @@ fn Heads.add(edit self, change: Change) {
 }
 
 // A wait, and the limit that it keeps to its end, even if the client's rules change meanwhile.
-pub data Stay { wait: Wait, prompt_within: Duration } where prompt_within >= 0s
+pub data Stay { entered: Moment, exit: Exit?, prompt_within: Duration }
+  where prompt_within >= 0s and (exit is not some(left) or entered <= left.at)
+
+pub fn Stay.of(wait: Wait, prompt_within: Duration) -> Stay {
+  Stay { entered: wait.entered, exit: wait.exit, prompt_within }
+}
 
 // What went on in one queue.
 pub data Activity {
@@ -30,8 +35,8 @@ pub data Activity {
   staffed: List<Span>,    // and for each that the client counts as staffing
 }
 
-spec fn is_waiting(wait: Wait, at: Moment) -> Bool {
-  wait.entered <= at and not (wait.exit is some(exit) and exit.at <= at)
+spec fn is_waiting(stay: Stay, at: Moment) -> Bool {
+  stay.entered <= at and not (stay.exit is some(exit) and exit.at <= at)
 }
 
 // Heads, in exact numbers that are counted straight from the waits and the stretches.
@@ -43,10 +48,8 @@ spec fn Heads.count(self) -> Count {
 
 spec fn count_of(stays: [Stay], available: [Span], staffed: [Span], at: Moment) -> Count {
   Count {
-    waiting: stays.count(it => is_waiting(it.wait, at)),
-    overdue: stays.count(
-      it => is_waiting(it.wait, at) and it.wait.entered + it.prompt_within <= at
-    ),
+    waiting: stays.count(it => is_waiting(it, at)),
+    overdue: stays.count(it => is_waiting(it, at) and it.entered + it.prompt_within <= at),
     available: available.count(it => it.start <= at < it.end),
     staffed: staffed.count(it => it.start <= at < it.end),
   }
@@ -83,10 +86,9 @@ fn Activity.steps(self) -> List<Step> {
   for i, stay in @stays {
     invariant every at: Moment { total_by(steps, at) == count_of(@stays[..i], [], [], at) }
 
-    wait = stay.wait
-    due = wait.entered + stay.prompt_within
-    steps.push(Step { at: wait.entered, change: Change { waiting: 1 } })
-    match wait.exit {
+    due = stay.entered + stay.prompt_within
+    steps.push(Step { at: stay.entered, change: Change { waiting: 1 } })
+    match stay.exit {
       none => steps.push(Step { at: due, change: Change { overdue: 1 } })
       some(exit) if exit.at <= due =>
         steps.push(Step { at: exit.at, change: Change { waiting: -1 } })
@@ -318,7 +320,7 @@ pub proof fn long_wait_is_seen(
   at: Moment,
 ) {
   require span.has(at), interval.has(at), activity.stays.has(stay)
-  require is_waiting(stay.wait, at), at - stay.wait.entered >= stay.prompt_within
+  require is_waiting(stay, at), at - stay.entered >= stay.prompt_within
   require activity.available.all(it => not it.has(at))
 
   claim Shortfall.during(interval, find(span, activity)) is not none by {
@@ -328,9 +330,7 @@ pub proof fn long_wait_is_seen(
 
 // There's no shortfall if every wait is within the limit, and callers never outnumber the staff.
 pub proof fn calm_queue_has_none(span: Span, interval: Span, activity: Activity) {
-  require activity.stays.all(
-    it => (it.wait.exit?.at else span.end) - it.wait.entered <= it.prompt_within
-  )
+  require activity.stays.all(it => (it.exit?.at else span.end) - it.entered <= it.prompt_within)
   require every at: Moment {
     if span.has(at) {
       activity.count_at(at).waiting <= activity.count_at(at).staffed

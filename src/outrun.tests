@@ -12,7 +12,7 @@ fn wait(a: Int, b: Int?) -> Wait {
 
 // Each agent is free, and nobody waits long enough to be overdue.
 fn calm(waits: [Wait], agents: [Span]) -> Activity {
-  stays = waits.map(it => Stay { wait: it, prompt_within: 20s })
+  stays = waits.map(it => Stay.of(it, 20s))
   Activity { stays, available: agents, staffed: agents }
 }
 
@@ -28,11 +28,7 @@ test "a caller who waits in an unstaffed queue is a shortfall in every interval"
 }
 
 test "a wait that's a microsecond past the limit is a shortfall" {
-  busy = Activity {
-    stays: [Stay { wait: wait(0, 5), prompt_within: 5s - 1us }],
-    available: [],
-    staffed: [span(0, 10)],
-  }
+  busy = Activity { stays: [Stay.of(wait(0, 5), 5s - 1us)], available: [], staffed: [span(0, 10)] }
 
   expect Shortfall.during(span(0, 10), find(span(0, 10), busy))?.length == 1us
 }
@@ -43,8 +39,7 @@ test "agrees with a head count at every second" (
   stretches: List<(Second, Second)>,
   ends: (Second, Second),
 ) {
-  stays =
-    waits_and_limits.map(((a, b, limit)) => Stay { wait: wait(a, b), prompt_within: 1s * limit })
+  stays = waits_and_limits.map(((a, b, limit)) => Stay.of(wait(a, b), 1s * limit))
   available = free_stretches.map(((a, b)) => span(a, b))
   staffed = stretches.map(((a, b)) => span(a, b))
   interval = span(ends.0, ends.1)
@@ -52,11 +47,10 @@ test "agrees with a head count at every second" (
   var expected: Shortfall? = none
   for n in max(interval.start.seconds(), 2)..min(interval.end.seconds(), 11) {
     at = second(n)
-    callers =
-      stays.filter(it => it.wait.entered <= at and (it.wait.exit is not some(exit) or at < exit.at))
+    callers = stays.filter(it => it.entered <= at and (it.exit is not some(exit) or at < exit.at))
     heads = Heads {
       waiting: callers.size,
-      overdue: callers.count(it => at - it.wait.entered >= it.prompt_within),
+      overdue: callers.count(it => at - it.entered >= it.prompt_within),
       available: available.count(it => it.start <= at < it.end),
       staffed: staffed.count(it => it.start <= at < it.end),
     }

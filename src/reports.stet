@@ -237,7 +237,7 @@ pub fn shortfalls(state: State, id: Str, asked: Asked) -> ShortfallReport {
 }
 
 fn with_limit(wait: Wait, client: Client) -> outrun.Stay {
-  outrun.Stay { wait, prompt_within: 1s * client.rules_at(wait.entered).prompt_within_seconds }
+  outrun.Stay.of(wait, 1s * client.rules_at(wait.entered).prompt_within_seconds)
 }
 
 // Adds the queue to each interval in which it was outrun. `listed` has an item for each interval.
