@@ -87,10 +87,12 @@ test "a transfer after a change has the new limit of the queue's client, whoever
   })
 }
 
-test "a client that leaves out its changes has none" {
+test "a client that leaves out its changes and targets has none" {
   with_server(() => {
     expect admin().put("/clients/acme", definition(["sales"])).json_at("rule_changes") == "[]"
     expect admin().get("/clients/acme").json_at("rule_changes") == "[]"
+    post_call(phone(), "c", midnight, [(0, "queued sales"), (15, "answered ann")])
+    expect day("2026-12-02").json_at("targets_met") == `{"prompt":null,"abandoned":null}`
   })
 }
 
