@@ -111,3 +111,4 @@ None.
   present, and is 404 `not_begun` if its first day hasn't begun.
 - Its parts are the days that have begun, split at each change of rules, even one that alters nothing.
   Each is judged on its own counts.
+- A period's `to` is the date that was asked for, even if that hasn't begun.

@@ -1,9 +1,10 @@
 # Night Shift Call Figures
 
 An HTTP service that rebuilds calls from a phone system's events. Each client reads answering speed
-and staffing in its own business day, by its own rules. Supervisors read the same work by shift, and
-see when queues outran their staffing. It stores only events and definitions, and counts each report
-afresh, so an event that comes late corrects the figures. NOTES.md has the finer rules.
+and staffing in its own business day or month, by its own rules and targets. Supervisors read the same
+work by shift, and see when queues outran their staffing. It stores only events and definitions, and
+counts each report afresh, so an event that comes late corrects the figures. NOTES.md has the finer
+rules.
 
 ## Running it
 ```sh
@@ -24,7 +25,8 @@ api $ADMIN PUT /clients/acme '{
     "prompt_within_seconds": 20,
     "short_hang_ups": {"under_seconds": 5, "count_as": "excluded"},
     "callbacks": {"count_as": "prompt_if_returned", "within_seconds": 600},
-    "sent_outside": {"count_as": "late"}
+    "sent_outside": {"count_as": "late"},
+    "targets": {"prompt_percent": 80, "abandoned_percent": 5}
   },
   "staffed_statuses": ["available", "on_call", "wrap_up"]
 }'
@@ -41,10 +43,12 @@ api $PHONE POST /events '{"events": [
 api $ADMIN GET /clients/acme/days/2026-12-01            # one call, at 11:10 in New York, 100% prompt
 api $ADMIN GET /shifts/night/days/2026-12-01            # the same call, after midnight in Manila
 api $ADMIN GET /shifts/night/days/2026-12-01/shortfalls # sales had nobody for 9 seconds
+api $ADMIN GET /clients/acme/periods/2026-12-01/2026-12-31 # the month, with both targets met
 ```
 
 ## Routes
-An admin may do all that a supervisor may. Reports take `?interval_minutes=` 15, 30 (the default) or 60.
+An admin may do all that a supervisor may. Days, shifts and shortfalls take `?interval_minutes=` 15,
+30 (the default) or 60.
 
 | Route | Who | What |
 |-|-|-|
@@ -52,7 +56,8 @@ An admin may do all that a supervisor may. Reports take `?interval_minutes=` 15,
 | `POST /keys`, `GET /keys`, `DELETE /keys/:id` | admin | Keys whose `role` is `phone_system`, `supervisor`, or `client` with a `client`. A key is shown once |
 | `POST /events` | phone system | Saves all of up to 1,000 events (1 MiB), or none. It's safe to send again |
 | `GET /clients/:id` | that client, supervisor | Its definitions |
-| `GET /clients/:id/days/:date` | that client, supervisor | The business day that starts on that date: its `total` and its `intervals` |
+| `GET /clients/:id/days/:date` | that client, supervisor | The business day that starts on that date: its `rules`, `total`, `targets_met` and `intervals` |
+| `GET /clients/:id/periods/:from/:to` | that client, supervisor | Up to 92 business days, including both dates: their `total`, `days` and `parts` |
 | `GET /shifts` | supervisor | The shifts' definitions |
 | `GET /shifts/:id/days/:date` | supervisor | The shift that starts on that date: its `total`, `intervals`, `clients`, `unassigned_queues` and `long_statuses` |
 | `GET /shifts/:id/days/:date/shortfalls` | supervisor | The intervals in which a queue outran its staffing, and `long_statuses` |
@@ -89,6 +94,27 @@ same time. They may be sent in any order.
   end, who arrived and who left. A transferred call arrives again here, as `arrived_by_transfer`.
 - **`staffing`** is the time that agents spent on those queues in the client's `staffed_statuses`.
 
+## Dated rules and targets
+A client may have up to 100 `rule_changes`, in rising order of date. Each is `{"from": "2027-01-01",
+"rules": {…}}` with whole rules, and holds from the start of that business day until the next change.
+`rules` hold before the first. In every report, a call is judged by the rules of the day in which it
+first arrived.
+
+So enter a new contract as a change, which leaves earlier days alone. A PUT replaces the whole
+definition, so send the earlier rules and changes again with it. Queues, the day's start and staffed
+statuses aren't dated, and changing them restates past days.
+
+Any rules may have `targets`. Each is optional, and is from 0 to 100 with at most two decimals. In
+`targets_met`, `prompt` says whether that share is at least its target, and `abandoned` whether that
+one is at most its target. They go by the exact counts, so 2 prompt calls of 3 show as 66.67 and miss a
+target of 66.67. Each is null if there's no such target, or no percentage.
+
+## Periods
+- **`total`** has all of a day's figures, counted over the whole period and rounded once.
+- **`days`** has each day that has begun, with the `total` and `targets_met` of its own report.
+- **`parts`** has those days split at each change of rules. Each has its `from`, `to`, `rules`, `total`
+  and `targets_met`. The whole period has no `targets_met`, since its targets may differ.
+
 ## Shortfalls
 A queue has outrun its staffing whenever either of these is true:
 - More callers are waiting in it than agents are staffing it.
@@ -97,7 +123,8 @@ A queue has outrun its staffing whenever either of these is true:
 
 An agent is free on a queue while their status is `available` and names that queue, whatever the
 client's `staffed_statuses` are. A wait runs from the start of that stay in that queue, so a transfer
-starts a new one, and the edge of an interval or a shift doesn't.
+starts a new one, and the edge of an interval or a shift doesn't. A stay keeps the limit that the
+queue's client had when it began.
 
 Each interval that's listed has these for each queue that was outrun:
 - **`outrun_seconds`** is for how long. A time when both are true counts once.
@@ -161,12 +188,15 @@ library's word for reading and writing rows.
 | Queues balance | In any period, waiting at the start plus arrivals equals those leaving plus those still waiting, and an interval starts with as many as the last one ended with. A call is in one queue at a time, and before it first hangs up, it's in each queue that an event sends it to, at that event's time. † In days, shifts and their intervals, each figure is a true count of the stored calls' waits in the clients' queues, with none missed or doubled | When and how a wait ends, and that none is made up. The figures of `unassigned_queues`, apart from their balance |
 | Percentages come from counts | Each is the rounded ratio of the period's own counts of verdicts, and those counts add up across intervals. † They're counts of the stored calls | The counts of outcomes, and averages |
 | Every call is in one day | Each of a client's days starts as the one before it ends, and no two overlap, whatever offsets are supplied. Its intervals cover it with no gap or overlap. † A shift has a share for each client, counted from the same calls and waits as that client's days, and its total counts those of all the shares | That a day or a shift has the right local hours, that intervals have the right length, and how times are written |
-| A client's own rules | The verdict on a rebuilt call follows the rules that it's judged by. † In days and shifts, those are the current rules of its first queue's client | Rebuilding the call's outcome, apart from `sent_outside` |
+| A client's own rules | The verdict on a rebuilt call follows the rules that it's judged by. † In days, periods and shifts, those are the rules that its first queue's client has for the business day in which it arrived, whatever the clock does. A day shows those rules | Rebuilding the call's outcome, apart from `sent_outside` |
+| A change of rules leaves earlier days alone | Adding a change alters neither the hours nor the rules of a day before its date, nor how any call that arrived that day is judged | That the day's whole report is the same |
+| A target is met only by the exact counts | In a day, and in a period's days and parts, each is shown as met just when the counts of verdicts meet it, and is null just when there's no target or no call that counts | Refusing a target that's out of range |
+| A period counts each call once | † The `incoming`, `verdicts`, percentages, talk, hold and `queue` of its total, and of each day and part that it lists, count the client's stored calls and waits in those days, with the verdicts that their days give them | Which days are listed, where the parts are split, `is_over`, the refusals, and the other figures |
 | A call sent outside counts once, by the client's rule | A call that's been queued, and is sent outside before any answer or hang-up, has the outcome `sent_outside` whatever follows. No call has it that wasn't sent outside. Its verdict is the one that the rule names. † It's counted once, like any other call | That an earlier answer or hang-up stands, the count in `outcomes`, that it's no very short hang-up, and when it's listed as waiting |
 | Talk and hold are the client's own | The talk and hold of a stay in a queue fit between the caller's leaving it and entering the next. † A day's or a shift's figure is the rounded total for its incoming calls' stays in their own client's queues, and no others | That none of that time is left out, and which of it is talk and which is hold |
 | No event is lost or doubled | When a batch is accepted, every event of it is in the stored data, and no call gains an event that wasn't in it or a second with the same id. A call's log takes an event just when its id is new and there's room. No route changes or removes an event. A call's events are put in the same order however they were sent | That what's stored outlasts crashes, power cuts and full disks. Turning a posted event into a stored one. Simultaneous posts, that a good batch is accepted, that an agent's event isn't doubled, and that the order of sending changes no figure |
 | Clients are kept apart | The check on a client's routes lets in just that client, a supervisor or an admin, and two clients never share an id. † A day's `incoming`, `verdicts`, percentages, talk, hold and `queue` count only the client's own calls and waits | Signing in, and that every route makes its check, which is tried as every role. That no reply or refusal depends on another client's data, except as "Where clients meet" says. Nothing checks how long a reply takes |
-| Long waits are seen, and calm queues aren't listed | From the waits and agents that were found, a queue is added to an interval just when the rule says that it's outrun at some moment of it. Its `outrun_seconds` is the rounded total of those moments, and `worst` is the worst of them, with the true head count then. So it's listed if a caller waits past the limit with nobody free, and isn't if every wait is within the limit and callers never outnumber the staff. † The search for a queue's waits finds each once | Finding the free and staffing agents, and the client's limit. Going through every client's queues with their own waits, and dropping the empty intervals |
+| Long waits are seen, and calm queues aren't listed | From the waits and agents that were found, a queue is added to an interval just when the rule says that it's outrun at some moment of it. Its `outrun_seconds` is the rounded total of those moments, and `worst` is the worst of them, with the true head count then. So it's listed if a caller waits past the limit with nobody free, and isn't if every wait is within the limit and callers never outnumber the staff. † The search for a queue's waits finds each once | Finding the free and staffing agents, and each stay's limit. Going through every client's queues with their own waits, and dropping the empty intervals |
 
 Staffing and `long_statuses` are only tested, though it's proved that a queue's list of agents has
 everyone whose status names it. The long statuses are compared with a look at every status, using
@@ -175,13 +205,18 @@ drawn times on and beside the edges of the shift and of 12 hours.
 Every write is checked as it runs: only the phone system adds events, only an admin changes the setup,
 and no queue has two clients. A shift's total rests on that last check to count a call once.
 
-The main test draws whole call centers, and compares every figure of their days and a shift with a
-model, both afterward and while they're under way. They have callbacks, holds, every kind of transfer,
-stray events, agents with many statuses, and clients with different rules. Their clocks are fixed: one
-is New York's, on the day that it goes back. Shortfalls are compared with a head count at every second.
+The main test draws whole call centers, and compares every figure of their days, their periods and a
+shift with a model, both afterward and while they're under way. They have callbacks, holds, every kind
+of transfer, stray events, agents with many statuses, and clients whose rules and targets change from
+day to day. Their clocks are fixed: one is New York's, on the day that it goes back. Shortfalls are
+compared with a head count at every second.
 
 test/busy_night.py runs the built server. On four cores, it took 200,000 calls with their agents'
 statuses in 25 s, and reported that shift in 1 s, using 125 MB. 600,000 calls took 4 to 6 s to
 report. With the whole night in one queue, it listed the shortfalls of 400,000 calls, and 500,000 got
 507 `over_memory`. slow/shared_agents.sh, which the gate doesn't run, has 50,000 calls with every
 agent on 200 queues. Each of its reports took 3 to 6 s, using 90 MB.
+
+A period is counted a day at a time, so it needs about as much memory as its busiest day, and it may
+take 5 minutes. test/busy_period.py reads one of 92 days. slow/longest_period.sh gives it 10,000 calls a
+day in one queue, with three statuses for each call. That took 14 to 23 s to report, using 85 MB.
