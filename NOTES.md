@@ -1,7 +1,10 @@
 # Notes
 
 ## Open questions
-None.
+1. May a client see what happened to its call outside its own queues? The ticket asks for a `rebuilt`
+   like a supervisor's, but for a call that was passed on, that has another client's queue, waits, talk
+   and hold, against rules 7 and 10. So that part is left out, as "A client's call" says below. The cost
+   is that a late call's waits may not add up to its whole wait, and a supervisor has to explain the rest.
 
 ## Rules that must always hold
 1. A transferred call counts once as an incoming call.
@@ -26,6 +29,7 @@ None.
     come from those counts.
 14. Adding a change of rules never alters my report for a day before its date.
 15. A target is shown as met only when the exact counts meet it.
+16. The verdict that I see on a call is the one that my day's report counts for it.
 
 ## Other rules
 **Events**
@@ -40,7 +44,7 @@ None.
 - A name or an id has 1 to 100 bytes. A call has at most 1,000 events, a client or a status 200 queues,
   and a clock 500 changes. A rule's time is at most a week.
 - A call whose id has a control character, or a `.` or `..` between slashes, is counted and listed,
-  but `GET /calls/:id` answers 400.
+  but `GET /calls/:id` and `GET /clients/:id/calls/:call` answer 400.
 
 **Calls**
 - A call that never entered a queue is in no report. An event that doesn't fit its call, such as a
@@ -72,6 +76,16 @@ None.
 - Talk and hold go by the queue that the call last entered, even after a transfer with no queue or
   during a callback.
 - Talk and hold times leave out a stretch that hasn't ended.
+
+**A client's call**
+- A client can look up just the calls that its days count as incoming, as they stand at the present.
+  Any other id is 404 `not_found`, even that of a call that was transferred to one of its queues.
+- Its waits, talk, hold and events set aside leave out whatever happened while the queue that the call
+  last entered wasn't the client's own. Events before the first entry are shown.
+- That goes for a queue with no client too, as in a day's talk and hold. Otherwise the reply would tell
+  which queues have a client.
+- Its outcome, verdict and `callback_returned_at` are those of the whole call, wherever it went.
+- A supervisor or an admin gets the same reply there as the client.
 
 **Dated rules and targets**
 - A change of rules holds from the start of the client's business day `from`, until the next change.
