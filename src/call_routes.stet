@@ -4,53 +4,13 @@ import json { Json }
 import server/http { Request }
 import server/verbs { Verbs }
 import ./access { Supervisor }
-import ./call { Call, Wait }
-import ./call_log { CallLog, Concern }
-import ./hundredths { Hundredths, seconds }
-import ./names { Name }
+import ./call_log { Concern }
+import ./call_view { CallView }
 import ./state { database }
 
 pub fn add_routes(edit router: http.Router<Text>) {
   router.read("GET /calls/:id*", show)
   router.read("GET /calls", list)
-}
-
-// `rebuilt` is none for a call that never entered a queue, which no report counts.
-data CallView { id: Text, rebuilt: Rebuilt? }
-CallView is Json { writes_null = true }
-
-data Rebuilt {
-  outcome: Text,
-  waits: List<Wait>,
-  callback_returned_at: Moment?,
-  was_transferred: Bool,
-  began_with_transfer: Bool,
-  talk_seconds: Hundredths,
-  hold_seconds: Hundredths,
-  events_set_aside: List<Name>,
-}
-
-fn CallView.of(id: Str, log: CallLog) -> CallView {
-  CallView { id, rebuilt: call.rebuild(log.events).map(it => Rebuilt.of(it)) }
-}
-
-fn Rebuilt.of(whole: Call) -> Rebuilt {
-  Rebuilt {
-    outcome: match whole.outcome {
-      :waiting => "waiting"
-      :answered(_) => "answered"
-      :abandoned(_) => "hung_up"
-      :callback(_, _) => "asked_for_callback"
-      :sent_outside => "sent_outside"
-    },
-    waits: whole.waits,
-    callback_returned_at: if whole.outcome is :callback(_, returned) { returned } else { none },
-    was_transferred: whole.was_transferred,
-    began_with_transfer: whole.began_with_transfer,
-    talk_seconds: seconds(whole.talk().micros()),
-    hold_seconds: seconds(whole.hold().micros()),
-    events_set_aside: whole.set_aside,
-  }
 }
 
 fn show(_: Supervisor, request: Request, id: http.WithSlashes) -> CallView {
