@@ -65,6 +65,10 @@ pub type Outcome =
   | callback(asked: Moment, returned: Moment?)
   | sent_outside
 
+// An event that didn't fit its call. `queue` is the one that the call had last entered, or its
+// first if it had entered none.
+pub data SetAside { id: Name, queue: Name }
+
 type Phase = in_queue | in_transit | talking | on_hold | ended
 
 pub type Call {
@@ -72,7 +76,7 @@ pub type Call {
   pub readonly outcome: Outcome = :waiting,
   pub readonly was_transferred: Bool = false,
   pub readonly began_with_transfer: Bool,  // An earlier entry may have been lost.
-  pub readonly set_aside: List<Name>,      // the ids of events that didn't fit the call
+  pub readonly set_aside: List<SetAside>,
   phase: Phase = :in_queue,
   phase_began: Moment,
 }
@@ -178,7 +182,7 @@ pub fn rebuild(events: [CallEvent]) -> Call? {
     var call = Call {
       waits: [Wait { queue, is_transfer: false, entered: entry.at }],
       began_with_transfer: entry.action is :transferred(_),
-      set_aside: ordered[..first].map(event => event.id),
+      set_aside: ordered[..first].map(event => SetAside { id: event.id, queue }),
       phase_began: entry.at,
     }
 
@@ -205,7 +209,11 @@ pub fn rebuild(events: [CallEvent]) -> Call? {
       }
 
       spec latest += 1
-      if fits(call.phase, event.action) { call.apply(event) } else { call.set_aside.push(event.id) }
+      if fits(call.phase, event.action) {
+        call.apply(event)
+      } else {
+        call.set_aside.push(SetAside { id: event.id, queue: call.waits[call.waits.size - 1].queue })
+      }
     }
 
     return call

@@ -10,6 +10,8 @@ fn stays(call: Call) -> Text {
     .join(", ")
 }
 
+fn strays(call: Call) -> List<Name> { call.set_aside.map(event => event.id) }
+
 test "a call is followed through a hold and a transfer" {
   call = call_of([
     (0, :queued("sales")),
@@ -69,8 +71,22 @@ test "events that don't fit are set aside" {
     (5, :queued("sales")),
   ])
 
-  expect stays(call) == "sales 1-4 abandoned" and call.set_aside == ["e0", "e2", "e3", "e5"]
+  expect stays(call) == "sales 1-4 abandoned" and strays(call) == ["e0", "e2", "e3", "e5"]
   expect rebuild(events_of([(0, :answered("ana")), (9, :hung_up(false))])) is none
+}
+
+test "an event that's set aside has the queue that the call had last entered, even in a tie" {
+  var events = events_of([
+    (0, :held),
+    (1, :queued("sales")),
+    (9, :held),
+    (9, :transferred("help")),
+    (9, :held),
+  ])
+
+  for i in 0..events.size { events[i].sequence = i }
+  call = rebuild(events) else panic("it has a queue entry")
+  expect call.set_aside.map(it => "{it.id} {it.queue}") == ["e0 sales", "e2 sales", "e4 help"]
 }
 
 test "events at one moment go in their likeliest order, unless they're numbered" {
@@ -103,13 +119,13 @@ test "a transfer outside is set aside before the first queue entry, or after a h
   call =
     call_of([(0, :sent_outside), (1, :queued("sales")), (9, :hung_up(false)), (10, :sent_outside)])
 
-  expect call.outcome == :abandoned(second(9)) and call.set_aside == ["e0", "e3"]
+  expect call.outcome == :abandoned(second(9)) and strays(call) == ["e0", "e3"]
 }
 
 // Without `sequence` the order is a guess, and the owner has settled that it stays one.
 test "events at one moment that happened in a less likely order make the call irregular" {
   overflowed = call_of([(0, :queued("sales")), (0, :transferred(none))])
-  expect stays(overflowed) == "sales 0-" and overflowed.set_aside == ["e1"]
+  expect stays(overflowed) == "sales 0-" and strays(overflowed) == ["e1"]
 
   held_again = call_of([
     (0, :queued("sales")),
@@ -119,7 +135,7 @@ test "events at one moment that happened in a less likely order make the call ir
     (20, :held),
     (320, :resumed),
   ])
-  expect held_again.hold() == 10s and held_again.set_aside == ["e4", "e5"]
+  expect held_again.hold() == 10s and strays(held_again) == ["e4", "e5"]
 }
 
 type Second = Int where 0 <= it <= 5

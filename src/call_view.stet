@@ -39,6 +39,6 @@ fn Rebuilt.of(whole: Call) -> Rebuilt {
     began_with_transfer: whole.began_with_transfer,
     talk_seconds: seconds(whole.talk().micros()),
     hold_seconds: seconds(whole.hold().micros()),
-    events_set_aside: whole.set_aside,
+    events_set_aside: whole.set_aside.map(event => event.id),
   }
 }
