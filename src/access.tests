@@ -35,7 +35,7 @@ test "each route lets in just those whom README.md lists" {
     supervises = who is :supervisor | :admin
     for path in [
       "/clients/acme", "/clients/acme/days/2027-02-01",
-      "/clients/acme/periods/2027-02-01/2027-02-02",
+      "/clients/acme/periods/2027-02-01/2027-02-02", "/clients/acme/calls/c",
     ] {
       expect caller.get(path).status() == who.status(supervises or who is :acme, refusal: 404)
     }

@@ -90,11 +90,6 @@ pub fn Call.first_queue(self) -> Str { @waits[0].queue }
 
 pub fn Call.is_irregular(self) -> Bool { @began_with_transfer or not @set_aside.is_empty() }
 
-// These two are of the whole call, whichever clients it was with.
-pub fn Call.talk(self) -> Duration { @waits.sum(wait => wait.talk) }
-
-pub fn Call.hold(self) -> Duration { @waits.sum(wait => wait.hold) }
-
 pub fn Call.waits_in(self, queue: Str) -> List<Wait> { @waits.filter(wait => wait.queue == queue) }
 
 spec fn Call.starts_at_first_entry(self, events: [CallEvent]) -> Bool {

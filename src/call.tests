@@ -10,6 +10,10 @@ fn stays(call: Call) -> Text {
     .join(", ")
 }
 
+fn Call.talk(self) -> Duration { @waits.sum(wait => wait.talk) }
+
+fn Call.hold(self) -> Duration { @waits.sum(wait => wait.hold) }
+
 fn strays(call: Call) -> List<Name> { call.set_aside.map(event => event.id) }
 
 test "a call is followed through a hold and a transfer" {

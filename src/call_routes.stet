@@ -1,20 +1,26 @@
-// The routes by which a supervisor looks into single calls.
+// The routes by which a supervisor or a client looks into single calls.
 import error
 import json { Json }
 import server/http { Request }
 import server/verbs { Verbs }
-import ./access { Supervisor }
+import ./access { ClientReader, Supervisor }
 import ./call_log { Concern }
-import ./call_view { CallView }
+import ./call_view { CallView, ClientCall }
 import ./state { database }
 
 pub fn add_routes(edit router: http.Router<Text>) {
   router.read("GET /calls/:id*", show)
   router.read("GET /calls", list)
+  router.read("GET /clients/:client/calls/:id*", show_to_client)
 }
 
 fn show(_: Supervisor, request: Request, id: http.WithSlashes) -> CallView {
   database.read(request, state => CallView.of(id.text, error.found(state.calls.get(id.text))))
+}
+
+fn show_to_client(reader: ClientReader, request: Request, id: http.WithSlashes) -> ClientCall {
+  now = Clock.now()
+  database.read(request, state => call_view.for_client(state, reader.client, id.text, now))
 }
 
 data Search is http.Query { only: Concern, cursor: Text = "" }

@@ -124,6 +124,7 @@ fn set_up_customer(name: Str) -> Customer {
 
   client = holder(name, client_key(name))
   expect client.get("/clients/{name}/days/2027-02-01?interval_minutes=60").status() == 200
+  expect client.get("/clients/{name}/calls/{name}-call").status() == 200
   for path in [
     "/calls/{name}-call",
     "/calls?only=waiting",

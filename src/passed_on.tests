@@ -2,7 +2,7 @@
 import server/scenarios { Reply }
 import ./sample_clients { define, define_acme_and_bolt, definition }
 import ./sample_events { post_call }
-import ./scene { admin, phone, with_server }
+import ./scene { admin, client_key, holder, phone, with_server }
 
 with scenarios
 
@@ -91,5 +91,51 @@ test "a call that another client answers has its verdict and its wait, but no ta
     expect acme.int_at("total.answering.verdicts.prompt") == 1
     expect acme.json_at("total.answering.average_answer_seconds") == "15.00"
     expect times(acme, "total.answering") == "talk 0.00, hold 0.00"
+  })
+}
+
+fn shown_to_acme() -> Reply {
+  holder("acme", client_key("acme")).get("/clients/acme/calls/c")
+}
+
+test "acme's look at a call leaves out its time in another queue, whether that has a client or not" {
+  back: List<(Int, Str)> = [
+    (140, "resumed"),  // This one and the hold don't fit.
+    (500, "transferred help"),
+    (505, "held"),
+    (510, "answered ann"),
+    (600, "hung_up"),
+  ]
+
+  with_call(until_resumed_at_bolt + back, () => {
+    shown = shown_to_acme()
+    expect times(shown, "rebuilt") == "talk 100.00, hold 0.00"
+    expect shown.int_at("rebuilt.waits.size") == 2 and not shown.contains("orders")
+    expect shown.json_at("rebuilt.events_set_aside") == `["8"]`
+    expect admin().get("/clients/acme/calls/c").body == shown.body
+    expect admin().get("/calls/c").json_at("rebuilt.events_set_aside") == `["6","8"]`
+
+    define("bolt", definition([]))
+    expect shown_to_acme().body == shown.body
+  })
+}
+
+test "acme sees the outcome and the callback that its verdict rests on, even if they were at bolt" {
+  steps = [
+    (0, "queued sales"),
+    (5, "transferred orders"),
+    (30, "hung_up callback"),
+    (90, "called_back bo"),
+    (150, "hung_up"),
+  ]
+
+  with_call(steps, () => {
+    shown = shown_to_acme()
+    expect shown.text_at("verdict") == "prompt"
+    expect day("acme").int_at("total.answering.verdicts.prompt") == 1
+    expect shown.text_at("rebuilt.outcome") == "asked_for_callback"
+    expect shown.text_at("rebuilt.callback_returned_at") == "2026-12-01T23:01:30.000Z"
+    expect shown.int_at("rebuilt.waits.size") == 1
+    expect times(shown, "rebuilt") == "talk 0.00, hold 0.00"
   })
 }

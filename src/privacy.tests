@@ -26,9 +26,12 @@ fn set_up_acme() -> (TestClient, TestClient) {
   (pbx, holder("acme", client_key("acme")))
 }
 
-const days: List<Text> = [
+const paths: List<Text> = [
   acmes_day,
   "/clients/acme/periods/2027-02-01/2027-02-02",
+  "/clients/acme/calls/a",
+  "/clients/acme/calls/z",
+  "/clients/zen/calls/z",
   "/clients/zen/days/2027-02-01",
   "/clients/zen/periods/2027-02-01/2027-02-02",
   "/shifts/night/days/2027-02-01",
@@ -44,7 +47,7 @@ test "acme can't tell that zen is a client" with scenarios {
       outsiders: [acme, anonymous()],
       () => admin().put("/clients/zen", definition(["desk"])),
     )
-    worlds.also_get(days)
+    worlds.also_get(paths)
   })
 }
 
@@ -62,7 +65,7 @@ test "acme can't tell that zen has calls and agents, or that they share Ann" wit
       outsiders: [acme, anonymous()],
       () => pbx.post("/events", batch(events)),
     )
-    worlds.also_get(days)
+    worlds.also_get(paths)
   })
 }
 
@@ -92,7 +95,7 @@ test "of a call that zen passes on, acme can tell only how it waited in acme's q
       () => pbx.post("/events", batch(talked)),
       () => pbx.post("/events", batch(unanswered)),
     )
-    worlds.also_get(days)
+    worlds.also_get(paths)
     expect acme.get(acmes_day).int_at("total.queue.arrived_by_transfer") == 1
   })
 }
