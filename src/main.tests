@@ -56,6 +56,23 @@ test "a report shows all of a batch that's being posted, or none of it" {
   })
 }
 
+test "a call that's looked up as its answer is posted has the verdict for what's shown" {
+  with_server(() => {
+    define("acme", definition(["sales"]))
+    pbx = phone()
+    steps = [(0, "queued sales"), (10, "answered ann")]
+    post_call(pbx, "c", night, steps[..1])
+    simulate(only: [], () => {
+      (_, shown) = tasks.all(
+        () => pbx.post("/events", batch(call_events("c", night, steps))),
+        () => admin().get("/clients/acme/calls/c"),
+      )
+      seen = (shown.text_at("rebuilt.outcome"), shown.text_at("verdict"))
+      expect seen is ("waiting", "late") | ("answered", "prompt")
+    })
+  })
+}
+
 test "of two clients that claim a queue at the same time, one gets it" {
   with_server(() => {
     simulate(only: [], () => {

@@ -5,13 +5,14 @@ import time
 import ./agent_stories { Stint }
 import ./answering { Answering, Outcomes, Verdicts }
 import ./call_stories { Doing, Length, Nudge, Queue, Scene, hour }
+import ./call_view { ClientCall }
 import ./drawn_center { Account, Center, Terms, dates, long_after, owner }
 import ./judging { Verdict }
 import ./period
 import ./staffing { Staffing }
 
 // A call, as the client of its first queue sees it `now`.
-data Incoming { scenes: List<Scene>, account: Account, terms: Terms, now: Moment }
+data Incoming { id: Text, scenes: List<Scene>, account: Account, terms: Terms, now: Moment }
 
 fn Incoming.arrived(self) -> Moment { @scenes[0].from }
 
@@ -66,6 +67,20 @@ fn Incoming.micros_spent(self, doing: Doing) -> Int {
   }
 
   micros
+}
+
+fn Incoming.check(self, shown: ClientCall) {
+  var own_stays = List<(Text, Moment, Moment?)>()
+  for i, scene in @scenes {
+    if scene.doing is :waiting(queue) and owner(queue) == @account {
+      own_stays.push((queue.name, scene.from, @scenes.get(i + 1)?.from))
+    }
+  }
+
+  expect shown.id == @id and shown.verdict == @verdict()
+  expect shown.rebuilt.waits.map(it => ("{it.queue}", it.entered, it.exit?.at)) == own_stays
+  expect shown.rebuilt.talk_seconds == in_seconds(@micros_spent(:talking))
+  expect shown.rebuilt.hold_seconds == in_seconds(@micros_spent(:on_hold))
 }
 
 // Rounds a half upward, and is none if there's nothing to divide by.
@@ -165,11 +180,11 @@ data Model {
 
 fn Model.of(center: Center, now: Moment) -> Model {
   var model = Model { center, now, stints: center.agents.flat_map(agent => agent.stints()) }
-  for story in center.stories {
+  for id, story in center.stories {
     scenes = story.scenes().filter(it => it.from < now)
     if not scenes.is_empty() and owner(story.queue) is some(account) {
       terms = center.contract(account).terms_on(day_of(scenes[0].from, account))
-      model.calls.push(Incoming { scenes, account, terms, now })
+      model.calls.push(Incoming { id: "{id}", scenes, account, terms, now })
     }
 
     for i, scene in scenes {
@@ -315,11 +330,29 @@ fn Model.check_night(self, state: State) {
   for i, part in night.clients { @check(part.total, [Account.all[i]], start, end) }
 }
 
+// Each client asks for every call, and gets just those that its days were checked against.
+fn Model.check_calls(self, state: State) {
+  for account in Account.all {
+    for number in 0..@center.stories.size {
+      id = "{number}"
+      if @calls.first_where(it => it.id == id and it.account == account) is some(own) {
+        own.check(call_view.for_client(state, account.name, id, @now))
+      } else {
+        expect call_view.for_client(state, account.name, id, @now) fails error.Error {
+          status: 404,
+          ..,
+        }
+      }
+    }
+  }
+}
+
 fn check_reports(center: Center, seed: u64, now: Moment) {
   state = center.state(seed)
   model = Model.of(center, now)
   model.check_night(state)
   model.check_periods(state)
+  model.check_calls(state)
 
   // However it was transferred, each call was counted on one day, for one client.
   expect model.check_days(state)
