@@ -118,7 +118,7 @@ spec fn hold_micros(calls: [Judged], span: Span) -> Int {
   calls.sum(call => if span.has(call.arrived) { call.hold.micros() } else { 0 })
 }
 
-spec fn is_rounded(shown: Hundredths, micros: Int) -> Bool {
+pub spec fn is_rounded(shown: Hundredths, micros: Int) -> Bool {
   -5_000 <= micros - 10_000 * shown.units < 5_000
 }
 

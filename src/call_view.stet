@@ -1,13 +1,17 @@
 // How a single call is shown, to a supervisor and to its client.
+part proofs/call_view
+
 import error
 import json { Json }
 import ./answering { Judged }
 import ./call { Call, Wait }
 import ./call_log { CallLog }
+import ./client { Client }
 import ./hundredths { Hundredths, seconds }
 import ./judging { Verdict }
 import ./names { Name }
 import ./state { State }
+import ./workload
 
 // `rebuilt` is none for a call that never entered a queue, which no report counts.
 pub data CallView { id: Text, rebuilt: Rebuilt? }
@@ -32,16 +36,57 @@ pub fn CallView.of(id: Str, log: CallLog) -> CallView {
   CallView { id, rebuilt: call.rebuild(log.events).map(it => Rebuilt.of(it, _ => true)) }
 }
 
+// What the client's days count for a stored call, if they count it.
+spec fn counted(log: CallLog, client: Client, now: Moment) -> Judged? {
+  so_far = try log.as_of(now)
+  if client.queues.has(so_far.waits[0].queue) { Judged.of(so_far, client, now) } else { none }
+}
+
+// Those are just the calls that a day's report is proved to count.
+pub proof fn days_count_the_same_calls(state: State, client: Client, now: Moment) {
+  claim workload.expected_of(client, state, now).calls
+    == state.calls.entries().filter_map(((_, log)) => counted(log, client, now))
+
+  rows_are_counted(state.calls.entries(), client, now)
+}
+
+spec fn ClientCall.agrees_with(self, judged: Judged) -> Bool {
+  @verdict == judged.verdict
+    and answering.is_rounded(@rebuilt.talk_seconds, judged.talk.micros())
+    and answering.is_rounded(@rebuilt.hold_seconds, judged.hold.micros())
+}
+
 // Another client's call is refused just as one that was never posted is.
 pub fn for_client(state: State, client_id: Str, id: Str, now: Moment) -> ClientCall {
+  claim if state.clients.row(client_id) is some(own)
+      and state.calls.row(id) is some(log)
+      and counted(log, own, now) is some(judged) {
+    succeeds and result.id == id and result.agrees_with(judged)
+  } else {
+    fails
+  }
+
+  // It never shows a wait in anyone else's queue.
+  claim if succeeds {
+    state.clients.row(client_id) is some(own)
+      and result.rebuilt.waits.all(wait => own.queues.has(wait.queue))
+  }
+
   client = error.found(state.clients.get(client_id))
   so_far = error.found(state.calls.get(id)?.as_of(now))
   if not client.queues.has(so_far.first_queue()) { fail error.not_found() }
 
+  ClientCall.of(id, so_far, client, now)
+}
+
+fn ClientCall.of(id: Str, call: Call, client: Client, now: Moment) -> ClientCall {
+  claim result.id == id and result.agrees_with(Judged.of(call, client, now))
+  claim result.rebuilt.waits == call.waits.filter(wait => client.queues.has(wait.queue))
+
   ClientCall {
     id,
-    rebuilt: Rebuilt.of(so_far, queue => client.queues.has(queue)),
-    verdict: Judged.of(so_far, client, now).verdict,
+    rebuilt: Rebuilt.of(call, queue => client.queues.has(queue)),
+    verdict: Judged.of(call, client, now).verdict,
   }
 }
 
