@@ -1,10 +1,11 @@
 #!/usr/bin/env python3
-"""Posts 92 days of calls in one queue to the built server, and checks their period.
+"""Posts 92 days of calls in one queue to the built server, and checks their period and some calls.
 
 The client has as many changes of clock and of rules as it may. To time busier days, set CALLS_A_DAY
 to a multiple of 100.
 """
 import os
+from collections import Counter
 from datetime import date, timedelta
 
 from busy_night import ADMIN, AGENTS, NIGHT, event, post, send, start, timed
@@ -64,10 +65,29 @@ def check_period():
     assert period["days"][-1]["total"] == send("GET", f"/clients/acme/days/{day(DAYS - 1)}", ADMIN)["total"]
 
 
+def check_verdicts():
+    paths = [f"/clients/acme/calls/call-{n}" for n in range(CALLS_A_DAY)]
+    shown = timed("each call of a day", lambda: Counter(send("GET", path, ADMIN)["verdict"] for path in paths))
+    counted = send("GET", f"/clients/acme/days/{day(0)}", ADMIN)["total"]["answering"]["verdicts"]
+    assert shown == {verdict: count for verdict, count in counted.items() if count > 0}
+
+
+def check_largest_call(phone):
+    """It enters 1,000 queues, of which the client has the first 200."""
+    names = [str(n).rjust(100, "x") for n in range(1000)]
+    send("PUT", "/clients/acme", ADMIN, {**send("GET", "/clients/acme", ADMIN), "queues": names[:200]})
+    post(phone, (event(name, n, "queued", call=names[0], queue=name) for n, name in enumerate(names)))
+    shown = timed("the largest call", lambda: send("GET", f"/clients/acme/calls/{names[0]}", ADMIN))
+    assert [wait["queue"] for wait in shown["rebuilt"]["waits"]] == names[:200]
+    assert shown["verdict"] == "late"
+
+
 server = start()
 try:
     phone = set_up()
     timed(f"posting {DAYS * CALLS_A_DAY} calls", lambda: [post(phone, day_events(n)) for n in range(DAYS)])
     check_period()
+    check_verdicts()
+    check_largest_call(phone)
 finally:
     server.kill()
