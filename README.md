@@ -1,10 +1,10 @@
 # Night Shift Call Figures
 
 An HTTP service that rebuilds calls from a phone system's events. Each client reads answering speed
-and staffing in its own business day or month, by its own rules and targets. Supervisors read the same
-work by shift, and see when queues outran their staffing. It stores only events and definitions, and
-counts each report afresh, so an event that comes late corrects the figures. NOTES.md has the finer
-rules.
+and staffing in its own business day or month, by its own rules and targets, and can look up any of its
+calls. Supervisors read the same work by shift, and see when queues outran their staffing. It stores
+only events and definitions, and counts each report afresh, so an event that comes late corrects the
+figures. NOTES.md has the finer rules.
 
 ## Running it
 ```sh
@@ -41,6 +41,7 @@ api $PHONE POST /events '{"events": [
 ]}'
 
 api $ADMIN GET /clients/acme/days/2026-12-01            # one call, at 11:10 in New York, 100% prompt
+api $ADMIN GET /clients/acme/calls/c1                   # its wait of 12 seconds, and its verdict
 api $ADMIN GET /shifts/night/days/2026-12-01            # the same call, after midnight in Manila
 api $ADMIN GET /shifts/night/days/2026-12-01/shortfalls # sales had nobody for 9 seconds
 api $ADMIN GET /clients/acme/periods/2026-12-01/2026-12-31 # the month, with both targets met
@@ -58,6 +59,7 @@ An admin may do all that a supervisor may. Days, shifts and shortfalls take `?in
 | `GET /clients/:id` | that client, supervisor | Its definitions |
 | `GET /clients/:id/days/:date` | that client, supervisor | The business day that starts on that date: its `rules`, `total`, `targets_met` and `intervals` |
 | `GET /clients/:id/periods/:from/:to` | that client, supervisor | Up to 92 business days, including both dates: their `total`, `days` and `parts` |
+| `GET /clients/:id/calls/:call` | that client, supervisor | One of its incoming calls: its `id`, `rebuilt` and `verdict` |
 | `GET /shifts` | supervisor | The shifts' definitions |
 | `GET /shifts/:id/days/:date` | supervisor | The shift that starts on that date: its `total`, `intervals`, `clients`, `unassigned_queues` and `long_statuses` |
 | `GET /shifts/:id/days/:date/shortfalls` | supervisor | The intervals in which a queue outran its staffing, and `long_statuses` |
@@ -115,6 +117,15 @@ target of 66.67. Each is null if there's no such target, or no percentage.
 - **`parts`** has those days split at each change of rules. Each has its `from`, `to`, `rules`, `total`
   and `targets_met`. The whole period has no `targets_met`, since its targets may differ.
 
+## A client's call
+A client can look up just the calls that its days count as incoming, and any other id is 404
+`not_found`. A slash in the id is written `%2F`. As in a report, a call is shown and judged so far.
+- **`verdict`** is the one that the call's day counts for it.
+- **`rebuilt`** has the fields that it has in `GET /calls/:id`. But its `waits`, `talk_seconds`,
+  `hold_seconds` and `events_set_aside` leave out whatever happened while the queue that the call last
+  entered wasn't the client's own. So the waits of a call that was passed on may not add up to the wait
+  that it's judged by. A supervisor gets the same reply here, and the whole call from `GET /calls/:id`.
+
 ## Shortfalls
 A queue has outrun its staffing whenever either of these is true:
 - More callers are waiting in it than agents are staffing it.
@@ -164,12 +175,13 @@ rule stops where one of those is shared:
 - **A call that's transferred to another client** is still the first one's, though its talk and hold
   there aren't. If nobody had answered yet, the first one's `answering` has the wait, the outcome, any
   callback and the verdict. With few calls in an interval, it can tell how quickly the other client
-  answered that one call. It isn't told who had it.
+  answered that one call. Looking the call up shows its outcome, its verdict and when a callback was
+  returned. It isn't told who had it.
 - **A call that's passed straight to another client's agent,** with no queue, can't be told from one
   that stayed. Its talk and hold go on counting, so such a transfer must be posted with that client's
   queue.
 - **The client that receives the call** sees only its stay in that client's own queue: that it came
-  by transfer, when, and how it left.
+  by transfer, when, and how it left. It can't look the call up.
 - **A shared agent** has one status for all their queues. So a client whose `staffed_statuses` leave
   out `on_call` sees its staffing fall while that agent takes another client's call.
 - **A queue that's given to another client** takes its past calls with it.
@@ -192,6 +204,7 @@ library's word for reading and writing rows.
 | A change of rules leaves earlier days alone | Adding a change alters neither the hours nor the rules of a day before its date, nor how any call that arrived that day is judged | That the day's whole report is the same |
 | A target is met only by the exact counts | In a day, and in a period's days and parts, each is shown as met just when the counts of verdicts meet it, and is null just when there's no target or no call that counts | Refusing a target that's out of range |
 | A period counts each call once | † The `incoming`, `verdicts`, percentages, talk, hold and `queue` of its total, and of each day and part that it lists, count the client's stored calls and waits in those days, with the verdicts that their days give them | Which days are listed, where the parts are split, `is_over`, the refusals, and the other figures |
+| A call shows the verdict that its day counts | A client can look up just the calls that first entered one of its queues, and is shown just their waits in its own queues. † Its days count those same calls, each with the verdict, talk and hold that's shown for it, if both are read at the same moment | The rest of `rebuilt`, including which events set aside are shown, and that each refusal is the same 404 |
 | A call sent outside counts once, by the client's rule | A call that's been queued, and is sent outside before any answer or hang-up, has the outcome `sent_outside` whatever follows. No call has it that wasn't sent outside. Its verdict is the one that the rule names. † It's counted once, like any other call | That an earlier answer or hang-up stands, the count in `outcomes`, that it's no very short hang-up, and when it's listed as waiting |
 | Talk and hold are the client's own | The talk and hold of a stay in a queue fit between the caller's leaving it and entering the next. † A day's or a shift's figure is the rounded total for its incoming calls' stays in their own client's queues, and no others | That none of that time is left out, and which of it is talk and which is hold |
 | No event is lost or doubled | When a batch is accepted, every event of it is in the stored data, and no call gains an event that wasn't in it or a second with the same id. A call's log takes an event just when its id is new and there's room. No route changes or removes an event. A call's events are put in the same order however they were sent | That what's stored outlasts crashes, power cuts and full disks. Turning a posted event into a stored one. Simultaneous posts, that a good batch is accepted, that an agent's event isn't doubled, and that the order of sending changes no figure |
@@ -208,8 +221,9 @@ and no queue has two clients. A shift's total rests on that last check to count 
 The main test draws whole call centers, and compares every figure of their days, their periods and a
 shift with a model, both afterward and while they're under way. They have callbacks, holds, every kind
 of transfer, stray events, agents with many statuses, and clients whose rules and targets change from
-day to day. Their clocks are fixed: one is New York's, on the day that it goes back. Shortfalls are
-compared with a head count at every second.
+day to day. Their clocks are fixed: one is New York's, on the day that it goes back. Each client also looks
+up every call, whose verdict, waits, talk and hold are compared too. Shortfalls are compared with a head
+count at every second.
 
 test/busy_night.py runs the built server. On four cores, it took 200,000 calls with their agents'
 statuses in 25 s, and reported that shift in 1 s, using 125 MB. 600,000 calls took 4 to 6 s to
@@ -220,3 +234,4 @@ agent on 200 queues. Each of its reports took 3 to 6 s, using 90 MB.
 A period is counted a day at a time, so it needs about as much memory as its busiest day, and it may
 take 5 minutes. test/busy_period.py reads one of 92 days. slow/longest_period.sh gives it 10,000 calls a
 day in one queue, with three statuses for each call. That took 14 to 23 s to report, using 85 MB.
+Looking up a call there took under 10 ms, even one with 1,000 events.
