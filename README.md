@@ -187,29 +187,36 @@ rule stops where one of those is shared:
 - **A queue that's given to another client** takes its past calls with it.
 
 ## What's proved, and what's only tested
-A proof can't see into the indexes on disk. So the proofs marked † suppose that a search of them
-misses no call that waited in that queue and period. That's only tested, against a walk of every
-stored call. The proofs about reports and batches stop at the functions that the routes call, so
-reading a request and writing its JSON are only tested. They say what a report holds if it's given,
-and it's only tested that one is given, within the limits on time and memory. All take the store
-library's word for reading and writing rows.
+These gaps apply to all the rules below:
+- **Rebuilding a call is mostly only tested.** That covers its outcome (apart from `sent_outside`), when
+  and how each wait ends, that no wait is made up, and leaving out events that are still in the future.
+  The proofs about verdicts and figures take the rebuilt calls as true.
+- **Finding the stored calls is only tested,** against a look at every one. The proofs marked † suppose
+  that a search misses no call that waited in that queue at that time.
+- **Only some figures are proved.** They are `incoming`, `verdicts`, both percentages, talk, hold and
+  `queue`, which are called the main figures below. The others, such as outcomes and average waits, are
+  only tested.
+- **Reading requests and writing replies are only tested.** So is that a good request gets its report, or
+  has its batch accepted, within the limits on time and memory.
+- **The store library is trusted** to read and write rows. That they outlast crashes, power cuts and full
+  disks is only tested.
 
 | Rule | Proved | Only tested |
 |-|-|-|
-| A transferred call counts once | A rebuilt call has exactly one queue entry that isn't a transfer, and it's the earliest event that names a queue. † A client's day, and each of its intervals, counts every stored call that first entered one of its queues then, once, and no other | Leaving out the events after the present |
-| Queues balance | In any period, waiting at the start plus arrivals equals those leaving plus those still waiting, and an interval starts with as many as the last one ended with. A call is in one queue at a time, and before it first hangs up, it's in each queue that an event sends it to, at that event's time. † In days, shifts and their intervals, each figure is a true count of the stored calls' waits in the clients' queues, with none missed or doubled | When and how a wait ends, and that none is made up. The figures of `unassigned_queues`, apart from their balance |
-| Percentages come from counts | Each is the rounded ratio of the period's own counts of verdicts, and those counts add up across intervals. † They're counts of the stored calls | The counts of outcomes, and averages |
-| Every call is in one day | Each of a client's days starts as the one before it ends, and no two overlap, whatever offsets are supplied. Its intervals cover it with no gap or overlap. † A shift has a share for each client, counted from the same calls and waits as that client's days, and its total counts those of all the shares | That a day or a shift has the right local hours, that intervals have the right length, and how times are written |
-| A client's own rules | The verdict on a rebuilt call follows the rules that it's judged by. † In days, periods and shifts, those are the rules that its first queue's client has for the business day in which it arrived, whatever the clock does. A day shows those rules | Rebuilding the call's outcome, apart from `sent_outside` |
-| A change of rules leaves earlier days alone | Adding a change alters neither the hours nor the rules of a day before its date, nor how any call that arrived that day is judged | That the day's whole report is the same |
-| A target is met only by the exact counts | In a day, and in a period's days and parts, each is shown as met just when the counts of verdicts meet it, and is null just when there's no target or no call that counts | Refusing a target that's out of range |
-| A period counts each call once | † The `incoming`, `verdicts`, percentages, talk, hold and `queue` of its total, and of each day and part that it lists, count the client's stored calls and waits in those days, with the verdicts that their days give them | Which days are listed, where the parts are split, `is_over`, the refusals, and the other figures |
-| A call shows the verdict that its day counts | A client can look up just the calls that first entered one of its queues, and is shown just their waits in its own queues. † Its days count those same calls, each with the verdict, talk and hold that's shown for it, if both are read at the same moment | The rest of `rebuilt`, including which events set aside are shown, and that each refusal is the same 404 |
-| A call sent outside counts once, by the client's rule | A call that's been queued, and is sent outside before any answer or hang-up, has the outcome `sent_outside` whatever follows. No call has it that wasn't sent outside. Its verdict is the one that the rule names. † It's counted once, like any other call | That an earlier answer or hang-up stands, the count in `outcomes`, that it's no very short hang-up, and when it's listed as waiting |
-| Talk and hold are the client's own | The talk and hold of a stay in a queue fit between the caller's leaving it and entering the next. † A day's or a shift's figure is the rounded total for its incoming calls' stays in their own client's queues, and no others | That none of that time is left out, and which of it is talk and which is hold |
-| No event is lost or doubled | When a batch is accepted, every event of it is in the stored data, and no call gains an event that wasn't in it or a second with the same id. A call's log takes an event just when its id is new and there's room. No route changes or removes an event. A call's events are put in the same order however they were sent | That what's stored outlasts crashes, power cuts and full disks. Turning a posted event into a stored one. Simultaneous posts, that a good batch is accepted, that an agent's event isn't doubled, and that the order of sending changes no figure |
-| Clients are kept apart | The check on a client's routes lets in just that client, a supervisor or an admin, and two clients never share an id. † A day's `incoming`, `verdicts`, percentages, talk, hold and `queue` count only the client's own calls and waits | Signing in, and that every route makes its check, which is tried as every role. That no reply or refusal depends on another client's data, except as "Where clients meet" says. Nothing checks how long a reply takes |
-| Long waits are seen, and calm queues aren't listed | From the waits and agents that were found, a queue is added to an interval just when the rule says that it's outrun at some moment of it. Its `outrun_seconds` is the rounded total of those moments, and `worst` is the worst of them, with the true head count then. So it's listed if a caller waits past the limit with nobody free, and isn't if every wait is within the limit and callers never outnumber the staff. † The search for a queue's waits finds each once | Finding the free and staffing agents, and each stay's limit. Going through every client's queues with their own waits, and dropping the empty intervals |
+| A transferred call counts once | A call arrives once, at its earliest entry to a queue. † A client's day, and each of its intervals, counts once each call that arrived in its queues then, and no other | |
+| Queues balance | Over any stretch of time, waiting at the start plus arrivals equals those leaving plus those still waiting. An interval starts with as many as the last one ended with. A call is in one queue at a time, and until it hangs up, it reaches each queue that it's sent to. † Each `queue` figure is a true count of the waits | The figures of `unassigned_queues`, apart from their balance |
+| Percentages come from counts | A day's percentages are worked out from its own counts of verdicts, and so are an interval's and a shift's. The intervals' counts add up to the total | |
+| Every call is in one day | A client's days follow one another with no gap or overlap, whatever its clock does, and so do a day's intervals. † A shift counts each client's calls and waits just as that client's days do, and its total counts those of all the clients | That a day or a shift has the right local hours, and that intervals have the right length |
+| A client's own rules | A call's verdict follows the rules under "Figures". † Every report uses the rules that the call's client has for the business day in which it arrived. A day shows those rules | |
+| A change of rules leaves earlier days alone | Adding a change alters neither the hours nor the rules of a day before its date, nor how any of that day's calls is judged | That the day's whole report is the same |
+| A target is met only by the exact counts | A day shows a target as met exactly when its counts meet it. It shows null exactly when there's no target, or no call that counts. † So do a period's days and parts | |
+| A period counts each call once | † The main figures of its total, days and parts count each of the client's calls and waits once, with the verdicts that their days give them | Which days are listed, that the parts are split at each change of rules, and `is_over` |
+| A call shows the verdict that its day counts | A client can look up every call that arrived in one of its queues, and no other. It's never shown a wait in a queue that isn't its own. † The verdict, talk and hold that it sees are those that its day counts at that moment | That all its own waits are shown, and the rest of `rebuilt`. That events set aside in others' queues are hidden, and that each refusal is the same 404 |
+| A call sent outside counts once, by the client's rule | A queued call that's sent outside before any answer or hang-up has the outcome `sent_outside`, whatever follows. Only a call that was sent outside has that outcome, and its verdict is the one that the rule names. † It's counted once, like any other call | That an earlier answer or hang-up stands, that it isn't among the `short_hang_ups`, and when it's listed as waiting |
+| Talk and hold are the client's own | † They count only time when the queue that the call last entered was its client's own. "Where clients meet" says where that falls short | That none of that time is left out, and which of it is talk and which is hold |
+| No event is lost or doubled | Every event of an accepted batch is stored. A call never gains an event that wasn't posted, or two with the same id. No route changes or removes an event. A call's events are put in the same order however they were sent | That a stored event says what was posted, that an agent's event isn't doubled, simultaneous posts, and that the order of sending changes no figure |
+| Clients are kept apart | The check on a client's routes lets in that client, a supervisor or an admin, and nobody else. † A day's main figures count only the client's own calls and waits | That a key signs in as its holder, and that every route makes its check. That no reply or refusal depends on another client's data, except as "Where clients meet" says. Nothing checks what a reply's speed gives away |
+| Long waits are seen, and calm queues aren't listed | Given a queue's waits, limits and agents, it's listed in an interval exactly when it was outrun then, with the true `outrun_seconds` and `worst`. So it's listed if a caller waits past the limit with nobody free. It isn't if every wait is within the limit and callers never outnumber the staff. † Each of its waits is found once | Finding the free and staffing agents, and each wait's limit. That the report covers every client's queues, and leaves out only the intervals with none listed |
 
 Staffing and `long_statuses` are only tested, though it's proved that a queue's list of agents has
 everyone whose status names it. The long statuses are compared with a look at every status, using
