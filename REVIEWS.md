@@ -51,3 +51,53 @@ Each follows from a rule or a gap that's written down, and was seen. Each could 
 8. **The limits allow input that a shift can't report.** With 110 calls that each passed through 999
    different queues, the shift got 503 after 30 seconds. No real phone system is likely to send that. 300 calls
    that each looped 1,000 times between two queues took under a second.
+
+## 2027-01-08, second review, at 95466b7
+One more very small bug, of the same kind as the one above. Outside the gaps below, no figure was wrong and
+no event was lost.
+
+### What was tried
+All of it was on the built server, and was chosen to go where the review above didn't.
+- Shortfalls against a new model, on 150 drawn shifts at all three interval lengths. All 15,384 entries
+  agreed, as did arrivals, callers waiting, staffing, long statuses and unassigned queues. Times were on and a
+  microsecond beside each edge, limits changed during the shift, and names had NULs or began with one another.
+- An upgrade. 20,000 calls that were saved by the first version (29abd49) gave the same reports and lists as
+  a fresh load. That version then refused to start on the newer data.
+- A year of 3,000 calls a day, with 1% never ended and 3,200 agents coming and going. A day or a shift took
+  under 0.5 s, and 92 days under 10 s. Forty reports at once all came within 27 s, and posts didn't wait.
+- Misspelled, null, doubled and out-of-range fields in definitions and events, repeated idempotency keys,
+  odd client ids, and a period across a date that the clock skips and a day of 50 hours.
+- Eight callers racing to take one queue, or to post different events with one id. One won each time.
+- Damaged, cut and missing data files, a data folder behind a link or deleted in use, and a file that couldn't
+  grow. The linked folder worked. The rest were refused or got an error, and never gave a wrong figure.
+
+### Bugs
+1. **A call is counted but can't be looked up if its id has a `.` or `..` set off by backslashes, or
+   before a semicolon.** A real phone system is unlikely to send such an id.
+   - Input: post `queued` in one of Acme's queues, and `answered` 12 seconds later, for the call `pbx\.\7`.
+     Then `GET /clients/acme/calls/pbx%5C.%5C7`, and `GET /calls/pbx%5C.%5C7`. The ids `pbx\..\7`, `7\.`,
+     `.;7` and `..;7` do the same.
+   - Right answer: 200 with the call, since Acme's day counts it as prompt. NOTES.md says that only a
+     control character, or a `.` or `..` between slashes, is refused.
+   - The program answers 400 to both.
+
+### For the owner to decide
+These are new, and each was seen. Each follows from a rule that's written down, but could hurt a user.
+1. **A call id that's used again swallows the later call.** Nothing says that ids must be unique for ever.
+   Acme's call was answered, and a week later its id was used, with new event ids, for a caller who gave up in
+   Beta's queue. Beta's day had no incoming call. If the first call had hung up, it's listed as irregular. If
+   that hang-up was lost, nothing is listed, and Acme's day gains 604,790 seconds of talk.
+2. **One wrong time spoils past reports for good.** A phone with an unset clock stamps `queued` at
+   1970-01-01T00:00:05Z, and the call is answered on 2026-12-20. It's missing from that day, and waits through
+   every day between, so the empty night of 12-15 went from no shortfalls to all 18 intervals. It isn't listed as
+   waiting or irregular. Posting the right time is 409 under the same id, and changes nothing under a new
+   one. Should there be a way to void an event, or a list of very long waits?
+3. **A caller who overflows from queue to queue is never a shortfall.** With a limit of 20 seconds, one was
+   moved between Acme's two queues every 15 seconds, and gave up after ten minutes. Both agents were on calls
+   throughout. No interval is listed, since each transfer starts a new wait.
+4. **A day that's over can show a target as met while most of its calls are undecided.** With two days allowed
+   for a callback, yesterday had 1 prompt call and 9 callbacks still owed. It showed `is_over` true, 100%
+   prompt, and its target of 80% met. Only `pending` warns of that, and no list shows the callbacks owed.
+5. **A callback that's asked for after an answer is never shown as returned.** A call was answered,
+   transferred to a queue, left it for a callback, and was called back 100 seconds later. The day has
+   `left_for_callback` 1 and `callbacks_returned` 0, and the call has no `callback_returned_at`.
