@@ -1,4 +1,5 @@
 // What becomes of a queue's past calls when it's taken from one client and given to another.
+import random
 import server/scenarios { Reply, kill, start }
 import ./sample_clients { define, definition, new_york }
 import ./sample_events { post_call }
@@ -70,5 +71,55 @@ test "a queue that has had calls but never a client can be given to anyone" {
     post_call(phone(), "c2", night, [(300, "queued spare"), (312, "answered ann")])
     expect give(client, ["spare"]) == "ok"
     expect prompt_calls(client) == 1
+  })
+}
+
+type Account = acme | bolt | zen
+type Queue = sales | help | desk
+data Put { client: Account, queues: List<Queue>, takes_history: Bool }
+
+// A scene is drawn only a few times, so each one is long.
+fn drawn_puts(seed: u64) -> List<Put> {
+  var rng = random.new(seed)
+  List.filled_by(60, _ => Put {
+    client: Account.all[rng.below(Account.all.size)],
+    queues: Queue.all.filter(_ => rng.below(3) == 0),
+    takes_history: rng.below(3) == 0,
+  })
+}
+
+// Each queue has one old call, with the queue's name for its id.
+fn readers(queue: Queue) -> List<Account> {
+  Account.all.filter(it => admin().get("/clients/{it.name}/calls/{queue.name}").status() == 200)
+}
+
+test "a call never gains a second reader unless an admin asks, and no other PUT is refused" (
+  seed: u64,
+) {
+  with_server(() => {
+    for queue in Queue.all {
+      post_call(phone(), queue.name, night, [(0, "queued {queue.name}")])
+    }
+
+    var present = Map<Queue, Account>(), latest = Map<Queue, Account>()
+    for put in drawn_puts(seed) {
+      is_taken = put.queues.any(it => present.get(it) is some(other) and other != put.client)
+      has_history = put.queues.any(it => latest.get(it) is some(other) and other != put.client)
+      names = put.queues.map(it => it.name[..])
+      answer = give(put.client.name, names, if put.takes_history { asking } else { "" })
+      if is_taken {
+        expect answer == "409 queue_taken"
+      } else if has_history and not put.takes_history {
+        expect answer == "409 queue_has_history"
+      } else {
+        expect answer == "ok"
+        present.retain((_, client) => client != put.client)
+        for queue in put.queues { (present[queue], latest[queue]) = (put.client, put.client) }
+      }
+
+      for queue in Queue.all {
+        expect readers(queue) == Account.all.filter(it => present.get(queue) == it)
+      }
+    }
   })
 }
