@@ -1,10 +1,7 @@
 # Notes
 
 ## Open questions
-1. May a client see what happened to its call outside its own queues? The ticket asks for a `rebuilt`
-   like a supervisor's, but for a call that was passed on, that has another client's queue, waits, talk
-   and hold, against rules 7 and 10. So that part is left out, as "A client's call" says below. The cost
-   is that a late call's waits may not add up to its whole wait, and a supervisor has to explain the rest.
+None.
 
 ## Rules that must always hold
 1. A transferred call counts once as an incoming call.
@@ -30,6 +27,7 @@
 14. Adding a change of rules never alters my report for a day before its date.
 15. A target is shown as met only when the exact counts meet it.
 16. The verdict that I see on a call is the one that my day's report counts for it.
+17. A queue never passes from one client to another unless an admin asks to move its history.
 
 ## Other rules
 **Events**
@@ -116,8 +114,10 @@
 - A PUT replaces a client's whole definition, with its `rule_changes`, and so can restate past days. Only
   rules are dated. Every report goes by the client's current clock, queues, day's start and staffed
   statuses, and no day is ever closed.
-- A queue belongs to one client. Giving it to another gives them its past calls too. One with no client
-  is left out of a shift's totals and shortfalls, and listed under `unassigned_queues`.
+- A queue belongs to one client at a time, along with all its past calls. One with no client is left out
+  of a shift's totals and shortfalls, and listed under `unassigned_queues`.
+- Only a queue's last client is remembered. So once its history has been moved, the client before has to
+  ask for it too. `take_history` covers every queue in that PUT.
 - Figures are rounded to hundredths, with a half going up, after they've been added up.
 
 **Periods**

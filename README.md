@@ -53,7 +53,7 @@ An admin may do all that a supervisor may. Days, shifts and shortfalls take `?in
 
 | Route | Who | What |
 |-|-|-|
-| `PUT /clients/:id`, `PUT /shifts/:id` | admin | Defines a client or a shift |
+| `PUT /clients/:id`, `PUT /shifts/:id` | admin | Defines a client or a shift. See "Moving a queue" for `?take_history=true` |
 | `POST /keys`, `GET /keys`, `DELETE /keys/:id` | admin | Keys whose `role` is `phone_system`, `supervisor`, or `client` with a `client`. A key is shown once |
 | `POST /events` | phone system | Saves all of up to 1,000 events (1 MiB), or none. It's safe to send again |
 | `GET /clients/:id` | that client, supervisor | Its definitions |
@@ -110,6 +110,17 @@ Any rules may have `targets`. Each is optional, and is from 0 to 100 with at mos
 `targets_met`, `prompt` says whether that share is at least its target, and `abandoned` whether that
 one is at most its target. They go by the exact counts, so 2 prompt calls of 3 show as 66.67 and miss a
 target of 66.67. Each is null if there's no such target, or no percentage.
+
+## Moving a queue
+A queue's past calls go with its name. So a PUT is refused, and changes nothing, if it gives a client:
+- a queue that another client still has. That's 409 `queue_taken`, which comes first.
+- a queue whose last client was a different one. That's 409 `queue_has_history`.
+
+Give a new client new names. To correct a mistake, take the queue from its client, and then PUT the other
+with `?take_history=true`. Its past days then count that queue's calls, and it can look them up.
+
+A queue that has never had a client can be given to anyone. So can one that was given up before the
+service began to record that.
 
 ## Periods
 - **`total`** has all of a day's figures, counted over the whole period and rounded once.
@@ -184,7 +195,7 @@ rule stops where one of those is shared:
   by transfer, when, and how it left. It can't look the call up.
 - **A shared agent** has one status for all their queues. So a client whose `staffed_statuses` leave
   out `on_call` sees its staffing fall while that agent takes another client's call.
-- **A queue that's given to another client** takes its past calls with it.
+- **A queue that's given to another client,** with `?take_history=true`, takes its past calls with it.
 
 ## What's proved, and what's only tested
 These gaps apply to all the rules below:
@@ -216,6 +227,7 @@ These gaps apply to all the rules below:
 | Talk and hold are the client's own | † They count only time when the queue that the call last entered was its client's own. "Where clients meet" says where that falls short | That none of that time is left out, and which of it is talk and which is hold |
 | No event is lost or doubled | Every event of an accepted batch is stored. A call never gains an event that wasn't posted, or two with the same id. No route changes or removes an event. A call's events are put in the same order however they were sent | That a stored event says what was posted, that an agent's event isn't doubled, simultaneous posts, and that the order of sending changes no figure |
 | Clients are kept apart | The check on a client's routes lets in that client, a supervisor or an admin, and nobody else. † A day's main figures count only the client's own calls and waits | That a key signs in as its holder, and that every route makes its check. That no reply or refusal depends on another client's data, except as "Where clients meet" says. Nothing checks what a reply's speed gives away |
+| A queue's past moves only on request | A queue that a client gives up is marked as that client's until it has one again. Defining another client with that queue never succeeds without `take_history` | That the flag is read from the request, which refusal is given, and that other PUTs are accepted |
 | Long waits are seen, and calm queues aren't listed | Given a queue's waits, limits and agents, it's listed in an interval exactly when it was outrun then, with the true `outrun_seconds` and `worst`. So it's listed if a caller waits past the limit with nobody free. It isn't if every wait is within the limit and callers never outnumber the staff. † Each of its waits is found once | Finding the free and staffing agents, and each wait's limit. That the report covers every client's queues, and leaves out only the intervals with none listed |
 
 Staffing and `long_statuses` are only tested, though it's proved that a queue's list of agents has

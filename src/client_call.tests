@@ -153,12 +153,12 @@ test "a call that the client's days don't count is refused like one that was nev
   })
 }
 
-test "a queue that's given to another client takes its calls with it" {
+test "a queue that's given to another client with its history takes its calls with it" {
   with_clients(() => {
     post_call(phone(), "c1", ten, answered_and_held)
     before = look_up("c1")
     define("acme", definition(["help"]))
-    define("bolt", definition(["orders", "sales"]))
+    define("bolt?take_history=true", definition(["orders", "sales"]))
     expect is_not_found(look_up("c1"))
     expect look_up("c1", client: "bolt").json_at("rebuilt") == before.json_at("rebuilt")
   })

@@ -82,6 +82,19 @@ test "of two clients that claim a queue at the same time, one gets it" {
   })
 }
 
+test "a queue that's claimed just as it's given up isn't handed over" {
+  with_server(() => {
+    define("acme", definition(["sales"]))
+    simulate(only: [], () => {
+      (_, claimed) = tasks.all(
+        () => define("acme", definition([])),
+        () => admin().put("/clients/bolt", definition(["sales"])),
+      )
+      expect claimed.text_at("error") is "queue_taken" | "queue_has_history"
+    })
+  })
+}
+
 test "a batch that's posted as its key is revoked is saved before the key goes, or refused" {
   with_server(() => {
     issued = admin().post("/keys", `{"role":"phone_system"}`)

@@ -12,7 +12,7 @@ test "a queue belongs to one client at a time, even after a crash" {
     start([])
     expect admin().put("/clients/zen", definition(["sales"])).text_at("error") == "queue_taken"
     expect admin().put("/clients/acme", definition(["help"])).status() == 200
-    expect admin().put("/clients/zen", definition(["sales"])).status() == 200
+    expect admin().put("/clients/zen?take_history=true", definition(["sales"])).status() == 200
   })
 }
 

@@ -10,6 +10,8 @@ import ./shift { Shift }
 
 pub type State {
   pub clients: store.Table<Text, Client, store.InMemory, ClientIndexes> = store.Table(),
+  // by queue, until it has a client again
+  pub given_up: store.Table<Text, GivenUp> = store.Table(),
   pub shifts: store.Table<Text, Shift> = store.Table(),
   pub keys: store.Table<Text, Key, store.InMemory, KeyIndexes> = store.Table(),
   pub calls: store.Table<Text, CallLog, store.OnDisk, CallIndexes> = store.Table(),
@@ -17,6 +19,9 @@ pub type State {
   pub statuses: store.Table<StatusKey, StatusChange, store.OnDisk, StatusIndexes> = store.Table(),
   pub queue_agents: store.Table<(Text, Text), Seen> = store.Table(),  // by queue, and then agent
 }
+
+// The last client of a queue that has none now.
+pub data GivenUp { by: Text }
 
 // The row of a table whose keys say it all.
 pub data Seen {}
@@ -47,13 +52,26 @@ pub State is saved_state.Stored {
   }
 
   fn rules(before: State, after: State, edit tx: Tx) {
-    State { clients, shifts, keys, calls, queues: _, statuses, queue_agents } = after
+    State { clients, given_up, shifts, keys, calls, queues: _, statuses, queue_agents } = after
 
     is_admin = tx.role == access.admin_role
     only_admin_sets_up = clients.all_changes(before.clients, (_, _, _) => is_admin)
+      and given_up.all_changes(before.given_up, (_, _, _) => is_admin)
       and shifts.all_changes(before.shifts, (_, _, _) => is_admin)
       and keys.all_changes(before.keys, (_, _, _) => is_admin)
     tx.guard_rule("only an admin changes the setup", only_admin_sets_up)
+
+    pasts_are_marked = clients.all_changes(before.clients, (id, earlier, later) => {
+      (had, has) = (earlier?.queues else Set(), later?.queues else Set())
+      had.all(queue => has.has(queue) or given_up.get(queue)?.by == id)
+        and has.all(queue => not given_up.has(queue))
+    })
+
+    kept_marks = tx.keeps_rule(
+      "a queue that's given up is marked until it has a client again",
+      pasts_are_marked,
+    )
+    proved require kept_marks
 
     is_phone = tx.role == access.phone_role
     only_phone_adds = calls.all_changes(before.calls, (_, _, _) => is_phone)

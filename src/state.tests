@@ -1,13 +1,19 @@
 // No route breaks a rule, so these tests make the bad changes by hand.
+import json
 import server/saved_state
 import ./access { Key, admin_role, phone_role, supervisor_role }
 import ./call_log { CallLog }
 import ./sample_calls { events_of }
+import ./sample_clients { definition }
 
 const signed_out: StatusKey = ("ann", Moment.epoch(), 0, "1")
 
+fn client_with(queues: [Str]) -> Client { json.decode<Client>(definition(queues)) }
+
 fn rule_broken_by(role: Int, change: fn(edit State)) -> Text? {
   var before = State {}
+  before.clients.insert("acme", client_with(["sales"]))
+  before.given_up.insert("help", GivenUp { by: "acme" })
   before.calls.insert("c", CallLog { events: events_of([(0, :queued("q"))]) })
   before.statuses.insert(signed_out, StatusChange { status: :offline, queues: Set() })
   var after = copy before, tx = saved_state.fake_tx("someone", Moment.epoch(), role)
@@ -21,6 +27,16 @@ test "only an admin changes the setup" {
   expect rule_broken_by(admin_role, state => state.keys.insert("k", key)) is none
   expect rule_broken_by(supervisor_role, state => state.keys.insert("k", key))
     == "only an admin changes the setup"
+  expect rule_broken_by(supervisor_role, state => state.given_up.remove("help"))
+    == "only an admin changes the setup"
+}
+
+test "a queue that's given up is marked until it has a client again" {
+  rule = "a queue that's given up is marked until it has a client again"
+  expect rule_broken_by(admin_role, state => state.clients.put("acme", client_with([]))) == rule
+  expect rule_broken_by(admin_role, state => state.clients.remove("acme")) == rule
+  expect rule_broken_by(admin_role, state => state.clients.put("bolt", client_with(["help"])))
+    == rule
 }
 
 test "only the phone system adds events" {
