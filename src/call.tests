@@ -105,6 +105,10 @@ test "a transfer with no queue is taken to lead to the queue that's entered at t
   expect stays(moved) == "sales 0-9 transferred, help 9-" and not moved.is_irregular()
 }
 
+test "a transfer with no queue ends a call's first stay, however soon it comes" {
+  expect stays(call_of([(0, :queued("sales")), (1, :transferred(none))])) == "sales 0-1 transferred"
+}
+
 test "a transfer outside goes after a resume and before a hang-up at the same moment" {
   call = call_of([
     (0, :queued("sales")),

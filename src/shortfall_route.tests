@@ -3,7 +3,7 @@ import json
 import server/scenarios { TestClient }
 import ./sample_clients { define, define_night_shift, definition, new_york }
 import ./sample_events { post_call, post_statuses }
-import ./scene { phone, supervisor, with_server }
+import ./scene { batch, phone, supervisor, with_server }
 
 with scenarios
 
@@ -101,6 +101,52 @@ test "a transfer starts a new wait, and leaves the call prompt" {
     shift = supervisor().get("/shifts/night/days/2026-12-01")
     expect shift.int_at("total.answering.incoming") == 1
     expect shift.int_at("total.answering.verdicts.prompt") == 1
+  })
+}
+
+// The call is answered in sales, and queued in help at 22:06:00. A transfer with no queue is
+// stamped `seconds` after that.
+fn post_late_transfer(pbx: TestClient, seconds: Str, outside: Bool = false) {
+  post_statuses(pbx, "ana", night, [(0, "on_call sales help")])
+  post_call(pbx, "c", night, [
+    (300, "queued sales"),
+    (309, "answered ana"),
+    (360, "queued help"),
+    (450, "answered ana"),
+    (500, "hung_up"),
+  ])
+
+  transfer = json.object()
+    .put("id", "late")
+    .put("at", "2026-12-01T22:06:{seconds}+08:00")
+    .put("type", "transferred")
+    .put("call", "c")
+    .put("outside", outside)
+  expect pbx.post("/events", batch([transfer.finish()])).status() == 200
+}
+
+test "a wait is seen, though its transfer is stamped up to 2 seconds after the queue entry" {
+  with_night(pbx => {
+    post_late_transfer(pbx, each("00.1", "02"))
+    expect listed() == ["22:00 help 70 s, worst at 22:06:20: waiting 1, available 0, staffed 1"]
+
+    shown = supervisor().get("/clients/acme/calls/c")
+    expect shown.text_at("rebuilt.waits.1.entered") == "2026-12-01T14:06:00.000Z"
+    expect shown.json_at("rebuilt.waits.1.exit")
+      == `{"at":"2026-12-01T14:07:30.000Z","kind":"answered"}`
+    expect shown.text_at("verdict") == "prompt"
+      and shown.json_at("rebuilt.talk_seconds") == "101.00"
+    expect supervisor().get("/calls?only=irregular").int_at("calls.size") == 0
+  })
+}
+
+test "a transfer that's any later, or goes outside, ends the wait" {
+  (seconds, outside) = each(("02.001", false), ("00.100", true))
+  with_night(pbx => {
+    post_late_transfer(pbx, seconds, outside)
+    expect listed().is_empty()
+    exit = supervisor().get("/calls/c").json_at("rebuilt.waits.1.exit")
+    expect exit == "\{\"at\":\"2026-12-01T14:06:{seconds}Z\",\"kind\":\"transferred\"}"
   })
 }
 
