@@ -128,6 +128,23 @@ spec fn Call.was_in(self, queue: Name, at: Moment) -> Bool {
   @waits.any(it => it.queue == queue and it.entered <= at and at <= (it.exit?.at else at))
 }
 
+// Whether the caller surely left the wait then. A transfer with no queue may be the one that
+// brought them to it.
+spec fn CallEvent.ends(self, wait: Wait) -> Bool {
+  wait.exit?.at == @at and match @action {
+    :answered(_) | :hung_up(_) | :sent_outside => true
+    :queued(queue) | :transferred(some(queue)) => queue != wait.queue
+    :transferred(none) => @at.micros() - wait.entered.micros() > 2_000_000
+    :called_back(_) | :held | :resumed => false
+  }
+}
+
+spec fn Call.cuts_no_wait_short(self, events: [CallEvent]) -> Bool {
+  every i in 1..@waits.size {
+    @waits[i].exit is none or events.any(it => it.ends(@waits[i]))
+  }
+}
+
 spec fn has_hung_up_by(events: [CallEvent], at: Moment) -> Bool {
   events.any(it => it.action is :hung_up(_) and it.at <= at)
 }
@@ -161,6 +178,9 @@ pub fn rebuild(events: [CallEvent]) -> Call? {
       result is some(call) and call.was_in(queue, event.at)
     }
   }
+
+  // A wait after a transfer goes on until the caller has surely left it.
+  claim if result is some(call) { call.cuts_no_wait_short(events) }
 
   // Nothing that happens to a call after it's sent outside unanswered changes its outcome.
   claim every event in events {

@@ -161,3 +161,19 @@ test "a call is in one queue at a time" (steps: List<(Second, Action)>) {
     expect call.waits[i - 1].exit is some(exit) and exit.at <= call.waits[i].entered
   }
 }
+
+type Lag = Int where 0 <= it <= 2_000_000
+
+test "a transfer that's stamped up to 2 seconds after its queue entry changes nothing" (
+  steps: List<(Second, Action)>,
+  micros: Lag,
+) {
+  events = events_of(steps.map(((at, action)) => (Int(at), action)))
+  call = rebuild(events) else return
+  for wait in call.waits[1..] {
+    at = wait.entered + 1us * micros
+    if wait.exit is some(exit) and exit.at <= at { continue }
+    expect rebuild(events + [CallEvent { id: "late", at, sequence: 1, action: :transferred(none) }])
+      == call
+  }
+}

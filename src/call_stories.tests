@@ -16,6 +16,8 @@ pub fn When.moment(self) -> Moment { hour(@hour) + 1us * @nudge }
 pub table Length | time: Duration {
   instant        | 0s
   blink          | 4ms  // One rounds to 0.00 seconds, and two to 0.01.
+  skew           | 2s
+  past_skew      | 2s + 1us
   short          | 5s - 1us
   not_short      | 5s
   limit          | 20s
@@ -66,7 +68,15 @@ fn Story.play(self, id: Str) -> (List<Scene>, List<Event>) {
     at += turn.after.time
     before = copy scenes[scenes.size - 1].doing
     events.push(@event(id, events.size, at, before, turn.doing))
-    if turn.doing.can_follow(before) { scenes.push(Scene { from: at, doing: turn.doing }) }
+
+    // This is the transfer that brought the caller to their queue, stamped late.
+    is_echo = turn.doing is :in_transit
+      and before is :waiting(_)
+      and scenes.size > 1
+      and at <= scenes[scenes.size - 1].from + 2s
+    if turn.doing.can_follow(before) and not is_echo {
+      scenes.push(Scene { from: at, doing: turn.doing })
+    }
   }
 
   (scenes, events)
