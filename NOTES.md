@@ -1,7 +1,9 @@
 # Notes
 
 ## Open questions
-None.
+1. Should rule 18 cover a call's first stay? The ticket's simple rule leaves that out, and so does the
+   program. So if a direct call is passed to a queue, and a transfer with no queue is stamped just after
+   its `queued`, that wait is still cut short. It can't be told from a caller who was sent on at once.
 
 ## Rules that must always hold
 1. A transferred call counts once as an incoming call.
@@ -28,6 +30,8 @@ None.
 15. A target is shown as met only when the exact counts meet it.
 16. The verdict that I see on a call is the one that my day's report counts for it.
 17. A queue never passes from one client to another unless an admin asks to move its history.
+18. A caller's wait after a transfer is seen, even if the transfer is stamped up to 2 seconds after the
+    queue entry.
 
 ## Other rules
 **Events**
@@ -54,10 +58,11 @@ None.
 - The wait for an answer runs from the first queue entry, through any transfers, to the first answer.
   Nothing after that changes the verdict.
 - A call that's sent outside with no outcome yet is `sent_outside` for good, and never a very short
-  hang-up. It's listed as waiting only while it's in a queue again. In all else, that event is a
-  transfer with no queue, so it's set aside before the first queue entry or after a hang-up.
+  hang-up. It's listed as waiting only while it's in a queue again. That event always ends a wait. In all
+  else it's a transfer with no queue, so it's set aside before the first queue entry or after a hang-up.
 - Entering another queue is a transfer, whether it's posted as `queued` or `transferred`. Entering the
-  queue that the call is already waiting in changes nothing.
+  queue that the call is already waiting in changes nothing, so the 2 seconds in which a late transfer is
+  ignored don't start again.
 - A transfer keeps its call id. If the phone system gives each leg an id of its own, it has to post
   them all under the first, or each leg counts as an incoming call.
 - A call that's transferred between two clients' queues is the first client's. The second sees it only

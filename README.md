@@ -80,6 +80,11 @@ same time. They may be sent in any order.
 | `hung_up` | `call`, and `"wants_callback": true` if the caller asked for one |
 | `agent_status` | `agent`, `queues`, and `status`: `available`, `on_call`, `wrap_up`, `away` or `offline` |
 
+A phone system may stamp a transfer a little after the queue entry that it led to. So a `transferred`
+with no queue, and not outside, changes nothing if the call is waiting in a stay that began 2 seconds or
+less before it, and that isn't the call's first stay. It isn't set aside, and doesn't make the call
+irregular. One that's any later, or that comes in a first stay, ends the wait.
+
 ## Figures
 - **`answering`** is about the calls that first arrived in the period, whenever they ended. Each has
   one verdict: `prompt`, `late`, `abandoned`, `excluded` or `pending`. `prompt_percent` and
@@ -199,8 +204,8 @@ rule stops where one of those is shared:
 
 ## What's proved, and what's only tested
 These gaps apply to all the rules below:
-- **Rebuilding a call is mostly only tested.** That covers its outcome (apart from `sent_outside`), when
-  and how each wait ends, that no wait is made up, and leaving out events that are still in the future.
+- **Rebuilding a call is mostly only tested.** That covers its outcome and when and how each wait ends
+  (apart from what the table says), that no wait is made up, and leaving out events that are still in the future.
   The proofs about verdicts and figures take the rebuilt calls as true.
 - **Finding the stored calls is only tested,** against a look at every one. The proofs marked † suppose
   that a search misses no call that waited in that queue at that time.
@@ -228,6 +233,7 @@ These gaps apply to all the rules below:
 | No event is lost or doubled | Every event of an accepted batch is stored. A call never gains an event that wasn't posted, or two with the same id. No route changes or removes an event. A call's events are put in the same order however they were sent | That a stored event says what was posted, that an agent's event isn't doubled, simultaneous posts, and that the order of sending changes no figure |
 | Clients are kept apart | The check on a client's routes lets in that client, a supervisor or an admin, and nobody else. † A day's main figures count only the client's own calls and waits | That a key signs in as its holder, and that every route makes its check. That no reply or refusal depends on another client's data, except as "Where clients meet" says. Nothing checks what a reply's speed gives away |
 | A queue's past moves only on request | A queue that a client gives up is marked as that client's until it has one again. Defining another client with that queue never succeeds without `take_history` | That the flag is read from the request, which refusal is given, and that other PUTs are accepted |
+| A wait after a transfer is seen | Such a wait ends only at the time of an answer, a hang-up, a transfer outside, an entry to another queue, or a transfer with no queue that's over 2 seconds into it | That an earlier transfer changes nothing else, and that a later one does end the wait |
 | Long waits are seen, and calm queues aren't listed | Given a queue's waits, limits and agents, it's listed in an interval exactly when it was outrun then, with the true `outrun_seconds` and `worst`. So it's listed if a caller waits past the limit with nobody free. It isn't if every wait is within the limit and callers never outnumber the staff. † Each of its waits is found once | Finding the free and staffing agents, and each wait's limit. That the report covers every client's queues, and leaves out only the intervals with none listed |
 
 Staffing and `long_statuses` are only tested, though it's proved that a queue's list of agents has

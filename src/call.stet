@@ -205,6 +205,7 @@ pub fn rebuild(events: [CallEvent]) -> Call? {
     for event in ordered[first + 1..] {
       invariant call.phase_began <= ordered[latest].at
       invariant call.keeps_stays_apart(call.phase_began)
+      invariant call.cuts_no_wait_short(events)
       invariant if call.phase is :ended { has_hung_up_by(events, ordered[latest].at) }
       invariant every i in 0..=latest {
         if ordered[i].action.queue() is some(sent_to)
@@ -268,6 +269,16 @@ fn Call.apply(edit self, event: CallEvent) {
     if at <= event.at and (old self).was_in(queue, at) { @was_in(queue, at) }
   }
 
+  claim every i in 1..@waits.size {
+    @waits[i].exit is none
+      or event.ends(@waits[i])
+      or (i < old @waits.size and identical(@waits[i], Wait {
+        ..(old @waits)[i],
+        talk: @waits[i].talk,
+        hold: @waits[i].hold,
+      }))
+  }
+
   claim if @phase is :ended { old @phase is :ended or event.action is :hung_up(_) }
   claim if @outcome is :waiting { old @outcome is :waiting and event.action is not :hung_up(_) }
 
@@ -280,6 +291,7 @@ fn Call.apply(edit self, event: CallEvent) {
       @waits.push(Wait { queue, is_transfer: true, entered: at })
       @was_transferred = true
     }
+    :transferred(none) if @was_just_transferred(at) => {}
     :transferred(none) | :sent_outside => {
       @move(:in_transit, Exit { at, kind: :transferred })
       @was_transferred = true
@@ -302,6 +314,14 @@ fn Call.apply(edit self, event: CallEvent) {
       }
     }
   }
+}
+
+// A phone system may stamp a transfer this long after the queue entry that it led to.
+const max_transfer_lag = 2s
+
+fn Call.was_just_transferred(self, at: Moment) -> Bool {
+  latest = @waits[@waits.size - 1]
+  @phase is :in_queue and latest.is_transfer and at - latest.entered <= max_transfer_lag
 }
 
 // Begins the next phase. If the call is in a queue, it leaves by `exit`.
