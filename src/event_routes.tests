@@ -1,9 +1,12 @@
 import server/scenarios { kill, start }
+import ./sample_clients { define, definition, new_york }
+import ./sample_events { call_events, status_events }
 import ./scene { admin, batch, phone, supervisor, with_server }
 import ./call_log
 
 with scenarios
 
+const night = "2026-12-01T22:00:00+08:00"
 const entry = `{"id":"1","at":"2027-02-01T22:00:00+08:00","type":"queued","call":"c","queue":"q"}`
 const hang_up = `{"id":"2","at":"2027-02-01T14:00:09Z","type":"hung_up","call":"c"}`
 
@@ -58,6 +61,40 @@ test "a batch with a bad event saves nothing, and says which it was" {
     expect refusal.status() == status and refusal.text_at("error") == code
     expect refusal.contains("events[1]")
     expect pbx.post("/events", batch([entry])).int_at("added") == 1
+  })
+}
+
+test "a call that's stamped by an unset clock is refused, and can be sent with the right time" {
+  with_server(() => {
+    define("acme", definition(["sales"], new_york))
+    pbx = phone()
+    [queued, answered] = call_events("c1", night, [(300, "queued sales"), (312, "answered ann")])
+      else panic("there are two")
+    unset = queued.replace("2026-12-01T14:05:00.000Z", "1970-01-01T00:00:05Z")
+    refusal = pbx.post("/events", batch([answered, unset]))
+    expect refusal.status() == 400 and refusal.text_at("error") == "bad_time"
+    expect refusal.text_at("field") == "events[1]"
+    expect supervisor().get("/calls/c1").status() == 404
+
+    expect pbx.post("/events", batch([answered, queued])).int_at("added") == 2
+    expect supervisor().get("/clients/acme/calls/c1").text_at("verdict") == "prompt"
+  })
+}
+
+test "events of every kind are taken from the start of 2020" {
+  start = "2020-01-01T00:00:00.000Z"
+  kinds = [
+    "queued q", "transferred", "answered ann", "called_back ann", "held", "resumed", "hung_up",
+  ]
+  events = call_events("c", start, kinds.map(kind => (0, kind)))
+    + status_events("ann", start, [(0, "away q")])
+  with_server(() => {
+    pbx = phone()
+    for event in events {
+      refusal = pbx.post("/events", batch([event.replace(start, "2019-12-31T23:59:59.999999Z")]))
+      expect refusal.status() == 400 and refusal.text_at("error") == "bad_time"
+      expect pbx.post("/events", batch([event])).int_at("added") == 1
+    }
   })
 }
 
