@@ -33,6 +33,10 @@ pub fn CallLog.continues(self, earlier: CallLog) -> Bool {
   @events.first_items(earlier.events.size) == earlier.events
 }
 
+pub fn CallLog.adds_nothing_before(self, start: Moment, earlier: CallLog) -> Bool {
+  every i in earlier.events.size..@events.size { @events[i].at >= start }
+}
+
 // Why a supervisor might want to look at a call. An irregular one has events that don't fit it, or
 // seems to lack some.
 pub type Concern = waiting | irregular

@@ -5,6 +5,9 @@ import ./agent { Status, StatusChange, StatusKey }
 import ./call { Action, CallEvent }
 import ./names { Name, Names }
 
+// An event that's stamped before the start of 2020 comes from a clock that was never set.
+pub const earliest_time = Moment.from_seconds(1_577_836_800)
+
 // `sequence` orders events that have the same time.
 pub data Event is Json { id: Name, at: Moment, sequence: Int = 0, details: Flat<Details> }
 

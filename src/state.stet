@@ -6,6 +6,7 @@ import ./access { Key }
 import ./agent { StatusChange, StatusIndexes, StatusKey }
 import ./call_log { CallIndexes, CallLog }
 import ./client { Client }
+import ./event { earliest_time }
 import ./shift { Shift }
 
 pub type State {
@@ -86,6 +87,17 @@ pub State is saved_state.Stored {
     kept_events =
       tx.keeps_rule("an event is never changed or removed", calls_only_grow and statuses_stay)
     proved require kept_events
+
+    // Older events that are saved already stay.
+    clocks_were_set = calls.all_changes(before.calls, (_, earlier, later) => {
+      later is not some(log) or log.adds_nothing_before(earliest_time, earlier else CallLog {})
+    })
+      and statuses.all_changes(
+        before.statuses,
+        (key, earlier, _) => earlier is not none or key.1 >= earliest_time,
+      )
+    kept_times = tx.keeps_rule("no event from before 2020 is added", clocks_were_set)
+    proved require kept_times
 
     agents_are_listed = statuses.all_changes(before.statuses, (key, _, added) => {
       added is not some(change) or change.queues.all(queue => queue_agents.has((queue, key.0)))

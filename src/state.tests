@@ -3,10 +3,11 @@ import json
 import server/saved_state
 import ./access { Key, admin_role, phone_role, supervisor_role }
 import ./call_log { CallLog }
-import ./sample_calls { events_of }
+import ./sample_calls { events_of, second }
 import ./sample_clients { definition }
 
 const signed_out: StatusKey = ("ann", Moment.epoch(), 0, "1")
+const start_of_2020 = 1_577_836_800
 
 fn client_with(queues: [Str]) -> Client { json.decode<Client>(definition(queues)) }
 
@@ -40,7 +41,7 @@ test "a queue that's given up is marked until it has a client again" {
 }
 
 test "only the phone system adds events" {
-  longer = CallLog { events: events_of([(0, :queued("q")), (5, :answered("ann"))]) }
+  longer = CallLog { events: events_of([(0, :queued("q")), (start_of_2020, :answered("ann"))]) }
   expect rule_broken_by(phone_role, state => state.calls.put("c", longer)) is none
   expect rule_broken_by(admin_role, state => state.calls.put("c", longer))
     == "only the phone system adds events"
@@ -55,10 +56,20 @@ test "an event is never changed or removed" {
   expect rule_broken_by(phone_role, state => state.statuses.remove(signed_out)) == rule
 }
 
+test "no event from before 2020 is added" {
+  rule = "no event from before 2020 is added"
+  longer = CallLog { events: events_of([(0, :queued("q")), (start_of_2020 - 1, :answered("ann"))]) }
+  expect rule_broken_by(phone_role, state => state.calls.put(each("c", "new"), longer)) == rule
+
+  key: StatusKey = ("bo", second(start_of_2020 - 1), 0, "1")
+  change = StatusChange { status: :offline, queues: Set() }
+  expect rule_broken_by(phone_role, state => state.statuses.insert(key, change)) == rule
+}
+
 test "a queue lists everyone who has served it" {
   change = StatusChange { status: :available, queues: Set.of(["q"]) }
   expect rule_broken_by(
     phone_role,
-    state => state.statuses.insert(("bo", Moment.epoch(), 0, "1"), change),
+    state => state.statuses.insert(("bo", second(start_of_2020), 0, "1"), change),
   ) == "a queue lists everyone who has served it"
 }
