@@ -37,8 +37,8 @@
 **Events**
 - An event's id need only be unique within its call or its agent. A repeat is a duplicate if it says
   the same, and 409 `id_reused` if it doesn't. An event can't be corrected or removed.
-- A time before 1970, or over an hour ahead of the server's clock, is 400 `bad_time`. Times are kept
-  to the microsecond.
+- An event from before 2020 that's saved already stays, but sending it again is 400 `bad_time` too.
+- Times are kept to the microsecond.
 - Events with the same time go by `sequence`, which is optional. After that, their order is a guess. A
   call's go in their likeliest order (transfer with no queue, queue, transfer to a queue, answer or
   callback, hold, resume, transfer outside, hang-up). Any that are still tied, and an agent's, go by

@@ -69,7 +69,8 @@ An admin may do all that a supervisor may. Days, shifts and shortfalls take `?in
 
 ## Events
 Each has an `id`, a time `at`, a `type`, and optionally a `sequence` number to order those with the
-same time. They may be sent in any order.
+same time. They may be sent in any order. A time before 2020-01-01T00:00:00Z, or over an hour ahead of
+the server's clock, is 400 `bad_time`.
 
 | `type` | Other fields |
 |-|-|
@@ -179,6 +180,8 @@ Each has its `agent`, `status`, `since` and `until`, which is null while it last
   ever, so every later interval with nobody free on that queue is a shortfall. A lost `offline` adds to
   staffing, and can hide shortfalls. The remedy is to post the missing event. `GET /calls?only=waiting`
   points to the first kind, and `long_statuses` to the second once it has lasted 12 hours.
+- **That a time is wrong.** A wrong time after the start of 2020 is taken as true, and can't be
+  corrected. A `queued` that's stamped too early is a caller who waited through all the days between.
 - **Whose a shared queue's call is.** A call whose first queue has no client is nobody's incoming
   call, even once it reaches a client's queue. So don't post a shared menu as a queue.
 - **A direct call from one whose first entry was lost.** A direct call that's transferred to a queue
@@ -231,6 +234,7 @@ These gaps apply to all the rules below:
 | A call sent outside counts once, by the client's rule | A queued call that's sent outside before any answer or hang-up has the outcome `sent_outside`, whatever follows. Only a call that was sent outside has that outcome, and its verdict is the one that the rule names. † It's counted once, like any other call | That an earlier answer or hang-up stands, that it isn't among the `short_hang_ups`, and when it's listed as waiting |
 | Talk and hold are the client's own | † They count only time when the queue that the call last entered was its client's own. "Where clients meet" says where that falls short | That none of that time is left out, and which of it is talk and which is hold |
 | No event is lost or doubled | Every event of an accepted batch is stored. A call never gains an event that wasn't posted, or two with the same id. No route changes or removes an event. A call's events are put in the same order however they were sent | That a stored event says what was posted, that an agent's event isn't doubled, simultaneous posts, and that the order of sending changes no figure |
+| An unset clock is refused | No route adds an event from before 2020 | That the answer is `bad_time`, and that later events are accepted |
 | Clients are kept apart | The check on a client's routes lets in that client, a supervisor or an admin, and nobody else. † A day's main figures count only the client's own calls and waits | That a key signs in as its holder, and that every route makes its check. That no reply or refusal depends on another client's data, except as "Where clients meet" says. Nothing checks what a reply's speed gives away |
 | A queue's past moves only on request | A queue that a client gives up is marked as that client's until it has one again. Defining another client with that queue never succeeds without `take_history` | That the flag is read from the request, which refusal is given, and that other PUTs are accepted |
 | A wait after a transfer is seen | Such a wait ends only at the time of an answer, a hang-up, a transfer outside, an entry to another queue, or a transfer with no queue that's over 2 seconds into it | That an earlier transfer changes nothing else, and that a later one does end the wait |

@@ -2,7 +2,7 @@
 import error
 import ./agent { StatusChange, StatusKey }
 import ./call_log { Addition, CallLog }
-import ./event { Event, Fact }
+import ./event { Event, Fact, earliest_time }
 import ./state { Seen, State }
 
 // An event that's stamped later than this after it arrives comes from a clock that's wrong.
@@ -33,13 +33,15 @@ spec fn is_extended(earlier: CallLog?, later: CallLog?, id: Text, batch: [Event]
   }
 }
 
-// Whether no status has been changed or removed, and each new one's queues list its agent.
+// Whether no status has been changed or removed, and each new one has a time that's allowed and
+// queues that list its agent.
 spec fn keeps_statuses(earlier: State, later: State) -> Bool {
   statuses_stay = every key: StatusKey {
     if earlier.statuses.row(key) is some(change) {
       identical(later.statuses.row(key), some(change))
     } else if later.statuses.row(key) is some(change) {
-      every queue in change.queues { later.queue_agents.row((queue, key.0)) is not none }
+      key.1 >= earliest_time
+        and every queue in change.queues { later.queue_agents.row((queue, key.0)) is not none }
     } else {
       true
     }
@@ -57,7 +59,7 @@ spec fn keeps_lists(earlier: State, later: State) -> Bool {
 // Returns how many of the events were new.
 pub fn record(edit state: State, events: [Event], now: Moment) -> Int {
   claim if succeeds {
-    every event in events { is_stored(event.fact(), state) }
+    every event in events { event.at >= earliest_time and is_stored(event.fact(), state) }
   }
 
   claim if succeeds {
@@ -71,12 +73,13 @@ pub fn record(edit state: State, events: [Event], now: Moment) -> Int {
   var logs = Map<Text, CallLog>(), added = 0
   for position, event in events {
     invariant every i in 0..position { is_gathered(events[i].fact(), logs, state) }
+    invariant every i in 0..position { events[i].at >= earliest_time }
     invariant every id, log in logs { is_extended(state.calls.row(id), log, id, events) }
 
-    if not Moment.epoch() <= event.at <= now + max_clock_error {
+    if not earliest_time <= event.at <= now + max_clock_error {
       fail at_event(
         position,
-        error.bad_request("is before 1970 or in the future", code: "bad_time"),
+        error.bad_request("is before 2020 or in the future", code: "bad_time"),
       )
     }
 
@@ -102,7 +105,7 @@ pub fn record(edit state: State, events: [Event], now: Moment) -> Int {
 
 fn add_status(edit state: State, key: StatusKey, change: StatusChange) -> Addition {
   claim if result is :added | :duplicate { state.statuses.row(key) == change }
-  claim keeps_statuses(old state, state)
+  claim if key.1 >= earliest_time { keeps_statuses(old state, state) }
 
   (agent, _, _, id) = key
   if state.statuses.find(it => it.event, (agent, id)) is some(known) {
