@@ -1,5 +1,5 @@
 import server/scenarios { kill, start }
-import ./sample_clients { define, definition, new_york }
+import ./sample_clients { define, define_night_shift, definition, new_york }
 import ./sample_events { call_events, status_events }
 import ./scene { admin, batch, phone, supervisor, with_server }
 import ./call_log
@@ -105,6 +105,39 @@ test "a full call takes duplicates and nothing new" {
     expect pbx.post("/events", batch(events)).int_at("added") == call_log.max_events
     expect pbx.post("/events", batch([events[0]])).int_at("duplicates") == 1
     expect pbx.post("/events", batch([hang_up])).text_at("error") == "call_full"
+  })
+}
+
+test "a call that has looped 1,000 times takes its hang-up, whichever is sent first" {
+  looping = List.filled_by(
+    1_000,
+    i => (300 + 5 * i, if i % 2 == 0 { "queued sales"[..] } else { "queued help" }),
+  )
+  events = call_events(
+    "long",
+    night,
+    looping + [(5_400, "hung_up"), (5_401, "hung_up"), (5_300, "queued sales")],
+  )
+  ending = batch(
+    [events[1_000]] + call_events("c1", night, [(300, "queued sales"), (312, "answered ann")])
+  )
+  bodies = [batch(events[..1_000]), ending]
+  with_server(() => {
+    define("acme", definition(["sales", "help"], new_york))
+    define_night_shift()
+    (pbx, boss) = (phone(), supervisor())
+    for i in each([0, 1], [1, 0]) { expect pbx.post("/events", bodies[i]).status() == 200 }
+
+    expect boss.get("/clients/acme/days/2026-12-01").json_at("total.answering.verdicts")
+      == `{"prompt":1,"late":0,"abandoned":1,"excluded":0,"pending":0}`
+    expect boss.get("/calls?only=waiting").int_at("calls.size") == 0
+    expect boss.get("/shifts/night/days/2026-12-15/shortfalls").int_at("intervals.size") == 0
+
+    expect pbx.post("/events", ending).body == `{"added":0,"duplicates":3}`
+    for extra in events[1_001..] {
+      refusal = pbx.post("/events", batch([extra]))
+      expect refusal.status() == 409 and refusal.text_at("error") == "call_full"
+    }
   })
 }
 
