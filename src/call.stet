@@ -153,6 +153,12 @@ spec fn CallEvent.is_before(self, other: CallEvent) -> Bool {
   @at < other.at or (@at == other.at and @sequence < other.sequence)
 }
 
+spec fn ends_with_hang_up(events: [CallEvent]) -> Bool {
+  events.any(
+    last => last.action is :hung_up(_) and events.all(it => it == last or it.is_before(last))
+  )
+}
+
 // Whether `sent` takes the caller to an outside line once they've been queued, and before any
 // answer or hang-up. In a tie, a queue entry or an answer comes before it, and a hang-up after it.
 spec fn overflows(sent: CallEvent, events: [CallEvent]) -> Bool {
@@ -181,6 +187,11 @@ pub fn rebuild(events: [CallEvent]) -> Call? {
 
   // A wait after a transfer goes on until the caller has surely left it.
   claim if result is some(call) { call.cuts_no_wait_short(events) }
+
+  // Once its latest event is a hang-up, a call isn't waiting.
+  claim if result is some(call) and ends_with_hang_up(events) {
+    call.waits.all(wait => wait.exit is not none) and call.outcome is not :waiting
+  }
 
   // Nothing that happens to a call after it's sent outside unanswered changes its outcome.
   claim every event in events {
@@ -214,6 +225,7 @@ pub fn rebuild(events: [CallEvent]) -> Call? {
         }
       }
 
+      invariant if ordered[latest].action is :hung_up(_) { call.phase is :ended }
       invariant if call.phase is :ended { call.outcome is not :waiting }
       invariant if call.outcome is :sent_outside { events.any(it => it.action is :sent_outside) }
       invariant if call.outcome is not :waiting | :sent_outside {
@@ -280,6 +292,7 @@ fn Call.apply(edit self, event: CallEvent) {
   }
 
   claim if @phase is :ended { old @phase is :ended or event.action is :hung_up(_) }
+  claim if event.action is :hung_up(_) { @phase is :ended }
   claim if @outcome is :waiting { old @outcome is :waiting and event.action is not :hung_up(_) }
 
   at = event.at

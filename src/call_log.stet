@@ -12,6 +12,13 @@ pub type Addition = added | duplicate | id_reused | full
 pub fn CallLog.add(edit self, event: CallEvent) -> Addition {
   claim if result is :added { @events == old @events + [event] } else { @events == old @events }
   claim if result is :duplicate { @events.has(event) }
+
+  // However many events a call has, it takes its first hang-up.
+  claim if event.action is :hung_up(_)
+      and (old @events).all(known => known.id != event.id and known.action is not :hung_up(_)) {
+    result is :added
+  }
+
   claim (result is :added)
     == ((old @events).all(known => known.id != event.id) and old @events.size < max_events)
 
