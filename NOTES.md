@@ -32,6 +32,7 @@
 17. A queue never passes from one client to another unless an admin asks to move its history.
 18. A caller's wait after a transfer is seen, even if the transfer is stamped up to 2 seconds after the
     queue entry.
+19. A waiting call that has no hang-up can always be ended by posting one.
 
 ## Other rules
 **Events**
@@ -43,8 +44,10 @@
   call's go in their likeliest order (transfer with no queue, queue, transfer to a queue, answer or
   callback, hold, resume, transfer outside, hang-up). Any that are still tied, and an agent's, go by
   their ids as text.
-- A name or an id has 1 to 100 bytes. A call has at most 1,000 events, a client or a status 200 queues,
-  and a clock 500 changes. A rule's time is at most a week.
+- A name or an id has 1 to 100 bytes. A client or a status has at most 200 queues, and a clock 500
+  changes. A rule's time is at most a week.
+- A call takes 1,000 events besides one hang-up, in any order, and any more are 409 `call_full`. A second
+  hang-up, such as a callback's, is one of the 1,000.
 - A call whose id has a control character, or a `.` or `..` between slashes, is counted and listed,
   but `GET /calls/:id` and `GET /clients/:id/calls/:call` answer 400.
 

@@ -3,11 +3,15 @@ import time
 import server/store
 import ./call { Call, CallEvent }
 
-pub const max_events = 1_000
+pub const max_events = 1_000  // besides one hang-up
 
 pub data CallLog { events: List<CallEvent> = [] }
 
 pub type Addition = added | duplicate | id_reused | full
+
+spec fn is_within_limit(events: [CallEvent]) -> Bool {
+  events.size - min(events.count(it => it.action is :hung_up(_)), 1) <= 1_000
+}
 
 pub fn CallLog.add(edit self, event: CallEvent) -> Addition {
   claim if result is :added { @events == old @events + [event] } else { @events == old @events }
@@ -19,16 +23,25 @@ pub fn CallLog.add(edit self, event: CallEvent) -> Addition {
     result is :added
   }
 
-  claim (result is :added)
-    == ((old @events).all(known => known.id != event.id) and old @events.size < max_events)
+  // Any other new event is taken if the call is then within the limit, which no order changes.
+  claim if (old @events).any(known => known.id == event.id) {
+    result is not :added
+  } else if is_within_limit(old @events) {
+    (result is :added) == is_within_limit(old @events + [event])
+  }
 
   if @events.first_where(it => it.id == event.id) is some(known) {
     return if known == event { :duplicate } else { :id_reused }
   }
 
-  if @events.size >= max_events { return :full }
+  if not @has_room_for(event) { return :full }
   @events.push(event)
   :added
+}
+
+fn CallLog.has_room_for(self, event: CallEvent) -> Bool {
+  if @events.any(it => it.action is :hung_up(_)) { return @events.size <= max_events }
+  @events.size < max_events or event.action is :hung_up(_)
 }
 
 // The call as it stood at `now`, or none if it hadn't entered a queue by then.

@@ -98,13 +98,14 @@ test "events of every kind are taken from the start of 2020" {
   })
 }
 
-test "a full call takes duplicates and nothing new" {
+test "a full call takes duplicates, and nothing new but a hang-up" {
   with_server(() => {
     pbx = phone()
     events = List.filled_by(call_log.max_events, i => entry.replace(`"1"`, "\"e{i}\""))
     expect pbx.post("/events", batch(events)).int_at("added") == call_log.max_events
     expect pbx.post("/events", batch([events[0]])).int_at("duplicates") == 1
-    expect pbx.post("/events", batch([hang_up])).text_at("error") == "call_full"
+    expect pbx.post("/events", batch([entry])).text_at("error") == "call_full"
+    expect pbx.post("/events", batch([hang_up])).int_at("added") == 1
   })
 }
 

@@ -81,6 +81,9 @@ def check_largest_call(phone):
     assert [wait["queue"] for wait in shown["rebuilt"]["waits"]] == names[:200]
     assert shown["verdict"] == "late"
 
+    timed("its hang-up", lambda: post(phone, [event("end", 1000, "hung_up", call=names[0])]))
+    assert send("GET", f"/clients/acme/calls/{names[0]}", ADMIN)["verdict"] == "abandoned"
+
 
 server = start()
 try:
