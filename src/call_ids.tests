@@ -1,0 +1,62 @@
+// Calls whose ids are awkward to put in a path.
+import server/scenarios { Reply }
+import ./sample_clients { define, definition, new_york }
+import ./sample_events { call_events }
+import ./scene { admin, batch, phone, with_server }
+
+with scenarios
+
+const night = "2026-12-01T22:00:00+08:00"
+
+// Acme has a prompt call with each of the ids.
+fn with_calls(ids: [Text], scene: fn()) {
+  with_server(() => {
+    define("acme", definition(["sales"], new_york))
+    pbx = phone()
+    events =
+      ids.flat_map(id => call_events(id, night, [(300, "queued sales"), (312, "answered ann")]))
+    for part in events.chunks(1_000) { expect pbx.post("/events", batch(part)).status() == 200 }
+
+    day = admin().get("/clients/acme/days/2026-12-01")
+    expect day.int_at("total.answering.verdicts.prompt") == ids.size
+    scene()
+  })
+}
+
+fn from_both_routes(id: Str) -> List<Reply> {
+  ["/calls", "/clients/acme/calls"].map(route => admin().get("{route}/{id.percent_encode()}"))
+}
+
+const odd_ids: List<Text> = [
+  "\u{FFFD}",
+  `pbx\.\7`,
+  `pbx\..\7`,
+  `7\.`,
+  ".;7",
+  "..;7",
+  `pbx\7`,
+  "a\u{FFFD}",
+]
+
+test "a call with a garbled id, or one with dots, is found" {
+  with_calls(odd_ids, () => {
+    id = odd_ids[each(0..odd_ids.size)]
+    for reply in from_both_routes(id) { expect reply.status() == 200 and reply.text_at("id") == id }
+  })
+}
+
+test "no other part of a path may have a dot by itself, or a backslash that isn't escaped" {
+  with_calls(odd_ids, () => {
+    for name in [".", "..", "%2e%2E", "..%3B7", "..;7", "7%5C.", `a\b`] {
+      for reply in [
+        admin().put("/clients/{name}", definition([])),
+        admin().get("/clients/{name}/calls/7"),
+        admin().get("/shifts/{name}/days/2026-12-01"),
+        admin().get("/calls/{name}/7"),
+        admin().delete("/keys/{name}"),
+      ] {
+        expect reply.status() == 400 and reply.text_at("error") == "odd_path"
+      }
+    }
+  })
+}
