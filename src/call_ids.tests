@@ -45,6 +45,36 @@ test "a call with a garbled id, or one with dots, is found" {
   })
 }
 
+// Every way to join up to three of the pieces that a path may take for something else, and every
+// character up to U+00FF by itself.
+fn awkward_ids() -> List<Text> {
+  pieces: List<Text> = ["", "a", ".", "..", "/", `\`, ";", "?", "%2F", "\u{FFFD}"]
+  joined = pieces.flat_map(a => pieces.flat_map(b => pieces.map(c => "{a}{b}{c}")))
+  Set.of(joined.filter(id => not id.is_empty()) + List.filled_by(256, i => "{Char(u8(i))}")).keys()
+}
+
+// The ids that README.md says a path can't carry.
+fn is_refused(id: Str) -> Bool {
+  id.bytes.any(byte => byte < 0x20 or byte == 0x7f)
+    or (id.has('/') and id.split_in(ascii_set(`/\;`)).any(part => part is "." | ".."))
+}
+
+test "every call that's counted is found, unless README.md says that its id is refused" {
+  set_time_limit(120s)
+  ids = awkward_ids()
+  with_calls(ids, () => {
+    for id in ids {
+      for reply in from_both_routes(id) {
+        if is_refused(id) {
+          expect reply.status() == 400 and reply.text_at("error") == "odd_path"
+        } else {
+          expect reply.status() == 200 and reply.text_at("id") == id
+        }
+      }
+    }
+  })
+}
+
 test "no other part of a path may have a dot by itself, or a backslash that isn't escaped" {
   with_calls(odd_ids, () => {
     for name in [".", "..", "%2e%2E", "..%3B7", "..;7", "7%5C.", `a\b`] {
