@@ -48,8 +48,6 @@
   changes. A rule's time is at most a week.
 - A call takes 1,000 events besides one hang-up, in any order, and any more are 409 `call_full`. A second
   hang-up, such as a callback's, is one of the 1,000.
-- A call whose id has a control character, or a `.` or `..` between slashes, is counted and listed,
-  but `GET /calls/:id` and `GET /clients/:id/calls/:call` answer 400.
 
 **Calls**
 - A call that never entered a queue is in no report. An event that doesn't fit its call, such as a

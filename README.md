@@ -136,12 +136,23 @@ service began to record that.
 
 ## A client's call
 A client can look up just the calls that its days count as incoming, and any other id is 404
-`not_found`. A slash in the id is written `%2F`. As in a report, a call is shown and judged so far.
+`not_found`. As in a report, a call is shown and judged so far.
 - **`verdict`** is the one that the call's day counts for it.
 - **`rebuilt`** has the fields that it has in `GET /calls/:id`. But its `waits`, `talk_seconds`,
   `hold_seconds` and `events_set_aside` leave out whatever happened while the queue that the call last
   entered wasn't the client's own. So the waits of a call that was passed on may not add up to the wait
   that it's judged by. A supervisor gets the same reply here, and the whole call from `GET /calls/:id`.
+
+## A call's id in a path
+Both `GET /calls/:id` and `GET /clients/:id/calls/:call` take the id percent-encoded, so a slash is `%2F`.
+A path can't carry these ids, and both routes answer 400 `odd_path`:
+- One with a control character from U+0000 to U+001F, or U+007F.
+- One that has a slash, and also has `.` or `..` as a whole part when it's split at each `/`, `\` and `;`,
+  such as `a/../b` or `a/.;b`.
+
+Such calls are still accepted, counted and listed. Every other id is found. But many HTTP clients rewrite
+a path that ends in `/.` or `/..`, so for those two ids use `curl --path-as-is`. A proxy in front may also
+read an id such as `..;7` as a step up, so don't rely on one to allow or refuse requests by their paths.
 
 ## Shortfalls
 A queue has outrun its staffing whenever either of these is true:
@@ -230,7 +241,7 @@ These gaps apply to all the rules below:
 | A change of rules leaves earlier days alone | Adding a change alters neither the hours nor the rules of a day before its date, nor how any of that day's calls is judged | That the day's whole report is the same |
 | A target is met only by the exact counts | A day shows a target as met exactly when its counts meet it. It shows null exactly when there's no target, or no call that counts. † So do a period's days and parts | |
 | A period counts each call once | † The main figures of its total, days and parts count each of the client's calls and waits once, with the verdicts that their days give them | Which days are listed, that the parts are split at each change of rules, and `is_over` |
-| A call shows the verdict that its day counts | A client can look up every call that arrived in one of its queues, and no other. It's never shown a wait in a queue that isn't its own. † The verdict, talk and hold that it sees are those that its day counts at that moment | That all its own waits are shown, and the rest of `rebuilt`. That events set aside in others' queues are hidden, and that each refusal is the same 404 |
+| A call shows the verdict that its day counts | Once its id has been read from the path, a client can look up every call that arrived in one of its queues, and no other. It's never shown a wait in a queue that isn't its own. † The verdict, talk and hold that it sees are those that its day counts at that moment | That all its own waits are shown, and the rest of `rebuilt`. That events set aside in others' queues are hidden, and that each refusal is the same 404. Which ids a path can carry |
 | A call sent outside counts once, by the client's rule | A queued call that's sent outside before any answer or hang-up has the outcome `sent_outside`, whatever follows. Only a call that was sent outside has that outcome, and its verdict is the one that the rule names. † It's counted once, like any other call | That an earlier answer or hang-up stands, that it isn't among the `short_hang_ups`, and when it's listed as waiting |
 | Talk and hold are the client's own | † They count only time when the queue that the call last entered was its client's own. "Where clients meet" says where that falls short | That none of that time is left out, and which of it is talk and which is hold |
 | No event is lost or doubled | Every event of an accepted batch is stored. A call never gains an event that wasn't posted, or two with the same id. No route changes or removes an event. A call's events are put in the same order however they were sent | That a stored event says what was posted, that an agent's event isn't doubled, simultaneous posts, and that the order of sending changes no figure |

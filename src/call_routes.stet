@@ -4,6 +4,7 @@ import json { Json }
 import server/http { Request }
 import server/verbs { Verbs }
 import ./access { ClientReader, Supervisor }
+import ./call_id { CallId }
 import ./call_log { Concern }
 import ./call_view { CallView, ClientCall }
 import ./state { database }
@@ -14,11 +15,11 @@ pub fn add_routes(edit router: http.Router<Text>) {
   router.read("GET /clients/:client/calls/:id*", show_to_client)
 }
 
-fn show(_: Supervisor, request: Request, id: http.WithSlashes) -> CallView {
+fn show(_: Supervisor, request: Request, id: CallId) -> CallView {
   database.read(request, state => CallView.of(id.text, error.found(state.calls.get(id.text))))
 }
 
-fn show_to_client(reader: ClientReader, request: Request, id: http.WithSlashes) -> ClientCall {
+fn show_to_client(reader: ClientReader, request: Request, id: CallId) -> ClientCall {
   now = Clock.now()
   database.read(request, state => call_view.for_client(state, reader.client, id.text, now))
 }

@@ -10,6 +10,7 @@ import server/http
 import server/saved_state
 import server/saved_state_disk
 import ./access
+import ./call_id { DotsOnlyInCallIds }
 import ./call_routes
 import ./event_routes
 import ./key_routes
@@ -31,7 +32,7 @@ fn main() {
   host = settings.host("HOST") else "127.0.0.1"
   port = settings.port("PORT") else 8080
   admins = config.tokens_from_env("ADMIN_TOKENS")
-  http_config = http.Config { max_body: 65_536 }
+  http_config = http.Config { max_body: 65_536, dot_segments: http.allow_dot_segments() }
 
   // Check the settings first, since opening the data may upgrade it, and that can't be undone.
   http_config.validate(host)
@@ -45,6 +46,7 @@ fn main() {
         http.coded_errors,
         add_routes,
         store: database.upkeep(),
+        order: DotsOnlyInCallIds {},
       )
     })
   }
