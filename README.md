@@ -266,6 +266,8 @@ day to day. Their clocks are fixed: one is New York's, on the day that it goes b
 up every call, whose verdict, waits, talk and hold are compared too. Shortfalls are compared with a head
 count at every second.
 
+test/old_data.py starts the built server on data that an earlier version saved.
+
 test/busy_night.py runs the built server. On four cores, it took 200,000 calls with their agents'
 statuses in 25 s, and reported that shift in 1 s, using 125 MB. 600,000 calls took 4 to 6 s to
 report. With the whole night in one queue, it listed the shortfalls of 400,000 calls, and 500,000 got
