@@ -104,8 +104,10 @@ pub fn record(edit state: State, events: [Event], now: Moment) -> Int {
 }
 
 fn add_status(edit state: State, key: StatusKey, change: StatusChange) -> Addition {
+  proved require key.1 >= earliest_time
+
   claim if result is :added | :duplicate { state.statuses.row(key) == change }
-  claim if key.1 >= earliest_time { keeps_statuses(old state, state) }
+  claim keeps_statuses(old state, state)
 
   (agent, _, _, id) = key
   if state.statuses.find(it => it.event, (agent, id)) is some(known) {
