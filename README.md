@@ -218,9 +218,9 @@ rule stops where one of those is shared:
 
 ## What's proved, and what's only tested
 These gaps apply to all the rules below:
-- **Rebuilding a call is mostly only tested.** That covers its outcome and when and how each wait ends
-  (apart from what the table says), that no wait is made up, and leaving out events that are still in the future.
-  The proofs about verdicts and figures take the rebuilt calls as true.
+- **Rebuilding a call is mostly only tested.** Apart from what the table says, that covers its outcome,
+  when and how each wait ends, that no wait is made up, and leaving out events that are still in the
+  future. The proofs about verdicts and figures take the rebuilt calls as true.
 - **Finding the stored calls is only tested,** against a look at every one. The proofs marked † suppose
   that a search misses no call that waited in that queue at that time.
 - **Only some figures are proved.** They are `incoming`, `verdicts`, both percentages, talk, hold and
@@ -246,10 +246,10 @@ These gaps apply to all the rules below:
 | Talk and hold are the client's own | † They count only time when the queue that the call last entered was its client's own. "Where clients meet" says where that falls short | That none of that time is left out, and which of it is talk and which is hold |
 | No event is lost or doubled | Every event of an accepted batch is stored. A call never gains an event that wasn't posted, or two with the same id. No route changes or removes an event. A call's events are put in the same order however they were sent | That a stored event says what was posted, that an agent's event isn't doubled, simultaneous posts, and that the order of sending changes no figure |
 | An unset clock is refused | No route adds an event from before 2020 | That the answer is `bad_time`, and that later events are accepted |
-| A waiting call can be ended | A call with no hang-up takes one with a new id, however many events it has. Once its latest event is a hang-up, it's in no queue and its outcome isn't `waiting`. It takes 1,000 events besides one hang-up, in any order, and no more | That the batch is then accepted, and that the call leaves the list of those waiting |
+| A waiting call can be ended | A call with no hang-up takes one with a new id, however many events it has. If a hang-up comes after all its other events, it's in no queue and its outcome isn't `waiting`. It takes 1,000 events besides one hang-up, in any order, and no more | That the batch is then accepted, and that the call leaves the list of those waiting |
 | Clients are kept apart | The check on a client's routes lets in that client, a supervisor or an admin, and nobody else. † A day's main figures count only the client's own calls and waits | That a key signs in as its holder, and that every route makes its check. That no reply or refusal depends on another client's data, except as "Where clients meet" says. Nothing checks what a reply's speed gives away |
 | A queue's past moves only on request | A queue that a client gives up is marked as that client's until it has one again. Defining another client with that queue never succeeds without `take_history` | That the flag is read from the request, which refusal is given, and that other PUTs are accepted |
-| A wait after a transfer is seen | Such a wait ends only at the time of an answer, a hang-up, a transfer outside, an entry to another queue, or a transfer with no queue that's over 2 seconds into it | That an earlier transfer changes nothing else, and that a later one does end the wait |
+| A wait after a transfer is seen | A stay other than the call's first ends only at the time of an answer, a hang-up, a transfer outside, an entry to another queue, or a transfer with no queue that's over 2 seconds into it | That a transfer within those 2 seconds changes nothing else, that a later one does end the wait, and that this goes for calls that were already saved |
 | Long waits are seen, and calm queues aren't listed | Given a queue's waits, limits and agents, it's listed in an interval exactly when it was outrun then, with the true `outrun_seconds` and `worst`. So it's listed if a caller waits past the limit with nobody free. It isn't if every wait is within the limit and callers never outnumber the staff. † Each of its waits is found once | Finding the free and staffing agents, and each wait's limit. That the report covers every client's queues, and leaves out only the intervals with none listed |
 
 Staffing and `long_statuses` are only tested, though it's proved that a queue's list of agents has
