@@ -109,8 +109,8 @@ A client may have up to 100 `rule_changes`, in rising order of date. Each is `{"
 first arrived.
 
 So enter a new contract as a change, which leaves earlier days alone. A PUT replaces the whole
-definition, so send the earlier rules and changes again with it. Queues, the day's start and staffed
-statuses aren't dated, and changing them restates past days.
+definition, so send the earlier rules and changes again with it. The clock, the queues, the day's
+start and the staffed statuses aren't dated. No day is ever closed, so changing them restates past days.
 
 Any rules may have `targets`. Each is optional, and is from 0 to 100 with at most two decimals. In
 `targets_met`, `prompt` says whether that share is at least its target, and `abandoned` whether that
@@ -209,7 +209,7 @@ rule stops where one of those is shared:
   returned. It isn't told who had it.
 - **A call that's passed straight to another client's agent,** with no queue, can't be told from one
   that stayed. Its talk and hold go on counting, so such a transfer must be posted with that client's
-  queue.
+  queue. Rule 10 in NOTES.md stops there too.
 - **The client that receives the call** sees only its stay in that client's own queue: that it came
   by transfer, when, and how it left. It can't look the call up.
 - **A shared agent** has one status for all their queues. So a client whose `staffed_statuses` leave
