@@ -1,7 +1,6 @@
 // A client's look at one of its calls.
 import server/scenarios { Reply, anonymous, wait }
-import ./sample_clients { define, define_acme_and_bolt, definition }
-import ./sample_contracts { change, contract }
+import ./sample_clients { change, define, define_acme_and_bolt, definition, rules_with }
 import ./sample_events { post_call }
 import ./scene { admin, batch, client_key, holder, phone, supervisor, with_server }
 
@@ -109,7 +108,7 @@ test "a call has the rules of the day in which it arrived, as the client is defi
     post_call(phone(), "second", "2026-12-02T00:00:00Z", steps)
     expect look_up("second").text_at("verdict") == "prompt"
 
-    define("acme", contract(changes: [change("2026-12-02")]))
+    define("acme", definition(["sales"], changes: [change("2026-12-02")]))
     expect look_up("first").text_at("verdict") == "prompt"
     expect look_up("second").text_at("verdict") == "late"
   })
@@ -117,7 +116,7 @@ test "a call has the rules of the day in which it arrived, as the client is defi
 
 test "a call that's under way is shown and judged so far" {
   with_clients(() => {
-    define("acme", definition(["sales", "help"]).replace(": 20,", ": 3600,"))
+    define("acme", definition(["sales", "help"], rules: rules_with(prompt_within: 3_600)))
     present = "2027-03-01T09:00:00Z"
     post_call(phone(), "c", present, [(-60, "queued sales"), (600, "answered ann")])
     post_call(phone(), "later", present, [(600, "queued sales")])
@@ -158,7 +157,7 @@ test "a queue that's given to another client with its history takes its calls wi
     post_call(phone(), "c1", ten, answered_and_held)
     before = look_up("c1")
     define("acme", definition(["help"]))
-    define("bolt?take_history=true", definition(["orders", "sales"]))
+    define("bolt", definition(["orders", "sales"]), take_history: true)
     expect is_not_found(look_up("c1"))
     expect look_up("c1", client: "bolt").json_at("rebuilt") == before.json_at("rebuilt")
   })

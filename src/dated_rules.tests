@@ -1,8 +1,6 @@
 // Rules that change from a date on.
-import json
 import server/scenarios { Reply, kill, start }
-import ./sample_clients { define, define_acme_and_bolt, definition }
-import ./sample_contracts { change, contract }
+import ./sample_clients { change, define, define_acme_and_bolt, definition, try_define }
 import ./sample_events { post_call, post_statuses }
 import ./scene { admin, phone, with_server }
 
@@ -17,7 +15,7 @@ fn shortfalls() -> Reply { admin().get("/shifts/night/days/2026-12-01/shortfalls
 test "a call is judged wholly by the rules of the day in which it arrived" {
   with_server(() => {
     define_acme_and_bolt()
-    define("acme", contract())
+    define("acme", definition(["sales"]))
     pbx = phone()
     post_call(pbx, "a", "2026-12-01T23:59:50Z", [
       (0, "queued sales"),
@@ -27,7 +25,7 @@ test "a call is judged wholly by the rules of the day in which it arrived" {
     post_call(pbx, "b", "2026-12-01T23:59:55Z", [(0, "queued sales"), (15, "answered ann")])
     post_call(pbx, "c", midnight, [(0, "queued sales"), (15, "answered ann")])
     before = day("2026-12-01")
-    define("acme", contract(changes: [change("2026-12-02")]))
+    define("acme", definition(["sales"], changes: [change("2026-12-02")]))
 
     (first, second) = (day("2026-12-01"), day("2026-12-02"))
     expect first.body == before.body
@@ -55,7 +53,7 @@ test "a stay in a queue keeps the limit that it began with" {
     each(("2026-12-02", "15.00", "00:00:12", 2), ("2026-12-03", "12.00", "00:00:18", 1))
   with_server(() => {
     define_acme_and_bolt()
-    define("acme", contract(changes: [change(from)]))
+    define("acme", definition(["sales"], changes: [change(from)]))
     pbx = phone()
     for agent in ["ann", "bo"] {
       post_statuses(pbx, agent, "2026-12-01T22:00:00Z", [(0, "on_call sales")])
@@ -75,7 +73,7 @@ test "a stay in a queue keeps the limit that it began with" {
 test "a transfer after a change has the new limit of the queue's client, whoever's call it is" {
   with_server(() => {
     define_acme_and_bolt()
-    define("acme", contract(changes: [change("2026-12-02")]))
+    define("acme", definition(["sales"], changes: [change("2026-12-02")]))
     pbx = phone()
     post_statuses(pbx, "ann", midnight, [(-60, "on_call sales orders")])
     post_call(pbx, "c", midnight, [
@@ -89,7 +87,8 @@ test "a transfer after a change has the new limit of the queue's client, whoever
 
 test "a client that leaves out its changes and targets has none" {
   with_server(() => {
-    expect admin().put("/clients/acme", definition(["sales"])).json_at("rule_changes") == "[]"
+    body = each(definition(["sales"]), definition(["sales"], changes: []))
+    expect try_define("acme", body).json_at("rule_changes") == "[]"
     expect admin().get("/clients/acme").json_at("rule_changes") == "[]"
     post_call(phone(), "c", midnight, [(0, "queued sales"), (15, "answered ann")])
     expect day("2026-12-02").json_at("targets_met") == `{"prompt":null,"abandoned":null}`
@@ -111,10 +110,10 @@ test "changes that make no sense are refused, and leave the client as it was" {
   ]
 
   with_server(() => {
-    define("acme", contract(changes: [change("2026-11-01")]))
+    define("acme", definition(["sales"], changes: [change("2026-11-01")]))
     before = admin().get("/clients/acme")
     for changes in refused {
-      expect admin().put("/clients/acme", contract(changes: changes)).status() == 400
+      expect try_define("acme", definition(["sales"], changes: changes)).status() == 400
       expect admin().get("/clients/acme").body == before.body
     }
   })
@@ -127,7 +126,7 @@ test "a client may have the most queues, clock changes and rule changes all at o
     n => "\{\"at\":\"{1800 + n}-06-01T00:00:00+00:00\",\"offset_minutes\":-300}",
   )
   clock = "\{\"offset_minutes\":0,\"changes\":[{offsets.join(",")}]}"
-  largest = contract(changes: yearly(100), clock: clock).replace(`["sales"]`, json.encode(queues))
+  largest = definition(queues.map(it => it[..]), clock, changes: yearly(100))
   expect largest.size > 65_536
 
   with_server(() => {

@@ -3,8 +3,7 @@ import tasks
 import server/access_test { Customer }
 import server/request_search
 import server/scenarios { TestClient, power_loss, start }
-import ./sample_clients { define, define_night_shift, definition, new_york }
-import ./sample_contracts { change, contract }
+import ./sample_clients { change, define, define_night_shift, definition, new_york, try_define }
 import ./sample_events { call_events, post_call, post_statuses, status_events }
 import ./scene { admin, batch, client_key, holder, phone, supervisor, with_server }
 
@@ -76,7 +75,7 @@ test "a call that's looked up as its answer is posted has the verdict for what's
 test "of two clients that claim a queue at the same time, one gets it" {
   with_server(() => {
     simulate(only: [], () => {
-      replies = tasks.map_index(2, i => admin().put("/clients/c{i}", definition(["sales"])))
+      replies = tasks.map_index(2, i => try_define("c{i}", definition(["sales"])))
       expect replies.map(reply => reply.status()).sorted() == [200, 409]
     })
   })
@@ -88,7 +87,7 @@ test "a queue that's claimed just as it's given up isn't handed over" {
     simulate(only: [], () => {
       (_, claimed) = tasks.all(
         () => define("acme", definition([])),
-        () => admin().put("/clients/bolt", definition(["sales"])),
+        () => try_define("bolt", definition(["sales"])),
       )
       expect claimed.text_at("error") is "queue_taken" | "queue_has_history"
     })
@@ -138,8 +137,7 @@ test "whatever fails, an acknowledged event is kept, and one that's sent again c
 fn set_up_customer(name: Str) -> Customer {
   queue = "{name}-sales"
   define(name, definition([queue], new_york))
-  dated = contract(changes: [change("2027-01-01"), change("2027-02-01")], clock: new_york)
-  define(name, dated.replace("sales", queue))
+  define(name, definition([queue], new_york, changes: [change("2027-01-01"), change("2027-02-01")]))
   define_night_shift()
   onshore = "\{\"clock\":{new_york},\"starts_at\":\"09:00\",\"ends_at\":\"17:00\"}"
   expect admin().put("/shifts/onshore", onshore).status() == 200

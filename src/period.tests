@@ -1,8 +1,9 @@
 import json
 import time { Date }
 import server/scenarios { Reply }
-import ./sample_clients { define, define_acme_and_bolt, new_york }
-import ./sample_contracts { change, contract, old_rules, with_targets }
+import ./sample_clients {
+  change, define, define_acme_and_bolt, definition, new_york, rules_with, usual_rules,
+}
 import ./sample_events { call_events, post_call, post_statuses }
 import ./scene { admin, batch, client_key, holder, phone, supervisor, with_server }
 
@@ -16,7 +17,13 @@ fn expect_members(reply: Reply, expected: [(Str, Str)]) {
 
 test "a period's percentages and averages come from its calls, and not from its days'" {
   with_server(() => {
-    define("acme", contract(with_targets(`{"prompt_percent":80,"abandoned_percent":20}`)))
+    define(
+      "acme",
+      definition(
+        ["sales"],
+        rules: rules_with(targets: `{"prompt_percent":80,"abandoned_percent":20}`),
+      ),
+    )
     pbx = phone()
     post_call(pbx, "a", "2026-12-01T12:00:00Z", [(0, "queued sales"), (10, "answered ann")])
     endings: List<(Int, Str)> = [
@@ -52,10 +59,9 @@ test "a period's percentages and averages come from its calls, and not from its 
 
 test "a period's days and rules go by the client's clock, even as it goes back" {
   with_server(() => {
-    define(
-      "acme",
-      contract(changes: [change("2026-11-01")], clock: new_york, day_starts_at: "09:00"),
-    )
+    define("acme", definition(["sales"], new_york, day_starts_at: "09:00", changes: [
+      change("2026-11-01"),
+    ]))
     pbx = phone()
     for id, queued in ["2026-11-01T13:30:00Z", "2026-11-01T14:00:00Z"] {
       post_call(pbx, "{id}", queued, [(0, "queued sales"), (15, "answered ann")])
@@ -76,7 +82,7 @@ test "a period's days and rules go by the client's clock, even as it goes back" 
 
 test "a period's time is rounded once" {
   with_server(() => {
-    define("acme", contract())
+    define("acme", definition(["sales"]))
     steps: List<(Int, Str)> = [(0, "queued sales"), (5, "answered ann"), (6, "hung_up")]
     for date in ["2026-12-01", "2026-12-02"] {
       events = batch(call_events(date, "{date}T12:00:00Z", steps)).replace("06.000Z", "06.004Z")
@@ -95,7 +101,7 @@ test "a period's time is rounded once" {
 test "a period is split at each change within it, even one that alters nothing" {
   with_server(() => {
     dates = ["2026-11-01", "2026-12-01", "2026-12-10", "2026-12-31", "2027-01-01"]
-    define("acme", contract(changes: dates.map(date => change(date, old_rules))))
+    define("acme", definition(["sales"], changes: dates.map(date => change(date, usual_rules))))
     report = json.parse(period("2026-12-01/2026-12-31").body)
     expect report.at("parts").items().map(it => "{it.at("from").text()} {it.at("to").text()}")
       == ["2026-12-01 2026-12-09", "2026-12-10 2026-12-30", "2026-12-31 2026-12-31"]
@@ -125,7 +131,7 @@ test "a period has 1 to 92 days, and only those who may read it are told so" {
 
 test "a period stops at the present" {
   with_server(() => {
-    define("acme", contract(changes: [change("2027-03-02")]))
+    define("acme", definition(["sales"], changes: [change("2027-03-02")]))
     so_far = period("2027-02-28/2027-03-02")
     expect so_far.int_at("days.size") == 2
     expect so_far.text_at("total.end").starts_with("2027-03-01T09:00")
@@ -146,7 +152,7 @@ test "a period stops at the present" {
 
 test "a period takes the dates that a day does" {
   with_server(() => {
-    define("acme", contract(changes: [change("0000-01-01"), change("9999-12-31")]))
+    define("acme", definition(["sales"], changes: [change("0000-01-01"), change("9999-12-31")]))
     refusal = admin().get("/clients/acme/days/2027-02-30")
     expect period("2027-02-30/2027-03-01").body == refusal.body.replace("day", "from")
     expect period("2027-02-01/2027-02-30").body == refusal.body.replace("day", "to")
@@ -170,7 +176,7 @@ test "any two days get a report or the refusal that's due" (from: Day, later: Da
   to = Day.of(from.plus_days(later) else return) else return
   today = Date { year: 2027, month: 3, day: 1 }
   with_server(() => {
-    define("acme", contract(changes: [change("{to}")], clock: new_york))
+    define("acme", definition(["sales"], new_york, changes: [change("{to}")]))
     expect period("{from}/{to}").status()
       == if later < 0 or later > 91 { 400 } else if from > today { 404 } else { 200 }
   })

@@ -1,14 +1,13 @@
 // What becomes of a queue's past calls when it's taken from one client and given to another.
 import random
 import server/scenarios { Reply, kill, start }
-import ./sample_clients { define, definition, new_york }
+import ./sample_clients { define, definition, new_york, try_define }
 import ./sample_events { post_call }
 import ./scene { admin, client_key, holder, phone, with_server }
 
 with scenarios
 
 const night = "2026-12-01T22:00:00+08:00"
-const asking = "?take_history=true"
 
 // Acme has had one prompt call in sales.
 fn with_acmes_call(scene: fn()) {
@@ -21,8 +20,8 @@ fn with_acmes_call(scene: fn()) {
 }
 
 // Returns "ok", or the status and the code of a refusal.
-fn give(client: Str, queues: [Str], query: Str = "") -> Text {
-  reply = admin().put("/clients/{client}{query}", definition(queues, new_york))
+fn give(client: Str, queues: [Str], take_history: Bool? = none) -> Text {
+  reply = try_define(client, definition(queues, new_york), take_history)
   if reply.status() == 200 { "ok" } else { "{reply.status()} {reply.text_at("error")}" }
 }
 
@@ -52,11 +51,12 @@ test "a queue that one client gave up isn't given to another, even after a resta
 
 test "an admin may ask to move a queue's history, once its client has given it up" {
   with_acmes_call(() => {
-    expect give("bolt", ["bolt", "sales"], each("", asking)) == "409 queue_taken"
+    expect give("bolt", ["bolt", "sales"], take_history: each(none, some(true)))
+      == "409 queue_taken"
     expect give("acme", ["help"]) == "ok"
     expect give("bolt", ["sales", "help"]) == "409 queue_taken"
-    expect give("bolt", ["bolt", "sales"], "?take_history=false") == "409 queue_has_history"
-    expect give("bolt", ["bolt", "sales"], asking) == "ok"
+    expect give("bolt", ["bolt", "sales"], take_history: false) == "409 queue_has_history"
+    expect give("bolt", ["bolt", "sales"], take_history: true) == "ok"
     expect prompt_calls("bolt") == 1
     expect give("bolt", ["bolt", "sales"]) == "ok"
 
@@ -106,7 +106,7 @@ test "a call never gains a second reader unless an admin asks, and no other PUT 
       is_taken = put.queues.any(it => present.get(it) is some(other) and other != put.client)
       has_history = put.queues.any(it => latest.get(it) is some(other) and other != put.client)
       names = put.queues.map(it => it.name[..])
-      answer = give(put.client.name, names, if put.takes_history { asking } else { "" })
+      answer = give(put.client.name, names, if put.takes_history { true } else { none })
       if is_taken {
         expect answer == "409 queue_taken"
       } else if has_history and not put.takes_history {

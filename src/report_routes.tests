@@ -1,5 +1,7 @@
 import server/scenarios { Reply, wait }
-import ./sample_clients { define, define_night_shift, definition, new_york }
+import ./sample_clients {
+  define, define_night_shift, definition, fixed_clock, new_york, rules_with,
+}
 import ./sample_events { post_call, post_statuses }
 import ./scene { admin, client_key, holder, phone, supervisor, with_server }
 
@@ -97,7 +99,7 @@ test "a wait is found however long before the day it began" {
 test "each client counts a shared agent by its own statuses, from before its day began" {
   with_server(() => {
     define("acme", definition(["sales", "help"]))
-    define("zen", definition(["desk"]).replace(`, "wrap_up"`, ""))
+    define("zen", definition(["desk"], staffed_statuses: ["available", "on_call"]))
     post_statuses(phone(), "ann", "2027-02-01T00:00:00Z", [
       (-7200, "available sales help desk"),
       (900, "wrap_up sales help desk"),
@@ -136,7 +138,8 @@ test "a change of definitions restates a past day" {
     post_call(phone(), "c", "2027-02-01T05:00:00Z", [(0, "queued sales"), (25, "answered ann")])
     define("acme", definition(["sales"]))
     expect day("acme", "2027-02-01").int_at("total.answering.verdicts.late") == 1
-    define("acme", definition(["sales"], day_starts_at: "06:00").replace(": 20,", ": 30,"))
+    rules = rules_with(prompt_within: 30)
+    define("acme", definition(["sales"], day_starts_at: "06:00", rules: rules))
     expect day("acme", "2027-01-31").int_at("total.answering.verdicts.prompt") == 1
   })
 }
@@ -165,7 +168,7 @@ test "a shift spans midnight and two of a client's days, and judges each client'
   with_server(() => {
     define_night_shift()
     define("acme", definition(["sales"], new_york))
-    define("tokyo", definition(["desk"], `{"offset_minutes":540}`).replace(": 20,", ": 60,"))
+    define("tokyo", definition(["desk"], fixed_clock(540), rules: rules_with(prompt_within: 60)))
     pbx = phone()
     night = "2027-02-01T22:00:00+08:00"
     post_call(pbx, "early", night, [(-1, "queued sales"), (29, "answered ann")])
@@ -246,7 +249,7 @@ test "shifts are for supervisors" {
 test "the earliest day can be read by any clock" {
   offset = each(-720, 840)
   with_server(() => {
-    define("acme", definition(["sales"], "\{\"offset_minutes\":{offset}}"))
+    define("acme", definition(["sales"], fixed_clock(offset)))
     expect day("acme", "0001-01-01").text_at("total.start").starts_with("0001-01-01T00:00:00")
     expect day("acme", "0000-01-01").status() == 404
   })

@@ -1,6 +1,6 @@
 // Calls that overflow to an outside line.
 import server/scenarios { Reply, kill, start }
-import ./sample_clients { define, define_acme_and_bolt, definition }
+import ./sample_clients { define, define_acme_and_bolt, definition, rules_with, try_define }
 import ./sample_events { call_events, post_call }
 import ./scene { admin, batch, phone, with_server }
 
@@ -27,8 +27,7 @@ fn expect_totals(expected: [(Str, Str)]) {
 fn listed_as(concern: Str) -> Int { admin().get("/calls?only={concern}").int_at("calls.size") }
 
 fn acme_counting_it_as(rule: Str) -> Text {
-  added = "\"sent_outside\": \{\"count_as\": \"{rule}\"}, \"callbacks\""
-  definition(["sales", "help"]).replace(`"callbacks"`, added)
+  definition(["sales", "help"], rules: rules_with(sent_outside: rule))
 }
 
 const overflow: List<(Int, Str)> = [
@@ -74,7 +73,7 @@ test "every reply with a client's rules shows this one, even if it was left out"
   (body, rule) =
     each((definition(["sales"]), "late"), (acme_counting_it_as("excluded"), "excluded"))
   with_server(() => {
-    for reply in [admin().put("/clients/acme", body), admin().get("/clients/acme"), acmes_day()] {
+    for reply in [try_define("acme", body), admin().get("/clients/acme"), acmes_day()] {
       expect reply.text_at("rules.sent_outside.count_as") == rule
     }
   })

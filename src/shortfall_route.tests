@@ -173,7 +173,7 @@ test "a queue with nobody on it is listed, though its caller is answered promptl
 
 test "an available agent is free, even if the client doesn't count that as staffing" {
   with_night(pbx => {
-    define("acme", definition(["sales"], new_york).replace(`"available", `, ""))
+    define("acme", definition(["sales"], new_york, staffed_statuses: ["on_call", "wrap_up"]))
     post_statuses(pbx, "ana", night, [(0, "available sales")])
     post_statuses(pbx, "bo", night, [(0, "on_call sales"), (400, "away sales")])
     post_call(pbx, "c", night, [(300, "queued sales"), (420, "hung_up")])

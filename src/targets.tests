@@ -1,6 +1,5 @@
 import server/scenarios { Reply, wait }
-import ./sample_clients { define }
-import ./sample_contracts { change, contract, with_targets }
+import ./sample_clients { change, define, definition, rules_with, try_define }
 import ./sample_events { post_call }
 import ./scene { admin, phone, with_server }
 
@@ -18,11 +17,11 @@ test "a prompt target goes by the exact counts" {
       ])
     }
 
-    define("acme", contract(with_targets(`{"prompt_percent":66.67}`)))
+    define("acme", definition(["sales"], rules: rules_with(targets: `{"prompt_percent":66.67}`)))
     expect day().json_at("total.answering.prompt_percent") == "66.67"
     expect day().json_at("targets_met") == `{"prompt":false,"abandoned":null}`
 
-    define("acme", contract(with_targets(`{"prompt_percent":66.66}`)))
+    define("acme", definition(["sales"], rules: rules_with(targets: `{"prompt_percent":66.66}`)))
     expect day().json_at("targets_met") == `{"prompt":true,"abandoned":null}`
   })
 }
@@ -35,7 +34,13 @@ test "an abandoned target goes by the exact counts, without excluded or pending 
 
 test "a day that's under way is judged so far, and a target that's just reached is met" {
   with_server(() => {
-    define("acme", contract(with_targets(`{"prompt_percent":100,"abandoned_percent":0}`)))
+    define(
+      "acme",
+      definition(
+        ["sales"],
+        rules: rules_with(targets: `{"prompt_percent":100,"abandoned_percent":0}`),
+      ),
+    )
     pbx = phone()
     post_call(pbx, "a", "2027-03-01T08:59:00Z", [(0, "queued sales"), (9, "hung_up callback")])
     expect day("2027-03-01").json_at("targets_met") == `{"prompt":null,"abandoned":null}`
@@ -52,9 +57,12 @@ test "a target is from 0 to 100, with at most two decimals" {
   with_server(() => {
     for name in ["prompt_percent", "abandoned_percent"] {
       for bad in ["66.666", "-1", "100.01", `"100.01"`, "true"] {
-        rules = with_targets("\{\"{name}\":{bad}}")
-        for body in [contract(rules), contract(changes: [change("2026-12-02", rules)])] {
-          expect admin().put("/clients/acme", body).status() == 400
+        rules = rules_with(targets: "\{\"{name}\":{bad}}")
+        for body in [
+          definition(["sales"], rules: rules),
+          definition(["sales"], changes: [change("2026-12-02", rules)]),
+        ] {
+          expect try_define("acme", body).status() == 400
         }
       }
     }
@@ -64,10 +72,10 @@ test "a target is from 0 to 100, with at most two decimals" {
 test "replies show only the targets that were given" {
   given = each(`{"abandoned_percent":5}`, `{"prompt_percent":null,"abandoned_percent":"5"}`)
   with_server(() => {
-    expect not admin().put("/clients/acme", contract()).contains("targets")
+    expect not try_define("acme", definition(["sales"])).contains("targets")
 
-    body = contract(with_targets(given))
-    for reply in [admin().put("/clients/acme", body), admin().get("/clients/acme"), day()] {
+    body = definition(["sales"], rules: rules_with(targets: given))
+    for reply in [try_define("acme", body), admin().get("/clients/acme"), day()] {
       expect reply.json_at("rules.targets") == `{"abandoned_percent":5.00}`
     }
   })
