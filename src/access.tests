@@ -1,6 +1,8 @@
 // The access test in main.tests takes all the staff as one. This tells their roles apart.
 import server/scenarios { TestClient, anonymous }
-import ./sample_clients { define, define_night_shift, definition }
+import ./sample_clients {
+  define, define_night_shift, definition, manila, manila_night, shift_definition, utc,
+}
 import ./sample_events { post_call }
 import ./scene { admin, batch, client_key, holder, phone, supervisor, with_server }
 
@@ -28,22 +30,22 @@ test "each route lets in just those whom README.md lists" {
   with_server(() => {
     define("acme", definition(["sales"]))
     define("zen", definition(["desk"]))
-    define_night_shift()
-    post_call(phone(), "c", "2027-02-01T23:00:00+08:00", [(0, "queued sales")])
+    define_night_shift(manila)
+    post_call(phone(), "c", manila_night, [(3_600, "queued sales")])
     caller = who.signed_in()
 
     supervises = who is :supervisor | :admin
     for path in [
-      "/clients/acme", "/clients/acme/days/2027-02-01",
-      "/clients/acme/periods/2027-02-01/2027-02-02", "/clients/acme/calls/c",
+      "/clients/acme", "/clients/acme/days/2026-12-01",
+      "/clients/acme/periods/2026-12-01/2026-12-02", "/clients/acme/calls/c",
     ] {
       expect caller.get(path).status() == who.status(supervises or who is :acme, refusal: 404)
     }
 
     for path in [
       "/shifts",
-      "/shifts/night/days/2027-02-01",
-      "/shifts/night/days/2027-02-01/shortfalls",
+      "/shifts/night/days/2026-12-01",
+      "/shifts/night/days/2026-12-01/shortfalls",
       "/calls/c",
       "/calls?only=waiting",
     ] {
@@ -51,7 +53,7 @@ test "each route lets in just those whom README.md lists" {
     }
 
     is_admin = who is :admin
-    shift = `{"clock":{"offset_minutes":0},"starts_at":"06:00","ends_at":"14:00"}`
+    shift = shift_definition(utc, "06:00", "14:00")
     spare_key = client_key("acme").text_at("id")
     expect caller.put("/clients/acme", definition([])).status() == who.status(is_admin)
     expect caller.put("/shifts/morning", shift).status() == who.status(is_admin)

@@ -1,20 +1,19 @@
 // Calls whose ids are awkward to put in a path.
 import server/scenarios { Reply }
-import ./sample_clients { define, definition, new_york }
+import ./sample_clients { definition, manila_night, with_manila_center }
 import ./sample_events { call_events }
-import ./scene { admin, batch, phone, with_server }
+import ./scene { admin, batch, phone }
 
 with scenarios
 
-const night = "2026-12-01T22:00:00+08:00"
-
 // Acme has a prompt call with each of the ids.
 fn with_calls(ids: [Text], scene: fn()) {
-  with_server(() => {
-    define("acme", definition(["sales"], new_york))
+  with_manila_center(() => {
     pbx = phone()
-    events =
-      ids.flat_map(id => call_events(id, night, [(300, "queued sales"), (312, "answered ann")]))
+    events = ids.flat_map(id => call_events(id, manila_night, [
+      (300, "queued sales"),
+      (312, "answered ann"),
+    ]))
     for part in events.chunks(1_000) { expect pbx.post("/events", batch(part)).status() == 200 }
 
     day = admin().get("/clients/acme/days/2026-12-01")

@@ -1,10 +1,9 @@
 import server/scenarios
+import ./sample_clients { manila_night }
 import ./sample_events { call_events, post_call }
 import ./scene { batch, phone, supervisor, with_server }
 
 with scenarios
-
-const night = "2027-02-01T22:00:00+08:00"
 
 test "a call is rebuilt from events that arrive backward" {
   with_server(() => {
@@ -16,14 +15,14 @@ test "a call is rebuilt from events that arrive backward" {
       (55, "transferred help"),
       (70, "hung_up"),
     ]
-    for event in reverse call_events("c", night, steps) {
+    for event in reverse call_events("c", manila_night, steps) {
       expect pbx.post("/events", batch([event])).status() == 200
     }
 
     shown = supervisor().get("/calls/c")
     expect shown.text_at("rebuilt.outcome") == "answered"
     expect shown.json_at("rebuilt.waits.1.exit")
-      == `{"at":"2027-02-01T14:01:10.000Z","kind":"abandoned"}`
+      == `{"at":"2026-12-01T14:01:10.000Z","kind":"abandoned"}`
     expect shown.json_at("rebuilt.talk_seconds") == "30.00"
     expect shown.json_at("rebuilt.hold_seconds") == "15.00"
     expect supervisor().get("/calls/d").status() == 404
@@ -34,10 +33,10 @@ test "a call is rebuilt from events that arrive backward" {
 test "a callback shows when the caller was reached" {
   with_server(() => {
     steps = [(0, "queued sales"), (30, "hung_up callback"), (90, "called_back ann")]
-    post_call(phone(), "c", night, steps)
+    post_call(phone(), "c", manila_night, steps)
     shown = supervisor().get("/calls/c")
     expect shown.text_at("rebuilt.outcome") == "asked_for_callback"
-    expect shown.text_at("rebuilt.callback_returned_at") == "2027-02-01T14:01:30.000Z"
+    expect shown.text_at("rebuilt.callback_returned_at") == "2026-12-01T14:01:30.000Z"
   })
 }
 
@@ -45,14 +44,14 @@ test "a call is listed until its missing events arrive" {
   with_server(() => {
     pbx = phone()
     boss = supervisor()
-    events = call_events("c", night, [(0, "queued sales"), (9, "hung_up")])
+    events = call_events("c", manila_night, [(0, "queued sales"), (9, "hung_up")])
     expect pbx.post("/events", batch([events[1]])).status() == 200
-    post_call(pbx, "d", night, [(0, "queued sales")])
+    post_call(pbx, "d", manila_night, [(0, "queued sales")])
     expect boss.get("/calls?only=irregular").json_at("calls") == `[{"id":"c","rebuilt":null}]`
     expect boss.get("/calls?only=waiting").text_at("calls.0.id") == "d"
 
     expect pbx.post("/events", batch([events[0]])).status() == 200
-    post_call(pbx, "d", night, [(0, "queued sales"), (9, "hung_up"), (12, "held")])
+    post_call(pbx, "d", manila_night, [(0, "queued sales"), (9, "hung_up"), (12, "held")])
     expect boss.get("/calls?only=waiting").int_at("calls.size") == 0
     irregular = boss.get("/calls?only=irregular")
     expect irregular.int_at("calls.size") == 1
@@ -64,7 +63,7 @@ test "a call that begins with a transfer is irregular, until an earlier entry ar
   with_server(() => {
     pbx = phone()
     boss = supervisor()
-    events = call_events("c", night, [(0, "queued sales"), (9, "transferred help")])
+    events = call_events("c", manila_night, [(0, "queued sales"), (9, "transferred help")])
     expect pbx.post("/events", batch([events[1]])).status() == 200
     irregular = boss.get("/calls?only=irregular")
     expect irregular.json_at("calls.0.rebuilt.began_with_transfer") == "true"
@@ -79,7 +78,7 @@ test "a call that begins with a transfer is irregular, until an earlier entry ar
 
 test "a long list comes in pages, oldest first" {
   with_server(() => {
-    events = List.filled_by(101, i => call_events("c{i}", night, [(-i, "queued sales")])[0])
+    events = List.filled_by(101, i => call_events("c{i}", manila_night, [(-i, "queued sales")])[0])
     expect phone().post("/events", batch(events)).status() == 200
     first = supervisor().get("/calls?only=waiting")
     expect first.int_at("calls.size") == 100 and first.text_at("calls.0.id") == "c100"
@@ -90,7 +89,7 @@ test "a long list comes in pages, oldest first" {
 
 test "a call that was sent out of its queue and never heard of again is listed as waiting" {
   with_server(() => {
-    post_call(phone(), "c", night, [(0, "queued sales"), (9, "transferred")])
+    post_call(phone(), "c", manila_night, [(0, "queued sales"), (9, "transferred")])
     expect supervisor().get("/calls?only=waiting").text_at("calls.0.id") == "c"
   })
 }
@@ -98,19 +97,19 @@ test "a call that was sent out of its queue and never heard of again is listed a
 test "a caller who was answered, and then left in another queue, is listed as waiting" {
   with_server(() => {
     steps = [(0, "queued sales"), (9, "answered ann"), (60, "transferred help")]
-    post_call(phone(), "c", night, steps)
+    post_call(phone(), "c", manila_night, steps)
     expect supervisor().get("/calls?only=waiting").text_at("calls.0.id") == "c"
   })
 }
 
 test "a call's id may have a slash, and its times may have nanoseconds" {
   entry =
-    `{"id":"1","at":"2027-02-01T14:00:00.123456789Z","type":"queued","call":"SIP/42","queue":"q"}`
+    `{"id":"1","at":"2026-12-01T14:00:00.123456789Z","type":"queued","call":"SIP/42","queue":"q"}`
   with_server(() => {
     expect phone().post("/events", batch([entry])).int_at("added") == 1
     expect phone().post("/events", batch([entry])).int_at("added") == 0
     expect supervisor().get("/calls/SIP%2F42").text_at("rebuilt.waits.0.entered")
-      == "2027-02-01T14:00:00.123456Z"
+      == "2026-12-01T14:00:00.123456Z"
     expect supervisor().get("/calls/{"x".repeat(4_000)}").status() == 404
   })
 }

@@ -1,19 +1,12 @@
 // A client's look at one of its calls.
 import server/scenarios { Reply, anonymous, wait }
-import ./sample_clients { change, define, define_acme_and_bolt, definition, rules_with }
+import ./sample_clients { change, define, definition, rules_with, with_utc_center }
 import ./sample_events { post_call }
-import ./scene { admin, batch, client_key, holder, phone, supervisor, with_server }
+import ./scene { admin, batch, client_key, holder, phone, supervisor }
 
 with scenarios
 
 const ten = "2026-12-01T10:00:00Z"
-
-fn with_clients(scene: fn()) {
-  with_server(() => {
-    define_acme_and_bolt()
-    scene()
-  })
-}
 
 fn look_up(id: Str, client: Str = "acme") -> Reply {
   holder(client, client_key(client)).get("/clients/{client}/calls/{id}")
@@ -39,7 +32,7 @@ const answered_and_held: List<(Int, Str)> = [
 ]
 
 test "a client sees what happened on its call, and its verdict" {
-  with_clients(() => {
+  with_utc_center(() => {
     post_call(phone(), "c1", ten, answered_and_held)
     shown = look_up("c1")
     expect shown.text_at("id") == "c1" and shown.text_at("verdict") == "prompt"
@@ -52,7 +45,7 @@ test "a client sees what happened on its call, and its verdict" {
 }
 
 test "a call that's moved between the client's queues is judged on its whole wait" {
-  with_clients(() => {
+  with_utc_center(() => {
     steps = [(0, "queued sales"), (15, "transferred help"), (25, "answered ann"), (85, "hung_up")]
     post_call(phone(), "c", ten, steps)
     shown = look_up("c")
@@ -64,7 +57,7 @@ test "a call that's moved between the client's queues is judged on its whole wai
 }
 
 test "a callback that's posted late shows in the next reply" {
-  with_clients(() => {
+  with_utc_center(() => {
     steps = [(0, "queued sales"), (30, "hung_up callback"), (330, "called_back ann")]
     post_call(phone(), "c", ten, steps[..2])
     expect look_up("c").text_at("verdict") == "late"
@@ -77,7 +70,7 @@ test "a callback that's posted late shows in the next reply" {
 }
 
 test "a very short hang-up is excluded, and shows the event that was set aside" {
-  with_clients(() => {
+  with_utc_center(() => {
     post_call(phone(), "pbx/7", ten, [(0, "queued sales"), (4, "hung_up")])
     hold = `{"id":"h","at":"2026-12-01T10:00:02Z","type":"held","call":"pbx/7"}`
     expect phone().post("/events", batch([hold])).status() == 200
@@ -89,7 +82,7 @@ test "a very short hang-up is excluded, and shows the event that was set aside" 
 }
 
 test "a call's id has the limits that it has for a supervisor" {
-  with_clients(() => {
+  with_utc_center(() => {
     ids: List<(Text, Int)> = [("é".repeat(50), 200), ("/a b?%/", 200), ("a/../b", 400), ("\t", 400)]
     for (id, status) in ids {
       post_call(phone(), id, ten, [(0, "queued sales")])
@@ -102,7 +95,7 @@ test "a call's id has the limits that it has for a supervisor" {
 }
 
 test "a call has the rules of the day in which it arrived, as the client is defined now" {
-  with_clients(() => {
+  with_utc_center(() => {
     steps = [(0, "queued sales"), (15, "answered ann")]
     post_call(phone(), "first", "2026-12-01T23:59:55Z", steps)
     post_call(phone(), "second", "2026-12-02T00:00:00Z", steps)
@@ -115,7 +108,7 @@ test "a call has the rules of the day in which it arrived, as the client is defi
 }
 
 test "a call that's under way is shown and judged so far" {
-  with_clients(() => {
+  with_utc_center(() => {
     define("acme", definition(["sales", "help"], rules: rules_with(prompt_within: 3_600)))
     present = "2027-03-01T09:00:00Z"
     post_call(phone(), "c", present, [(-60, "queued sales"), (600, "answered ann")])
@@ -134,7 +127,7 @@ test "a call that's under way is shown and judged so far" {
 }
 
 test "a call that the client's days don't count is refused like one that was never posted" {
-  with_clients(() => {
+  with_utc_center(() => {
     pbx = phone()
     post_call(pbx, "direct", ten, [(0, "answered ann")])
     post_call(pbx, "nobodys", ten, [(0, "queued menu")])
@@ -153,7 +146,7 @@ test "a call that the client's days don't count is refused like one that was nev
 }
 
 test "a queue that's given to another client with its history takes its calls with it" {
-  with_clients(() => {
+  with_utc_center(() => {
     post_call(phone(), "c1", ten, answered_and_held)
     before = look_up("c1")
     define("acme", definition(["help"]))
@@ -164,7 +157,7 @@ test "a queue that's given to another client with its history takes its calls wi
 }
 
 test "a call is shown to whoever may read the client's days" {
-  with_clients(() => {
+  with_utc_center(() => {
     post_call(phone(), "c1", ten, answered_and_held)
     (acme, bolt) = (holder("acme", client_key("acme")), holder("bolt", client_key("bolt")))
     path = "/clients/acme/calls/c1"

@@ -1,6 +1,6 @@
 // Rules that change from a date on.
 import server/scenarios { Reply, kill, start }
-import ./sample_clients { change, define, define_acme_and_bolt, definition, try_define }
+import ./sample_clients { change, define, definition, try_define, with_utc_center }
 import ./sample_events { post_call, post_statuses }
 import ./scene { admin, phone, with_server }
 
@@ -13,8 +13,7 @@ fn day(date: Str) -> Reply { admin().get("/clients/acme/days/{date}") }
 fn shortfalls() -> Reply { admin().get("/shifts/night/days/2026-12-01/shortfalls") }
 
 test "a call is judged wholly by the rules of the day in which it arrived" {
-  with_server(() => {
-    define_acme_and_bolt()
+  with_utc_center(() => {
     define("acme", definition(["sales"]))
     pbx = phone()
     post_call(pbx, "a", "2026-12-01T23:59:50Z", [
@@ -51,8 +50,7 @@ test "a call is judged wholly by the rules of the day in which it arrived" {
 test "a stay in a queue keeps the limit that it began with" {
   (from, outrun_seconds, worst_at, waiting) =
     each(("2026-12-02", "15.00", "00:00:12", 2), ("2026-12-03", "12.00", "00:00:18", 1))
-  with_server(() => {
-    define_acme_and_bolt()
+  with_utc_center(() => {
     define("acme", definition(["sales"], changes: [change(from)]))
     pbx = phone()
     for agent in ["ann", "bo"] {
@@ -71,8 +69,7 @@ test "a stay in a queue keeps the limit that it began with" {
 }
 
 test "a transfer after a change has the new limit of the queue's client, whoever's call it is" {
-  with_server(() => {
-    define_acme_and_bolt()
+  with_utc_center(() => {
     define("acme", definition(["sales"], changes: [change("2026-12-02")]))
     pbx = phone()
     post_statuses(pbx, "ann", midnight, [(-60, "on_call sales orders")])

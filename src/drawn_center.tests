@@ -12,7 +12,7 @@ import ./judging {
 import ./local_clock { Day }
 import ./recording
 import ./roster { StaffedStatuses }
-import ./sample_clients { definition, fixed_clock, new_york }
+import ./sample_clients { definition, fixed_clock, manila, new_york, night_shift }
 import ./shift { Shift }
 import ./state { State }
 import ./targets { Percent, Targets }
@@ -133,7 +133,6 @@ pub fn Center.state(self, seed: u64) -> State {
   state.clients.insert("acme", @acme.added_to(definition(["sales", "help"], new_york)))
   india = definition(["sales_desk"], fixed_clock(330), day_starts_at: "08:30")
   state.clients.insert("zen", @zen.added_to(india))
-  night = `{"clock":{"offset_minutes":480},"starts_at":"22:00","ends_at":"07:00"}`
-  state.shifts.insert("night", json.decode<Shift>(night))
+  state.shifts.insert("night", json.decode<Shift>(night_shift(manila)))
   state
 }

@@ -1,14 +1,13 @@
 import server/scenarios { kill, start }
-import ./sample_clients { define, define_night_shift, definition, new_york }
+import ./sample_clients { manila_night, with_manila_center }
 import ./sample_events { call_events, status_events }
 import ./scene { admin, batch, phone, supervisor, with_server }
 import ./call_log
 
 with scenarios
 
-const night = "2026-12-01T22:00:00+08:00"
-const entry = `{"id":"1","at":"2027-02-01T22:00:00+08:00","type":"queued","call":"c","queue":"q"}`
-const hang_up = `{"id":"2","at":"2027-02-01T14:00:09Z","type":"hung_up","call":"c"}`
+const entry = `{"id":"1","at":"2026-12-01T22:00:00+08:00","type":"queued","call":"c","queue":"q"}`
+const hang_up = `{"id":"2","at":"2026-12-01T14:00:09Z","type":"hung_up","call":"c"}`
 
 test "an event that's sent again is a duplicate, even after a crash or with another offset" {
   with_server(() => {
@@ -22,7 +21,7 @@ test "an event that's sent again is a duplicate, even after a crash or with anot
 }
 
 test "a change of status is stored once too" {
-  status = `{"id":"1","at":"2027-02-01T14:00:00Z","type":"agent_status","agent":"ann","status":"away","queues":["a","b"]}`
+  status = `{"id":"1","at":"2026-12-01T14:00:00Z","type":"agent_status","agent":"ann","status":"away","queues":["a","b"]}`
   with_server(() => {
     pbx = phone()
     expect pbx.post("/events", batch([status, entry, status])).body == `{"added":2,"duplicates":1}`
@@ -45,11 +44,11 @@ test "a batch with a bad event saves nothing, and says which it was" {
   (bad, status, code) = each(
     (entry.replace(`"q"`, `"other"`), 409, "id_reused"),
     (
-      hang_up.replace("2027-02-01T14", "2027-03-01T10").replace(":00:09", ":05:00"),
+      hang_up.replace("2026-12-01T14", "2027-03-01T10").replace(":00:09", ":05:00"),
       400,
       "bad_time",
     ),
-    (hang_up.replace("2027", "1969"), 400, "bad_time"),
+    (hang_up.replace("2026", "1969"), 400, "bad_time"),
     (hang_up.replace("hung_up", "parked"), 400, "bad_request"),
     (hang_up.replace("hung_up", "answered"), 400, "bad_request"),
     (hang_up.replace(`"c"`, `"c","wants_calback":true`), 400, "unknown_name"),
@@ -65,11 +64,12 @@ test "a batch with a bad event saves nothing, and says which it was" {
 }
 
 test "a call that's stamped by an unset clock is refused, and can be sent with the right time" {
-  with_server(() => {
-    define("acme", definition(["sales"], new_york))
+  with_manila_center(() => {
     pbx = phone()
-    [queued, answered] = call_events("c1", night, [(300, "queued sales"), (312, "answered ann")])
-      else panic("there are two")
+    [queued, answered] = call_events("c1", manila_night, [
+      (300, "queued sales"),
+      (312, "answered ann"),
+    ]) else panic("there are two")
     unset = queued.replace("2026-12-01T14:05:00.000Z", "1970-01-01T00:00:05Z")
     refusal = pbx.post("/events", batch([answered, unset]))
     expect refusal.status() == 400 and refusal.text_at("error") == "bad_time"
@@ -116,16 +116,15 @@ test "a call that has looped 1,000 times takes its hang-up, whichever is sent fi
   )
   events = call_events(
     "long",
-    night,
+    manila_night,
     looping + [(5_400, "hung_up"), (5_401, "hung_up"), (5_300, "queued sales")],
   )
   ending = batch(
-    [events[1_000]] + call_events("c1", night, [(300, "queued sales"), (312, "answered ann")])
+    [events[1_000]]
+      + call_events("c1", manila_night, [(300, "queued sales"), (312, "answered ann")])
   )
   bodies = [batch(events[..1_000]), ending]
-  with_server(() => {
-    define("acme", definition(["sales", "help"], new_york))
-    define_night_shift()
+  with_manila_center(() => {
     (pbx, boss) = (phone(), supervisor())
     for i in each([0, 1], [1, 0]) { expect pbx.post("/events", bodies[i]).status() == 200 }
 

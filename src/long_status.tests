@@ -8,7 +8,7 @@ import ./event { Event }
 import ./local_clock { Day }
 import ./recording
 import ./reports { Asked }
-import ./sample_clients { definition }
+import ./sample_clients { definition, shift_definition, utc }
 import ./shift { Shift }
 
 // On or beside every sixth hour, so that many are at the edge of the shift or of 12 hours.
@@ -37,8 +37,7 @@ fn stored(posted: [Posted], hours: Hours) -> State {
   var state = State {}
   state.clients.insert("acme", json.decode<Client>(definition(["sales", "help"])))
   state.clients.insert("zen", json.decode<Client>(definition(["sales_desk"])))
-  shift =
-    "\{\"clock\":\{\"offset_minutes\":0},\"starts_at\":\"18:00\",\"ends_at\":\"{hours.ends_at}\"}"
+  shift = shift_definition(utc, "18:00", hours.ends_at)
   state.shifts.insert("late", json.decode<Shift>(shift))
   for n, it in posted {
     event = json.object()

@@ -1,18 +1,11 @@
 // What supervisors are told of sign-offs that never came.
 import json
 import server/scenarios { wait }
-import ./sample_clients { define_acme_and_bolt, new_york }
+import ./sample_clients { define_night_shift, new_york, with_utc_center }
 import ./sample_events { post_statuses }
-import ./scene { admin, batch, client_key, holder, phone, supervisor, with_server }
+import ./scene { batch, client_key, holder, phone, supervisor }
 
 with scenarios
-
-fn with_clients(scene: fn()) {
-  with_server(() => {
-    define_acme_and_bolt()
-    scene()
-  })
-}
 
 fn listed(date: Str) -> Text {
   (boss, shift) = (supervisor(), "/shifts/night/days/{date}")
@@ -23,7 +16,7 @@ fn listed(date: Str) -> Text {
 
 test "a lost sign-off is listed in the shift that it covers, until it's posted" {
   sign_off = `{"id":"lost","at":"2026-12-02T07:00:00Z","type":"agent_status","agent":"ana","status":"offline","queues":[]}`
-  with_clients(() => {
+  with_utc_center(() => {
     post_statuses(phone(), "ana", "2026-12-02T00:00:00Z", [
       (6 * 3_600 + 50 * 60, "available sales"),
       (22 * 3_600, "on_call sales"),
@@ -44,14 +37,14 @@ test "a lost sign-off is listed in the shift that it covers, until it's posted" 
 }
 
 test "only statuses of 12 hours on a client's queue are listed, oldest first, and once each" {
-  with_clients(() => {
+  with_utc_center(() => {
     pbx = phone()
-    (month_before, night) = ("2026-11-01T00:00:00Z", "2026-12-01T22:00:00Z")
+    (month_before, shift_start) = ("2026-11-01T00:00:00Z", "2026-12-01T22:00:00Z")
     post_statuses(pbx, "cy", month_before, [(0, "available sales orders")])
     post_statuses(pbx, "di", month_before, [(0, "offline sales")])
     post_statuses(pbx, "ed", month_before, [(0, "available spare")])
-    post_statuses(pbx, "ben", night, [(0, "away help"), (12 * 3_600, "offline")])
-    post_statuses(pbx, "fay", night, [(0, "away help"), (12 * 3_600 - 1, "offline")])
+    post_statuses(pbx, "ben", shift_start, [(0, "away help"), (12 * 3_600, "offline")])
+    post_statuses(pbx, "fay", shift_start, [(0, "away help"), (12 * 3_600 - 1, "offline")])
 
     cy = `{"agent":"cy","status":"available","since":"2026-11-01T00:00:00Z","until":null}`
     ben = `{"agent":"ben","status":"away","since":"2026-12-01T22:00:00Z","until":"2026-12-02T10:00:00Z"}`
@@ -60,7 +53,7 @@ test "only statuses of 12 hours on a client's queue are listed, oldest first, an
 }
 
 test "statuses that began together are in order of their agents as text" {
-  with_clients(() => {
+  with_utc_center(() => {
     for (agent, status) in [("9", "away sales"), ("100", "away help"), ("10", "away orders")] {
       post_statuses(phone(), agent, "2026-12-01T22:00:00Z", [(0, status)])
     }
@@ -71,7 +64,7 @@ test "statuses that began together are in order of their agents as text" {
 }
 
 test "a status of just 12 hours is listed, and so is the repeat that ended it" {
-  with_clients(() => {
+  with_utc_center(() => {
     steps = [(0, "away help"), (12 * 3_600, "away help")]
     post_statuses(phone(), "ana", "2026-12-01T12:00:00Z", steps)
 
@@ -82,7 +75,7 @@ test "a status of just 12 hours is listed, and so is the repeat that ended it" {
 }
 
 test "a status runs only to the present, even if the phone system's clock is fast" {
-  with_clients(() => {
+  with_utc_center(() => {
     post_statuses(phone(), "ana", "2027-02-28T21:10:00Z", [(0, "away help"), (45_000, "offline")])
     expect listed("2027-02-28") == "[]"
     wait(15m)
@@ -93,9 +86,8 @@ test "a status runs only to the present, even if the phone system's clock is fas
 }
 
 test "times are on the shift's clock, and in order even as it goes back" {
-  with_clients(() => {
-    night = "\{\"clock\":{new_york},\"starts_at\":\"22:00\",\"ends_at\":\"07:00\"}"
-    expect admin().put("/shifts/night", night).status() == 200
+  with_utc_center(() => {
+    define_night_shift(new_york)
     post_statuses(phone(), "al", "2026-11-01T06:10:00Z", [(0, "away help")])
     post_statuses(phone(), "bo", "2026-11-01T05:50:00Z", [(0, "away help"), (86_400, "offline")])
 

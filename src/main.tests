@@ -3,23 +3,24 @@ import tasks
 import server/access_test { Customer }
 import server/request_search
 import server/scenarios { TestClient, power_loss, start }
-import ./sample_clients { change, define, define_night_shift, definition, new_york, try_define }
+import ./sample_clients {
+  change, define, define_night_shift, define_shift, definition, manila, manila_night, new_york,
+  shift_definition, try_define,
+}
 import ./sample_events { call_events, post_call, post_statuses, status_events }
 import ./scene { admin, batch, client_key, holder, phone, supervisor, with_server }
 
 with scenarios
 
-const night = "2027-02-01T22:00:00+08:00"
-
 // Three batches. Each has a part of one call, and they all have the same change of status.
 fn overlapping_batches() -> List<Text> {
-  status = status_events("ann", night, [(0, "available sales")])
+  status = status_events("ann", manila_night, [(0, "available sales")])
   steps = [(0, "queued sales"), (10, "answered ann"), (70, "hung_up")]
-  call_events("c", night, steps).map(event => batch([event] + status))
+  call_events("c", manila_night, steps).map(event => batch([event] + status))
 }
 
 fn expect_one_whole_call(reader: TestClient) {
-  report = reader.get("/clients/acme/days/2027-02-01?interval_minutes=60")
+  report = reader.get("/clients/acme/days/2026-12-01?interval_minutes=60")
   expect report.int_at("total.answering.incoming") == 1
   expect report.json_at("total.answering.talk_seconds") == "60.00"
   expect report.json_at("intervals.14.staffing.average_agents") == "1.00"
@@ -43,12 +44,12 @@ test "a report shows all of a batch that's being posted, or none of it" {
   with_server(() => {
     define("acme", definition(["sales", "help"]))
     pbx = phone()
-    both =
-      call_events("a", night, [(0, "queued sales")]) + call_events("b", night, [(0, "queued help")])
+    both = call_events("a", manila_night, [(0, "queued sales")])
+      + call_events("b", manila_night, [(0, "queued help")])
     simulate(only: [], () => {
       (_, report) = tasks.all(
         () => pbx.post("/events", batch(both)),
-        () => admin().get("/clients/acme/days/2027-02-01"),
+        () => admin().get("/clients/acme/days/2026-12-01"),
       )
       expect report.int_at("total.answering.incoming") is 0 | 2
     })
@@ -60,10 +61,10 @@ test "a call that's looked up as its answer is posted has the verdict for what's
     define("acme", definition(["sales"]))
     pbx = phone()
     steps = [(0, "queued sales"), (10, "answered ann")]
-    post_call(pbx, "c", night, steps[..1])
+    post_call(pbx, "c", manila_night, steps[..1])
     simulate(only: [], () => {
       (_, shown) = tasks.all(
-        () => pbx.post("/events", batch(call_events("c", night, steps))),
+        () => pbx.post("/events", batch(call_events("c", manila_night, steps))),
         () => admin().get("/clients/acme/calls/c"),
       )
       seen = (shown.text_at("rebuilt.outcome"), shown.text_at("verdict"))
@@ -97,7 +98,7 @@ test "a queue that's claimed just as it's given up isn't handed over" {
 test "a batch that's posted as its key is revoked is saved before the key goes, or refused" {
   with_server(() => {
     issued = admin().post("/keys", `{"role":"phone_system"}`)
-    entry = batch(call_events("c", night, [(0, "queued sales")]))
+    entry = batch(call_events("c", manila_night, [(0, "queued sales")]))
     simulate(only: [], () => {
       (posted, seen_after_revoking) = tasks.all(
         () => holder("phone", issued).post("/events", entry).status(),
@@ -137,27 +138,26 @@ test "whatever fails, an acknowledged event is kept, and one that's sent again c
 fn set_up_customer(name: Str) -> Customer {
   queue = "{name}-sales"
   define(name, definition([queue], new_york))
-  define(name, definition([queue], new_york, changes: [change("2027-01-01"), change("2027-02-01")]))
-  define_night_shift()
-  onshore = "\{\"clock\":{new_york},\"starts_at\":\"09:00\",\"ends_at\":\"17:00\"}"
-  expect admin().put("/shifts/onshore", onshore).status() == 200
+  define(name, definition([queue], new_york, changes: [change("2026-11-01"), change("2026-12-01")]))
+  define_night_shift(manila)
+  define_shift("onshore", shift_definition(new_york, "09:00", "17:00"))
   pbx = phone()
   boss = supervisor()
-  post_statuses(pbx, "{name}-agent", night, [
+  post_statuses(pbx, "{name}-agent", manila_night, [
     (0, "on_call {queue} {name}-help"),
     (5, "wrap_up {queue}"),
     (9, "offline"),
   ])
-  post_call(pbx, "{name}-call", night, [(0, "queued {queue}")])
+  post_call(pbx, "{name}-call", manila_night, [(0, "queued {queue}")])
 
   client = holder(name, client_key(name))
-  expect client.get("/clients/{name}/days/2027-02-01?interval_minutes=60").status() == 200
+  expect client.get("/clients/{name}/days/2026-12-01?interval_minutes=60").status() == 200
   expect client.get("/clients/{name}/calls/{name}-call").status() == 200
   for path in [
     "/calls/{name}-call",
     "/calls?only=waiting",
-    "/shifts/night/days/2027-02-01?interval_minutes=60",
-    "/shifts/night/days/2027-02-01/shortfalls?interval_minutes=60",
+    "/shifts/night/days/2026-12-01?interval_minutes=60",
+    "/shifts/night/days/2026-12-01/shortfalls?interval_minutes=60",
   ] {
     expect boss.get(path).status() == 200
   }
@@ -182,7 +182,7 @@ test "each route keeps clients apart" {
     customer = set_up_customer(name)
 
     // The search below can't replay a `*` that has a slash, so period.tests draws dates instead.
-    expect customer.people[0].get("/clients/{name}/periods/2027-01-31/2027-02-01").status() == 200
+    expect customer.people[0].get("/clients/{name}/periods/2026-11-30/2026-12-01").status() == 200
     customer
   })
 }

@@ -1,14 +1,13 @@
 // Whose talk and hold it is, when acme passes a call on to bolt.
 import server/scenarios { Reply }
-import ./sample_clients { define, define_acme_and_bolt, definition }
+import ./sample_clients { define, definition, with_utc_center }
 import ./sample_events { post_call }
-import ./scene { admin, client_key, holder, phone, with_server }
+import ./scene { admin, client_key, holder, phone }
 
 with scenarios
 
 fn with_call(steps: [(Int, Str)], scene: fn()) {
-  with_server(() => {
-    define_acme_and_bolt()
+  with_utc_center(() => {
     post_call(phone(), "c", "2026-12-01T23:00:00Z", steps)
     scene()
   })

@@ -2,7 +2,7 @@ import json
 import time { Date }
 import server/scenarios { Reply }
 import ./sample_clients {
-  change, define, define_acme_and_bolt, definition, new_york, rules_with, usual_rules,
+  change, define, definition, new_york, rules_with, usual_rules, with_utc_center,
 }
 import ./sample_events { call_events, post_call, post_statuses }
 import ./scene { admin, batch, client_key, holder, phone, supervisor, with_server }
@@ -113,8 +113,7 @@ test "a period has 1 to 92 days, and only those who may read it are told so" {
   bad = [
     "/clients/acme/periods/2026-09-30/2026-12-31", "/clients/acme/periods/2026-12-02/2026-12-01",
   ]
-  with_server(() => {
-    define_acme_and_bolt()
+  with_utc_center(() => {
     for reader in [holder("acme", client_key("acme")), supervisor()] {
       expect reader.get(longest).int_at("days.size") == 92
       for path in bad {

@@ -9,39 +9,38 @@ import ./drawn_center { Center, Contract, dates, long_after, owner }
 import ./local_clock { Day }
 import ./period
 import ./reports { Asked }
-import ./sample_clients { define, define_night_shift, definition }
+import ./sample_clients { define, define_night_shift, definition, manila, manila_night }
 import ./sample_events { call_events, post_call, post_statuses, status_events }
 import ./scene { admin, batch, client_key, holder, phone, with_server }
 
-const night = "2027-02-01T22:00:00+08:00"
-const acmes_day = "/clients/acme/days/2027-02-01"
+const acmes_day = "/clients/acme/days/2026-12-01"
 
 // Returns the phone system, and acme. Ann is acme's agent, and has taken one call.
 fn set_up_acme() -> (TestClient, TestClient) {
   define("acme", definition(["sales"]))
-  define_night_shift()
+  define_night_shift(manila)
   pbx = phone()
-  post_statuses(pbx, "ann", night, [(0, "available sales")])
-  post_call(pbx, "a", night, [(0, "queued sales"), (10, "answered ann"), (70, "hung_up")])
+  post_statuses(pbx, "ann", manila_night, [(0, "available sales")])
+  post_call(pbx, "a", manila_night, [(0, "queued sales"), (10, "answered ann"), (70, "hung_up")])
   (pbx, holder("acme", client_key("acme")))
 }
 
 const paths: List<Text> = [
   acmes_day,
-  "/clients/acme/periods/2027-02-01/2027-02-02",
+  "/clients/acme/periods/2026-12-01/2026-12-02",
   "/clients/acme/calls/a",
   "/clients/acme/calls/z",
   "/clients/zen/calls/z",
-  "/clients/zen/days/2027-02-01",
-  "/clients/zen/periods/2027-02-01/2027-02-02",
-  "/shifts/night/days/2027-02-01",
+  "/clients/zen/days/2026-12-01",
+  "/clients/zen/periods/2026-12-01/2026-12-02",
+  "/shifts/night/days/2026-12-01",
 ]
 
 test "acme can't tell that zen is a client" with scenarios {
   set_time_limit(5m)
   two_worlds.run(with_server, worlds => {
     (pbx, acme) = set_up_acme()
-    post_call(pbx, "z", night, [(5, "queued desk")])
+    post_call(pbx, "z", manila_night, [(5, "queued desk")])
     _ = worlds.secretly(
       owner: admin(),
       outsiders: [acme, anonymous()],
@@ -56,10 +55,14 @@ test "acme can't tell that zen has calls and agents, or that they share Ann" wit
   two_worlds.run(with_server, worlds => {
     (pbx, acme) = set_up_acme()
     define("zen", definition(["desk"]))
-    events = call_events("z", night, [(5, "queued desk"), (90, "answered ann"), (99, "hung_up")])
-      + call_events("stuck", night, [(6, "queued desk")])
-      + status_events("bo", night, [(0, "on_call desk")])
-      + status_events("ann", night, [(0, "available sales"), (80, "available sales desk")])
+    events = call_events("z", manila_night, [
+      (5, "queued desk"),
+      (90, "answered ann"),
+      (99, "hung_up"),
+    ])
+      + call_events("stuck", manila_night, [(6, "queued desk")])
+      + status_events("bo", manila_night, [(0, "on_call desk")])
+      + status_events("ann", manila_night, [(0, "available sales"), (80, "available sales desk")])
     _ = worlds.secretly(
       owner: admin(),
       outsiders: [acme, anonymous()],
@@ -75,14 +78,14 @@ test "of a call that zen passes on, acme can tell only how it waited in acme's q
   two_worlds.run(with_server, worlds => {
     (pbx, acme) = set_up_acme()
     define("zen", definition(["desk"]))
-    talked = call_events("z", night, [
+    talked = call_events("z", manila_night, [
       (0, "queued desk"),
       (5, "answered bo"),
       (100, "transferred sales"),
       (130, "answered ann"),
       (140, "hung_up"),
     ])
-    unanswered = call_events("z", night, [
+    unanswered = call_events("z", manila_night, [
       (-7_200, "queued desk"),
       (100, "transferred sales"),
       (130, "answered ann"),
@@ -105,7 +108,7 @@ fn day_after_passing_on(then: [(Int, Str)]) -> Reply {
   define("acme", definition(["sales"]))
   define("zen", definition(["desk"]))
   start: List<(Int, Str)> = [(0, "queued sales"), (10, "transferred desk")]
-  post_call(phone(), "c", night, start + then)
+  post_call(phone(), "c", manila_night, start + then)
   holder("acme", client_key("acme")).get(acmes_day)
 }
 

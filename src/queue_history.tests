@@ -1,20 +1,16 @@
 // What becomes of a queue's past calls when it's taken from one client and given to another.
 import random
 import server/scenarios { Reply, kill, start }
-import ./sample_clients { define, definition, new_york, try_define }
+import ./sample_clients { definition, manila_night, new_york, try_define, with_manila_center }
 import ./sample_events { post_call }
 import ./scene { admin, client_key, holder, phone, with_server }
 
 with scenarios
 
-const night = "2026-12-01T22:00:00+08:00"
-
 // Acme has had one prompt call in sales.
 fn with_acmes_call(scene: fn()) {
-  with_server(() => {
-    define("acme", definition(["sales", "help"], new_york))
-    define("bolt", definition(["bolt"], new_york))
-    post_call(phone(), "c1", night, [(300, "queued sales"), (312, "answered ann")])
+  with_manila_center(() => {
+    post_call(phone(), "c1", manila_night, [(300, "queued sales"), (312, "answered ann")])
     scene()
   })
 }
@@ -68,7 +64,7 @@ test "an admin may ask to move a queue's history, once its client has given it u
 test "a queue that has had calls but never a client can be given to anyone" {
   client = each("acme", "bolt")
   with_acmes_call(() => {
-    post_call(phone(), "c2", night, [(300, "queued spare"), (312, "answered ann")])
+    post_call(phone(), "c2", manila_night, [(300, "queued spare"), (312, "answered ann")])
     expect give(client, ["spare"]) == "ok"
     expect prompt_calls(client) == 1
   })
@@ -98,7 +94,7 @@ test "a call never gains a second reader unless an admin asks, and no other PUT 
 ) {
   with_server(() => {
     for queue in Queue.all {
-      post_call(phone(), queue.name, night, [(0, "queued {queue.name}")])
+      post_call(phone(), queue.name, manila_night, [(0, "queued {queue.name}")])
     }
 
     var present = Map<Queue, Account>(), latest = Map<Queue, Account>()

@@ -7,7 +7,7 @@ import ./client { Client }
 import ./local_clock { Day }
 import ./names { Name, Names }
 import ./reports { Asked }
-import ./sample_clients { definition }
+import ./sample_clients { definition, shift_definition, utc }
 import ./shift { Shift }
 import ./state { Seen, State }
 
@@ -21,7 +21,7 @@ fn center(agents: Int, call_names_its_queue: Bool) -> State {
   var state = State {}
   all = List.filled_by(200, n => queue(n))
   state.clients.insert("acme", json.decode<Client>(definition(all.map(it => it[..]))))
-  all_day = `{"clock":{"offset_minutes":0},"starts_at":"00:00","ends_at":"00:00"}`
+  all_day = shift_definition(utc, "00:00", "00:00")
   state.shifts.insert("all-day", json.decode<Shift>(all_day))
 
   for n in 0..agents {

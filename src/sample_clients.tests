@@ -1,14 +1,15 @@
 // Definitions of clients and shifts, as an admin sends them.
 import json
 import server/scenarios { Reply }
-import ./scene { admin }
+import ./scene { admin, with_server }
 
-pub const utc = `{"offset_minutes":0}`
+pub fn fixed_clock(offset_minutes: Int) -> Text { "\{\"offset_minutes\":{offset_minutes}}" }
+
+pub const utc = fixed_clock(0)
+pub const manila = fixed_clock(480)
 
 // Its clocks go back on 2026-11-01, and forward on 2027-03-14.
 pub const new_york = `{"offset_minutes":-240,"changes":[{"at":"2026-11-01T06:00:00Z","offset_minutes":-300},{"at":"2027-03-14T07:00:00Z","offset_minutes":-240}]}`
-
-pub fn fixed_clock(offset_minutes: Int) -> Text { "\{\"offset_minutes\":{offset_minutes}}" }
 
 // A hang-up under 5 s is excluded. `sent_outside` and `targets` are left out unless they're given.
 pub fn rules_with(
@@ -67,16 +68,39 @@ pub fn define(client: Str, body: Str, take_history: Bool? = none) {
   expect try_define(client, body, take_history).status() == 200
 }
 
-// 22:00 to 07:00 in Manila, which is 14:00 to 23:00 UTC.
-pub fn define_night_shift() {
-  night = `{"clock":{"offset_minutes":480},"starts_at":"22:00","ends_at":"07:00"}`
-  expect admin().put("/shifts/night", night).status() == 200
+pub fn shift_definition(clock: Str, starts_at: Str, ends_at: Str) -> Text {
+  "\{\"clock\":{clock},\"starts_at\":\"{starts_at}\",\"ends_at\":\"{ends_at}\"}"
 }
 
-// Two clients and a night shift from 22:00 to 07:00, all on UTC.
-pub fn define_acme_and_bolt() {
-  define("acme", definition(["sales", "help"]))
-  define("bolt", definition(["orders"]))
-  night = `{"clock":{"offset_minutes":0},"starts_at":"22:00","ends_at":"07:00"}`
-  expect admin().put("/shifts/night", night).status() == 200
+pub fn define_shift(shift: Str, body: Str) {
+  expect admin().put("/shifts/{shift}", body).status() == 200
+}
+
+pub fn night_shift(clock: Str) -> Text { shift_definition(clock, "22:00", "07:00") }
+
+pub fn define_night_shift(clock: Str) { define_shift("night", night_shift(clock)) }
+
+// When the night shift of 2026-12-01 starts in Manila. That's 14:00 UTC, and 09:00 in New York.
+pub const manila_night = "2026-12-01T22:00:00+08:00"
+
+// README.md's acme, which is in New York, and its night shift in Manila. Bolt is like acme, but has
+// just the queue "bolt".
+pub fn with_manila_center(scene: fn()) {
+  with_server(() => {
+    rules = rules_with(sent_outside: "late", targets: `{"prompt_percent":80,"abandoned_percent":5}`)
+    define("acme", definition(["sales", "help"], new_york, rules: rules))
+    define("bolt", definition(["bolt"], new_york, rules: rules))
+    define_night_shift(manila)
+    scene()
+  })
+}
+
+// For tests that aren't about clocks. The clients and the night shift are all on UTC.
+pub fn with_utc_center(scene: fn()) {
+  with_server(() => {
+    define("acme", definition(["sales", "help"]))
+    define("bolt", definition(["orders"]))
+    define_night_shift(utc)
+    scene()
+  })
 }

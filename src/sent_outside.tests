@@ -1,19 +1,12 @@
 // Calls that overflow to an outside line.
 import server/scenarios { Reply, kill, start }
-import ./sample_clients { define, define_acme_and_bolt, definition, rules_with, try_define }
+import ./sample_clients { define, definition, rules_with, try_define, with_utc_center }
 import ./sample_events { call_events, post_call }
 import ./scene { admin, batch, phone, with_server }
 
 with scenarios
 
 const evening = "2026-12-01T23:00:00Z"
-
-fn with_clients(scene: fn()) {
-  with_server(() => {
-    define_acme_and_bolt()
-    scene()
-  })
-}
 
 fn acmes_day() -> Reply { admin().get("/clients/acme/days/2026-12-01") }
 
@@ -38,7 +31,7 @@ const overflow: List<(Int, Str)> = [
 
 test "a call that's sent outside is late and isn't waiting, with or without a hang-up" {
   posted = each(2, 3)
-  with_clients(() => {
+  with_utc_center(() => {
     post_call(phone(), "c", evening, overflow[..posted])
     expect_totals([
       ("answering.outcomes.sent_outside", "1"),
@@ -53,7 +46,7 @@ test "a call that's sent outside is late and isn't waiting, with or without a ha
 }
 
 test "a client may leave such calls out, or count them as abandoned" {
-  with_clients(() => {
+  with_utc_center(() => {
     post_call(phone(), "c", evening, overflow)
     define("acme", acme_counting_it_as("excluded"))
     expect_totals([
@@ -80,7 +73,7 @@ test "every reply with a client's rules shows this one, even if it was left out"
 }
 
 test "a transfer that doesn't say that it's outside leaves a hang-up abandoned" {
-  with_clients(() => {
+  with_utc_center(() => {
     pbx = phone()
     said = batch(call_events("c", evening, overflow))
     expect pbx.post("/events", said.replace(`,"outside":true`, "")).int_at("added") == 3
@@ -97,7 +90,7 @@ test "a transfer that doesn't say that it's outside leaves a hang-up abandoned" 
 test "a call that's sent outside as it's queued has left, and isn't a very short hang-up" {
   (first, second) =
     each(("queued sales", "transferred outside"), ("transferred outside", "queued sales"))
-  with_clients(() => {
+  with_utc_center(() => {
     post_call(phone(), "c", evening, [(0, first), (0, second), (3, "hung_up")])
     expect_totals([
       ("answering.outcomes.sent_outside", "1"),
@@ -112,7 +105,7 @@ test "a call that's sent outside as it's queued has left, and isn't a very short
 }
 
 test "a batch with a transfer both outside and to a queue saves nothing" {
-  with_clients(() => {
+  with_utc_center(() => {
     pbx = phone()
     both = batch(call_events("c", evening, overflow)).replace("true", `true,"queue":"help"`)
     refusal = pbx.post("/events", both)
@@ -123,7 +116,7 @@ test "a batch with a transfer both outside and to a queue saves nothing" {
 }
 
 test "whichever comes first of an answer and a transfer outside is final" {
-  with_clients(() => {
+  with_utc_center(() => {
     pbx = phone()
     post_call(pbx, "a", evening, [
       (0, "queued sales"),

@@ -8,13 +8,13 @@ import ./judging { Rules }
 import ./local_clock { Day }
 import ./recording
 import ./reports { Asked, QueueShortfall, ShortfallReport }
-import ./sample_clients { definition }
+import ./sample_clients { definition, manila, shift_definition }
 import ./sample_events { call_events, status_events }
 import ./shift { Shift }
 import ./state { State }
 
 // The shift lasts a minute, in intervals of 15 seconds. Times are in seconds from its start.
-const one_minute = `{"clock":{"offset_minutes":480},"starts_at":"22:00","ends_at":"22:01"}`
+const one_minute = shift_definition(manila, "22:00", "22:01")
 const interval_starts = [0, 15, 30, 45]
 
 fn shown(second: Int) -> Text { "2026-12-01T22:00:{second.zero_pad(2)}+08:00" }

@@ -1,21 +1,11 @@
 // What supervisors are told of a night on which acme's callers are prompt within 20 seconds.
 import json
 import server/scenarios { TestClient }
-import ./sample_clients { define, define_night_shift, definition, new_york }
+import ./sample_clients { define, definition, manila_night, new_york, with_manila_center }
 import ./sample_events { post_call, post_statuses }
-import ./scene { batch, phone, supervisor, with_server }
+import ./scene { batch, phone, supervisor }
 
 with scenarios
-
-const night = "2026-12-01T22:00:00+08:00"
-
-fn with_night(scene: fn(TestClient)) {
-  with_server(() => {
-    define_night_shift()
-    define("acme", definition(["sales", "help"], new_york))
-    scene(phone())
-  })
-}
 
 // A line for each queue in each interval, with its times of day in Manila.
 fn listed() -> List<Text> {
@@ -36,13 +26,14 @@ fn listed() -> List<Text> {
 }
 
 test "a swamped queue is listed, though it has more agents than callers" {
-  with_night(pbx => {
+  with_manila_center(() => {
+    pbx = phone()
     for n in 0..20 {
-      post_statuses(pbx, "agent{n}", night, [(0, "on_call sales")])
+      post_statuses(pbx, "agent{n}", manila_night, [(0, "on_call sales")])
     }
 
     for n in 0..15 {
-      post_call(pbx, "c{n}", night, [(300, "queued sales"), (900, "hung_up")])
+      post_call(pbx, "c{n}", manila_night, [(300, "queued sales"), (900, "hung_up")])
     }
 
     expect listed() == ["22:00 sales 580 s, worst at 22:05:20: waiting 15, available 0, staffed 20"]
@@ -50,28 +41,31 @@ test "a swamped queue is listed, though it has more agents than callers" {
 }
 
 test "a wait of just the limit isn't a shortfall, and a second more is" {
-  with_night(pbx => {
-    post_statuses(pbx, "ana", night, [(0, "on_call sales")])
-    post_call(pbx, "a", night, [(300, "queued sales"), (320, "answered ana")])
-    post_call(pbx, "b", night, [(2_100, "queued sales"), (2_121, "answered ana")])
+  with_manila_center(() => {
+    pbx = phone()
+    post_statuses(pbx, "ana", manila_night, [(0, "on_call sales")])
+    post_call(pbx, "a", manila_night, [(300, "queued sales"), (320, "answered ana")])
+    post_call(pbx, "b", manila_night, [(2_100, "queued sales"), (2_121, "answered ana")])
     expect listed() == ["22:30 sales 1 s, worst at 22:35:20: waiting 1, available 0, staffed 1"]
   })
 }
 
 test "a long wait is a shortfall only while callers outnumber the free agents" {
-  with_night(pbx => {
-    post_statuses(pbx, "ana", night, [(0, "available sales")])
-    post_statuses(pbx, "bo", night, [(0, "wrap_up sales")])
-    post_call(pbx, "a", night, [(300, "queued sales"), (420, "hung_up")])
-    post_call(pbx, "b", night, [(360, "queued sales"), (370, "hung_up")])
+  with_manila_center(() => {
+    pbx = phone()
+    post_statuses(pbx, "ana", manila_night, [(0, "available sales")])
+    post_statuses(pbx, "bo", manila_night, [(0, "wrap_up sales")])
+    post_call(pbx, "a", manila_night, [(300, "queued sales"), (420, "hung_up")])
+    post_call(pbx, "b", manila_night, [(360, "queued sales"), (370, "hung_up")])
     expect listed() == ["22:00 sales 10 s, worst at 22:06:00: waiting 2, available 1, staffed 2"]
   })
 }
 
 test "a wait runs on across the edge of an interval" {
-  with_night(pbx => {
-    post_statuses(pbx, "ana", night, [(0, "on_call sales")])
-    post_call(pbx, "c", night, [(1_770, "queued sales"), (1_840, "hung_up callback")])
+  with_manila_center(() => {
+    pbx = phone()
+    post_statuses(pbx, "ana", manila_night, [(0, "on_call sales")])
+    post_call(pbx, "c", manila_night, [(1_770, "queued sales"), (1_840, "hung_up callback")])
     expect listed() == [
       "22:00 sales 10 s, worst at 22:29:50: waiting 1, available 0, staffed 1",
       "22:30 sales 40 s, worst at 22:30:00: waiting 1, available 0, staffed 1",
@@ -80,17 +74,19 @@ test "a wait runs on across the edge of an interval" {
 }
 
 test "a wait runs on across the start of the shift" {
-  with_night(pbx => {
-    post_statuses(pbx, "ana", night, [(-60, "on_call sales")])
-    post_call(pbx, "c", night, [(-15, "queued sales"), (30, "hung_up")])
+  with_manila_center(() => {
+    pbx = phone()
+    post_statuses(pbx, "ana", manila_night, [(-60, "on_call sales")])
+    post_call(pbx, "c", manila_night, [(-15, "queued sales"), (30, "hung_up")])
     expect listed() == ["22:00 sales 25 s, worst at 22:00:05: waiting 1, available 0, staffed 1"]
   })
 }
 
 test "a transfer starts a new wait, and leaves the call prompt" {
-  with_night(pbx => {
-    post_statuses(pbx, "ana", night, [(0, "on_call sales help")])
-    post_call(pbx, "c", night, [
+  with_manila_center(() => {
+    pbx = phone()
+    post_statuses(pbx, "ana", manila_night, [(0, "on_call sales help")])
+    post_call(pbx, "c", manila_night, [
       (300, "queued sales"),
       (305, "answered ana"),
       (600, "transferred help"),
@@ -107,8 +103,8 @@ test "a transfer starts a new wait, and leaves the call prompt" {
 // The call is answered in sales, and queued in help at 22:06:00. A transfer with no queue is
 // stamped `seconds` after that.
 fn post_late_transfer(pbx: TestClient, seconds: Str, outside: Bool = false) {
-  post_statuses(pbx, "ana", night, [(0, "on_call sales help")])
-  post_call(pbx, "c", night, [
+  post_statuses(pbx, "ana", manila_night, [(0, "on_call sales help")])
+  post_call(pbx, "c", manila_night, [
     (300, "queued sales"),
     (309, "answered ana"),
     (360, "queued help"),
@@ -126,7 +122,8 @@ fn post_late_transfer(pbx: TestClient, seconds: Str, outside: Bool = false) {
 }
 
 test "a wait is seen, though its transfer is stamped up to 2 seconds after the queue entry" {
-  with_night(pbx => {
+  with_manila_center(() => {
+    pbx = phone()
     post_late_transfer(pbx, each("00.1", "02"))
     expect listed() == ["22:00 help 70 s, worst at 22:06:20: waiting 1, available 0, staffed 1"]
 
@@ -142,7 +139,8 @@ test "a wait is seen, though its transfer is stamped up to 2 seconds after the q
 
 test "a transfer that's any later, or goes outside, ends the wait" {
   (seconds, outside) = each(("02.001", false), ("00.100", true))
-  with_night(pbx => {
+  with_manila_center(() => {
+    pbx = phone()
     post_late_transfer(pbx, seconds, outside)
     expect listed().is_empty()
     exit = supervisor().get("/calls/c").json_at("rebuilt.waits.1.exit")
@@ -151,9 +149,14 @@ test "a transfer that's any later, or goes outside, ends the wait" {
 }
 
 test "a caller whose first queue is one that they're transferred to is seen waiting there" {
-  with_night(pbx => {
-    post_statuses(pbx, "ana", night, [(0, "on_call sales")])
-    post_call(pbx, "c", night, [(0, "answered bo"), (300, "transferred sales"), (900, "hung_up")])
+  with_manila_center(() => {
+    pbx = phone()
+    post_statuses(pbx, "ana", manila_night, [(0, "on_call sales")])
+    post_call(pbx, "c", manila_night, [
+      (0, "answered bo"),
+      (300, "transferred sales"),
+      (900, "hung_up"),
+    ])
 
     expect listed() == ["22:00 sales 580 s, worst at 22:05:20: waiting 1, available 0, staffed 1"]
     shift = supervisor().get("/shifts/night/days/2026-12-01")
@@ -163,7 +166,8 @@ test "a caller whose first queue is one that they're transferred to is seen wait
 }
 
 test "a queue with nobody on it is listed, though its caller is answered promptly" {
-  with_night(pbx => {
+  with_manila_center(() => {
+    pbx = phone()
     start = "2026-12-02T00:10:00+08:00"
     post_statuses(pbx, "ana", start, [(9, "available sales")])
     post_call(pbx, "c1", start, [(0, "queued sales"), (12, "answered ana"), (240, "hung_up")])
@@ -172,11 +176,12 @@ test "a queue with nobody on it is listed, though its caller is answered promptl
 }
 
 test "an available agent is free, even if the client doesn't count that as staffing" {
-  with_night(pbx => {
+  with_manila_center(() => {
+    pbx = phone()
     define("acme", definition(["sales"], new_york, staffed_statuses: ["on_call", "wrap_up"]))
-    post_statuses(pbx, "ana", night, [(0, "available sales")])
-    post_statuses(pbx, "bo", night, [(0, "on_call sales"), (400, "away sales")])
-    post_call(pbx, "c", night, [(300, "queued sales"), (420, "hung_up")])
+    post_statuses(pbx, "ana", manila_night, [(0, "available sales")])
+    post_statuses(pbx, "bo", manila_night, [(0, "on_call sales"), (400, "away sales")])
+    post_call(pbx, "c", manila_night, [(300, "queued sales"), (420, "hung_up")])
     expect listed() == ["22:00 sales 20 s, worst at 22:06:40: waiting 1, available 1, staffed 0"]
   })
 }
