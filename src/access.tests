@@ -4,7 +4,7 @@ import ./sample_clients {
   define, define_night_shift, definition, manila, manila_night, shift_definition, utc,
 }
 import ./sample_events { post_call }
-import ./scene { admin, batch, client_key, holder, phone, supervisor, with_server }
+import ./scene { admin, as_client, batch, client_key, phone, supervisor, with_server }
 
 with scenarios
 
@@ -13,7 +13,7 @@ type Person = stranger | acme | zen | phone_system | supervisor | admin
 fn Person.signed_in(self) -> TestClient {
   match self {
     :stranger => anonymous()
-    :acme | :zen => holder(@name, client_key(@name))
+    :acme | :zen => as_client(@name)
     :phone_system => phone()
     :supervisor => supervisor()
     :admin => admin()

@@ -1,8 +1,8 @@
 // An agent's changes of status, for tests to draw.
-import json
 import ./agent { Status }
 import ./call_stories { Length, Queue, When }
 import ./event { Event }
+import ./sample_events { nth_status }
 
 pub data Change { after: Length, status: Status, queues: Set<Queue> }
 
@@ -23,18 +23,10 @@ pub fn Agent.stints(self) -> List<Stint> {
   stints
 }
 
-// The ids run backward, so only the sequence numbers put those with the same time in order.
 pub fn Agent.events(self, id: Str) -> List<Event> {
   stints = @stints()
-  List.filled_by(stints.size, n => {
-    written = json.object()
-      .put("id", "{9_999 - n}")
-      .put("sequence", n)
-      .put("at", stints[n].from)
-      .put("type", "agent_status")
-      .put("agent", id)
-      .put("status", stints[n].status.name)
-      .put("queues", stints[n].queues.map(queue => queue.name))
-    json.decode<Event>(written.finish())
-  })
+  List.filled_by(
+    stints.size,
+    n => nth_status(n, stints[n].from, id, stints[n].status, stints[n].queues),
+  )
 }

@@ -1,5 +1,6 @@
 // Calls whose ids are awkward to put in a path.
 import server/scenarios { Reply }
+import ./replies { read_day }
 import ./sample_clients { definition, manila_night, with_manila_center }
 import ./sample_events { call_events }
 import ./scene { admin, batch, phone }
@@ -16,7 +17,7 @@ fn with_calls(ids: [Text], scene: fn()) {
     ]))
     for part in events.chunks(1_000) { expect pbx.post("/events", batch(part)).status() == 200 }
 
-    day = admin().get("/clients/acme/days/2026-12-01")
+    day = read_day("acme", "2026-12-01")
     expect day.int_at("total.answering.verdicts.prompt") == ids.size
     scene()
   })

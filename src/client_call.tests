@@ -2,14 +2,14 @@
 import server/scenarios { Reply, anonymous, wait }
 import ./sample_clients { change, define, definition, rules_with, with_utc_center }
 import ./sample_events { post_call }
-import ./scene { admin, batch, client_key, holder, phone, supervisor }
+import ./scene { admin, as_client, batch, phone, supervisor }
 
 with scenarios
 
 const ten = "2026-12-01T10:00:00Z"
 
 fn look_up(id: Str, client: Str = "acme") -> Reply {
-  holder(client, client_key(client)).get("/clients/{client}/calls/{id}")
+  as_client(client).get("/clients/{client}/calls/{id}")
 }
 
 fn is_not_found(reply: Reply) -> Bool {
@@ -159,7 +159,7 @@ test "a queue that's given to another client with its history takes its calls wi
 test "a call is shown to whoever may read the client's days" {
   with_utc_center(() => {
     post_call(phone(), "c1", ten, answered_and_held)
-    (acme, bolt) = (holder("acme", client_key("acme")), holder("bolt", client_key("bolt")))
+    (acme, bolt) = (as_client("acme"), as_client("bolt"))
     path = "/clients/acme/calls/c1"
     expect acme.get(path).status() == 200
     for reader in [supervisor(), admin()] { expect reader.get(path).body == acme.get(path).body }

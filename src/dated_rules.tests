@@ -1,5 +1,6 @@
 // Rules that change from a date on.
 import server/scenarios { Reply, kill, start }
+import ./replies { read_day }
 import ./sample_clients { change, define, definition, try_define, with_utc_center }
 import ./sample_events { post_call, post_statuses }
 import ./scene { admin, phone, with_server }
@@ -7,8 +8,6 @@ import ./scene { admin, phone, with_server }
 with scenarios
 
 const midnight = "2026-12-02T00:00:00Z"
-
-fn day(date: Str) -> Reply { admin().get("/clients/acme/days/{date}") }
 
 fn shortfalls() -> Reply { admin().get("/shifts/night/days/2026-12-01/shortfalls") }
 
@@ -23,10 +22,10 @@ test "a call is judged wholly by the rules of the day in which it arrived" {
     ])
     post_call(pbx, "b", "2026-12-01T23:59:55Z", [(0, "queued sales"), (15, "answered ann")])
     post_call(pbx, "c", midnight, [(0, "queued sales"), (15, "answered ann")])
-    before = day("2026-12-01")
+    before = read_day("acme", "2026-12-01")
     define("acme", definition(["sales"], changes: [change("2026-12-02")]))
 
-    (first, second) = (day("2026-12-01"), day("2026-12-02"))
+    (first, second) = (read_day("acme", "2026-12-01"), read_day("acme", "2026-12-02"))
     expect first.body == before.body
     expect first.int_at("total.answering.verdicts.prompt") == 2
     expect first.int_at("rules.prompt_within_seconds") == 20
@@ -88,7 +87,8 @@ test "a client that leaves out its changes and targets has none" {
     expect try_define("acme", body).json_at("rule_changes") == "[]"
     expect admin().get("/clients/acme").json_at("rule_changes") == "[]"
     post_call(phone(), "c", midnight, [(0, "queued sales"), (15, "answered ann")])
-    expect day("2026-12-02").json_at("targets_met") == `{"prompt":null,"abandoned":null}`
+    expect read_day("acme", "2026-12-02").json_at("targets_met")
+      == `{"prompt":null,"abandoned":null}`
   })
 }
 

@@ -1,6 +1,6 @@
 import server/scenarios { kill, start }
 import ./sample_clients { manila_night, with_manila_center }
-import ./sample_events { call_events, status_events }
+import ./sample_events { after, call_events, status_event, status_events }
 import ./scene { admin, batch, phone, supervisor, with_server }
 import ./call_log
 
@@ -21,13 +21,19 @@ test "an event that's sent again is a duplicate, even after a crash or with anot
 }
 
 test "a change of status is stored once too" {
-  status = `{"id":"1","at":"2026-12-01T14:00:00Z","type":"agent_status","agent":"ann","status":"away","queues":["a","b"]}`
+  at = after(manila_night, 0)
+  status = status_event("1", at, "ann", "away", ["a", "b"])
   with_server(() => {
     pbx = phone()
     expect pbx.post("/events", batch([status, entry, status])).body == `{"added":2,"duplicates":1}`
-    expect pbx.post("/events", batch([status.replace(`"a","b"`, `"b","a"`)])).int_at("added") == 0
-    expect pbx.post("/events", batch([status.replace("ann", "bo")])).int_at("added") == 1
-    for altered in [status.replace("away", "offline"), status.replace("T14", "T15")] {
+    reordered = status_event("1", at, "ann", "away", ["b", "a"])
+    expect pbx.post("/events", batch([reordered])).int_at("added") == 0
+    other_agent = status_event("1", at, "bo", "away", ["a", "b"])
+    expect pbx.post("/events", batch([other_agent])).int_at("added") == 1
+    for altered in [
+      status_event("1", at, "ann", "offline", ["a", "b"]),
+      status_event("1", at + 1h, "ann", "away", ["a", "b"]),
+    ] {
       expect pbx.post("/events", batch([altered])).text_at("error") == "id_reused"
     }
   })

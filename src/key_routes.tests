@@ -1,6 +1,6 @@
 import server/scenarios { count_writes_containing }
 import ./sample_clients { define, definition }
-import ./scene { admin, client_key, holder, phone, supervisor, with_server }
+import ./scene { admin, as_client, client_key, holder, phone, supervisor, with_server }
 
 with scenarios
 
@@ -8,7 +8,7 @@ test "a client's key reads that client and no other" {
   with_server(() => {
     define("acme", definition([]))
     define("zen", definition([]))
-    acme = holder("acme", client_key("acme"))
+    acme = as_client("acme")
     expect acme.get("/clients/acme").status() == 200
     expect acme.get("/clients/zen").status() == 404
     expect phone().get("/clients/zen").status() == 404
@@ -20,7 +20,7 @@ test "a client's key reads that client and no other" {
 test "only an admin issues keys and defines clients" {
   with_server(() => {
     define("acme", definition([]))
-    for caller in [holder("acme", client_key("acme")), phone(), supervisor()] {
+    for caller in [as_client("acme"), phone(), supervisor()] {
       expect caller.post("/keys", `{"role":"supervisor"}`).status() == 403
       expect caller.get("/keys").status() == 403
       expect caller.put("/clients/acme", definition([])).status() == 403

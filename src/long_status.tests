@@ -4,11 +4,11 @@ import time
 import ./call_stories { Nudge, Queue, hour }
 import ./client { Client }
 import ./drawn_center { long_after, owner }
-import ./event { Event }
 import ./local_clock { Day }
 import ./recording
 import ./reports { Asked }
 import ./sample_clients { definition, shift_definition, utc }
+import ./sample_events { nth_status }
 import ./shift { Shift }
 
 // On or beside every sixth hour, so that many are at the edge of the shift or of 12 hours.
@@ -40,15 +40,8 @@ fn stored(posted: [Posted], hours: Hours) -> State {
   shift = shift_definition(utc, "18:00", hours.ends_at)
   state.shifts.insert("late", json.decode<Shift>(shift))
   for n, it in posted {
-    event = json.object()
-      .put("id", "{9_999 - n}")
-      .put("sequence", n)
-      .put("at", it.at.moment())
-      .put("type", "agent_status")
-      .put("agent", it.person.id)
-      .put("status", it.status.name)
-      .put("queues", it.queues.map(queue => queue.name))
-    _ = recording.record(edit state, [json.decode<Event>(event.finish())], long_after)
+    event = nth_status(n, it.at.moment(), it.person.id, it.status, it.queues)
+    _ = recording.record(edit state, [event], long_after)
   }
 
   state

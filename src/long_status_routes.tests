@@ -2,8 +2,8 @@
 import json
 import server/scenarios { wait }
 import ./sample_clients { define_night_shift, new_york, with_utc_center }
-import ./sample_events { post_statuses }
-import ./scene { batch, client_key, holder, phone, supervisor }
+import ./sample_events { after, post_statuses, status_event }
+import ./scene { as_client, batch, phone, supervisor }
 
 with scenarios
 
@@ -15,7 +15,7 @@ fn listed(date: Str) -> Text {
 }
 
 test "a lost sign-off is listed in the shift that it covers, until it's posted" {
-  sign_off = `{"id":"lost","at":"2026-12-02T07:00:00Z","type":"agent_status","agent":"ana","status":"offline","queues":[]}`
+  sign_off = status_event("lost", after("2026-12-02T00:00:00Z", 7 * 3_600), "ana", "offline", [])
   with_utc_center(() => {
     post_statuses(phone(), "ana", "2026-12-02T00:00:00Z", [
       (6 * 3_600 + 50 * 60, "available sales"),
@@ -27,7 +27,7 @@ test "a lost sign-off is listed in the shift that it covers, until it's posted" 
     expect listed("2026-12-02") == "[]"
 
     // It still counts as staffing, and the client isn't told of it.
-    day = holder("acme", client_key("acme")).get("/clients/acme/days/2026-12-02")
+    day = as_client("acme").get("/clients/acme/days/2026-12-02")
     expect day.json_at("total.staffing.staffed_seconds") == "58200.00"
     expect not day.contains("long_statuses") and not day.contains("ana")
 

@@ -8,7 +8,7 @@ import ./sample_clients {
   shift_definition, try_define,
 }
 import ./sample_events { call_events, post_call, post_statuses, status_events }
-import ./scene { admin, batch, client_key, holder, phone, supervisor, with_server }
+import ./scene { admin, as_client, batch, client_key, holder, phone, supervisor, with_server }
 
 with scenarios
 
@@ -150,7 +150,7 @@ fn set_up_customer(name: Str) -> Customer {
   ])
   post_call(pbx, "{name}-call", manila_night, [(0, "queued {queue}")])
 
-  client = holder(name, client_key(name))
+  client = as_client(name)
   expect client.get("/clients/{name}/days/2026-12-01?interval_minutes=60").status() == 200
   expect client.get("/clients/{name}/calls/{name}-call").status() == 200
   for path in [

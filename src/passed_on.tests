@@ -1,8 +1,9 @@
 // Whose talk and hold it is, when acme passes a call on to bolt.
 import server/scenarios { Reply }
+import ./replies { read_day }
 import ./sample_clients { define, definition, with_utc_center }
 import ./sample_events { post_call }
-import ./scene { admin, client_key, holder, phone }
+import ./scene { admin, as_client, phone }
 
 with scenarios
 
@@ -12,8 +13,6 @@ fn with_call(steps: [(Int, Str)], scene: fn()) {
     scene()
   })
 }
-
-fn day(client: Str) -> Reply { admin().get("/clients/{client}/days/2026-12-01") }
 
 fn times(reply: Reply, path: Str) -> Text {
   "talk {reply.json_at("{path}.talk_seconds")}, hold {reply.json_at("{path}.hold_seconds")}"
@@ -31,7 +30,7 @@ const until_resumed_at_bolt: List<(Int, Str)> = [
 fn expect_only_acmes_part() {
   shift = admin().get("/shifts/night/days/2026-12-01")
   for (report, path) in [
-    (day("acme"), "total.answering"),
+    (read_day("acme", "2026-12-01"), "total.answering"),
     (shift, "clients.0.total.answering"),
     (shift, "total.answering"),
   ] {
@@ -43,7 +42,7 @@ fn expect_only_acmes_part() {
 test "talk and hold at another client, or in a queue that has none, are in nobody's figures" {
   with_call(until_resumed_at_bolt + [(1_029, "hung_up")], () => {
     expect_only_acmes_part()
-    bolt = day("bolt")
+    bolt = read_day("bolt", "2026-12-01")
     expect bolt.int_at("total.answering.incoming") == 0
     expect times(bolt, "total.answering") == "talk 0.00, hold 0.00"
     expect bolt.int_at("total.queue.arrived_by_transfer") == 1
@@ -61,7 +60,7 @@ test "talk and hold at another client, or in a queue that has none, are in nobod
 test "talk counts again once the call is back in one of the client's queues" {
   back: List<(Int, Str)> = [(500, "transferred help"), (510, "answered ann"), (600, "hung_up")]
   with_call(until_resumed_at_bolt + back, () => {
-    expect times(day("acme"), "total.answering") == "talk 100.00, hold 0.00"
+    expect times(read_day("acme", "2026-12-01"), "total.answering") == "talk 100.00, hold 0.00"
     expect times(admin().get("/calls/c"), "rebuilt") == "talk 541.00, hold 30.00"
   })
 }
@@ -78,24 +77,22 @@ test "a callback's talk goes by the queue that the caller asked for it from" {
   ]
 
   with_call(steps, () => {
-    expect day("acme").int_at("total.answering.callbacks_returned") == 1
-    expect times(day("acme"), "total.answering") == "talk {talk}, hold 0.00"
+    expect read_day("acme", "2026-12-01").int_at("total.answering.callbacks_returned") == 1
+    expect times(read_day("acme", "2026-12-01"), "total.answering") == "talk {talk}, hold 0.00"
   })
 }
 
 test "a call that another client answers has its verdict and its wait, but no talk" {
   steps = [(0, "queued sales"), (5, "transferred orders"), (15, "answered bo"), (115, "hung_up")]
   with_call(steps, () => {
-    acme = day("acme")
+    acme = read_day("acme", "2026-12-01")
     expect acme.int_at("total.answering.verdicts.prompt") == 1
     expect acme.json_at("total.answering.average_answer_seconds") == "15.00"
     expect times(acme, "total.answering") == "talk 0.00, hold 0.00"
   })
 }
 
-fn shown_to_acme() -> Reply {
-  holder("acme", client_key("acme")).get("/clients/acme/calls/c")
-}
+fn shown_to_acme() -> Reply { as_client("acme").get("/clients/acme/calls/c") }
 
 test "acme's look at a call leaves out its time in another queue, whether that has a client or not" {
   back: List<(Int, Str)> = [
@@ -131,7 +128,7 @@ test "acme sees the outcome and the callback that its verdict rests on, even if 
   with_call(steps, () => {
     shown = shown_to_acme()
     expect shown.text_at("verdict") == "prompt"
-    expect day("acme").int_at("total.answering.verdicts.prompt") == 1
+    expect read_day("acme", "2026-12-01").int_at("total.answering.verdicts.prompt") == 1
     expect shown.text_at("rebuilt.outcome") == "asked_for_callback"
     expect shown.text_at("rebuilt.callback_returned_at") == "2026-12-01T23:01:30.000Z"
     expect shown.int_at("rebuilt.waits.size") == 1

@@ -1,19 +1,16 @@
 import json
 import time { Date }
 import server/scenarios { Reply }
+import ./replies { expect_members, read_day }
 import ./sample_clients {
   change, define, definition, new_york, rules_with, usual_rules, with_utc_center,
 }
 import ./sample_events { call_events, post_call, post_statuses }
-import ./scene { admin, batch, client_key, holder, phone, supervisor, with_server }
+import ./scene { admin, as_client, batch, phone, supervisor, with_server }
 
 with scenarios
 
 fn period(dates: Str) -> Reply { admin().get("/clients/acme/periods/{dates}") }
-
-fn expect_members(reply: Reply, expected: [(Str, Str)]) {
-  for (path, value) in expected { expect "{path} {reply.json_at(path)}" == "{path} {value}" }
-}
 
 test "a period's percentages and averages come from its calls, and not from its days'" {
   with_server(() => {
@@ -114,7 +111,7 @@ test "a period has 1 to 92 days, and only those who may read it are told so" {
     "/clients/acme/periods/2026-09-30/2026-12-31", "/clients/acme/periods/2026-12-02/2026-12-01",
   ]
   with_utc_center(() => {
-    for reader in [holder("acme", client_key("acme")), supervisor()] {
+    for reader in [as_client("acme"), supervisor()] {
       expect reader.get(longest).int_at("days.size") == 92
       for path in bad {
         refusal = reader.get(path)
@@ -122,7 +119,7 @@ test "a period has 1 to 92 days, and only those who may read it are told so" {
       }
     }
 
-    for outsider in [holder("bolt", client_key("bolt")), phone()] {
+    for outsider in [as_client("bolt"), phone()] {
       for path in [longest, bad[0], bad[1]] { expect outsider.get(path).status() == 404 }
     }
   })
@@ -152,7 +149,7 @@ test "a period stops at the present" {
 test "a period takes the dates that a day does" {
   with_server(() => {
     define("acme", definition(["sales"], changes: [change("0000-01-01"), change("9999-12-31")]))
-    refusal = admin().get("/clients/acme/days/2027-02-30")
+    refusal = read_day("acme", "2027-02-30")
     expect period("2027-02-30/2027-03-01").body == refusal.body.replace("day", "from")
     expect period("2027-02-01/2027-02-30").body == refusal.body.replace("day", "to")
     for dates in [

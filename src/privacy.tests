@@ -11,9 +11,9 @@ import ./period
 import ./reports { Asked }
 import ./sample_clients { define, define_night_shift, definition, manila, manila_night }
 import ./sample_events { call_events, post_call, post_statuses, status_events }
-import ./scene { admin, batch, client_key, holder, phone, with_server }
+import ./scene { admin, as_client, batch, phone, with_server }
 
-const acmes_day = "/clients/acme/days/2026-12-01"
+const acmes_day_path = "/clients/acme/days/2026-12-01"
 
 // Returns the phone system, and acme. Ann is acme's agent, and has taken one call.
 fn set_up_acme() -> (TestClient, TestClient) {
@@ -22,11 +22,11 @@ fn set_up_acme() -> (TestClient, TestClient) {
   pbx = phone()
   post_statuses(pbx, "ann", manila_night, [(0, "available sales")])
   post_call(pbx, "a", manila_night, [(0, "queued sales"), (10, "answered ann"), (70, "hung_up")])
-  (pbx, holder("acme", client_key("acme")))
+  (pbx, as_client("acme"))
 }
 
 const paths: List<Text> = [
-  acmes_day,
+  acmes_day_path,
   "/clients/acme/periods/2026-12-01/2026-12-02",
   "/clients/acme/calls/a",
   "/clients/acme/calls/z",
@@ -99,7 +99,7 @@ test "of a call that zen passes on, acme can tell only how it waited in acme's q
       () => pbx.post("/events", batch(unanswered)),
     )
     worlds.also_get(paths)
-    expect acme.get(acmes_day).int_at("total.queue.arrived_by_transfer") == 1
+    expect acme.get(acmes_day_path).int_at("total.queue.arrived_by_transfer") == 1
   })
 }
 
@@ -109,7 +109,7 @@ fn day_after_passing_on(then: [(Int, Str)]) -> Reply {
   define("zen", definition(["desk"]))
   start: List<(Int, Str)> = [(0, "queued sales"), (10, "transferred desk")]
   post_call(phone(), "c", manila_night, start + then)
-  holder("acme", client_key("acme")).get(acmes_day)
+  as_client("acme").get(acmes_day_path)
 }
 
 test "a call that acme passes on is still acme's, but not its talk and hold at zen" with scenarios {

@@ -3,7 +3,7 @@ import random
 import server/scenarios { Reply, kill, start }
 import ./sample_clients { definition, manila_night, new_york, try_define, with_manila_center }
 import ./sample_events { post_call }
-import ./scene { admin, client_key, holder, phone, with_server }
+import ./scene { admin, as_client, phone, with_server }
 
 with scenarios
 
@@ -21,9 +21,7 @@ fn give(client: Str, queues: [Str], take_history: Bool? = none) -> Text {
   if reply.status() == 200 { "ok" } else { "{reply.status()} {reply.text_at("error")}" }
 }
 
-fn read(client: Str, path: Str) -> Reply {
-  holder(client, client_key(client)).get("/clients/{client}{path}")
-}
+fn read(client: Str, path: Str) -> Reply { as_client(client).get("/clients/{client}{path}") }
 
 fn prompt_calls(client: Str) -> Int {
   read(client, "/days/2026-12-01").int_at("total.answering.verdicts.prompt")

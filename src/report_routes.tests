@@ -1,13 +1,12 @@
-import server/scenarios { Reply, wait }
+import server/scenarios { wait }
+import ./replies { read_day }
 import ./sample_clients {
   define, define_night_shift, definition, fixed_clock, manila, manila_night, new_york, rules_with,
 }
 import ./sample_events { post_call, post_statuses }
-import ./scene { admin, client_key, holder, phone, supervisor, with_server }
+import ./scene { as_client, phone, supervisor, with_server }
 
 with scenarios
-
-fn day(client: Str, date: Str) -> Reply { admin().get("/clients/{client}/days/{date}") }
 
 test "a call that waits across the client's midnight arrives on one day and leaves on the next" {
   with_server(() => {
@@ -17,12 +16,12 @@ test "a call that waits across the client's midnight arrives on one day and leav
       (15, "answered ann"),
     ])
 
-    first = day("acme", "2026-12-01")
+    first = read_day("acme", "2026-12-01")
     expect first.text_at("total.start") == "2026-12-01T00:00:00-05:00"
     expect first.int_at("intervals.47.answering.verdicts.prompt") == 1
     expect first.int_at("total.queue.waiting_at_end") == 1
 
-    second = day("acme", "2026-12-02")
+    second = read_day("acme", "2026-12-02")
     expect second.int_at("total.answering.incoming") == 0
     expect second.json_at("total.answering.prompt_percent") == "null"
     expect second.int_at("total.queue.waiting_at_start") == 1
@@ -34,7 +33,7 @@ test "the day that the clocks go back has 25 hours, and tells its two 1:30s apar
   with_server(() => {
     define("acme", definition(["sales"], new_york))
     post_call(phone(), "c", "2026-11-01T01:30:00-05:00", [(0, "queued sales"), (9, "hung_up")])
-    report = day("acme", "2026-11-01")
+    report = read_day("acme", "2026-11-01")
     expect report.int_at("intervals.size") == 50
     expect report.text_at("intervals.3.start") == "2026-11-01T01:30:00-04:00"
     expect report.text_at("intervals.5.start") == "2026-11-01T01:30:00-05:00"
@@ -55,12 +54,12 @@ test "a transferred call is incoming once, for the client that it first reached"
       (400, "answered bo"),
     ])
 
-    acme = day("acme", "2026-12-01")
+    acme = read_day("acme", "2026-12-01")
     expect acme.int_at("total.answering.incoming") == 1
     expect acme.json_at("total.answering.prompt_percent") == "100.00"
     expect acme.int_at("total.queue.arrived_by_transfer") == 2
 
-    zen = day("zen", "2026-12-01")
+    zen = read_day("zen", "2026-12-01")
     expect zen.int_at("total.answering.incoming") == 0
     expect zen.int_at("total.queue.arrived_by_transfer") == 1
   })
@@ -75,7 +74,7 @@ test "a quiet interval weighs no more than its calls" {
       post_call(pbx, "busy{i}", "2026-12-01T10:00:00Z", [(0, "queued sales"), (90, "answered ann")])
     }
 
-    expect day("acme", "2026-12-01").json_at("total.answering.prompt_percent") == "25.00"
+    expect read_day("acme", "2026-12-01").json_at("total.answering.prompt_percent") == "25.00"
   })
 }
 
@@ -90,7 +89,7 @@ test "a wait is found however long before the day it began" {
       post_call(pbx, "stuck{entered}", midnight, [(entered, "queued sales")])
     }
 
-    report = day("acme", "2026-12-01")
+    report = read_day("acme", "2026-12-01")
     expect report.int_at("total.queue.waiting_at_start") == 8
     expect report.int_at("total.queue.waiting_at_end") == 4
   })
@@ -107,12 +106,12 @@ test "each client counts a shared agent by its own statuses, from before its day
       (2700, "offline"),
     ])
 
-    acme = day("acme", "2026-12-01")
+    acme = read_day("acme", "2026-12-01")
     expect acme.json_at("intervals.0.staffing")
       == `{"staffed_seconds":1800.00,"average_agents":1.00}`
     expect acme.json_at("total.staffing.staffed_seconds") == "1800.00"
 
-    zen = day("zen", "2026-12-01")
+    zen = read_day("zen", "2026-12-01")
     expect zen.json_at("intervals.0.staffing.average_agents") == "0.50"
     expect zen.json_at("intervals.1.staffing.average_agents") == "0.50"
     expect zen.json_at("intervals.2.staffing.average_agents") == "0.00"
@@ -123,13 +122,13 @@ test "today's figures stop at the present, even if the phone system's clock is f
   with_server(() => {
     define("acme", definition(["sales"]))
     post_call(phone(), "c", "2027-03-01T08:59:50Z", [(0, "queued sales"), (100, "answered ann")])
-    today = day("acme", "2027-03-01")
+    today = read_day("acme", "2027-03-01")
     expect today.json_at("is_over") == "false" and today.int_at("intervals.size") == 19
     expect today.int_at("total.answering.verdicts.pending") == 1
 
     wait(2m)
-    expect day("acme", "2027-03-01").int_at("total.answering.outcomes.answered") == 1
-    expect day("acme", "2027-03-02").text_at("error") == "not_begun"
+    expect read_day("acme", "2027-03-01").int_at("total.answering.outcomes.answered") == 1
+    expect read_day("acme", "2027-03-02").text_at("error") == "not_begun"
   })
 }
 
@@ -137,10 +136,10 @@ test "a change of definitions restates a past day" {
   with_server(() => {
     post_call(phone(), "c", "2026-12-01T05:00:00Z", [(0, "queued sales"), (25, "answered ann")])
     define("acme", definition(["sales"]))
-    expect day("acme", "2026-12-01").int_at("total.answering.verdicts.late") == 1
+    expect read_day("acme", "2026-12-01").int_at("total.answering.verdicts.late") == 1
     rules = rules_with(prompt_within: 30)
     define("acme", definition(["sales"], day_starts_at: "06:00", rules: rules))
-    expect day("acme", "2026-11-30").int_at("total.answering.verdicts.prompt") == 1
+    expect read_day("acme", "2026-11-30").int_at("total.answering.verdicts.prompt") == 1
   })
 }
 
@@ -148,7 +147,7 @@ test "a client reads its own days alone, by any real date" {
   with_server(() => {
     define("acme", definition(["sales"], new_york))
     define("zen", definition(["desk"]))
-    acme = holder("acme", client_key("acme"))
+    acme = as_client("acme")
     expect acme.get("/clients/zen/days/2026-12-01").status() == 404
     expect acme.get("/clients/acme/days/2026-12-01?interval_minutes=15").int_at("intervals.size")
       == 96
@@ -186,7 +185,7 @@ test "a shift spans midnight and two of a client's days, and judges each client'
     expect report.int_at("clients.0.total.answering.verdicts.late") == 1
     expect report.int_at("clients.1.total.answering.verdicts.prompt") == 2
     expect report.json_at("clients.1.total.staffing.average_agents") == "1.00"
-    expect day("tokyo", "2026-12-01").int_at("total.answering.incoming") == 1
+    expect read_day("tokyo", "2026-12-01").int_at("total.answering.incoming") == 1
   })
 }
 
@@ -241,7 +240,7 @@ test "shifts are for supervisors" {
     define("acme", definition(["sales"]))
     expect supervisor().get("/shifts").int_at("shifts.night.clock.offset_minutes") == 480
     expect supervisor().get("/shifts/morning/days/2026-12-01").status() == 404
-    expect holder("acme", client_key("acme")).get("/shifts/night/days/2026-12-01").status() == 403
+    expect as_client("acme").get("/shifts/night/days/2026-12-01").status() == 403
   })
 }
 
@@ -249,7 +248,7 @@ test "the earliest day can be read by any clock" {
   offset = each(-720, 840)
   with_server(() => {
     define("acme", definition(["sales"], fixed_clock(offset)))
-    expect day("acme", "0001-01-01").text_at("total.start").starts_with("0001-01-01T00:00:00")
-    expect day("acme", "0000-01-01").status() == 404
+    expect read_day("acme", "0001-01-01").text_at("total.start").starts_with("0001-01-01T00:00:00")
+    expect read_day("acme", "0000-01-01").status() == 404
   })
 }

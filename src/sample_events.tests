@@ -2,6 +2,9 @@
 import json
 import time
 import server/scenarios { TestClient }
+import ./agent { Status }
+import ./call_stories { Queue }
+import ./event { Event }
 import ./scene { batch }
 
 // A step is a number of seconds after `start`, and words such as "queued sales", "answered ann",
@@ -24,22 +27,41 @@ pub fn call_events(id: Str, start: Str, steps: [(Int, Str)]) -> List<Text> {
   })
 }
 
+// `sequence` is left out unless it's given.
+pub fn status_event(
+  id: Str,
+  at: Moment,
+  agent: Str,
+  status: Str,
+  queues: [Str],
+  sequence: Int? = none,
+) -> Text {
+  event = json.object()
+    .put("id", id)
+    .put("at", at)
+    .put("type", "agent_status")
+    .put("agent", agent)
+    .put("status", status)
+    .put("queues", queues)
+  if sequence is some(number) { event.put("sequence", number).finish() } else { event.finish() }
+}
+
 // A step's words are a status and then its queues, as in "available sales help".
 pub fn status_events(agent: Str, start: Str, steps: [(Int, Str)]) -> List<Text> {
   List.filled_by(steps.size, i => {
     words = steps[i].1.words().list()
-    json.object()
-      .put("id", "{i}")
-      .put("at", after(start, steps[i].0))
-      .put("type", "agent_status")
-      .put("agent", agent)
-      .put("status", words[0])
-      .put("queues", words[1..])
-      .finish()
+    status_event("{i}", after(start, steps[i].0), agent, words[0], words[1..])
   })
 }
 
-fn after(start: Str, seconds: Int) -> Moment {
+// For the statuses that tests draw. The ids run backward, so only the sequence numbers put those
+// with the same time in order.
+pub fn nth_status(n: Int, at: Moment, agent: Str, status: Status, queues: Set<Queue>) -> Event {
+  names = queues.map(queue => queue.name[..])
+  json.decode<Event>(status_event("{9_999 - n}", at, agent, status.name, names, sequence: n))
+}
+
+pub fn after(start: Str, seconds: Int) -> Moment {
   (time.parse(start) else panic("{start} is a time")) + 1s * seconds
 }
 

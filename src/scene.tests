@@ -31,5 +31,8 @@ pub fn client_key(client: Str) -> Reply {
   admin().post("/keys", json.object().put("role", "client").put("client", client).finish())
 }
 
+// Whoever holds a new key for that client.
+pub fn as_client(client: Str) -> TestClient { holder(client, client_key(client)) }
+
 // The body of POST /events.
 pub fn batch(events: [Text]) -> Text { "\{\"events\":[{events.join(",")}]}" }

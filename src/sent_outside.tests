@@ -1,5 +1,6 @@
 // Calls that overflow to an outside line.
-import server/scenarios { Reply, kill, start }
+import server/scenarios { kill, start }
+import ./replies { expect_members, read_day }
 import ./sample_clients { define, definition, rules_with, try_define, with_utc_center }
 import ./sample_events { call_events, post_call }
 import ./scene { admin, batch, phone, with_server }
@@ -7,15 +8,6 @@ import ./scene { admin, batch, phone, with_server }
 with scenarios
 
 const evening = "2026-12-01T23:00:00Z"
-
-fn acmes_day() -> Reply { admin().get("/clients/acme/days/2026-12-01") }
-
-fn expect_totals(expected: [(Str, Str)]) {
-  day = acmes_day()
-  for (path, value) in expected {
-    expect "{path} {day.json_at("total.{path}")}" == "{path} {value}"
-  }
-}
 
 fn listed_as(concern: Str) -> Int { admin().get("/calls?only={concern}").int_at("calls.size") }
 
@@ -33,12 +25,12 @@ test "a call that's sent outside is late and isn't waiting, with or without a ha
   posted = each(2, 3)
   with_utc_center(() => {
     post_call(phone(), "c", evening, overflow[..posted])
-    expect_totals([
-      ("answering.outcomes.sent_outside", "1"),
-      ("answering.outcomes.hung_up", "0"),
-      ("answering.verdicts.late", "1"),
-      ("answering.abandoned_percent", "0.00"),
-      ("queue.left_by_transfer", "1"),
+    expect_members(read_day("acme", "2026-12-01"), [
+      ("total.answering.outcomes.sent_outside", "1"),
+      ("total.answering.outcomes.hung_up", "0"),
+      ("total.answering.verdicts.late", "1"),
+      ("total.answering.abandoned_percent", "0.00"),
+      ("total.queue.left_by_transfer", "1"),
     ])
     expect admin().get("/calls/c").text_at("rebuilt.outcome") == "sent_outside"
     expect listed_as("waiting") == 0
@@ -49,16 +41,18 @@ test "a client may leave such calls out, or count them as abandoned" {
   with_utc_center(() => {
     post_call(phone(), "c", evening, overflow)
     define("acme", acme_counting_it_as("excluded"))
-    expect_totals([
-      ("answering.verdicts.excluded", "1"),
-      ("answering.prompt_percent", "null"),
-      ("answering.abandoned_percent", "null"),
+    expect_members(read_day("acme", "2026-12-01"), [
+      ("total.answering.verdicts.excluded", "1"),
+      ("total.answering.prompt_percent", "null"),
+      ("total.answering.abandoned_percent", "null"),
     ])
 
     define("acme", acme_counting_it_as("abandoned"))
     kill()
     start([])
-    expect_totals([("answering.abandoned_percent", "100.00")])
+    expect_members(read_day("acme", "2026-12-01"), [
+      ("total.answering.abandoned_percent", "100.00"),
+    ])
   })
 }
 
@@ -66,7 +60,11 @@ test "every reply with a client's rules shows this one, even if it was left out"
   (body, rule) =
     each((definition(["sales"]), "late"), (acme_counting_it_as("excluded"), "excluded"))
   with_server(() => {
-    for reply in [try_define("acme", body), admin().get("/clients/acme"), acmes_day()] {
+    for reply in [
+      try_define("acme", body),
+      admin().get("/clients/acme"),
+      read_day("acme", "2026-12-01"),
+    ] {
       expect reply.text_at("rules.sent_outside.count_as") == rule
     }
   })
@@ -79,10 +77,10 @@ test "a transfer that doesn't say that it's outside leaves a hang-up abandoned" 
     expect pbx.post("/events", said.replace(`,"outside":true`, "")).int_at("added") == 3
     expect pbx.post("/events", said.replace("true", "false")).int_at("duplicates") == 3
     expect pbx.post("/events", said).text_at("error") == "id_reused"
-    expect_totals([
-      ("answering.outcomes.sent_outside", "0"),
-      ("answering.outcomes.hung_up", "1"),
-      ("answering.verdicts.abandoned", "1"),
+    expect_members(read_day("acme", "2026-12-01"), [
+      ("total.answering.outcomes.sent_outside", "0"),
+      ("total.answering.outcomes.hung_up", "1"),
+      ("total.answering.verdicts.abandoned", "1"),
     ])
   })
 }
@@ -92,13 +90,13 @@ test "a call that's sent outside as it's queued has left, and isn't a very short
     each(("queued sales", "transferred outside"), ("transferred outside", "queued sales"))
   with_utc_center(() => {
     post_call(phone(), "c", evening, [(0, first), (0, second), (3, "hung_up")])
-    expect_totals([
-      ("answering.outcomes.sent_outside", "1"),
-      ("answering.verdicts.late", "1"),
-      ("answering.short_hang_ups", "0"),
-      ("queue.arrived_new", "1"),
-      ("queue.left_by_transfer", "1"),
-      ("queue.waiting_at_end", "0"),
+    expect_members(read_day("acme", "2026-12-01"), [
+      ("total.answering.outcomes.sent_outside", "1"),
+      ("total.answering.verdicts.late", "1"),
+      ("total.answering.short_hang_ups", "0"),
+      ("total.queue.arrived_new", "1"),
+      ("total.queue.left_by_transfer", "1"),
+      ("total.queue.waiting_at_end", "0"),
     ])
     expect listed_as("irregular") == 0
   })
@@ -131,16 +129,16 @@ test "whichever comes first of an answer and a transfer outside is final" {
 
     post_call(pbx, "b", evening, returned + [(18, "answered ann"), (48, "hung_up")])
     expect listed_as("waiting") == 0
-    expect_totals([
-      ("answering.incoming", "2"),
-      ("answering.outcomes.answered", "1"),
-      ("answering.outcomes.sent_outside", "1"),
-      ("answering.verdicts.prompt", "1"),
-      ("answering.verdicts.late", "1"),
-      ("answering.average_answer_seconds", "9.00"),
-      ("answering.talk_seconds", "81.00"),
-      ("queue.left_answered", "2"),
-      ("queue.arrived_by_transfer", "1"),
+    expect_members(read_day("acme", "2026-12-01"), [
+      ("total.answering.incoming", "2"),
+      ("total.answering.outcomes.answered", "1"),
+      ("total.answering.outcomes.sent_outside", "1"),
+      ("total.answering.verdicts.prompt", "1"),
+      ("total.answering.verdicts.late", "1"),
+      ("total.answering.average_answer_seconds", "9.00"),
+      ("total.answering.talk_seconds", "81.00"),
+      ("total.queue.left_answered", "2"),
+      ("total.queue.arrived_by_transfer", "1"),
     ])
   })
 }

@@ -1,11 +1,10 @@
-import server/scenarios { Reply, wait }
+import server/scenarios { wait }
+import ./replies { read_day }
 import ./sample_clients { change, define, definition, rules_with, try_define }
 import ./sample_events { post_call }
 import ./scene { admin, phone, with_server }
 
 with scenarios
-
-fn day(date: Str = "2026-12-01") -> Reply { admin().get("/clients/acme/days/{date}") }
 
 test "a prompt target goes by the exact counts" {
   with_server(() => {
@@ -18,11 +17,13 @@ test "a prompt target goes by the exact counts" {
     }
 
     define("acme", definition(["sales"], rules: rules_with(targets: `{"prompt_percent":66.67}`)))
-    expect day().json_at("total.answering.prompt_percent") == "66.67"
-    expect day().json_at("targets_met") == `{"prompt":false,"abandoned":null}`
+    expect read_day("acme", "2026-12-01").json_at("total.answering.prompt_percent") == "66.67"
+    expect read_day("acme", "2026-12-01").json_at("targets_met")
+      == `{"prompt":false,"abandoned":null}`
 
     define("acme", definition(["sales"], rules: rules_with(targets: `{"prompt_percent":66.66}`)))
-    expect day().json_at("targets_met") == `{"prompt":true,"abandoned":null}`
+    expect read_day("acme", "2026-12-01").json_at("targets_met")
+      == `{"prompt":true,"abandoned":null}`
   })
 }
 
@@ -43,13 +44,16 @@ test "a day that's under way is judged so far, and a target that's just reached 
     )
     pbx = phone()
     post_call(pbx, "a", "2027-03-01T08:59:00Z", [(0, "queued sales"), (9, "hung_up callback")])
-    expect day("2027-03-01").json_at("targets_met") == `{"prompt":null,"abandoned":null}`
+    expect read_day("acme", "2027-03-01").json_at("targets_met")
+      == `{"prompt":null,"abandoned":null}`
 
     post_call(pbx, "b", "2027-03-01T08:00:00Z", [(0, "queued sales"), (9, "answered ann")])
-    expect day("2027-03-01").json_at("targets_met") == `{"prompt":true,"abandoned":true}`
+    expect read_day("acme", "2027-03-01").json_at("targets_met")
+      == `{"prompt":true,"abandoned":true}`
 
     wait(10m)
-    expect day("2027-03-01").json_at("targets_met") == `{"prompt":false,"abandoned":true}`
+    expect read_day("acme", "2027-03-01").json_at("targets_met")
+      == `{"prompt":false,"abandoned":true}`
   })
 }
 
@@ -75,7 +79,11 @@ test "replies show only the targets that were given" {
     expect not try_define("acme", definition(["sales"])).contains("targets")
 
     body = definition(["sales"], rules: rules_with(targets: given))
-    for reply in [try_define("acme", body), admin().get("/clients/acme"), day()] {
+    for reply in [
+      try_define("acme", body),
+      admin().get("/clients/acme"),
+      read_day("acme", "2026-12-01"),
+    ] {
       expect reply.json_at("rules.targets") == `{"abandoned_percent":5.00}`
     }
   })
