@@ -2,6 +2,7 @@
 import server/scenarios { TestClient, anonymous }
 import ./sample_clients {
   define, define_night_shift, definition, manila, manila_night, shift_definition, utc,
+  with_manila_center,
 }
 import ./sample_events { post_call }
 import ./scene { admin, as_client, batch, client_key, phone, supervisor, with_server }
@@ -63,4 +64,8 @@ test "each route lets in just those whom README.md lists" {
 
     expect caller.post("/events", batch([])).status() == who.status(who is :phone_system)
   })
+}
+
+test "anyone may ask whether the server is up" {
+  with_manila_center(() => { expect anonymous().get("/healthz").status() == 200 })
 }

@@ -1,6 +1,7 @@
 import server/scenarios
-import ./sample_clients { manila_night }
-import ./sample_events { call_events, post_call }
+import ./replies { expect_members, read_day }
+import ./sample_clients { manila_night, with_manila_center }
+import ./sample_events { after, call_event, call_events, post_call, post_events }
 import ./scene { batch, phone, supervisor, with_server }
 
 with scenarios
@@ -111,5 +112,80 @@ test "a call's id may have a slash, and its times may have nanoseconds" {
     expect supervisor().get("/calls/SIP%2F42").text_at("rebuilt.waits.0.entered")
       == "2026-12-01T14:00:00.123456Z"
     expect supervisor().get("/calls/{"x".repeat(4_000)}").status() == 404
+  })
+}
+
+test "a repeated entry to a queue doesn't give a transfer 2 more seconds to be late in" {
+  with_manila_center(() => {
+    post_call(phone(), "c", manila_night, [
+      (300, "queued sales"),
+      (309, "answered ann"),
+      (360, "queued help"),
+      (363, "transferred"),
+    ])
+    post_events(phone(), [
+      call_event("again", after(manila_night, 361) + 500ms, "c", "queued help"),
+    ])
+
+    expect_members(supervisor().get("/calls/c"), [
+      ("rebuilt.waits.size", "2"),
+      ("rebuilt.waits.1.queue", `"help"`),
+      ("rebuilt.waits.1.entered", `"2026-12-01T14:06:00.000Z"`),
+      ("rebuilt.waits.1.exit", `{"at":"2026-12-01T14:06:03.000Z","kind":"transferred"}`),
+    ])
+    expect supervisor().get("/calls?only=irregular").int_at("calls.size") == 0
+  })
+}
+
+test "a callback that's asked for after an answer isn't shown as returned" {
+  with_manila_center(() => {
+    post_call(phone(), "c", manila_night, [
+      (300, "queued sales"),
+      (309, "answered ann"),
+      (360, "transferred help"),
+      (420, "hung_up callback"),
+      (520, "called_back ann"),
+      (600, "hung_up"),
+    ])
+
+    expect_members(read_day("acme", "2026-12-01"), [
+      ("total.answering.incoming", "1"),
+      ("total.answering.verdicts.prompt", "1"),
+      ("total.queue.left_for_callback", "1"),
+      ("total.answering.callbacks_returned", "0"),
+      ("total.answering.talk_seconds", "131.00"),
+    ])
+    shown = supervisor().get("/calls/c")
+    expect shown.text_at("rebuilt.outcome") == "answered"
+    expect not shown.contains("callback_returned_at")
+  })
+}
+
+test "a call whose id was used before is swallowed by the first, which is then irregular" {
+  with_manila_center(() => {
+    steps = [(300, "queued sales"), (312, "answered ann"), (360, "hung_up")]
+    post_call(phone(), "c", manila_night, steps)
+    week_later = after(manila_night, 7 * 86_400)
+    post_events(phone(), [
+      call_event("n0", week_later + 5m, "c", "queued bolt"),
+      call_event("n1", week_later + 6m, "c", "hung_up"),
+    ])
+
+    expect_members(read_day("acme", "2026-12-01"), [
+      ("total.answering.incoming", "1"),
+      ("total.answering.verdicts.prompt", "1"),
+    ])
+    expect read_day("bolt", "2026-12-08").int_at("total.answering.incoming") == 0
+    expect_members(supervisor().get("/calls?only=irregular"), [
+      ("calls.size", "1"),
+      ("calls.0.id", `"c"`),
+      ("calls.0.rebuilt.events_set_aside", `["n0","n1"]`),
+    ])
+  })
+}
+
+test "a list of calls has to be of the waiting or the irregular ones" {
+  with_manila_center(() => {
+    for path in ["/calls", "/calls?only=late"] { expect supervisor().get(path).status() == 400 }
   })
 }

@@ -1,7 +1,8 @@
 import server/scenarios { wait }
-import ./replies { read_day }
+import ./replies { expect_members, read_day }
 import ./sample_clients {
-  define, define_night_shift, definition, fixed_clock, manila, manila_night, new_york, rules_with,
+  define, define_night_shift, define_shift, definition, fixed_clock, manila, manila_night, new_york,
+  rules_with, shift_definition, with_manila_center,
 }
 import ./sample_events { post_call, post_statuses }
 import ./scene { as_client, phone, supervisor, with_server }
@@ -186,6 +187,30 @@ test "a shift spans midnight and two of a client's days, and judges each client'
     expect report.int_at("clients.1.total.answering.verdicts.prompt") == 2
     expect report.json_at("clients.1.total.staffing.average_agents") == "1.00"
     expect read_day("tokyo", "2026-12-01").int_at("total.answering.incoming") == 1
+  })
+}
+
+test "shifts that overlap each count a call, in intervals from their own start" {
+  with_manila_center(() => {
+    define_shift("early", shift_definition(manila, "06:15", "14:00"))
+    post_call(phone(), "c", "2026-12-02T06:30:00+08:00", [
+      (0, "queued sales"),
+      (12, "answered ann"),
+    ])
+    night = supervisor().get("/shifts/night/days/2026-12-01")
+    early = supervisor().get("/shifts/early/days/2026-12-02?interval_minutes=60")
+    for report in [night, early, read_day("acme", "2026-12-01")] {
+      expect report.int_at("total.answering.incoming") == 1
+      expect report.int_at("total.answering.verdicts.prompt") == 1
+    }
+
+    expect_members(early, [
+      ("intervals.size", "8"),
+      ("intervals.0.end", `"2026-12-02T07:15:00+08:00"`),
+      ("intervals.0.answering.incoming", "1"),
+      ("intervals.7.start", `"2026-12-02T13:15:00+08:00"`),
+      ("intervals.7.end", `"2026-12-02T14:00:00+08:00"`),
+    ])
   })
 }
 

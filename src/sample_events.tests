@@ -7,24 +7,22 @@ import ./call_stories { Queue }
 import ./event { Event }
 import ./scene { batch }
 
-// A step is a number of seconds after `start`, and words such as "queued sales", "answered ann",
-// "hung_up callback" or "transferred outside".
+// `words` are such as "queued sales", "answered ann", "hung_up callback" or "transferred outside".
+pub fn call_event(id: Str, at: Moment, call: Str, words: Str) -> Text {
+  (kind, detail) = words.cut(' ')
+  event = json.object().put("id", id).put("at", at).put("call", call).put("type", kind)
+  match (kind, detail) {
+    (_, none) => event.finish()
+    ("transferred", some("outside")) => event.put("outside", true).finish()
+    ("queued" | "transferred", some(queue)) => event.put("queue", queue).finish()
+    ("hung_up", some(_)) => event.put("wants_callback", true).finish()
+    (_, some(agent)) => event.put("agent", agent).finish()
+  }
+}
+
+// A step is a number of seconds after `start`, and the words for its event.
 pub fn call_events(id: Str, start: Str, steps: [(Int, Str)]) -> List<Text> {
-  List.filled_by(steps.size, i => {
-    (kind, detail) = steps[i].1.cut(' ')
-    event = json.object()
-      .put("id", "{i}")
-      .put("at", after(start, steps[i].0))
-      .put("call", id)
-      .put("type", kind)
-    match (kind, detail) {
-      (_, none) => event.finish()
-      ("transferred", some("outside")) => event.put("outside", true).finish()
-      ("queued" | "transferred", some(queue)) => event.put("queue", queue).finish()
-      ("hung_up", some(_)) => event.put("wants_callback", true).finish()
-      (_, some(agent)) => event.put("agent", agent).finish()
-    }
-  })
+  List.filled_by(steps.size, i => call_event("{i}", after(start, steps[i].0), id, steps[i].1))
 }
 
 // `sequence` is left out unless it's given.
@@ -65,10 +63,14 @@ pub fn after(start: Str, seconds: Int) -> Moment {
   (time.parse(start) else panic("{start} is a time")) + 1s * seconds
 }
 
+pub fn post_events(phone: TestClient, events: [Text]) {
+  expect phone.post("/events", batch(events)).status() == 200
+}
+
 pub fn post_call(phone: TestClient, id: Str, start: Str, steps: [(Int, Str)]) {
-  expect phone.post("/events", batch(call_events(id, start, steps))).status() == 200
+  post_events(phone, call_events(id, start, steps))
 }
 
 pub fn post_statuses(phone: TestClient, agent: Str, start: Str, steps: [(Int, Str)]) {
-  expect phone.post("/events", batch(status_events(agent, start, steps))).status() == 200
+  post_events(phone, status_events(agent, start, steps))
 }

@@ -1,8 +1,9 @@
 // What supervisors are told of a night on which acme's callers are prompt within 20 seconds.
 import json
 import server/scenarios { TestClient }
+import ./replies { expect_members, read_day }
 import ./sample_clients { define, definition, manila_night, new_york, with_manila_center }
-import ./sample_events { post_call, post_statuses }
+import ./sample_events { after, post_call, post_events, post_statuses, status_event }
 import ./scene { batch, phone, supervisor }
 
 with scenarios
@@ -183,5 +184,36 @@ test "an available agent is free, even if the client doesn't count that as staff
     post_statuses(pbx, "bo", manila_night, [(0, "on_call sales"), (400, "away sales")])
     post_call(pbx, "c", manila_night, [(300, "queued sales"), (420, "hung_up")])
     expect listed() == ["22:00 sales 20 s, worst at 22:06:40: waiting 1, available 1, staffed 0"]
+  })
+}
+
+test "a queue is listed even if it was outrun for a time that rounds to nothing" {
+  with_manila_center(() => {
+    pbx = phone()
+    post_call(pbx, "c", manila_night, [(300, "queued sales"), (305, "answered ana")])
+    signed_in = after(manila_night, 300) + 4ms
+    post_events(pbx, [status_event("1", signed_in, "ana", "available", ["sales"])])
+    expect listed() == ["22:00 sales 0 s, worst at 22:05:00: waiting 1, available 0, staffed 0"]
+  })
+}
+
+test "a caller who is moved between queues faster than the limit isn't a shortfall" {
+  with_manila_center(() => {
+    pbx = phone()
+    post_statuses(pbx, "ana", manila_night, [(0, "on_call sales help")])
+    post_call(pbx, "c", manila_night, [
+      (300, "queued sales"),
+      (315, "queued help"),
+      (330, "queued sales"),
+      (345, "queued help"),
+      (360, "hung_up"),
+    ])
+
+    expect listed().is_empty()
+    expect_members(read_day("acme", "2026-12-01"), [
+      ("total.answering.incoming", "1"),
+      ("total.answering.verdicts.abandoned", "1"),
+      ("total.queue.arrived_by_transfer", "3"),
+    ])
   })
 }
