@@ -1,4 +1,7 @@
-// Rebuilds a whole call from its events, in whatever order they were sent.
+// Rebuilds a whole call from its events, in whatever order they were sent. Start at `rebuild`.
+// call_rules.stet says what's proved of the result, and proofs/call.stet says why it's true.
+part call_rules, proofs/call
+
 import json { Json }
 import ./names { Name }
 
@@ -88,166 +91,47 @@ pub fn Call.arrived(self) -> Moment { @waits[0].entered }
 
 pub fn Call.first_queue(self) -> Str { @waits[0].queue }
 
+// Its stay in the queue that it last entered, which may have ended.
+fn Call.latest_wait(self) -> edit Wait { @waits[@waits.size - 1] }
+
+// When its latest stay began, if the caller is still waiting. One who left the queue by a transfer
+// may be unanswered still.
+pub fn Call.waiting_since(self) -> Moment? {
+  latest = @latest_wait()
+  if latest.exit is none or @outcome is :waiting { latest.entered } else { none }
+}
+
 pub fn Call.is_irregular(self) -> Bool { @began_with_transfer or not @set_aside.is_empty() }
 
 pub fn Call.waits_in(self, queue: Str) -> List<Wait> { @waits.filter(wait => wait.queue == queue) }
 
-spec fn Call.starts_at_first_entry(self, events: [CallEvent]) -> Bool {
-  first = @waits[0]
-  events.any(it => it.action.queue() == first.queue and it.at == first.entered)
-    and events.all(it => it.action.queue() is none or first.entered <= it.at)
-}
-
-spec fn Call.is_in_one_queue_at_a_time(self) -> Bool {
-  every i in 1..@waits.size {
-    @waits[i - 1].exit is some(exit) and exit.at <= @waits[i].entered
-  }
-}
-
-// Its last wait is open just while it's in a queue.
-spec fn Call.is_in_step(self) -> Bool {
-  @is_in_one_queue_at_a_time() and match @waits[@waits.size - 1].exit {
-    none => @phase is :in_queue and @waits[@waits.size - 1].entered <= @phase_began
-    some(exit) => @phase is not :in_queue and exit.at <= @phase_began
-  }
-}
-
-// Whether its talk and hold fit between when the caller left the queue and `end`.
-spec fn Wait.is_handled_by(self, end: Moment) -> Bool {
-  left = @exit else return @talk == 0s and @hold == 0s
-  @talk >= 0s and @hold >= 0s and left.at.micros() + @talk.micros() + @hold.micros() <= end.micros()
-}
-
-// No stay is given talk or hold from before it, or from after the call entered another queue.
-spec fn Call.keeps_stays_apart(self, end: Moment) -> Bool {
-  @waits[@waits.size - 1].is_handled_by(end)
-    and every i in 1..@waits.size { @waits[i - 1].is_handled_by(@waits[i].entered) }
-}
-
-spec fn Call.was_in(self, queue: Name, at: Moment) -> Bool {
-  @waits.any(it => it.queue == queue and it.entered <= at and at <= (it.exit?.at else at))
-}
-
-// Whether the caller surely left the wait then. A transfer with no queue may be the one that
-// brought them to it.
-spec fn CallEvent.ends(self, wait: Wait) -> Bool {
-  wait.exit?.at == @at and match @action {
-    :answered(_) | :hung_up(_) | :sent_outside => true
-    :queued(queue) | :transferred(some(queue)) => queue != wait.queue
-    :transferred(none) => @at.micros() - wait.entered.micros() > 2_000_000
-    :called_back(_) | :held | :resumed => false
-  }
-}
-
-spec fn Call.cuts_no_wait_short(self, events: [CallEvent]) -> Bool {
-  every i in 1..@waits.size {
-    @waits[i].exit is none or events.any(it => it.ends(@waits[i]))
-  }
-}
-
-spec fn has_hung_up_by(events: [CallEvent], at: Moment) -> Bool {
-  events.any(it => it.action is :hung_up(_) and it.at <= at)
-}
-
-spec fn CallEvent.is_before(self, other: CallEvent) -> Bool {
-  @at < other.at or (@at == other.at and @sequence < other.sequence)
-}
-
-spec fn ends_with_hang_up(events: [CallEvent]) -> Bool {
-  events.any(
-    last => last.action is :hung_up(_) and events.all(it => it == last or it.is_before(last))
-  )
-}
-
-// Whether `sent` takes the caller to an outside line once they've been queued, and before any
-// answer or hang-up. In a tie, a queue entry or an answer comes before it, and a hang-up after it.
-spec fn overflows(sent: CallEvent, events: [CallEvent]) -> Bool {
-  sent.action is :sent_outside
-    and events.any(it => it.action.queue() is not none and not sent.is_before(it))
-    and events.all(it => it.action is not :answered(_) or sent.is_before(it))
-    and events.all(it => it.action is not :hung_up(_) or not it.is_before(sent))
-}
-
 // Returns none until the call has entered a queue.
 pub fn rebuild(events: [CallEvent]) -> Call? {
   claim (result is not none) == events.any(event => event.action.queue() is not none)
-  claim if result is some(call) {
-    call.starts_at_first_entry(events) and call.is_in_one_queue_at_a_time()
-  }
-
-  claim if result is some(call) { events.any(event => call.keeps_stays_apart(event.at)) }
-
-  // A caller who hasn't hung up is never missing from a queue that they were sent to.
-  claim every event in events {
-    if event.action is :queued(queue) | :transferred(some(queue))
-        and not has_hung_up_by(events, event.at) {
-      result is some(call) and call.was_in(queue, event.at)
-    }
-  }
-
-  // A wait after a transfer goes on until the caller has surely left it.
-  claim if result is some(call) { call.cuts_no_wait_short(events) }
-
-  // Once its latest event is a hang-up, a call isn't waiting.
-  claim if result is some(call) and ends_with_hang_up(events) {
-    call.waits.all(wait => wait.exit is not none) and call.outcome is not :waiting
-  }
-
-  // Nothing that happens to a call after it's sent outside unanswered changes its outcome.
-  claim every event in events {
-    if overflows(event, events) { result is some(call) and call.outcome is :sent_outside }
-  }
-
-  claim if result is some(call) and call.outcome is :sent_outside {
-    events.any(event => event.action is :sent_outside)
-  }
+  claim if result is some(call) { call.keeps_the_rules(events) }
 
   ordered = in_order(events)
-  for first, entry in ordered {
-    queue = entry.action.queue() else continue
-    var call = Call {
-      waits: [Wait { queue, is_transfer: false, entered: entry.at }],
-      began_with_transfer: entry.action is :transferred(_),
-      set_aside: ordered[..first].map(event => SetAside { id: event.id, queue }),
-      phase_began: entry.at,
-    }
+  first = try ordered.find_where(event => event.action.queue() is not none)
+  var call = try Call.arriving(ordered[first], earlier: ordered[..first])
+  for next in first + 1..ordered.size {
+    invariant call.keeps_the_rules_so_far(events, ordered, next - 1)
 
-    spec var latest = first  // the position of the last event that was looked at
-    for event in ordered[first + 1..] {
-      invariant call.phase_began <= ordered[latest].at
-      invariant call.keeps_stays_apart(call.phase_began)
-      invariant call.cuts_no_wait_short(events)
-      invariant if call.phase is :ended { has_hung_up_by(events, ordered[latest].at) }
-      invariant every i in 0..=latest {
-        if ordered[i].action.queue() is some(sent_to)
-            and not has_hung_up_by(events, ordered[i].at) {
-          call.was_in(sent_to, ordered[i].at)
-        }
-      }
-
-      invariant if ordered[latest].action is :hung_up(_) { call.phase is :ended }
-      invariant if call.phase is :ended { call.outcome is not :waiting }
-      invariant if call.outcome is :sent_outside { events.any(it => it.action is :sent_outside) }
-      invariant if call.outcome is not :waiting | :sent_outside {
-        any i in 0..=latest { ordered[i].action is :answered(_) | :hung_up(_) }
-      }
-
-      invariant every i in 0..=latest {
-        if overflows(ordered[i], events) { call.outcome is :sent_outside }
-      }
-
-      spec latest += 1
-      if fits(call.phase, event.action) {
-        call.apply(event)
-      } else {
-        call.set_aside.push(SetAside { id: event.id, queue: call.waits[call.waits.size - 1].queue })
-      }
-    }
-
-    return call
+    event = ordered[next]
+    if fits(call.phase, event.action) { call.apply(event) } else { call.put_aside(event) }
   }
 
-  none
+  call
+}
+
+// The call as of its first entry to a queue. Any events before that are set aside.
+fn Call.arriving(entry: CallEvent, earlier: [CallEvent]) -> Call? {
+  queue = try entry.action.queue()
+  Call {
+    waits: [Wait { queue, is_transfer: false, entered: entry.at }],
+    began_with_transfer: entry.action is :transferred(_),
+    set_aside: earlier.map(event => SetAside { id: event.id, queue }),
+    phase_began: entry.at,
+  }
 }
 
 table fits(phase: Phase, action: Action) -> Bool {
@@ -260,46 +144,24 @@ table fits(phase: Phase, action: Action) -> Bool {
   _        | _                 => true
 }
 
+fn Call.put_aside(edit self, event: CallEvent) {
+  @set_aside.push(SetAside { id: event.id, queue: @latest_wait().queue })
+}
+
 fn Call.apply(edit self, event: CallEvent) {
-  claim @waits[0].queue == old @waits[0].queue and @waits[0].entered == old @waits[0].entered
-  claim if (old self).is_in_step()
-      and fits(old @phase, event.action)
-      and old @phase_began <= event.at {
-    @is_in_step()
-      and @phase_began <= event.at
-      and (event.action.queue() is not some(queue) or @was_in(queue, event.at))
-  }
-
-  claim if (old self).is_in_step()
-      and (old self).keeps_stays_apart(old @phase_began)
-      and fits(old @phase, event.action)
-      and old @phase_began <= event.at {
-    @keeps_stays_apart(@phase_began)
-  }
-
-  claim every queue: Name, at: Moment {
-    if at <= event.at and (old self).was_in(queue, at) { @was_in(queue, at) }
-  }
-
-  claim every i in 1..@waits.size {
-    @waits[i].exit is none
-      or event.ends(@waits[i])
-      or (i < old @waits.size and identical(@waits[i], Wait {
-        ..(old @waits)[i],
-        talk: @waits[i].talk,
-        hold: @waits[i].hold,
-      }))
-  }
-
-  claim if @phase is :ended { old @phase is :ended or event.action is :hung_up(_) }
-  claim if event.action is :hung_up(_) { @phase is :ended }
-  claim if @outcome is :waiting { old @outcome is :waiting and event.action is not :hung_up(_) }
+  claim @keeps_its_arrival(old self)                // for rule 1 in NOTES.md
+  claim @stays_in_step(old self, event)             // rule 2
+  claim @is_missed_by_no_queue(old self, event)     // rule 8
+  claim @keeps_talk_in_its_stay(old self, event)    // rule 10
+  claim @settles_its_outcome_once(old self, event)  // rule 11
+  claim @ends_a_wait_only_by(old self, event)       // rule 18
+  claim @ends_just_on_a_hang_up(old self, event)    // rule 19
 
   at = event.at
   match event.action {
     :queued(queue) | :transferred(some(queue)) => {
       // A phone system may report one move as both a transfer and a queue entry.
-      if @phase is :in_queue and @waits[@waits.size - 1].queue == queue { return }
+      if @phase is :in_queue and @latest_wait().queue == queue { return }
       @move(:in_queue, Exit { at, kind: :transferred })
       @waits.push(Wait { queue, is_transfer: true, entered: at })
       @was_transferred = true
@@ -333,30 +195,23 @@ fn Call.apply(edit self, event: CallEvent) {
 const max_transfer_lag = 2s
 
 fn Call.was_just_transferred(self, at: Moment) -> Bool {
-  latest = @waits[@waits.size - 1]
+  latest = @latest_wait()
   @phase is :in_queue and latest.is_transfer and at - latest.entered <= max_transfer_lag
 }
 
 // Begins the next phase. If the call is in a queue, it leaves by `exit`.
 fn Call.move(edit self, next: Phase, exit: Exit) {
-  if @phase is :in_queue { @waits[@waits.size - 1].exit = exit }
+  if @phase is :in_queue { @latest_wait().exit = exit }
   @begin(next, exit.at)
 }
 
 fn Call.begin(edit self, next: Phase, at: Moment) {
   match @phase {
-    :talking => @waits[@waits.size - 1].talk += at - @phase_began
-    :on_hold => @waits[@waits.size - 1].hold += at - @phase_began
+    :talking => @latest_wait().talk += at - @phase_began
+    :on_hold => @latest_wait().hold += at - @phase_began
     :in_queue | :in_transit | :ended => {}
   }
 
   @phase = next
   @phase_began = at
-}
-
-// An event that's sent late takes the same place in its call as one that's sent on time.
-pub proof fn order_of_sending_is_ignored(sent: [CallEvent], resent: [CallEvent]) {
-  require is_permutation(sent, resent), sent.all_distinct(event => event.id)
-
-  claim identical(in_order(sent), in_order(resent))
 }

@@ -85,12 +85,7 @@ pub CallIndexes is store.Indexes<Text, CallLog> {
     }
 
     if whole.is_irregular() { @concern.add((Concern.irregular.name, whole.arrived())) }
-
-    // A caller who left the queue by a transfer may be unanswered still.
-    latest = whole.waits[whole.waits.size - 1]
-    if latest.exit is none or whole.outcome is :waiting {
-      @concern.add((Concern.waiting.name, latest.entered))
-    }
+    if whole.waiting_since() is some(since) { @concern.add((Concern.waiting.name, since)) }
 
     for wait in whole.waits {
       left = wait.exit?.at else end_of_time
