@@ -10,6 +10,8 @@ import ./reports { Asked }
 import ./sample_clients { definition, shift_definition, utc }
 import ./sample_events { nth_status }
 import ./shift { Shift }
+import ./shift_report
+import ./shortfall_report
 
 // On or beside every sixth hour, so that many are at the edge of the shift or of 12 hours.
 type Quarter = Int where 0 <= it <= 9
@@ -73,8 +75,8 @@ test "a shift and its shortfalls list just the long statuses on clients' queues,
   (start, now) = (hour(18), max(read_at.moment(), hour(18)))
   state = stored(posted, hours)
   asked = Asked { day: json.decode<Day>(`"2026-11-01"`), interval: 1h, now }
-  listed = reports.shift_day(state, "late", asked).long_statuses
-  expect reports.shortfalls(state, "late", asked).long_statuses == listed
+  listed = shift_report.shift_day(state, "late", asked).long_statuses
+  expect shortfall_report.shortfalls(state, "late", asked).long_statuses == listed
 
   stints = listed.map(it => Stint {
     agent: it.agent,

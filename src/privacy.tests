@@ -5,6 +5,7 @@ import server/scenarios { Reply, TestClient, anonymous }
 import server/two_worlds
 import ./agent_stories { Agent, Change }
 import ./call_stories { Queue }
+import ./day_report
 import ./drawn_center { Center, Contract, dates, long_after, owner }
 import ./local_clock { Day }
 import ./period
@@ -156,8 +157,8 @@ test "acme's reports are the same without the others' calls, statuses and rules"
   (whole, bare) = (center.state(seed), only_acmes(center, other_contract).state(seed))
   for date in ["2026-10-31", "2026-11-01", "2026-11-02"] {
     asked = Asked { day: json.decode<Day>(json.quote(date)), interval: 1h, now: long_after }
-    expect json.encode(reports.client_day(whole, "acme", asked))
-      == json.encode(reports.client_day(bare, "acme", asked))
+    expect json.encode(day_report.client_day(whole, "acme", asked))
+      == json.encode(day_report.client_day(bare, "acme", asked))
   }
 
   expect period.report(whole, "acme", dates[0], dates[2], long_after)

@@ -4,11 +4,14 @@ import json
 import tasks
 import ./agent { StatusChange }
 import ./client { Client }
+import ./day_report
 import ./local_clock { Day }
 import ./names { Name, Names }
 import ./reports { Asked }
 import ./sample_clients { definition, shift_definition, utc }
 import ./shift { Shift }
+import ./shift_report
+import ./shortfall_report
 import ./state { Seen, State }
 
 const statuses = 4_000
@@ -43,9 +46,9 @@ test "a report's memory doesn't grow with the queues that each status names" {
   asked = Asked { day: json.decode<Day>(`"1970-01-01"`), interval: 1h, now: Moment.epoch() + 24h }
   limits = tasks.Limits { memory: statuses * bytes_per_status }
 
-  day = tasks.isolated(limits: limits, () => reports.client_day(state, "acme", asked))
-  shift = tasks.isolated(limits: limits, () => reports.shift_day(state, "all-day", asked))
-  short = tasks.isolated(limits: limits, () => reports.shortfalls(state, "all-day", asked))
+  day = tasks.isolated(limits: limits, () => day_report.client_day(state, "acme", asked))
+  shift = tasks.isolated(limits: limits, () => shift_report.shift_day(state, "all-day", asked))
+  short = tasks.isolated(limits: limits, () => shortfall_report.shortfalls(state, "all-day", asked))
   expect day.total.staffing.average_agents?.units == 100 * agents
   expect shift.total.staffing == day.total.staffing and short.intervals.is_empty()
 }

@@ -4,10 +4,13 @@ import time { Date }
 import server/http { Request }
 import server/verbs { Verbs }
 import ./access { ClientReader, Supervisor }
+import ./day_report { DayReport }
 import ./local_clock { Day }
 import ./names { Name }
 import ./period { PeriodReport }
-import ./reports { Asked, DayReport, ShiftReport, ShortfallReport }
+import ./reports { Asked }
+import ./shift_report { ShiftReport }
+import ./shortfall_report { ShortfallReport }
 import ./state { database }
 
 pub fn add_routes(edit router: http.Router<Text>) {
@@ -33,7 +36,7 @@ fn Detail.about(self, day: Day) -> Asked {
 
 fn client_day(reader: ClientReader, request: Request, day: Day, detail: Detail) -> DayReport {
   asked = detail.about(day)
-  database.read(request, state => reports.client_day(state, reader.client, asked))
+  database.read(request, state => day_report.client_day(state, reader.client, asked))
 }
 
 // `dates` is ":from/:to". They're one input because privacy.tests tries every combination of words
@@ -59,7 +62,7 @@ fn shift_day(
   detail: Detail,
 ) -> ShiftReport {
   asked = detail.about(day)
-  database.read(request, state => reports.shift_day(state, shift, asked))
+  database.read(request, state => shift_report.shift_day(state, shift, asked))
 }
 
 fn shortfalls(
@@ -70,5 +73,5 @@ fn shortfalls(
   detail: Detail,
 ) -> ShortfallReport {
   asked = detail.about(day)
-  database.read(request, state => reports.shortfalls(state, shift, asked))
+  database.read(request, state => shortfall_report.shortfalls(state, shift, asked))
 }

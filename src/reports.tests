@@ -6,10 +6,15 @@ import ./agent_stories { Stint }
 import ./answering { Answering, Outcomes, Verdicts }
 import ./call_stories { Doing, Length, Nudge, Queue, Scene, hour }
 import ./call_view { ClientCall }
+import ./day_report { client_day }
 import ./drawn_center { Account, Center, Terms, dates, long_after, owner }
+import ./flow { Flow }
+import ./hundredths { Hundredths }
 import ./judging { Verdict }
 import ./period
+import ./shift_report { Unassigned, shift_day }
 import ./staffing { Staffing }
+import ./targets { TargetsMet }
 
 // A call, as the client of its first queue sees it `now`.
 data Incoming { id: Text, scenes: List<Scene>, account: Account, terms: Terms, now: Moment }

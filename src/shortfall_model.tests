@@ -7,10 +7,11 @@ import ./event { Event }
 import ./judging { Rules }
 import ./local_clock { Day }
 import ./recording
-import ./reports { Asked, QueueShortfall, ShortfallReport }
+import ./reports { Asked }
 import ./sample_clients { definition, manila, shift_definition }
 import ./sample_events { call_events, status_events }
 import ./shift { Shift }
+import ./shortfall_report { QueueShortfall, ShortfallReport }
 import ./state { State }
 
 // The shift lasts a minute, in intervals of 15 seconds. Times are in seconds from its start.
@@ -113,7 +114,7 @@ fn Night.report(self) -> ShortfallReport {
 
   now = shift.on(day).start + 1s * @end()
   _ = recording.record(edit state, events.map(event => json.decode<Event>(event)), now)
-  reports.shortfalls(state, "night", Asked { day, interval: 15s, now })
+  shortfall_report.shortfalls(state, "night", Asked { day, interval: 15s, now })
 }
 
 fn entry(report: ShortfallReport, queue: Queue, start: Int) -> QueueShortfall? {
@@ -188,7 +189,7 @@ test "each shortfall's length and worst moment agree with the head counts" (nigh
       worst = outrun.sorted_by(it => (it.available - it.waiting, it.second))[0]
       expect short.client == queue.name
       expect short.outrun_seconds.units == 100 * outrun.size
-      expect short.worst == reports.Worst {
+      expect short.worst == shortfall_report.Worst {
         at: shown(worst.second),
         waiting: worst.waiting,
         available: worst.available,
