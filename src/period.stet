@@ -8,6 +8,7 @@ import ./client { Client }
 import ./history
 import ./judging { Rules }
 import ./local_clock { Day }
+import ./reports
 import ./span { Span }
 import ./state { State }
 import ./targets { TargetsMet }
@@ -63,9 +64,9 @@ pub fn report(state: State, id: Str, from: Day, to: Day, now: Moment) -> PeriodR
     fail error.bad_request("a period has 1 to {max_days} days", code: "bad_period")
   }
 
+  whole = Span { start: client.business_day(from).start, end: client.business_day(to).end }
+  span = reports.until_now(whole, now)
   days = days_begun(state, client, from, to, now)
-  if days.is_empty() { fail error.new(404, code: "not_begun") }
-
   parts = joined_between_changes(days, client)
   prove if history.index_missed_none(state, now) {
     parts.all(run => run.counts(client, workload.expected_of(client, state, now), now))
@@ -75,7 +76,7 @@ pub fn report(state: State, id: Str, from: Day, to: Day, now: Moment) -> PeriodR
     client: id,
     from,
     to,
-    is_over: client.business_day(to).end <= now,
+    is_over: span == whole,
     total: joined(days).totals.figures(client.clock),
     days: days.map(run => PeriodDay.of(run, client, now)),
     parts: parts.map(run => Part.of(run, client)),

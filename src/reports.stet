@@ -2,16 +2,15 @@
 // `is_over`.
 import error
 import ./local_clock { Day }
-import ./roster { Post }
 import ./span { Span }
-import ./state { State }
 import ./workload { Expected, Figures }
 
-pub data Asked { day: Day, interval: Duration, now: Moment } where interval > 0s
-
-pub fn Asked.so_far(self, whole: Span) -> Span {
-  whole.until(@now) else fail error.new(404, code: "not_begun")
+// The part of a day, a shift or a period that has passed.
+pub fn until_now(whole: Span, now: Moment) -> Span {
+  whole.until(now) else fail error.new(404, code: "not_begun")
 }
+
+pub data Asked { day: Day, interval: Duration, now: Moment } where interval > 0s
 
 pub spec fn Asked.part_of(self, whole: Span) -> Span {
   Span { start: whole.start, end: max(whole.start, min(whole.end, @now)) }
@@ -29,8 +28,4 @@ pub spec fn Asked.is_answered(
   total.counts(@part_of(whole), expected)
     and intervals.size == periods.size
     and every i, period in periods { intervals[i].counts(period, expected) }
-}
-
-pub fn all_posts(state: State) -> List<Post> {
-  state.clients.all().values().flat_map(client => client.posts())
 }

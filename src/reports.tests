@@ -15,6 +15,7 @@ import ./period
 import ./shift_report { Unassigned, shift_day }
 import ./staffing { Staffing }
 import ./targets { TargetsMet }
+import ./state
 
 // A call, as the client of its first queue sees it `now`.
 data Incoming { id: Text, scenes: List<Scene>, account: Account, terms: Terms, now: Moment }
@@ -253,7 +254,7 @@ fn Model.check_unassigned(self, listed: [Unassigned], start: Moment, end: Moment
 fn Model.asked(self, day: Day) -> Asked { Asked { day, interval: 1h, now: @now } }
 
 // Returns how many incoming calls were reported in all.
-fn Model.check_days(self, state: State) -> Int {
+fn Model.check_days(self, state: state.State) -> Int {
   var incoming = 0
   for (account, date, first_hour, end_hour) in days {
     (start, end) = (hour(first_hour), min(hour(end_hour), @now))
@@ -276,7 +277,7 @@ fn Model.check_days(self, state: State) -> Int {
 }
 
 // `covered` is some of one client's `days`, in a row.
-fn Model.check_period(self, state: State, covered: [(Account, Day, Int, Int)]) {
+fn Model.check_period(self, state: state.State, covered: [(Account, Day, Int, Int)]) {
   (account, from, first_hour, _) = covered[0]
   (_, to, _, end_hour) = covered[covered.size - 1]
   if @now < hour(first_hour) {
@@ -311,7 +312,7 @@ fn Model.check_period(self, state: State, covered: [(Account, Day, Int, Int)]) {
   }
 }
 
-fn Model.check_periods(self, state: State) {
+fn Model.check_periods(self, state: state.State) {
   for own in days.chunks_by(it => it.0) {
     for first in 0..own.size {
       for last in first..own.size { @check_period(state, own[first..last + 1]) }
@@ -319,7 +320,7 @@ fn Model.check_periods(self, state: State) {
   }
 }
 
-fn Model.check_night(self, state: State) {
+fn Model.check_night(self, state: state.State) {
   (start, end) = (hour(14), min(hour(23), @now))
   if @now < start {
     expect shift_day(state, "night", @asked(dates[1])) fails error.Error { status: 404, .. }
@@ -336,7 +337,7 @@ fn Model.check_night(self, state: State) {
 }
 
 // Each client asks for every call, and gets just those that its days were checked against.
-fn Model.check_calls(self, state: State) {
+fn Model.check_calls(self, state: state.State) {
   for account in Account.all {
     for number in 0..@center.stories.size {
       id = "{number}"

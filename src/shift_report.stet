@@ -1,12 +1,12 @@
 // The supervisors' report on one shift, with every client's share of it.
-import error
 import json { Json }
 import ./client { Client }
 import ./flow { Flow }
 import ./history
 import ./local_clock { Day }
 import ./long_status { LongStatus }
-import ./reports { Asked, all_posts }
+import ./reports { Asked }
+import ./shift_so_far { ShiftSoFar }
 import ./span { Span }
 import ./state { State }
 import ./workload { Figures, Workload }
@@ -53,21 +53,18 @@ pub fn shift_day(state: State, id: Str, asked: Asked) -> ShiftReport {
       )
   }
 
-  shift = error.found(state.shifts.get(id))
-  whole = shift.on(asked.day)
-  span = asked.so_far(whole)
-  posts = all_posts(state)
-  roster = history.roster(state, posts, span)
+  shift = ShiftSoFar.of(state, id, asked)
+  span = shift.span
 
   // Staffing isn't added up from the clients', since they may share an agent.
-  var center = Workload.staffed_by(roster.staffed(posts)), clients = List<ClientShare>()
+  var center = Workload.staffed_by(shift.roster.staffed(shift.posts)), clients = List<ClientShare>()
   for done, (name, client) in state.clients.all().to_list() {
     invariant if history.index_missed_none(state, asked.now) {
       are_shares(clients, everyone[..done], state, span, asked.now)
         and center.has_just(workload.expected_of_all(everyone[..done], state, asked.now), span)
     }
 
-    work = Workload.of(state, client, roster, span, asked.now)
+    work = Workload.of(state, client, shift.roster, span, asked.now)
     proof workload.figures_are_true(work, workload.expected_of(client, state, asked.now), span)
     clients.push(ClientShare { client: name, total: work.figures(span, shift.clock) })
 
@@ -85,12 +82,12 @@ pub fn shift_day(state: State, id: Str, asked: Asked) -> ShiftReport {
   ShiftReport {
     shift: id,
     day: asked.day,
-    is_over: span == whole,
+    is_over: shift.is_over,
     total: center.figures(span, shift.clock),
     intervals: span.intervals(asked.interval).map(it => center.figures(it, shift.clock)),
     clients,
     unassigned_queues: unassigned(state, span, asked.now),
-    long_statuses: long_status.during(state, posts, span, asked.now, shift.clock),
+    long_statuses: shift.long_statuses(state, asked.now),
   }
 }
 

@@ -1,5 +1,4 @@
 // The supervisors' list of when, during one shift, each queue outran its staffing.
-import error
 import json { Json }
 import ./call { Wait }
 import ./client { Client }
@@ -8,7 +7,8 @@ import ./hundredths { Hundredths, seconds }
 import ./local_clock { Day, LocalClock }
 import ./long_status { LongStatus }
 import ./outrun { Activity, Shortfall }
-import ./reports { Asked, all_posts }
+import ./reports { Asked }
+import ./shift_so_far { ShiftSoFar }
 import ./span { Span }
 import ./state { State }
 
@@ -27,11 +27,8 @@ pub data ShortfallReport is Json {
 
 // Each queue is taken alone, so that agents who are idle on one can't hide callers on another.
 pub fn shortfalls(state: State, id: Str, asked: Asked) -> ShortfallReport {
-  shift = error.found(state.shifts.get(id))
-  whole = shift.on(asked.day)
-  span = asked.so_far(whole)
-  posts = all_posts(state)
-  roster = history.roster(state, posts, span)
+  shift = ShiftSoFar.of(state, id, asked)
+  span = shift.span
   intervals = span.intervals(asked.interval)
   clock = shift.clock
 
@@ -42,8 +39,8 @@ pub fn shortfalls(state: State, id: Str, asked: Asked) -> ShortfallReport {
     for post in client.posts() {
       activity = Activity {
         stays: history.waits(state, post.queue, span, asked.now).map(it => with_limit(it, client)),
-        available: roster.available(post.queue),
-        staffed: roster.staffed([post]),
+        available: shift.roster.available(post.queue),
+        staffed: shift.roster.staffed([post]),
       }
 
       list_queue(edit listed, row.key(), post.queue, activity, span, intervals, clock)
@@ -54,9 +51,9 @@ pub fn shortfalls(state: State, id: Str, asked: Asked) -> ShortfallReport {
   ShortfallReport {
     shift: id,
     day: asked.day,
-    is_over: span == whole,
+    is_over: shift.is_over,
     intervals: listed,
-    long_statuses: long_status.during(state, posts, span, asked.now, clock),
+    long_statuses: shift.long_statuses(state, asked.now),
   }
 }
 
