@@ -43,9 +43,7 @@ pub fn client_day(state: State, id: Str, asked: Asked) -> DayReport {
   client = error.found(state.clients.get(id))
   whole = client.business_day(asked.day)
   span = reports.until_now(whole, asked.now)
-  roster = history.roster(state, client.posts(), span)
-  work = Workload.of(state, client, roster, span, asked.now)
-  proof workload.figures_are_true(work, workload.expected_of(client, state, asked.now), span)
+  work = Workload.of_day(state, client, span, asked.now)
   rules = client.rules_on(asked.day)
   total = work.figures(span, client.clock)
   DayReport {

@@ -126,23 +126,11 @@ fn days_begun(state: State, client: Client, from: Day, to: Day, now: Moment) -> 
     }
 
     span = client.business_day(day).until(now) else break
-    days.push(Run { from: day, to: day, totals: count(state, client, span, now) })
+    totals = Workload.of_day(state, client, span, now).totals(span)
+    days.push(Run { from: day, to: day, totals })
   }
 
   days
-}
-
-fn count(state: State, client: Client, span: Span, now: Moment) -> Totals {
-  claim result.span == span
-  claim if history.index_missed_none(state, now) {
-    result.counts(workload.expected_of(client, state, now))
-  }
-
-  roster = history.roster(state, client.posts(), span)
-  work = Workload.of(state, client, roster, span, now)
-  totals = work.totals(span)
-  proof workload.totals_are_true(work, workload.expected_of(client, state, now), totals)
-  totals
 }
 
 // Whether it's a true count of whatever all the days are.

@@ -65,7 +65,6 @@ pub fn shift_day(state: State, id: Str, asked: Asked) -> ShiftReport {
     }
 
     work = Workload.of(state, client, shift.roster, span, asked.now)
-    proof workload.figures_are_true(work, workload.expected_of(client, state, asked.now), span)
     clients.push(ClientShare { client: name, total: work.figures(span, shift.clock) })
 
     spec before = center
@@ -74,11 +73,6 @@ pub fn shift_day(state: State, id: Str, asked: Asked) -> ShiftReport {
     proof workload.one_more_client(before, added, center, everyone, done, state, span, asked.now)
   }
 
-  proof workload.figures_are_true(
-    center,
-    workload.expected_of_all(everyone, state, asked.now),
-    span,
-  )
   ShiftReport {
     shift: id,
     day: asked.day,

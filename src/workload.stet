@@ -53,6 +53,15 @@ pub spec fn Workload.has_just(self, expected: Expected, span: Span) -> Bool {
   has_calls and has_waits
 }
 
+// A client's work during one of its days, or as much of that as has passed.
+pub fn Workload.of_day(state: State, client: Client, day: Span, now: Moment) -> Workload {
+  claim if history.index_missed_none(state, now) {
+    result.has_just(expected_of(client, state, now), day)
+  }
+
+  Workload.of(state, client, history.roster(state, client.posts(), day), day, now)
+}
+
 pub fn Workload.of(
   state: State,
   client: Client,
@@ -120,10 +129,12 @@ pub spec fn Figures.counts(self, span: Span, expected: Expected) -> Bool {
   @answering.counts(span, expected.calls) and @queue.counts(span, expected.waits)
 }
 
-pub spec fn Workload.contents(self) -> Expected { Expected { calls: @incoming, waits: @waits } }
-
 pub fn Workload.figures(self, span: Span, clock: LocalClock) -> Figures {
-  claim result.counts(span, @contents())
+  claim every expected: Expected, whole: Span {
+    if @has_just(expected, whole) and whole.start <= span.start and span.end <= whole.end {
+      result.counts(span, expected)
+    }
+  }
 
   @totals(span).figures(clock)
 }
@@ -136,7 +147,12 @@ pub spec fn Totals.counts(self, expected: Expected) -> Bool {
 }
 
 pub fn Workload.totals(self, span: Span) -> Totals {
-  claim result.span == span and result.counts(@contents())
+  claim result.span == span
+  claim every expected: Expected {
+    if @has_just(expected, span) { result.counts(expected) }
+  } by {
+    totals_are_true(self, expected, result)
+  }
 
   Totals {
     span,

@@ -151,33 +151,9 @@ pub proof fn one_more_client(
   }
 }
 
-// If a workload has just what's expected, its figures for any part of the span are counts of that.
-pub proof fn figures_are_true(work: Workload, expected: Expected, span: Span) {
-  claim if work.has_just(expected, span) {
-    every figures: Figures, period: Span {
-      if span.start <= period.start
-          and period.end <= span.end
-          and figures.counts(period, work.contents()) {
-        figures.counts(period, expected)
-      }
-    }
-  }
-
-  if not work.has_just(expected, span) { return }
-  prove every figures: Figures, period: Span {
-    if span.start <= period.start
-        and period.end <= span.end
-        and figures.counts(period, work.contents()) {
-      figures.counts(period, expected)
-    }
-  } by {
-    answering.same_calls_count_alike(period, work.incoming, expected.calls)
-    flow.same_waits_count_alike(figures.queue, period, work.waits, expected.waits)
-  }
-}
-
-pub proof fn totals_are_true(work: Workload, expected: Expected, totals: Totals) {
-  require totals.counts(work.contents())
+// If a workload has just what's expected, a count of its own calls and waits is a count of that.
+proof fn totals_are_true(work: Workload, expected: Expected, totals: Totals) {
+  require totals.counts(Expected { calls: work.incoming, waits: work.waits })
 
   claim if work.has_just(expected, totals.span) { totals.counts(expected) }
 
