@@ -33,25 +33,32 @@ spec fn is_extended(earlier: CallLog?, later: CallLog?, id: Text, batch: [Event]
   }
 }
 
-// Whether no status has been changed or removed, and each new one has a time that's allowed and
-// queues that list its agent.
+// These three are what the rules in state.stet ask of statuses.
 spec fn keeps_statuses(earlier: State, later: State) -> Bool {
-  statuses_stay = every key: StatusKey {
+  every key: StatusKey {
     if earlier.statuses.row(key) is some(change) {
       identical(later.statuses.row(key), some(change))
-    } else if later.statuses.row(key) is some(change) {
+    }
+  }
+}
+
+spec fn adds_no_early_status(earlier: State, later: State) -> Bool {
+  every key: StatusKey {
+    if earlier.statuses.row(key) is none and later.statuses.row(key) is not none {
       key.1 >= earliest_time
-        and every queue in change.queues { later.queue_agents.row((queue, key.0)) is not none }
-    } else {
-      true
+    }
+  }
+}
+
+// Whether each new status's queues list its agent, and nobody has left a list.
+spec fn lists_agents(earlier: State, later: State) -> Bool {
+  lists_grow = every key: StatusKey {
+    if earlier.statuses.row(key) is none and later.statuses.row(key) is some(change) {
+      every queue in change.queues { later.queue_agents.row((queue, key.0)) is not none }
     }
   }
 
-  statuses_stay and keeps_lists(earlier, later)
-}
-
-spec fn keeps_lists(earlier: State, later: State) -> Bool {
-  every key: (Text, Text) {
+  lists_grow and every key: (Text, Text) {
     earlier.queue_agents.row(key) is none or later.queue_agents.row(key) is not none
   }
 }
@@ -69,6 +76,8 @@ pub fn record(edit state: State, events: [Event], now: Moment) -> Int {
   }
 
   claim if succeeds { keeps_statuses(old state, state) }
+  claim if succeeds { adds_no_early_status(old state, state) }
+  claim if succeeds { lists_agents(old state, state) }
 
   var logs = Map<Text, CallLog>(), added = 0
   for position, event in events {
@@ -108,6 +117,8 @@ fn add_status(edit state: State, key: StatusKey, change: StatusChange) -> Additi
 
   claim if result is :added | :duplicate { state.statuses.row(key) == change }
   claim keeps_statuses(old state, state)
+  claim adds_no_early_status(old state, state)
+  claim lists_agents(old state, state)
 
   (agent, _, _, id) = key
   if state.statuses.find(it => it.event, (agent, id)) is some(known) {

@@ -53,59 +53,85 @@ pub State is saved_state.Stored {
   }
 
   fn rules(before: State, after: State, edit tx: Tx) {
-    State { clients, given_up, shifts, keys, calls, queues: _, statuses, queue_agents } = after
+    // A new table won't compile until it's named here, as a reminder to give it rules.
+    State {
+      clients: _,
+      given_up: _,
+      shifts: _,
+      keys: _,
+      calls: _,
+      queues: _,
+      statuses: _,
+      queue_agents: _,
+    } = after
 
-    is_admin = tx.role == access.admin_role
-    only_admin_sets_up = clients.all_changes(before.clients, (_, _, _) => is_admin)
-      and given_up.all_changes(before.given_up, (_, _, _) => is_admin)
-      and shifts.all_changes(before.shifts, (_, _, _) => is_admin)
-      and keys.all_changes(before.keys, (_, _, _) => is_admin)
-    tx.guard_rule("only an admin changes the setup", only_admin_sets_up)
-
-    pasts_are_marked = clients.all_changes(before.clients, (id, earlier, later) => {
-      (had, has) = (earlier?.queues else Set(), later?.queues else Set())
-      had.all(queue => has.has(queue) or given_up.get(queue)?.by == id)
-        and has.all(queue => not given_up.has(queue))
-    })
+    tx.guard_rule("only an admin changes the setup", only_admin_sets_up(before, after, tx.role))
 
     kept_marks = tx.keeps_rule(
       "a queue that's given up is marked until it has a client again",
-      pasts_are_marked,
+      given_up_queues_are_marked(before, after),
     )
     proved require kept_marks
 
-    is_phone = tx.role == access.phone_role
-    only_phone_adds = calls.all_changes(before.calls, (_, _, _) => is_phone)
-      and statuses.all_changes(before.statuses, (_, _, _) => is_phone)
-    tx.guard_rule("only the phone system adds events", only_phone_adds)
+    tx.guard_rule("only the phone system adds events", only_phone_adds(before, after, tx.role))
 
-    calls_only_grow = calls.all_changes(before.calls, (_, earlier, later) => {
-      later is some(log) and log.continues(earlier else CallLog {})
-    })
-
-    statuses_stay = statuses.all_old_rows(before.statuses, _ => false)
-    kept_events =
-      tx.keeps_rule("an event is never changed or removed", calls_only_grow and statuses_stay)
+    kept_events = tx.keeps_rule("an event is never changed or removed", events_stay(before, after))
     proved require kept_events
 
-    // Older events that are saved already stay.
-    clocks_were_set = calls.all_changes(before.calls, (_, earlier, later) => {
-      later is not some(log) or log.adds_nothing_before(earliest_time, earlier else CallLog {})
-    })
-      and statuses.all_changes(
-        before.statuses,
-        (key, earlier, _) => earlier is not none or key.1 >= earliest_time,
-      )
-    kept_times = tx.keeps_rule("no event from before 2020 is added", clocks_were_set)
+    kept_times = tx.keeps_rule("no event from before 2020 is added", clocks_were_set(before, after))
     proved require kept_times
 
-    agents_are_listed = statuses.all_changes(before.statuses, (key, _, added) => {
-      added is not some(change) or change.queues.all(queue => queue_agents.has((queue, key.0)))
-    })
-
-    lists_stay = queue_agents.all_old_rows(before.queue_agents, _ => false)
     kept_lists =
-      tx.keeps_rule("a queue lists everyone who has served it", agents_are_listed and lists_stay)
+      tx.keeps_rule("a queue lists everyone who has served it", agents_are_listed(before, after))
     proved require kept_lists
   }
+}
+
+fn only_admin_sets_up(before: State, after: State, role: Int) -> Bool {
+  is_admin = role == access.admin_role
+  after.clients.all_changes(before.clients, (_, _, _) => is_admin)
+    and after.given_up.all_changes(before.given_up, (_, _, _) => is_admin)
+    and after.shifts.all_changes(before.shifts, (_, _, _) => is_admin)
+    and after.keys.all_changes(before.keys, (_, _, _) => is_admin)
+}
+
+fn given_up_queues_are_marked(before: State, after: State) -> Bool {
+  after.clients.all_changes(before.clients, (id, earlier, later) => {
+    (had, has) = (earlier?.queues else Set(), later?.queues else Set())
+    had.all(queue => has.has(queue) or after.given_up.get(queue)?.by == id)
+      and has.all(queue => not after.given_up.has(queue))
+  })
+}
+
+fn only_phone_adds(before: State, after: State, role: Int) -> Bool {
+  is_phone = role == access.phone_role
+  after.calls.all_changes(before.calls, (_, _, _) => is_phone)
+    and after.statuses.all_changes(before.statuses, (_, _, _) => is_phone)
+}
+
+fn events_stay(before: State, after: State) -> Bool {
+  calls_only_grow = after.calls.all_changes(before.calls, (_, earlier, later) => {
+    later is some(log) and log.continues(earlier else CallLog {})
+  })
+
+  calls_only_grow and after.statuses.all_old_rows(before.statuses, _ => false)
+}
+
+// Older events that are saved already stay.
+fn clocks_were_set(before: State, after: State) -> Bool {
+  calls_are_recent = after.calls.all_changes(before.calls, (_, earlier, later) => {
+    later is not some(log) or log.adds_nothing_before(earliest_time, earlier else CallLog {})
+  })
+
+  calls_are_recent and after.statuses.all_changes(before.statuses, (key, earlier, _) => {
+    earlier is not none or key.1 >= earliest_time
+  })
+}
+
+fn agents_are_listed(before: State, after: State) -> Bool {
+  lists_grow = after.statuses.all_changes(before.statuses, (key, _, added) => {
+    added is not some(change) or change.queues.all(queue => after.queue_agents.has((queue, key.0)))
+  })
+
+  lists_grow and after.queue_agents.all_old_rows(before.queue_agents, _ => false)
 }
