@@ -104,7 +104,7 @@ spec fn is_percent(percent: Hundredths?, part: Int, whole: Int) -> Bool {
   (2 * shown.units - 1) * whole <= 20_000 * part < (2 * shown.units + 1) * whole
 }
 
-spec fn counted(calls: [Judged], span: Span) -> Int {
+spec fn percent_base(calls: [Judged], span: Span) -> Int {
   judged_as(calls, span, :prompt)
     + judged_as(calls, span, :late)
     + judged_as(calls, span, :abandoned)
@@ -135,8 +135,12 @@ spec fn Verdicts.counts(self, span: Span, calls: [Judged]) -> Bool {
 pub spec fn Answering.counts(self, span: Span, calls: [Judged]) -> Bool {
   @incoming == incoming(calls, span)
     and @verdicts.counts(span, calls)
-    and is_percent(@prompt_percent, judged_as(calls, span, :prompt), counted(calls, span))
-    and is_percent(@abandoned_percent, judged_as(calls, span, :abandoned), counted(calls, span))
+    and is_percent(@prompt_percent, judged_as(calls, span, :prompt), percent_base(calls, span))
+    and is_percent(
+      @abandoned_percent,
+      judged_as(calls, span, :abandoned),
+      percent_base(calls, span),
+    )
     and is_rounded(@talk_seconds, talk_micros(calls, span))
     and is_rounded(@hold_seconds, hold_micros(calls, span))
 }

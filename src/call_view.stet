@@ -37,7 +37,7 @@ pub fn CallView.of(id: Str, log: CallLog) -> CallView {
 }
 
 // What the client's days count for a stored call, if they count it.
-spec fn counted(log: CallLog, client: Client, now: Moment) -> Judged? {
+spec fn judged_for(log: CallLog, client: Client, now: Moment) -> Judged? {
   so_far = try log.as_of(now)
   if client.queues.has(so_far.waits[0].queue) { Judged.of(so_far, client, now) } else { none }
 }
@@ -45,9 +45,9 @@ spec fn counted(log: CallLog, client: Client, now: Moment) -> Judged? {
 // Those are just the calls that a day's report is proved to count.
 pub proof fn days_count_the_same_calls(state: State, client: Client, now: Moment) {
   claim workload.expected_of(client, state, now).calls
-    == state.calls.entries().filter_map(((_, log)) => counted(log, client, now))
+    == state.calls.entries().filter_map(((_, log)) => judged_for(log, client, now))
 
-  rows_are_counted(state.calls.entries(), client, now)
+  rows_are_judged(state.calls.entries(), client, now)
 }
 
 spec fn ClientCall.agrees_with(self, judged: Judged) -> Bool {
@@ -60,7 +60,7 @@ spec fn ClientCall.agrees_with(self, judged: Judged) -> Bool {
 pub fn for_client(state: State, client_id: Str, id: Str, now: Moment) -> ClientCall {
   claim if state.clients.row(client_id) is some(own)
       and state.calls.row(id) is some(log)
-      and counted(log, own, now) is some(judged) {
+      and judged_for(log, own, now) is some(judged) {
     succeeds and result.id == id and result.agrees_with(judged)
   } else {
     fails

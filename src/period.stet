@@ -1,4 +1,4 @@
-// A client's report on a run of business days, such as a month.
+// A client's report on several business days in a row, such as a month.
 //
 // A period's calls may not fit in a request's memory. So it's counted a day at a time, and only
 // each day's exact totals are kept.
@@ -69,7 +69,7 @@ pub fn report(state: State, id: Str, from: Day, to: Day, now: Moment) -> PeriodR
   days = days_begun(state, client, from, to, now)
   parts = joined_between_changes(days, client)
   prove if history.index_missed_none(state, now) {
-    parts.all(run => run.counts(client, workload.expected_of(client, state, now), now))
+    parts.all(part => part.counts(client, workload.expected_of(client, state, now), now))
   }
 
   PeriodReport {
@@ -78,32 +78,32 @@ pub fn report(state: State, id: Str, from: Day, to: Day, now: Moment) -> PeriodR
     to,
     is_over: span == whole,
     total: joined(days).totals.figures(client.clock),
-    days: days.map(run => PeriodDay.of(run, client, now)),
-    parts: parts.map(run => Part.of(run, client)),
+    days: days.map(day => PeriodDay.of(day, client, now)),
+    parts: parts.map(part => Part.of(part, client)),
   }
 }
 
 // The business days `from` through `to`, as far as the present.
-data Run { from: Day, to: Day, totals: Totals }
+data CountedDays { from: Day, to: Day, totals: Totals }
 
-spec fn Run.counts(self, client: Client, expected: Expected, now: Moment) -> Bool {
+spec fn CountedDays.counts(self, client: Client, expected: Expected, now: Moment) -> Bool {
   @totals.span.start == client.business_day(@from).start
     and @totals.span.end == min(client.business_day(@to).end, now)
     and @totals.counts(expected)
 }
 
-fn Run.followed_by(self, next: Run) -> Run {
+fn CountedDays.followed_by(self, next: CountedDays) -> CountedDays {
   claim every client: Client, expected: Expected, now: Moment {
     if @counts(client, expected, now) and next.counts(client, expected, now) {
       result.counts(client, expected, now)
     }
   }
 
-  Run { from: @from, to: next.to, totals: @totals.followed_by(next.totals) }
+  CountedDays { from: @from, to: next.to, totals: @totals.followed_by(next.totals) }
 }
 
-// Returns a run for each day.
-fn days_begun(state: State, client: Client, from: Day, to: Day, now: Moment) -> List<Run> {
+// Returns one for each day.
+fn days_begun(state: State, client: Client, from: Day, to: Day, now: Moment) -> List<CountedDays> {
   spec expected = workload.expected_of(client, state, now)
   claim if history.index_missed_none(state, now) {
     result.all(day => day.counts(client, expected, now))
@@ -114,33 +114,33 @@ fn days_begun(state: State, client: Client, from: Day, to: Day, now: Moment) -> 
     result[0].from == from and so_far(client, from, last.to, now) == so_far(client, from, to, now)
   }
 
-  var days = List<Run>()
+  var days = List<CountedDays>()
   for done, day in from.through(to) {
     invariant days.size == done
-    invariant every i, run in days {
-      run.from == run.to and run.to.day_number() == from.day_number() + i
+    invariant every i, done_day in days {
+      done_day.from == done_day.to and done_day.to.day_number() == from.day_number() + i
     }
 
     invariant if history.index_missed_none(state, now) {
-      days.all(run => run.counts(client, expected, now))
+      days.all(it => it.counts(client, expected, now))
     }
 
     span = client.business_day(day).until(now) else break
     totals = Workload.of_day(state, client, span, now).totals(span)
-    days.push(Run { from: day, to: day, totals })
+    days.push(CountedDays { from: day, to: day, totals })
   }
 
   days
 }
 
 // Whether it's a true count of whatever all the days are.
-spec fn Run.counts_as(self, days: [Run]) -> Bool {
+spec fn CountedDays.counts_as(self, days: [CountedDays]) -> Bool {
   every client: Client, expected: Expected, now: Moment {
     if days.all(day => day.counts(client, expected, now)) { @counts(client, expected, now) }
   }
 }
 
-fn joined(days: [Run]) -> Run {
+fn joined(days: [CountedDays]) -> CountedDays {
   require not days.is_empty()
 
   claim result.from == days[0].from and result.to == days[days.size - 1].to
@@ -156,10 +156,10 @@ fn joined(days: [Run]) -> Run {
   whole
 }
 
-fn joined_between_changes(days: [Run], client: Client) -> List<Run> {
+fn joined_between_changes(days: [CountedDays], client: Client) -> List<CountedDays> {
   claim result.all(part => part.counts_as(days))
 
-  var parts = List<Run>()
+  var parts = List<CountedDays>()
   for day in days {
     if parts.is_empty() or client.changes_rules_on(day.from) {
       parts.push(day)
@@ -171,32 +171,32 @@ fn joined_between_changes(days: [Run], client: Client) -> List<Run> {
   parts
 }
 
-fn PeriodDay.of(run: Run, client: Client, now: Moment) -> PeriodDay {
+fn PeriodDay.of(day: CountedDays, client: Client, now: Moment) -> PeriodDay {
   claim every expected: Expected {
-    if run.from == run.to and run.counts(client, expected, now) {
+    if day.from == day.to and day.counts(client, expected, now) {
       result.counts(client, expected, now)
     }
   }
 
   PeriodDay {
-    day: run.from,
-    is_over: client.business_day(run.from).end <= now,
-    total: run.totals.figures(client.clock),
-    targets_met: TargetsMet.of(client.rules_on(run.from).targets, run.totals.calls.verdicts),
+    day: day.from,
+    is_over: client.business_day(day.from).end <= now,
+    total: day.totals.figures(client.clock),
+    targets_met: TargetsMet.of(client.rules_on(day.from).targets, day.totals.calls.verdicts),
   }
 }
 
-fn Part.of(run: Run, client: Client) -> Part {
+fn Part.of(days: CountedDays, client: Client) -> Part {
   claim every expected: Expected, now: Moment {
-    if run.counts(client, expected, now) { result.counts(client, expected, now) }
+    if days.counts(client, expected, now) { result.counts(client, expected, now) }
   }
 
-  rules = client.rules_on(run.from)
+  rules = client.rules_on(days.from)
   Part {
-    from: run.from,
-    to: run.to,
+    from: days.from,
+    to: days.to,
     rules,
-    total: run.totals.figures(client.clock),
-    targets_met: TargetsMet.of(rules.targets, run.totals.calls.verdicts),
+    total: days.totals.figures(client.clock),
+    targets_met: TargetsMet.of(rules.targets, days.totals.calls.verdicts),
   }
 }

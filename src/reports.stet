@@ -24,8 +24,8 @@ pub spec fn Asked.is_answered(
   intervals: [Figures],
   expected: Expected,
 ) -> Bool {
-  periods = @part_of(whole).intervals(@interval)
+  spans = @part_of(whole).intervals(@interval)
   total.counts(@part_of(whole), expected)
-    and intervals.size == periods.size
-    and every i, period in periods { intervals[i].counts(period, expected) }
+    and intervals.size == spans.size
+    and every i, interval in spans { intervals[i].counts(interval, expected) }
 }

@@ -128,11 +128,11 @@ fn answering_of(calls: [Incoming]) -> Answering {
 
 // Targets are whole hundredths, so it cuts each share to those, toward the side that misses.
 fn targets_met(calls: [Incoming], terms: Terms) -> TargetsMet {
-  counted = calls.count(it => it.verdict() is not :excluded | :pending)
-  if counted == 0 { return TargetsMet { prompt: none, abandoned: none } }
+  base = calls.count(it => it.verdict() is not :excluded | :pending)
+  if base == 0 { return TargetsMet { prompt: none, abandoned: none } }
 
-  prompt = (10_000 * calls.count(it => it.verdict() is :prompt)).floor_div(counted)
-  abandoned = (10_000 * calls.count(it => it.verdict() is :abandoned)).ceil_div(counted)
+  prompt = (10_000 * calls.count(it => it.verdict() is :prompt)).floor_div(base)
+  abandoned = (10_000 * calls.count(it => it.verdict() is :abandoned)).ceil_div(base)
   TargetsMet {
     prompt: terms.prompt_target.map(target => prompt >= target.percent.units),
     abandoned: terms.abandoned_target.map(target => abandoned <= target.percent.units),

@@ -34,16 +34,16 @@ pub fn Timesheet.add_earlier(edit self, at: Moment, change: StatusChange) {
 
 // The positions of one agent's duties on one set of queues. Its fields are small because there can
 // be millions, which must fit in a request's memory.
-data Run { start: u32, end: u32 }
+data DutyRange { start: u32, end: u32 }
 
-pub type Roster { duties: List<Duty> = [], by_queue: Map<Text, List<Run>> = Map() }
+pub type Roster { duties: List<Duty> = [], by_queue: Map<Text, List<DutyRange>> = Map() }
 
 pub fn Roster.new() -> Roster { Roster {} }
 
 pub fn Roster.add_agent(edit self, sheet: Timesheet) {
   for queues, duties in sheet.duties {
-    run = Run { start: u32(@duties.size), end: u32(@duties.size + duties.size) }
-    for queue in queues { @by_queue.get_or_insert(queue, []).push(run) }
+    range = DutyRange { start: u32(@duties.size), end: u32(@duties.size + duties.size) }
+    for queue in queues { @by_queue.get_or_insert(queue, []).push(range) }
     @duties.extend(duties)
   }
 }
@@ -51,16 +51,16 @@ pub fn Roster.add_agent(edit self, sheet: Timesheet) {
 // The stretches in which an agent was staffing any of the posts. One who staffs several of them at
 // a time counts once.
 pub fn Roster.staffed(self, posts: [Post]) -> List<Span> {
-  var counted = Set<Int>()
+  var positions = Set<Int>()
   for post in posts {
-    for run in @by_queue.get(post.queue) else continue {
-      for position in run.start..run.end {
-        if post.staffed_statuses.has(@duties[position].status) { counted.add(position) }
+    for range in @by_queue.get(post.queue) else continue {
+      for position in range.start..range.end {
+        if post.staffed_statuses.has(@duties[position].status) { positions.add(position) }
       }
     }
   }
 
-  counted.map(position => @duties[position].span)
+  positions.map(position => @duties[position].span)
 }
 
 // The stretches in which an agent was free on the queue, whatever its client counts as staffing.

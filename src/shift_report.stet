@@ -61,7 +61,10 @@ pub fn shift_day(state: State, id: Str, asked: Asked) -> ShiftReport {
   for done, (name, client) in state.clients.all().to_list() {
     invariant if history.index_missed_none(state, asked.now) {
       are_shares(clients, everyone[..done], state, span, asked.now)
-        and center.has_just(workload.expected_of_all(everyone[..done], state, asked.now), span)
+        and center.matches_expected(
+          workload.expected_of_all(everyone[..done], state, asked.now),
+          span,
+        )
     }
 
     work = Workload.of(state, client, shift.roster, span, asked.now)
@@ -69,7 +72,7 @@ pub fn shift_day(state: State, id: Str, asked: Asked) -> ShiftReport {
 
     spec before = center
     spec added = work
-    center.add_calls_of(work)
+    center.add_calls_and_waits_of(work)
     proof workload.one_more_client(before, added, center, everyone, done, state, span, asked.now)
   }
 

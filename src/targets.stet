@@ -43,11 +43,11 @@ pub fn TargetsMet.of(targets: Targets?, verdicts: Verdicts) -> TargetsMet {
   }
 
   (prompt, abandoned) = (i128(verdicts.prompt), i128(verdicts.abandoned))
-  counted = prompt + verdicts.late + abandoned
-  if counted == 0 { return TargetsMet { prompt: none, abandoned: none } }
+  base = prompt + verdicts.late + abandoned
+  if base == 0 { return TargetsMet { prompt: none, abandoned: none } }
 
   TargetsMet {
-    prompt: (targets?.prompt_percent).map(least => 10_000 * prompt >= least.units * counted),
-    abandoned: (targets?.abandoned_percent).map(most => 10_000 * abandoned <= most.units * counted),
+    prompt: (targets?.prompt_percent).map(least => 10_000 * prompt >= least.units * base),
+    abandoned: (targets?.abandoned_percent).map(most => 10_000 * abandoned <= most.units * base),
   }
 }

@@ -40,8 +40,9 @@ pub spec fn expected_of_all(clients: [(Text, Client)], state: State, now: Moment
   }
 }
 
-// Whether it has just those, with none missed and none doubled, as far as the span goes.
-pub spec fn Workload.has_just(self, expected: Expected, span: Span) -> Bool {
+// Whether it has just the expected calls and waits, with none missed and none doubled, as far as
+// the span goes.
+pub spec fn Workload.matches_expected(self, expected: Expected, span: Span) -> Bool {
   has_calls = every call: Judged {
     if span.has(call.arrived) { @incoming.count_of(call) == expected.calls.count_of(call) }
   }
@@ -56,7 +57,7 @@ pub spec fn Workload.has_just(self, expected: Expected, span: Span) -> Bool {
 // A client's work during one of its days, or as much of that as has passed.
 pub fn Workload.of_day(state: State, client: Client, day: Span, now: Moment) -> Workload {
   claim if history.index_missed_none(state, now) {
-    result.has_just(expected_of(client, state, now), day)
+    result.matches_expected(expected_of(client, state, now), day)
   }
 
   Workload.of(state, client, history.roster(state, client.posts(), day), day, now)
@@ -70,7 +71,7 @@ pub fn Workload.of(
   now: Moment,
 ) -> Workload {
   claim if history.index_missed_none(state, now) {
-    result.has_just(expected_of(client, state, now), span)
+    result.matches_expected(expected_of(client, state, now), span)
   }
 
   spec all = history.all_calls(state, now)
@@ -106,12 +107,14 @@ fn Workload.add_queue(edit self, queue: Str, calls: [Call], client: Client, now:
   }
 }
 
-pub spec fn Workload.has_both(self, a: Workload, b: Workload) -> Bool {
+// Whether its calls and waits are `a`'s and then `b`'s.
+pub spec fn Workload.is_concatenation_of(self, a: Workload, b: Workload) -> Bool {
   identical(@incoming, a.incoming + b.incoming) and identical(@waits, a.waits + b.waits)
 }
 
-pub fn Workload.add_calls_of(edit self, take other: Workload) {
-  claim @has_both(old self, old other)
+// It leaves the staffing alone.
+pub fn Workload.add_calls_and_waits_of(edit self, take other: Workload) {
+  claim @is_concatenation_of(old self, old other)
 
   @incoming.append(take other.incoming)
   @waits.append(take other.waits)
@@ -131,7 +134,7 @@ pub spec fn Figures.counts(self, span: Span, expected: Expected) -> Bool {
 
 pub fn Workload.figures(self, span: Span, clock: LocalClock) -> Figures {
   claim every expected: Expected, whole: Span {
-    if @has_just(expected, whole) and whole.start <= span.start and span.end <= whole.end {
+    if @matches_expected(expected, whole) and whole.start <= span.start and span.end <= whole.end {
       result.counts(span, expected)
     }
   }
@@ -149,7 +152,7 @@ pub spec fn Totals.counts(self, expected: Expected) -> Bool {
 pub fn Workload.totals(self, span: Span) -> Totals {
   claim result.span == span
   claim every expected: Expected {
-    if @has_just(expected, span) { result.counts(expected) }
+    if @matches_expected(expected, span) { result.counts(expected) }
   } by {
     totals_are_true(self, expected, result)
   }

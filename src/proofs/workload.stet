@@ -101,7 +101,7 @@ proof fn one_more_queue(
 proof fn all_queues(work: Workload, client: Client, state: State, span: Span, now: Moment) {
   spec all = history.all_calls(state, now)
   claim if work.has_queues(client.queues.keys(), all, client, span, now) {
-    work.has_just(expected_of(client, state, now), span)
+    work.matches_expected(expected_of(client, state, now), span)
   }
 
   prove every judged: Judged {
@@ -141,13 +141,13 @@ pub proof fn one_more_client(
   span: Span,
   now: Moment,
 ) {
-  require 0 <= done < clients.size, after.has_both(before, added)
+  require 0 <= done < clients.size, after.is_concatenation_of(before, added)
 
   spec earlier = expected_of_all(clients[..done], state, now)
   spec own = expected_of(clients[done].1, state, now)
   spec both = expected_of_all(clients[..done + 1], state, now)
-  claim if before.has_just(earlier, span) and added.has_just(own, span) {
-    after.has_just(both, span)
+  claim if before.matches_expected(earlier, span) and added.matches_expected(own, span) {
+    after.matches_expected(both, span)
   }
 }
 
@@ -155,9 +155,9 @@ pub proof fn one_more_client(
 proof fn totals_are_true(work: Workload, expected: Expected, totals: Totals) {
   require totals.counts(Expected { calls: work.incoming, waits: work.waits })
 
-  claim if work.has_just(expected, totals.span) { totals.counts(expected) }
+  claim if work.matches_expected(expected, totals.span) { totals.counts(expected) }
 
-  if not work.has_just(expected, totals.span) { return }
+  if not work.matches_expected(expected, totals.span) { return }
   answering.same_calls_count_alike(totals.span, work.incoming, expected.calls)
   flow.same_waits_count_alike(totals.queue, totals.span, work.waits, expected.waits)
 }
