@@ -44,8 +44,8 @@ pub proof fn client_ids_differ(a: Name, b: Name) {
   claim (id_of_client(a) == id_of_client(b)) == (a == b)
 }
 
-pub type Supervisor = verbs.HasRole<Text, 2>
-pub type Admin = verbs.HasRole<Text, 3>
+pub type Supervisor = verbs.HasRole<Text, supervisor_role>
+pub type Admin = verbs.HasRole<Text, admin_role>
 
 pub check PhoneSystem { pub readonly caller: SignedIn<Text> }
 

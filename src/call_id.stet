@@ -1,6 +1,7 @@
 // How a path carries a call's id. The phone system chooses those, so one may be any text.
 import error
 import server/http { Order, Request, Response }
+import ./call_routes
 
 // The last segment of the path. `http.WithSlashes` takes a lone U+FFFD for one that's unreadable.
 pub data CallId { text: Text }
@@ -32,9 +33,12 @@ pub DotsOnlyInCallIds is Order<Text> {
 
 const separators = ascii_set(`/\;`)
 
+// Whether a proxy might read the path differently, apart from any dots in a call's id.
 fn is_ambiguous(path: Str) -> Bool {
-  is_lookup = path.split('/').list() is ["", "calls", _] | ["", "clients", _, "calls", _]
-  without_id = if is_lookup { path.cut_last('/').0 } else { path }
+  without_id = if call_routes.ends_with_call_id(path) { path.cut_last('/').0 } else { path }
   decoded = without_id.percent_decode() else return false  // The router refuses that itself.
+
+  // Allowing dots also lets through a bare `\` or `#`, which a proxy may take for a slash or for
+  // the path's end. No id needs that, since it can be sent escaped.
   path.has('\\') or path.has('#') or decoded.split_in(separators).any(part => part is "." | "..")
 }

@@ -15,6 +15,12 @@ pub fn add_routes(edit router: http.Router<Text>) {
   router.read("GET /clients/:client/calls/:id*", show_to_client)
 }
 
+// This has to match just the routes above that take a `CallId`. Any that it leaves out would refuse
+// an id such as `..;7`, and any other that it matches would let dots through (call_id.stet).
+pub fn ends_with_call_id(path: Str) -> Bool {
+  path.split('/').list() is ["", "calls", _] | ["", "clients", _, "calls", _]
+}
+
 fn show(_: Supervisor, request: Request, id: CallId) -> CallView {
   database.read(request, state => CallView.of(id.text, error.found(state.calls.get(id.text))))
 }

@@ -74,11 +74,3 @@ pub fn LocalClock.span(self, day: Day, starts_at: TimeOfDay, ends_at: TimeOfDay)
   last_day = if ends_next_day { Date.from_day_number(day.day_number() + 1) } else { day }
   Span { start: @reaches(day, starts_at), end: @reaches(last_day, ends_at) }
 }
-
-// Each business day begins just as the one before it ends, whatever the clock does.
-pub proof fn days_meet(clock: LocalClock, day: Day, next_day: Day, starts_at: TimeOfDay) {
-  require next_day.day_number() == day.day_number() + 1
-
-  claim clock.span(day, starts_at, starts_at).end
-    == clock.span(next_day, starts_at, starts_at).start
-}

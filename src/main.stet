@@ -32,6 +32,9 @@ fn main() {
   host = settings.host("HOST") else "127.0.0.1"
   port = settings.port("PORT") else 8080
   admins = config.tokens_from_env("ADMIN_TOKENS")
+
+  // A call's id may look like a dot segment, as `..;7` does, and can still be looked up.
+  // `DotsOnlyInCallIds` refuses those in the rest of a path.
   http_config = http.Config { max_body: 65_536, dot_segments: http.allow_dot_segments() }
 
   // Check the settings first, since opening the data may upgrade it, and that can't be undone.
