@@ -4,60 +4,15 @@
 It also sends the largest batches that are allowed. To time a larger night, set CALLS, QUEUES, and
 QUEUES_EACH, which is how many of them each agent is on.
 """
-import json
 import os
-import subprocess
-import time
-import urllib.error
-import urllib.request
-from datetime import datetime, timedelta
+
+from harness import ADMIN, event, phone_key, post, running_server, send, timed
 
 CALLS = int(os.environ.get("CALLS", 18_000))
 QUEUES = int(os.environ.get("QUEUES", 50))
 QUEUES_EACH = int(os.environ.get("QUEUES_EACH", 3))
 CLIENTS, AGENTS = 10, 300
-ADMIN = "an-admin-token-for-the-script"
-NIGHT = datetime.fromisoformat("2026-02-01T22:00:00+08:00")
 NIGHT_SECONDS = 9 * 3600
-
-
-def send(method, path, key, body=None, expected=200):
-    request = urllib.request.Request(
-        os.environ["URL"] + path,
-        method=method,
-        data=None if body is None else json.dumps(body, separators=(",", ":")).encode(),
-        headers={"authorization": f"Bearer {key}", "content-type": "application/json"},
-    )
-    try:
-        reply = urllib.request.urlopen(request, timeout=60)
-    except urllib.error.HTTPError as refusal:
-        reply = refusal
-    text = reply.read()
-    assert reply.status == expected, (method, path, reply.status, text[:300])
-    return json.loads(text)
-
-
-def start():
-    server = subprocess.Popen([os.environ["PROGRAM"]], env={**os.environ, "ADMIN_TOKENS": f"root:{ADMIN}"})
-    for _ in range(600):
-        try:
-            urllib.request.urlopen(os.environ["URL"] + "/healthz", timeout=5)
-            return server
-        except OSError:
-            time.sleep(0.1)
-    server.kill()
-    raise SystemExit("the server didn't start")
-
-
-def timed(what, work):
-    began = time.monotonic()
-    result = work()
-    print(f"{what}: {time.monotonic() - began:.2f} s", flush=True)
-    return result
-
-
-def event(id, seconds, type, **members):
-    return {"id": str(id), "at": (NIGHT + timedelta(seconds=seconds)).isoformat(), "type": type, **members}
 
 
 def night_events():
@@ -76,13 +31,6 @@ def night_events():
             yield event(f"{n}.{i}", answered + 15 * i, "agent_status", agent=agent, status=status, queues=queues)
 
 
-def post(phone, events):
-    events = list(events)
-    for i in range(0, len(events), 1000):
-        batch = events[i:i + 1000]
-        assert send("POST", "/events", phone, {"events": batch})["added"] == len(batch)
-
-
 def set_up():
     for n in range(CLIENTS):
         send("PUT", f"/clients/c{n}", ADMIN, {
@@ -97,7 +45,6 @@ def set_up():
             "staffed_statuses": ["available"],
         })
     send("PUT", "/shifts/night", ADMIN, {"clock": {"offset_minutes": 480}, "starts_at": "22:00", "ends_at": "07:00"})
-    return send("POST", "/keys", ADMIN, {"role": "phone_system"}, 201)["key"]
 
 
 def check_reports():
@@ -147,15 +94,11 @@ def check_largest_batches(phone):
     send("POST", "/events", phone, {"events": [status(n, 0) for n in range(1001)]}, 400)
 
 
-if __name__ == "__main__":
-    server = start()
-    try:
-        phone = set_up()
-        timed(f"posting {CALLS} calls", lambda: post(phone, night_events()))
-        server.kill()
-        server.wait()
-        server = timed("restarting", start)
-        check_reports()
-        check_largest_batches(phone)
-    finally:
-        server.kill()
+with running_server():
+    set_up()
+    phone = phone_key()
+    timed(f"posting {CALLS} calls", lambda: post(phone, night_events()))
+
+with running_server():
+    check_reports()
+    check_largest_batches(phone)

@@ -8,10 +8,10 @@ import os
 from collections import Counter
 from datetime import date, timedelta
 
-from busy_night import ADMIN, AGENTS, NIGHT, event, post, send, start, timed
+from harness import ADMIN, NIGHT, event, phone_key, post, running_server, send, timed
 
 CALLS_A_DAY = int(os.environ.get("CALLS_A_DAY", 100))
-DAYS = 92
+DAYS, AGENTS = 92, 300
 
 
 def day(n):
@@ -38,7 +38,6 @@ def set_up():
         "rule_changes": [{"from": day(n), "rules": rules(5 if n % 2 else 20)} for n in range(100)],
         "staffed_statuses": ["available"],
     })
-    return send("POST", "/keys", ADMIN, {"role": "phone_system"}, 201)["key"]
 
 
 def day_events(number):
@@ -85,12 +84,10 @@ def check_largest_call(phone):
     assert send("GET", f"/clients/acme/calls/{names[0]}", ADMIN)["verdict"] == "abandoned"
 
 
-server = start()
-try:
-    phone = set_up()
+with running_server():
+    set_up()
+    phone = phone_key()
     timed(f"posting {DAYS * CALLS_A_DAY} calls", lambda: [post(phone, day_events(n)) for n in range(DAYS)])
     check_period()
     check_verdicts()
     check_largest_call(phone)
-finally:
-    server.kill()

@@ -10,7 +10,7 @@ That has README.md's acme and night, and bolt. Acme has given up the queue `drop
 import tarfile
 from pathlib import Path
 
-from busy_night import ADMIN, send, start
+from harness import ADMIN, phone_key, running_server, send
 
 
 def waiting():
@@ -23,7 +23,7 @@ def check_late_transfer():
 
 
 def check_old_calls_can_end():
-    phone = send("POST", "/keys", ADMIN, {"role": "phone_system"}, 201)["key"]
+    phone = phone_key()
     assert "looped" in waiting()
     for call in ["looped", "unset"]:
         hang_up = {"id": "end", "at": "2026-12-01T23:30:00+08:00", "type": "hung_up", "call": call}
@@ -47,10 +47,7 @@ def check_last_clients():
 with tarfile.open(Path(__file__).parent / "data/schema-0005.tar.xz") as saved:
     saved.extractall()
 
-server = start()
-try:
+with running_server():
     check_late_transfer()
     check_old_calls_can_end()
     check_last_clients()
-finally:
-    server.kill()
