@@ -40,15 +40,15 @@ These are the ones that neither SPEC.md nor README.md gives.
   still tied, and an agent's, go by their ids as text.
 - A name or an id has 1 to 100 bytes. A client or a status has at most 200 queues, and a clock 500
   changes. A rule's time is at most a week.
-- An event that's over its call's limit is 409 `call_full`. A second hang-up, such as a callback's, is one
-  of the 1,000.
+- An event past a call's 1,000 and its one hang-up is 409 `call_full`. A second hang-up, such as a
+  callback's, is one of the 1,000.
 
 **Calls**
 - A call arrives at its first entry to a queue, and is judged from then. It's irregular if that entry is
   posted as `transferred`, since an earlier one may have been lost. With no entry it's irregular, and in no
   report.
 - An event that doesn't fit its call is set aside, and makes the call irregular. That's any event before
-  the first entry, any but a `called_back` after a hang-up, and others such as a hold in the queue. A
+  the first entry, any after a hang-up until a `called_back`, and others such as a hold in the queue. A
   client is shown those from before the first entry too.
 - Entering another queue is a transfer, whether it's posted as `queued` or `transferred`. Entering the
   queue that the call is already waiting in changes nothing, so rule 18's 2 seconds don't start again.
@@ -58,7 +58,8 @@ These are the ones that neither SPEC.md nor README.md gives.
   Nothing after that changes the verdict. A caller who is still waiting is pending, and late once they can
   be neither prompt nor a very short hang-up.
 - A transfer outside always ends a wait, and so does a request for a callback. Neither is ever a very short
-  hang-up. A call that was sent outside is listed as waiting only while it's in a queue again.
+  hang-up. In all else, a transfer outside is one with no queue, but the call is then listed as waiting
+  only while it's in a queue again.
 - A `called_back` event says when the caller was reached. Calling back someone who didn't ask for it leaves
   their call abandoned.
 - Talk and hold leave out a stretch that hasn't ended. A callback's go by the queue that the call last
