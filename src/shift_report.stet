@@ -73,6 +73,8 @@ pub fn shift_day(state: State, id: Str, asked: Asked) -> ShiftReport {
     spec before = center
     spec added = work
     center.add_calls_and_waits_of(work)
+
+    // The center now has this client's calls and waits, besides those of the clients before it.
     proof workload.one_more_client(before, added, center, everyone, done, state, span, asked.now)
   }
 
